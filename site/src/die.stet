@@ -50,9 +50,42 @@ pub fn Die.openings(self) -> List<Opening> {
   openings
 }
 
+// The separate pieces of metal, each as its blocks. Blocks that touch at a corner are joined, since
+// dough can't pass between them.
+pub fn Die.solids(self) -> List<List<Block>> {
+  var unseen = copy @metal, solids = List<List<Block>>()
+  for first in 0..block_count {
+    if not replace(edit unseen[first], false) { continue }
+    var solid: List<Block> = [first], next = 0
+    while next < solid.size {
+      for block in blocks_around(solid[next]) {
+        if replace(edit unseen[block], false) { solid.push(block) }
+      }
+
+      next += 1
+    }
+
+    solids.push(solid)
+  }
+
+  solids
+}
+
+fn blocks_around(block: Block) -> List<Block> {
+  (column, row) = (block / block_rows, block % block_rows)
+  var around = List<Block>()
+  for x in max(column - 1, 0)..min(column + 2, block_columns) {
+    for y in max(row - 1, 0)..min(row + 2, block_rows) { around.push(x * block_rows + y) }
+  }
+
+  around
+}
+
 pub fn Opening.has(self, row: Row) -> Bool { @top <= row < @bottom }
 
 expect Die.shaped(_ => true).openings().is_empty()
 
 expect Die.shaped(at => 10 < at.y < 60).openings()
   == [Opening { top: 0, bottom: 10 }, Opening { top: 60, bottom: 64 }]
+
+expect Die.shaped(at => at.y < 4 or at.x - at.y == 80).solids().map(solid => solid.size) == [36, 18]
