@@ -143,7 +143,7 @@ fn Work.add_shear(edit self, x: Int, y: Int, stiffness: F64) {
   @add(stiffness, [(x, y - 1, 1.0), (x, y + 1, 1.0), (x - 1, y, -1.0), (x + 1, y, -1.0)])
 }
 
-fn Work.least(self) -> Flow {
+fn Work.least(edit self) -> Flow {
   solution = @problem.solve()
   var stream = Stream.rigid()
   for x in @first_free..=last_x {

@@ -34,8 +34,8 @@ pub fn Problem.add_square(edit self, weight: F64, offset: F64, terms: [Term]) {
   }
 }
 
-// The squares have to pin down every unknown.
-pub fn Problem.solve(take self) -> Solution {
+// The squares have to pin down every unknown. This overwrites the matrix, so call it only once.
+pub fn Problem.solve(edit self) -> Solution {
   @factor()
   var unknowns = copy @pull, least_sum = @constant
   for row in 0..unknowns.size {

@@ -6,13 +6,15 @@ import ./stream { Stream }
 // There's one route for each row of the plunger's face. Each carries one piece, so a cell is passed
 // through about as often as the flow is fast there.
 pub fn through(stream: Stream, travel: Travel) -> List<Route> {
-  List.filled_by(grid.rows, row => follow_level(stream, travel, row))
+  // If every stroke followed the same lines, a cell that should pass 1.4 pieces would always
+  // pass 1. Steps of the golden ratio spread the lines evenly over each row.
+  offset = (0.5 + F64(travel) * 0.618034).floor_mod(1.0)
+  List.filled_by(grid.rows, row => follow_level(stream, travel, row, F64(row) + offset))
 }
 
-// Walks along the line where the level is that of the row's middle, with lower levels on the left
-// hand. A wall has one level all along it, so the line can only end at an opening.
-fn follow_level(stream: Stream, travel: Travel, row: Row) -> Route {
-  level = F64(row) + 0.5
+// Walks along the line of one level, with lower levels on the left hand. A wall has one level all
+// along it, so the line can only end at an opening.
+fn follow_level(stream: Stream, travel: Travel, row: Row, level: F64) -> Route {
   var route = List<Cell>(), walker = Walker { column: travel, row, heading: Heading { x: 1, y: 0 } }
   while walker.column < grid.columns {
     cell = grid.cell_at(walker.column, walker.row)
