@@ -65,3 +65,16 @@ test "the press stands on the table, and its plunger bends the slabs of dough" {
   expect hue_at(tab, 26, 20) == :steel
   expect hue_at(tab, 61, 32) == :spinach and hue_at(tab, 61, 10) != :spinach
 }
+
+test "the ribbon comes out of the nozzle in the colors that were packed, and winds down the table" {
+  set_time_limit(120s)
+  tab = open()
+  redraw(tab)
+  expect hue_at(tab, 162, 80) == :wood
+
+  wait(33s)
+  redraw(tab)
+  expect hue_at(tab, 134, 32) == :saffron
+  expect hue_at(tab, 160, 70) == :spinach
+  expect hue_at(tab, 186, 80) == :wood
+}

@@ -5,6 +5,7 @@ import ./drift { Drift }
 import ./flow { Flow }
 import ./grid
 import ./press { Press, Route }
+import ./ribbon { Departure, Ribbon }
 import ./routes
 
 // The same packing and die always give the same ribbon, at any speed or frame rate, because every
@@ -19,13 +20,20 @@ pub type Batch {
   pub readonly press: Press,
   pub readonly packing: Packing,
   pub readonly drift: Drift,
+  pub readonly ribbon: Ribbon,
   stroke: Stroke?,
   ticks: Int = 0,
 }
 
 pub fn Batch.new(die: Die, packing: Packing) -> Batch {
   packed = Press.new(die)
-  Batch { stroke: plan_stroke(packed, packing), press: packed, packing, drift: Drift.new() }
+  Batch {
+    stroke: plan_stroke(packed, packing),
+    press: packed,
+    packing,
+    drift: Drift.new(),
+    ribbon: Ribbon.new(die),
+  }
 }
 
 fn plan_stroke(press: Press, packing: Packing) -> Stroke? {
@@ -49,7 +57,20 @@ pub fn Batch.tick(edit self) {
   if @ticks < ticks_per_stroke { return }
 
   if not @press.push(stroke.routes) { panic("the press refused a stroke that it had accepted") }
+  @ribbon.add(departures(@press, @drift, stroke.routes))
   @drift.settle(edit @press)
   @ticks = 0
   @stroke = plan_stroke(@press, @packing)
 }
+
+// The pieces that the last stroke pushed out, one from the end of each route.
+fn departures(press: Press, drift: Drift, chains: [Route]) -> List<Departure> {
+  newest = press.ribbon[press.ribbon.size - chains.size..]
+  List.filled_by(chains.size, k => Departure {
+    piece: newest[k],
+    row: grid.row_of(chains[k][chains[k].size - 1]),
+    y: drift.places[newest[k]].y,
+  })
+}
+
+pub fn Batch.feed_ribbon(edit self, strokes: F32) { @ribbon.feed(strokes) }

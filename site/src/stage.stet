@@ -9,9 +9,9 @@ pub const bottom_right = vec2(300, 158)
 // `pixel` is the size of one of the picture's pixels, in cells.
 pub data Stage { camera: Camera2d, pixel: F32 }
 
-// Centers the table in a picture of this many pixels.
-pub fn Stage.fit(pixels: Vec2) -> Stage {
-  wanted = bottom_right - top_left
+// Centers the table in a picture of this many pixels, and backs away if it must to show `reach`.
+pub fn Stage.fit(pixels: Vec2, reach: Vec2 = Vec2.zero()) -> Stage {
+  wanted = bottom_right.max(reach + 3) - top_left
   pixel = max(wanted.x / pixels.x, wanted.y / pixels.y)
   size = pixels * pixel
   Stage { camera: Camera2d { top_left: top_left + (wanted - size) / 2, size }, pixel }
@@ -28,4 +28,9 @@ test "the whole table shows in a window of any shape, and isn't stretched" {
     expect camera.top_left.y + camera.size.y > bottom_right.y - 0.01
     expect (camera.size.x / camera.size.y).is_near(pixels.x / pixels.y, 0.001)
   }
+}
+
+test "the view takes in a ribbon that outgrows the table" {
+  camera = Stage.fit(vec2(1000, 600), reach: vec2(700, 200)).camera
+  expect camera.top_left.x <= top_left.x and camera.top_left.x + camera.size.x > 700
 }

@@ -16,6 +16,7 @@ pub fn World.new() -> World {
 pub fn World.face(self) -> F32 { @batch.face() - (1 - @phase) / F32(ticks_per_stroke) }
 
 pub fn World.step(edit self, seconds: F32) {
+  @batch.feed_ribbon(seconds * strokes_per_second)
   @phase += seconds * strokes_per_second * F32(ticks_per_stroke)
   while @phase > 1 and not @batch.is_finished() and not @batch.is_blocked() {
     @batch.tick()

@@ -1,0 +1,99 @@
+// Lays the pieces that have left the press on the table. Each opening gives a strand, and the
+// strands slide along one track, side by side.
+import shading { Vec2, mix, smoothstep, vec2 }
+import ./die { Die }
+import ./grid { Row }
+import ./press { Piece }
+import ./strand { Spot, Strand }
+import ./track { Track }
+
+const gap_between_strands: F32 = 1.8
+
+// Over the first `lead` of the track, the strands swell and draw together.
+pub type Ribbon {
+  pub readonly strands: List<Strand>,
+  pub readonly width: F32,
+  track: Track,
+  lead: F32,
+}
+
+// A piece as it leaves: the row that it left by, and just how far down it was.
+pub data Departure { piece: Piece, row: Row, y: F32 }
+
+// A cut across a strand. `across` reaches from its center to its right edge.
+pub data Section { center: Vec2, across: Vec2 }
+
+pub fn Ribbon.new(die: Die) -> Ribbon {
+  openings = die.openings()
+  var width: F32 = 0, narrowest = F32(grid.rows)
+  for opening in openings {
+    width += strand.width_from(opening) + gap_between_strands
+    narrowest = min(narrowest, strand.width_from(opening))
+  }
+
+  var strands = List<Strand>(), edge = (gap_between_strands - width) / 2
+  for opening in openings {
+    strands.push(Strand.new(opening, edge + strand.width_from(opening) / 2))
+    edge += strand.width_from(opening) + gap_between_strands
+  }
+
+  (top, bottom) = (F32(openings.first()?.top else 0), F32(openings.last()?.bottom else 0))
+  lead = 9 + (bottom - top - width).abs() * 0.4
+
+  // At the most, all of the dough leaves by the narrowest opening.
+  longest = F32(grid.stroke_count * grid.rows) * strand.spread / narrowest
+  track = Track.new(vec2(F32(grid.columns), (top + bottom) / 2), lead, width, longest)
+  Ribbon { strands, width, track, lead }
+}
+
+// Adds the pieces that left in one stroke.
+pub fn Ribbon.add(edit self, departures: [Departure]) {
+  in_order = departures.sorted_by(departure => departure.y)
+  for edit strand in @strands {
+    own = in_order.filter(departure => strand.opening.has(departure.row))
+    strand.add_slice(own.map(departure => departure.piece))
+  }
+}
+
+pub fn Ribbon.feed(edit self, strokes: F32) {
+  for edit strand in @strands { strand.feed(strokes) }
+}
+
+// A strand's offset from the track, and its width, at this distance from the die.
+fn Ribbon.lane(self, strand: Strand, distance: F32) -> (F32, F32) {
+  (top, bottom) = (F32(strand.opening.top), F32(strand.opening.bottom))
+  settled = smoothstep(0, @lead, distance)
+  (
+    mix((top + bottom) / 2 - @track.at(0).at.y, strand.offset, settled),
+    mix(bottom - top, strand.width(), settled),
+  )
+}
+
+pub fn Ribbon.section(self, strand: Strand, distance: F32) -> Section {
+  (offset, width) = @lane(strand, distance)
+  bearing = @track.at(distance)
+  Section { center: bearing.beside(offset), across: bearing.forward.perpendicular() * (width / 2) }
+}
+
+// Where a spot lies on the table. One that hasn't slid into view yet is at the opening.
+pub fn Ribbon.place(self, strand: Strand, spot: Spot) -> Vec2 {
+  section = @section(strand, max(strand.shown - spot.from_tip, 0))
+  section.center + section.across * (spot.across * 2 - 1)
+}
+
+fn Ribbon.length(self) -> F32 { @strands.map(strand => strand.shown).max() else 0 }
+
+// No part of the ribbon is below this point, or to the right of it.
+pub fn Ribbon.reach(self) -> Vec2 { @track.reach(@length()) + @width / 2 }
+
+// The piece that lies at this place on the table.
+pub fn Ribbon.piece_at(self, place: Vec2) -> Piece? {
+  (distance, offset) = @track.locate(place, @length())
+  for strand in @strands {
+    (middle, width) = @lane(strand, distance)
+    spot = Spot { from_tip: strand.shown - distance, across: (offset - middle) / width + 0.5 }
+    if strand.piece_at(spot) is some(piece) { return piece }
+  }
+
+  none
+}

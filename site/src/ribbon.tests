@@ -1,0 +1,69 @@
+import ./batch { Batch }
+import ./recipes { Recipe }
+
+fn pressed(recipe: Recipe, strokes: Int) -> Batch {
+  setup = recipe.setup()
+  var pressing = Batch.new(setup.die, setup.packing)
+  for _ in 0..strokes * batch.ticks_per_stroke { pressing.tick() }
+  pressing.feed_ribbon(1)
+  pressing
+}
+
+test "the strands hold just the pieces that have left the press" {
+  pressing = pressed(:tagliatelle, 12)
+  strands = pressing.ribbon.strands
+  laid = strands.flat_map(strand => strand.slices.flat_map(slice => slice.pieces))
+  expect laid.sorted() == pressing.press.ribbon.sorted()
+
+  var area: F32 = 0
+  for strand in strands { area += strand.shown * strand.width() }
+  expect strands.size == 3 and area.is_near(12 * 64 * 2, 0.1)
+}
+
+test "touching the middle of any piece finds that piece" {
+  ribbon = pressed(:tagliatelle, 30).ribbon
+  for strand in ribbon.strands {
+    for slice in strand.slices {
+      for index, piece in slice.pieces {
+        expect ribbon.piece_at(ribbon.place(strand, slice.spot(index))) == piece
+      }
+    }
+  }
+}
+
+test "touching the bare table, the press or the space past the tip finds nothing" {
+  ribbon = pressed(:tricolore, 2).ribbon
+  expect ribbon.piece_at(vec2(132, 32)) is not none
+  for place in [vec2(132, 50), vec2(120, 32), vec2(145, 32), vec2(250, 100)] {
+    expect ribbon.piece_at(place) is none
+  }
+
+  expect Ribbon.new(Die.shaped(_ => true)).piece_at(vec2(132, 32)) is none
+}
+
+test "layers keep their order across the ribbon" {
+  pressing = pressed(:tricolore, 60)
+
+  // The outer layers take this long to reach the opening. Even then, the very edges have scraps of
+  // the egg dough that first lined the funnel.
+  for slice in pressing.ribbon.strands[0].slices[30..] {
+    flavors = slice.pieces[2..62].map(piece => pressing.packing.at(piece).flavor)
+    changes = List.filled_by(59, k => flavors[k] != flavors[k + 1]).count(differs => differs)
+    expect changes == 4 and flavors[0] == :spinach and flavors[30] == :tomato
+  }
+}
+
+test "even the widest ribbon is all within its reach" {
+  comb = Die.shaped(at => at.x > 126 and at.y.floor_mod(4) < 2)
+  var pressing = Batch.new(comb, Recipe.tricolore.setup().packing)
+  while not pressing.is_finished() { pressing.tick() }
+  pressing.feed_ribbon(1)
+
+  (ribbon, reach) = (pressing.ribbon, pressing.ribbon.reach())
+  expect ribbon.strands.size == 16
+  for strand in ribbon.strands {
+    for slice in strand.slices {
+      expect ribbon.place(strand, slice.spot(0)).max(reach) == reach
+    }
+  }
+}

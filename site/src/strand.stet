@@ -1,0 +1,66 @@
+// The part of the ribbon that comes from one opening.
+import ./die { Opening }
+import ./press { Piece }
+
+// The die is also shallower than the barrel, so a piece covers this many cells on the table.
+pub const spread: F32 = 2
+
+// The pieces that left in one stroke, side by side from the opening's top edge to its bottom one.
+// `from` and `to` are measured from the strand's tip.
+pub data Slice { pieces: List<Piece>, from: F32, to: F32 }
+
+// A place on a strand. `from_tip` is a distance, and `across` runs from 0 to 1.
+pub data Spot { from_tip: F32, across: F32 }
+
+// The strand lies `offset` to the right of the track. `shown` is how much of it has slid into view,
+// which trails its length by about a slice.
+pub type Strand {
+  pub readonly opening: Opening,
+  pub readonly offset: F32,
+  pub readonly slices: List<Slice> = [],
+  pub readonly shown: F32 = 0,
+}
+
+pub fn Strand.new(opening: Opening, offset: F32) -> Strand { Strand { opening, offset } }
+
+// Dough swells as it comes out of an opening.
+pub fn width_from(opening: Opening) -> F32 { F32(opening.bottom - opening.top) * 1.08 + 3 }
+
+pub fn Strand.width(self) -> F32 { width_from(@opening) }
+
+pub fn Strand.length(self) -> F32 { @slices.last()?.to else 0 }
+
+pub fn Strand.add_slice(edit self, take pieces: List<Piece>) {
+  if pieces.is_empty() { return }
+  (from, added) = (@length(), F32(pieces.size) * spread / @width())
+  @slices.push(Slice { pieces, from, to: from + added })
+}
+
+// Slides the strand out by as much as this many strokes produce.
+pub fn Strand.feed(edit self, strokes: F32) {
+  newest = @slices.last() else return
+  @shown = min(@shown + max(newest.to - newest.from, newest.to - @shown) * strokes, newest.to)
+}
+
+// How many slices lie between the tip and here, including part of one.
+pub fn Strand.slices_before(self, from_tip: F32) -> F32 {
+  index = @slices.partition_point(slice => slice.to <= from_tip)
+  slice = @slices.get(index) else return F32(index)
+  F32(index) + (from_tip - slice.from) / (slice.to - slice.from)
+}
+
+pub fn Strand.piece_at(self, spot: Spot) -> Piece? {
+  if not (0 <= spot.from_tip <= @shown) { return none }
+  pieces = (try @slices.first_where(slice => spot.from_tip <= slice.to)).pieces
+  pieces[try (spot.across * F32(pieces.size)).floor().to_int(0, pieces.size - 1)]
+}
+
+// The middle of the slice's piece with this index.
+pub fn Slice.spot(self, index: Int) -> Spot {
+  Spot { from_tip: (@from + @to) / 2, across: (F32(index) + 0.5) / F32(@pieces.size) }
+}
+
+pub fn Strand.spot_of(self, piece: Piece) -> Spot? {
+  slice = try @slices.first_where(candidate => candidate.pieces.has(piece))
+  slice.spot(try slice.pieces.find(piece))
+}
