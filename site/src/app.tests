@@ -38,7 +38,7 @@ table Hue | r: Int | g: Int | b: Int {
   ink     | 43     | 42     | 56
   wood    | 98     | 66     | 40
   bronze  | 195    | 145    | 78
-  steel   | 169    | 176    | 180
+  steel   | 200    | 208    | 212
   enamel  | 40     | 88     | 94
 }
 
@@ -51,30 +51,70 @@ fn hue_at(tab: BrowserTab, x: F32, y: F32) -> Hue {
   nearest else panic("there are hues")
 }
 
-test "the press stands on the table, and its plunger bends the slabs of dough" {
+// Starts a recipe, and stops the plunger before it has moved.
+fn pack(tab: BrowserTab, recipe: Str) {
+  tab.type("Recipe", recipe)
+  tab.click("Repack")
+  wait(2s)
+}
+
+fn press_to_the_end(tab: BrowserTab) {
+  tab.click("Hurry")
+  tab.click("Push")
+  wait(15s)
+  tab.click("Hurry")
+}
+
+fn status(tab: BrowserTab) -> Text { tab.texts(css("[role=status]")).join("") }
+
+test "the first screen has the press at work on the table, with a ribbon already coming out" {
   set_time_limit(120s)
   tab = open()
   redraw(tab)
   expect hue_at(tab, 250, 0) == :wood
   expect hue_at(tab, 45, -3) == :enamel
   expect hue_at(tab, 120, 8) == :bronze
-  expect hue_at(tab, 23, 32) == :spinach and hue_at(tab, 23, 8) == :spinach
-
-  wait(13s)
-  redraw(tab)
-  expect hue_at(tab, 26, 20) == :steel
-  expect hue_at(tab, 61, 32) == :spinach and hue_at(tab, 61, 10) != :spinach
+  expect hue_at(tab, 31, 20) == :steel
+  expect hue_at(tab, 47, 32) == :tomato and hue_at(tab, 69, 32) == :spinach
+  expect hue_at(tab, 160, 73) == :tomato and hue_at(tab, 186, 80) == :wood
+  expect status(tab).starts_with("Flat slabs go in.")
 }
 
-test "the ribbon comes out of the nozzle in the colors that were packed, and winds down the table" {
+test "a recipe is packed, pressed to the end, and accounted for" {
   set_time_limit(120s)
   tab = open()
+  pack(tab, "Tricolore")
   redraw(tab)
-  expect hue_at(tab, 162, 80) == :wood
+  expect hue_at(tab, 20, 6) == :spinach and hue_at(tab, 20, 32) == :tomato
+  expect hue_at(tab, 134, 32) == :wood and hue_at(tab, 160, 73) == :wood
+  expect tab.texts(css(".accounts b")) == ["0", "0"]
 
-  wait(33s)
+  // The tomato layer is 12 cells deep and 128 long.
+  expect tab.texts(css(".flavor-tomato small")) == ["1536 in, 0 out"]
+
+  press_to_the_end(tab)
   redraw(tab)
-  expect hue_at(tab, 134, 32) == :saffron
-  expect hue_at(tab, 160, 70) == :spinach
-  expect hue_at(tab, 186, 80) == :wood
+  expect hue_at(tab, 84, 20) == :steel
+  expect hue_at(tab, 200, 61.3) == :tomato and hue_at(tab, 193.7, 62.5) == :egg
+  expect hue_at(tab, 189.2, 63.4) == :spinach
+  expect tab.texts(css(".accounts b")) == ["5,632", "5,632"]
+  tomato =
+    tab.texts(css(".flavor-tomato small"))[0].split(' ').list().filter_map(word => word.to_int())
+  expect tomato.sum() == 1536 and tomato[1] > 1400
+  expect tab.is_visible("Push again")
+}
+
+test "without a GPU the page says so" {
+  tab = test_tabs.open_tab("/")
+  expect tab.is_visible("This page needs WebGPU.")
+}
+
+test "the batch carries on after the browser takes its GPU away" {
+  set_time_limit(120s)
+  tab = open()
+  pack(tab, "Tricolore")
+  tab.lose_gpu()
+  wait(10s)
+  redraw(tab)
+  expect hue_at(tab, 20, 6) == :spinach
 }

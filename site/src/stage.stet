@@ -4,7 +4,7 @@ import shading { Camera2d, Vec2, vec2 }
 
 // Everything but a very long ribbon fits between these corners.
 pub const top_left = vec2(-30, -30)
-pub const bottom_right = vec2(300, 158)
+pub const bottom_right = vec2(312, 158)
 
 // `pixel` is the size of one of the picture's pixels, in cells.
 pub data Stage { camera: Camera2d, pixel: F32 }

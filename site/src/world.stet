@@ -1,27 +1,107 @@
 // Everything on the table, and how it moves with time. It holds nothing that's on the GPU.
+import shading { Vec2 }
 import ./batch { Batch, ticks_per_stroke }
-import ./recipes { Recipe }
+import ./recipes { Recipe, Setup }
 
 const strokes_per_second: F32 = 2.2
+const hurry: F32 = 3
 
-// What's drawn trails the batch by up to one tick. `phase` is how much of that tick has been shown.
-pub type World { pub readonly batch: Batch, pub readonly phase: F32 = 1 }
+// The first batch is already this far along, so that there's a ribbon to see at once.
+const head_start_strokes = 34
 
-pub fn World.new() -> World {
-  setup = Recipe.chevrons.setup()
-  World { batch: Batch.new(setup.die, setup.packing) }
+// If nobody has touched anything, a finished ribbon is shown for this long before the next recipe.
+const tour_pause_seconds: F32 = 7
+
+pub type Order = cook(Recipe) | push(Bool) | repack | hurry(Bool)
+
+// A batch that has been replaced, whose ribbon is sliding off the table.
+pub data Leftover { batch: Batch, seconds: F32 = 0 }
+
+// What's drawn trails the batch by up to one tick, and `phase` is how much of that tick has been
+// shown. `face` and `reach` are as they're drawn: they ease back when a batch is replaced.
+pub type World {
+  pub readonly recipe: Recipe,
+  pub readonly batch: Batch,
+  pub readonly leftover: Leftover? = none,
+  pub readonly phase: F32 = 1,
+  pub readonly face: F32 = 0,
+  pub readonly reach: Vec2 = Vec2.zero(),
+  pub readonly is_pushing: Bool = true,
+  is_hurrying: Bool = false,
+  is_touring: Bool = true,
+  seconds_finished: F32 = 0,
 }
 
-// Where the plunger's face is drawn.
-pub fn World.face(self) -> F32 { @batch.face() - (1 - @phase) / F32(ticks_per_stroke) }
+pub fn World.new() -> World {
+  recipe = Recipe.chevrons
+  setup = recipe.setup()
+  var world = World { recipe, batch: Batch.new(setup.die, setup.packing) }
+  world.step(F32(head_start_strokes) / strokes_per_second)
+  world
+}
+
+pub fn World.obey(edit self, order: Order) {
+  @is_touring = false
+  match order {
+    :cook(recipe) => @cook(recipe)
+    :push(is_pushing) => {
+      if is_pushing and @batch.is_finished() { @start(@setup()) }
+      @is_pushing = is_pushing
+    }
+    :repack => {
+      @start(@setup())
+      @is_pushing = false
+    }
+    :hurry(is_hurrying) => @is_hurrying = is_hurrying
+  }
+}
+
+fn World.setup(self) -> Setup { Setup { packing: @batch.packing, die: @batch.press.die } }
+
+fn World.cook(edit self, recipe: Recipe) {
+  @start(recipe.setup())
+  (@recipe, @is_pushing) = (recipe, true)
+}
+
+// Clears the table, and packs the press afresh.
+fn World.start(edit self, setup: Setup) {
+  replaced = replace(edit @batch, Batch.new(setup.die, setup.packing))
+  if replaced.press.travel > 0 { @leftover = Leftover { batch: replaced } }
+  (@phase, @seconds_finished) = (1, 0)
+}
+
+// ## Time
 
 pub fn World.step(edit self, seconds: F32) {
-  @batch.feed_ribbon(seconds * strokes_per_second)
-  @phase += seconds * strokes_per_second * F32(ticks_per_stroke)
+  is_drawing_back = @face > @batch.face() + 0.01
+  if (@is_pushing or @batch.is_finished()) and not is_drawing_back {
+    @press_on(seconds * strokes_per_second * (if @is_hurrying { hurry } else { 1 }))
+  }
+
+  true_face = @batch.face() - (1 - @phase) / F32(ticks_per_stroke)
+  @face = max(true_face, @face - seconds * (30 + max(@face - true_face, 0) * 4))
+  @reach = @batch.ribbon.reach().max(@reach.mix(Vec2.zero(), min(seconds, 1)))
+
+  if edit @leftover is some(leftover) { leftover.seconds += seconds }
+  if (@leftover?.seconds else 0) > 1.5 { @leftover = none }
+  if @batch.is_finished() { @rest(seconds) }
+}
+
+fn World.press_on(edit self, strokes: F32) {
+  @phase += strokes * F32(ticks_per_stroke)
   while @phase > 1 and not @batch.is_finished() and not @batch.is_blocked() {
     @batch.tick()
     @phase -= 1
   }
 
   @phase = min(@phase, 1)
+  @batch.feed_ribbon(strokes)
+}
+
+fn World.rest(edit self, seconds: F32) {
+  @is_pushing = false
+  @seconds_finished += seconds
+  if @is_touring and @seconds_finished > tour_pause_seconds {
+    @cook(Recipe.all[(Int(@recipe) + 1) % Recipe.all.size])
+  }
 }

@@ -11,18 +11,32 @@ import ./table
 
 pub fn draw(world: World, canvas: HTMLCanvasElement) {
   var frame = Frame.new(canvas)
-  view = Stage.fit(vec2(F32(frame.width), F32(frame.height)), reach: world.batch.ribbon.reach())
+  view = Stage.fit(vec2(F32(frame.width), F32(frame.height)), reach: world.reach)
   pieces = filling.blobs(world.batch, world.phase)
   dough = filling.knead(edit frame, pieces)
   ribbon = Noodle.of(edit frame, world.batch.ribbon, world.batch.packing)
+  leftover = world.leftover.map(
+    old_one => Noodle.of(edit frame, old_one.batch.ribbon, old_one.batch.packing)
+  )
   cast = machine.cast_die(edit frame, world.batch.press.die)
 
   frame.render_to_screen(shading.black, (edit pass) => {
     pass.camera = view.camera
     table.draw(edit pass)
-    machine.draw_base(edit pass, view, world.face())
+    machine.draw_base(edit pass, view, world.face)
+    if leftover is some(noodle) {
+      noodle.draw(edit pass, sliding(view, world.leftover?.seconds else 0))
+    }
+
     ribbon.draw(edit pass, view)
-    filling.draw(edit pass, dough, pieces, world.face())
-    machine.draw_parts(edit pass, view, cast, world.face())
+    filling.draw(edit pass, dough, pieces, world.face)
+    machine.draw_parts(edit pass, view, cast, world.face)
   })
+}
+
+// A view in which things seem to have been sliding off to the right for this long.
+fn sliding(view: Stage, seconds: F32) -> Stage {
+  var shifted = view
+  shifted.camera.top_left.x -= seconds * seconds * view.camera.size.x
+  shifted
 }

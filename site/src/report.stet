@@ -1,0 +1,40 @@
+// What the page says about the world, in words and figures.
+import ./account { Account }
+import ./dough { Flavor }
+import ./grid
+import ./recipes { Recipe }
+import ./world { World }
+
+pub type Progress = packed | pressing | paused | blocked | finished
+
+pub data Report {
+  recipe: Recipe = :chevrons,
+  progress: Progress = :packed,
+  is_pushing: Bool = false,
+}
+
+pub fn Report.of(world: World) -> Report {
+  Report { recipe: world.recipe, progress: progress_of(world), is_pushing: world.is_pushing }
+}
+
+fn progress_of(world: World) -> Progress {
+  if world.batch.is_blocked() { return :blocked }
+  if world.batch.is_finished() { return :finished }
+  if world.is_pushing { return :pressing }
+  if world.batch.face() == 0 { :packed } else { :paused }
+}
+
+pub data Line { key flavor: Flavor, account: Account }
+
+// `lines` has each flavor that was packed.
+pub data Ledger { displaced: Int = 0, extruded: Int = 0, lines: List<Line> = [] }
+
+pub fn Ledger.of(world: World) -> Ledger {
+  (press, packing) = (world.batch.press, world.batch.packing)
+  lines = Flavor.all.map(flavor => Line { flavor, account: account.of(flavor, press, packing) })
+  Ledger {
+    displaced: press.travel * grid.rows,
+    extruded: press.ribbon.size,
+    lines: lines.filter(line => line.account.packed > 0),
+  }
+}

@@ -1,0 +1,60 @@
+// Runs the world. It's large and changes on every frame, so it's kept out of the page's vars: views
+// send it orders, and read its reports.
+import browser
+import gpu
+import graphics
+import ./draw/scene
+import ./report { Ledger, Report }
+import ./world { Order, World }
+
+// A hidden tab gets no frames, so the world never moves on by more than this many seconds at once.
+const longest_frame = 0.25
+
+pub var has_gpu: Bool? = none
+pub var latest = Report {}
+pub var ledger = Ledger {}
+
+var orders: List<Order> = []
+
+pub fn send(order: Order) { @orders.push(order) }
+
+// A browser may take its GPU away, as after a long sleep, and then have none for a while.
+task find_gpu {
+  loop {
+    @has_gpu = await gpu.start()
+    if @has_gpu == true {
+      await gpu.lost()
+      @has_gpu = none
+    }
+
+    await sleep(2s)
+  }
+}
+
+// Steps the world and draws it on every frame, for as long as the caller waits.
+pub fn play(canvas: HTMLCanvasElement) {
+  var world = World.new()
+  var last_frame = await Window.next_frame()
+  loop {
+    now = await Window.next_frame()
+    seconds = min((now - last_frame) / 1000.0, longest_frame)
+    last_frame = now
+    if @has_gpu != true { continue }
+
+    graphics.resize_to_display(canvas)
+    advance(edit world, F32(seconds))
+    scene.draw(world, canvas)
+  }
+}
+
+fn advance(edit world: World, seconds: F32) {
+  given = replace(edit @orders, [])
+  for order in given { world.obey(order) }
+  world.step(seconds)
+  @latest = Report.of(world)
+
+  // Counting every piece is too slow to do when nothing has changed.
+  if not given.is_empty() or world.batch.press.ribbon.size != @ledger.extruded {
+    @ledger = Ledger.of(world)
+  }
+}

@@ -1,0 +1,46 @@
+fn run(edit world: World, seconds: Int) {
+  for _ in 0..seconds * 10 { world.step(0.1) }
+}
+
+test "the plunger moves only while it's pushed, and faster in a hurry" {
+  var world = World.new()
+  world.obey(:repack)
+  run(edit world, 3)
+  expect world.face == 0 and world.batch.press.ribbon.is_empty() and world.leftover is none
+
+  world.obey(:push(true))
+  run(edit world, 2)
+  expect world.face.is_near(4.4, 0.01)
+  world.obey(:hurry(true))
+  run(edit world, 1)
+  expect world.face.is_near(11, 0.01)
+  world.obey(:push(false))
+  run(edit world, 1)
+  expect world.face.is_near(11, 0.01)
+}
+
+test "the ribbon is the same at any frame rate" {
+  var smooth = World.new(), jerky = World.new()
+  for _ in 0..240 { smooth.step(1.0 / 60.0) }
+  for _ in 0..16 { jerky.step(0.25) }
+  expect smooth.batch.press == jerky.batch.press
+}
+
+test "left alone, it goes on to the next recipe" {
+  set_time_limit(120s)
+  var world = World.new()
+  run(edit world, 35)
+  expect world.recipe == :feathers and world.is_pushing and 0 < world.face < 10
+}
+
+test "once someone has taken over, a finished ribbon stays until she pushes again" {
+  set_time_limit(120s)
+  var world = World.new()
+  world.obey(:hurry(true))
+  run(edit world, 20)
+  expect world.recipe == :chevrons and world.batch.is_finished() and not world.is_pushing
+  expect world.batch.ribbon.strands.all(strand => strand.shown == strand.length())
+
+  world.obey(:push(true))
+  expect world.batch.press.travel == 0 and world.is_pushing
+}
