@@ -1,10 +1,11 @@
 // One pressing, from a freshly packed barrel to the end of the plunger's travel.
+import shading { saturate }
 import ./die { Die }
 import ./dough { Packing }
 import ./drift { Drift }
 import ./flow { Flow }
 import ./grid
-import ./press { Press, Route }
+import ./press { Piece, Press, Route }
 import ./ribbon { Departure, Ribbon }
 import ./routes
 
@@ -15,14 +16,14 @@ pub const ticks_per_stroke = 6
 // A stroke is planned in full before the plunger starts it, so it never has to stop halfway.
 data Stroke { flow: Flow, routes: List<Route> }
 
-// `stroke` is the one that's under way, and `ticks` is how much of it is done.
+// `stroke` is the one that's under way, or else the next one.
 pub type Batch {
   pub readonly press: Press,
   pub readonly packing: Packing,
   pub readonly drift: Drift,
   pub readonly ribbon: Ribbon,
   stroke: Stroke?,
-  ticks: Int = 0,
+  ticks_left: Int = 0,
 }
 
 pub fn Batch.new(die: Die, packing: Packing) -> Batch {
@@ -42,35 +43,50 @@ fn plan_stroke(press: Press, packing: Packing) -> Stroke? {
   if press.can_push(chains) { Stroke { flow: found, routes: chains } } else { none }
 }
 
-pub fn Batch.is_finished(self) -> Bool { @press.travel == grid.stroke_count }
+pub fn Batch.is_finished(self) -> Bool { @stroke is none and @press.travel == grid.stroke_count }
 
-pub fn Batch.is_blocked(self) -> Bool { @stroke is none and not @is_finished() }
+pub fn Batch.is_blocked(self) -> Bool { @stroke is none and @press.travel < grid.stroke_count }
 
 // How far in the plunger's face is, in cells.
-pub fn Batch.face(self) -> F32 { F32(@press.travel) + F32(@ticks) / F32(ticks_per_stroke) }
-
-// Moves the plunger a little, unless it's blocked or finished.
-pub fn Batch.tick(edit self) {
-  stroke = @stroke else return
-  @ticks += 1
-  @drift.advance(@press, stroke.flow.stream, 1 / F32(ticks_per_stroke), @face())
-  if @ticks < ticks_per_stroke { return }
-
-  if not @press.push(stroke.routes) { panic("the press refused a stroke that it had accepted") }
-  @ribbon.add(departures(@press, @drift, stroke.routes))
-  @drift.settle(edit @press)
-  @ticks = 0
-  @stroke = plan_stroke(@press, @packing)
+pub fn Batch.face(self) -> F32 {
+  F32(@press.travel) - F32(@ticks_left) / F32(ticks_per_stroke)
 }
 
-// The pieces that the last stroke pushed out, one from the end of each route.
-fn departures(press: Press, drift: Drift, chains: [Route]) -> List<Departure> {
-  newest = press.ribbon[press.ribbon.size - chains.size..]
-  List.filled_by(chains.size, k => Departure {
-    piece: newest[k],
-    row: grid.row_of(chains[k][chains[k].size - 1]),
-    y: drift.places[newest[k]].y,
+// Moves the plunger a little, unless it's blocked or finished. The press makes each stroke all at
+// once, at its first tick, and the pieces then drift to catch up with it.
+pub fn Batch.tick(edit self) {
+  stroke = @stroke else return
+  if @ticks_left == 0 {
+    if not @press.push(stroke.routes) { panic("the press refused a stroke that it had accepted") }
+    @ribbon.add(departures(@press, @drift, stroke))
+    @ticks_left = ticks_per_stroke
+  }
+
+  @ticks_left -= 1
+  @drift.advance(@moving(), stroke.flow.stream, 1 / F32(ticks_per_stroke), @face())
+  if @ticks_left == 0 {
+    @drift.settle(edit @press)
+    @stroke = plan_stroke(@press, @packing)
+  }
+}
+
+fn newest(press: Press) -> [Piece] { press.ribbon[max(press.ribbon.size - grid.rows, 0)..] }
+
+// The pieces that are in the press, or on their way out of it.
+pub fn Batch.moving(self) -> List<Piece> {
+  @press.cells.filter_map(piece => piece) + newest(@press)
+}
+
+// One piece leaves by the end of each route.
+fn departures(press: Press, drift: Drift, stroke: Stroke) -> List<Departure> {
+  List.filled_by(grid.rows, k => {
+    (piece, route) = (newest(press)[k], stroke.routes[k])
+    level = stroke.flow.stream.level_at(drift.places[piece])
+    Departure { piece, row: grid.row_of(route[route.size - 1]), level }
   })
 }
 
-pub fn Batch.feed_ribbon(edit self, strokes: F32) { @ribbon.feed(strokes) }
+// Slides the ribbon out to match a plunger that's drawn at `face`.
+pub fn Batch.show_ribbon(edit self, face: F32) {
+  @ribbon.show(saturate(face + 1 - F32(@press.travel)))
+}

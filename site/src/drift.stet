@@ -24,9 +24,8 @@ pub fn Drift.new() -> Drift {
 }
 
 // Carries the pieces along for part of a stroke, by the end of which the plunger is at `face`.
-pub fn Drift.advance(edit self, press: Press, stream: Stream, strokes: F32, face: F32) {
-  for content in press.cells {
-    piece = content else continue
+pub fn Drift.advance(edit self, pieces: [Piece], stream: Stream, strokes: F32, face: F32) {
+  for piece in pieces {
     @before[piece] = @places[piece]
     moved = carry(@places[piece], stream, strokes)
     @places[piece] = vec2(max(moved.x, face), moved.y)

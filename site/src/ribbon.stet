@@ -17,8 +17,8 @@ pub type Ribbon {
   lead: F32,
 }
 
-// A piece as it leaves: the row that it left by, and just how far down it was.
-pub data Departure { piece: Piece, row: Row, y: F32 }
+// A piece as it leaves: the row that it left by, and the level of the flow that carried it.
+pub data Departure { piece: Piece, row: Row, level: F64 }
 
 // A cut across a strand. `across` reaches from its center to its right edge.
 pub data Section { center: Vec2, across: Vec2 }
@@ -48,15 +48,16 @@ pub fn Ribbon.new(die: Die) -> Ribbon {
 
 // Adds the pieces that left in one stroke.
 pub fn Ribbon.add(edit self, departures: [Departure]) {
-  in_order = departures.sorted_by(departure => departure.y)
+  in_order = departures.sorted_by(departure => departure.level)
   for edit strand in @strands {
     own = in_order.filter(departure => strand.opening.has(departure.row))
     strand.add_slice(own.map(departure => departure.piece))
   }
 }
 
-pub fn Ribbon.feed(edit self, strokes: F32) {
-  for edit strand in @strands { strand.feed(strokes) }
+// Shows this part of what the last stroke added.
+pub fn Ribbon.show(edit self, part: F32) {
+  for edit strand in @strands { strand.show(part) }
 }
 
 // A strand's offset from the track, and its width, at this distance from the die.

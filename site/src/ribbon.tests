@@ -5,7 +5,7 @@ fn pressed(recipe: Recipe, strokes: Int) -> Batch {
   setup = recipe.setup()
   var pressing = Batch.new(setup.die, setup.packing)
   for _ in 0..strokes * batch.ticks_per_stroke { pressing.tick() }
-  pressing.feed_ribbon(1)
+  pressing.show_ribbon(pressing.face())
   pressing
 }
 
@@ -57,7 +57,7 @@ test "even the widest ribbon is all within its reach" {
   comb = Die.shaped(at => at.x > 126 and at.y.floor_mod(4) < 2)
   var pressing = Batch.new(comb, Recipe.tricolore.setup().packing)
   while not pressing.is_finished() { pressing.tick() }
-  pressing.feed_ribbon(1)
+  pressing.show_ribbon(pressing.face())
 
   (ribbon, reach) = (pressing.ribbon, pressing.ribbon.reach())
   expect ribbon.strands.size == 16

@@ -12,13 +12,13 @@ pub data Slice { pieces: List<Piece>, from: F32, to: F32 }
 // A place on a strand. `from_tip` is a distance, and `across` runs from 0 to 1.
 pub data Spot { from_tip: F32, across: F32 }
 
-// The strand lies `offset` to the right of the track. `shown` is how much of it has slid into view,
-// which trails its length by about a slice.
+// The strand lies `offset` to the right of the track. `shown` is how much of it has slid into view.
 pub type Strand {
   pub readonly opening: Opening,
   pub readonly offset: F32,
   pub readonly slices: List<Slice> = [],
   pub readonly shown: F32 = 0,
+  last_growth: F32 = 0,
 }
 
 pub fn Strand.new(opening: Opening, offset: F32) -> Strand { Strand { opening, offset } }
@@ -31,16 +31,12 @@ pub fn Strand.width(self) -> F32 { width_from(@opening) }
 pub fn Strand.length(self) -> F32 { @slices.last()?.to else 0 }
 
 pub fn Strand.add_slice(edit self, take pieces: List<Piece>) {
+  @last_growth = F32(pieces.size) * spread / @width()
   if pieces.is_empty() { return }
-  (from, added) = (@length(), F32(pieces.size) * spread / @width())
-  @slices.push(Slice { pieces, from, to: from + added })
+  @slices.push(Slice { pieces, from: @length(), to: @length() + @last_growth })
 }
 
-// Slides the strand out by as much as this many strokes produce.
-pub fn Strand.feed(edit self, strokes: F32) {
-  newest = @slices.last() else return
-  @shown = min(@shown + max(newest.to - newest.from, newest.to - @shown) * strokes, newest.to)
-}
+pub fn Strand.show(edit self, part: F32) { @shown = @length() - @last_growth * (1 - part) }
 
 // How many slices lie between the tip and here, including part of one.
 pub fn Strand.slices_before(self, from_tip: F32) -> F32 {

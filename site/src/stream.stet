@@ -36,8 +36,20 @@ pub fn Stream.level_at_corner(self, column: Int, row: Int) -> F64 {
   ((@level(left, top) + @level(left, bottom)) + (@level(right, top) + @level(right, bottom))) / 4.0
 }
 
-// In cells for each stroke. The levels are blended by a quadratic spline, so that paths have no
-// kinks.
+// Between nodes, the levels are blended by a quadratic spline, so that paths have no kinks.
+pub fn Stream.level_at(self, at: Vec2) -> F64 {
+  (across, down) = (Spline.around(at.x), Spline.around(at.y))
+  var level = 0.0
+  for i in 0..3 {
+    for j in 0..3 {
+      level += @level(across.first + i, down.first + j) * across.weight(i) * down.weight(j)
+    }
+  }
+
+  level
+}
+
+// The slope of that spline, turned a quarter turn. It's in cells for each stroke.
 pub fn Stream.velocity(self, at: Vec2) -> Vec2 {
   (across, down) = (Spline.around(at.x), Spline.around(at.y))
   var rightward = 0.0, downward = 0.0
@@ -79,3 +91,4 @@ fn Spline.slope(self, node: Int) -> F64 {
 
 expect (Stream.rigid().velocity(vec2(20.3, 31.7)) - vec2(1, 0)).length() < 0.0001
 expect Stream.rigid().level_at_corner(7, 13) == 13.0
+expect Stream.rigid().level_at(vec2(7, 13.25)).is_near(13.25, 0.0001)

@@ -80,6 +80,7 @@ pub fn World.step(edit self, seconds: F32) {
 
   true_face = @batch.face() - (1 - @phase) / F32(ticks_per_stroke)
   @face = max(true_face, @face - seconds * (30 + max(@face - true_face, 0) * 4))
+  @batch.show_ribbon(true_face)
   @reach = @batch.ribbon.reach().max(@reach.mix(Vec2.zero(), min(seconds, 1)))
 
   if edit @leftover is some(leftover) { leftover.seconds += seconds }
@@ -95,7 +96,6 @@ fn World.press_on(edit self, strokes: F32) {
   }
 
   @phase = min(@phase, 1)
-  @batch.feed_ribbon(strokes)
 }
 
 fn World.rest(edit self, seconds: F32) {

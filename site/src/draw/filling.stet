@@ -14,8 +14,7 @@ const semolina = srgb(0xfff3d0)
 
 // `phase` runs from 0 to 1 between the batch's last tick but one and its last.
 pub fn blobs(batch: Batch, phase: F32) -> List<Blob> {
-  batch.press.cells.filter_map(content => {
-    piece = try content
+  batch.moving().map(piece => {
     (from, to) = (batch.drift.before[piece], batch.drift.places[piece])
     Blob.of(
       piece,

@@ -8,7 +8,7 @@ import ../stage { Stage }
 import ./paint { box, layer, lit, over }
 
 const steel = srgb(0xa9b0b4)
-const bronze = srgb(0xc8924a)
+const bronze = srgb(0xb07a3c)
 const enamel = srgb(0x23565c)
 const lining = srgb(0x33383b)
 
@@ -122,7 +122,7 @@ fn die_metal(at: Vec2, stage: Stage, cast: Texture) -> Rgba {
 
 // Fine scratches, and a broad sheen that crosses them.
 fn brushed(color: Rgb, at: Vec2) -> Rgb {
-  color * (0.74 + noise(at * vec2(0.12, 3.2)) * 0.16 + sin(at.x * 0.07 + at.y * 0.085) * 0.2)
+  color * (0.74 + noise(at * vec2(0.12, 3.2)) * 0.16 + sin(at.x * 0.11 + at.y * 0.085 + 1) * 0.24)
 }
 
 // The lean of a cylinder that lies along the press, at this distance from its axis.
