@@ -6,9 +6,10 @@
 html, body { height: 100%; overflow: hidden; }
 
 main { position: fixed; inset: 0; display: grid; grid-template: minmax(0, 1fr) auto / minmax(0, 1fr); }
-.table { position: relative; overflow: hidden; background: #62422a; }
+.table { position: relative; container-type: size; overflow: hidden; background: #62422a; }
 canvas { position: absolute; inset: 0; width: 100%; height: 100%; touch-action: none; }
 .table .alert { position: absolute; top: 45%; left: 50%; translate: -50% 0; }
+.caption { position: absolute; translate: -50% -50%; font-family: var(--font-heading); font-style: italic; color: #4d453d; white-space: nowrap; pointer-events: none; }
 
 main > header { position: absolute; top: 0.9rem; left: 1.25rem; pointer-events: none; }
 h1 { font-size: clamp(1.1rem, 2.1vw, 2rem); font-style: italic; font-weight: 400; color: var(--cream); text-shadow: 0 2px 8px #0009; }

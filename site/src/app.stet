@@ -1,7 +1,7 @@
 // The page: the table, with the controls below it.
 import browser
 import ./controls { Controls }
-import ./readouts { Accounts, Status }
+import ./readouts { Accounts, Caption, Status }
 import ./session
 
 var screen: HTMLCanvasElement? = none
@@ -20,6 +20,7 @@ view Page() {
         aria-label="A pasta press in section, and the ribbon that it lays on the table."
         on.mount={@screen = element}
       ></canvas>
+      if session.has_gpu == true { <Caption/> }
       if session.has_gpu == false { <p class="alert">"This page needs WebGPU."</p> }
     </div>
     <header><h1>"Through the Pasta Die"</h1></header>

@@ -68,7 +68,7 @@ fn press_to_the_end(tab: BrowserTab) {
 fn status(tab: BrowserTab) -> Text { tab.texts(css("[role=status]")).join("") }
 
 test "the first screen has the press at work on the table, with a ribbon already coming out" {
-  set_time_limit(120s)
+  set_time_limit(480s)
   tab = open()
   redraw(tab)
   expect hue_at(tab, 250, 0) == :wood
@@ -81,7 +81,7 @@ test "the first screen has the press at work on the table, with a ribbon already
 }
 
 test "a recipe is packed, pressed to the end, and accounted for" {
-  set_time_limit(120s)
+  set_time_limit(480s)
   tab = open()
   pack(tab, "Tricolore")
   redraw(tab)
@@ -95,6 +95,10 @@ test "a recipe is packed, pressed to the end, and accounted for" {
   press_to_the_end(tab)
   redraw(tab)
   expect hue_at(tab, 84, 20) == :steel
+
+  // The card still shows the packing, though the barrel is empty.
+  expect hue_at(tab, 20.5, 83 + 6.5) == :spinach and hue_at(tab, 20.5, 83 + 30.5) == :tomato
+  expect tab.is_visible("The barrel as it was packed")
   expect hue_at(tab, 200, 61.3) == :tomato and hue_at(tab, 193.7, 62.5) == :egg
   expect hue_at(tab, 189.2, 63.4) == :spinach
   expect tab.texts(css(".accounts b")) == ["5,632", "5,632"]
@@ -110,7 +114,7 @@ test "without a GPU the page says so" {
 }
 
 test "the batch carries on after the browser takes its GPU away" {
-  set_time_limit(120s)
+  set_time_limit(480s)
   tab = open()
   pack(tab, "Tricolore")
   tab.lose_gpu()

@@ -5,6 +5,7 @@ import shading { Vec2, vec2 }
 pub const columns = 128
 pub const rows = 64
 pub const cell_count = columns * rows
+pub const size = vec2(F32(columns), F32(rows))
 
 // The plunger sweeps this many columns, one at each stroke, and stops short of the die.
 pub const stroke_count = 88

@@ -1,5 +1,8 @@
-// The words and figures under the table.
+// The words and figures on the table and under it.
+import shading { vec2 }
+import ./grid
 import ./session
+import ./stage
 
 pub view Status() {
   <p role="status" class.danger={session.latest.progress == :blocked}>
@@ -30,4 +33,18 @@ pub view Accounts() {
       }
     </ul>
   </section>
+}
+
+// The title at the foot of the card.
+pub view Caption() {
+  at = session.view.to_window(stage.plan_corner + vec2(grid.size.x / 2, grid.size.y + 4.3)) * 100
+
+  <p
+    class="caption"
+    style.left="{at.x}%"
+    style.top="{at.y}%"
+    style.font-size="{440 / session.view.camera.size.y}cqh"
+  >
+    "The barrel as it was packed"
+  </p>
 }

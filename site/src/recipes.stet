@@ -59,9 +59,9 @@ fn pellets(at: Vec2) -> Dough {
   layers([:beet, :spinach, :tomato], column)
 }
 
-// Thin bars mark each half, so that it's plain how far each has gone.
+// Bars mark each half, so that it's plain how far each has gone.
 fn race(at: Vec2) -> Dough {
-  is_bar = at.x.floor_mod(12) < 3
+  is_bar = at.x.floor_mod(16) < 6
   if at.y < 32 {
     Dough { flavor: if is_bar { :tomato } else { :saffron }, firmness: :soft }
   } else {

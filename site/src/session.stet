@@ -3,8 +3,10 @@
 import browser
 import gpu
 import graphics
+import shading { vec2 }
 import ./draw/scene
 import ./report { Ledger, Report }
+import ./stage { Stage }
 import ./world { Order, World }
 
 // A hidden tab gets no frames, so the world never moves on by more than this many seconds at once.
@@ -13,6 +15,7 @@ const longest_frame = 0.25
 pub var has_gpu: Bool? = none
 pub var latest = Report {}
 pub var ledger = Ledger {}
+pub var view = Stage.fit(vec2(1, 1))
 
 var orders: List<Order> = []
 
@@ -43,7 +46,8 @@ pub fn play(canvas: HTMLCanvasElement) {
 
     graphics.resize_to_display(canvas)
     advance(edit world, F32(seconds))
-    scene.draw(world, canvas)
+    @view = Stage.fit(vec2(F32(canvas.width), F32(canvas.height)), reach: world.reach)
+    scene.draw(world, @view, canvas)
   }
 }
 

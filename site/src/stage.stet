@@ -6,6 +6,9 @@ import shading { Camera2d, Vec2, vec2 }
 pub const top_left = vec2(-30, -30)
 pub const bottom_right = vec2(312, 158)
 
+// The plan on the card is the same size as the press, and lies straight below it.
+pub const plan_corner = vec2(0, 83)
+
 // `pixel` is the size of one of the picture's pixels, in cells.
 pub data Stage { camera: Camera2d, pixel: F32 }
 
@@ -16,6 +19,11 @@ pub fn Stage.fit(pixels: Vec2, reach: Vec2 = Vec2.zero()) -> Stage {
   size = pixels * pixel
   Stage { camera: Camera2d { top_left: top_left + (wanted - size) / 2, size }, pixel }
 }
+
+// Points in the window run from (0, 0) to (1, 1).
+pub fn Stage.to_window(self, place: Vec2) -> Vec2 { (place - @camera.top_left) / @camera.size }
+
+pub fn Stage.to_table(self, point: Vec2) -> Vec2 { @camera.top_left + point * @camera.size }
 
 // How much of a pixel a shape covers, given the distance to its edge, which is negative inside it.
 pub fn Stage.cover(self, distance: F32) -> F32 { shading.saturate(0.5 - distance / @pixel) }

@@ -8,7 +8,6 @@ import ../press { Piece }
 import ./paint
 import ./paste { Blob, Paste }
 
-const size = vec2(F32(grid.columns), F32(grid.rows))
 const pixels_per_cell = 4
 const semolina = srgb(0xfff3d0)
 
@@ -45,13 +44,13 @@ fn gap(places: [Vec2], piece: Piece, step: Int) -> Vec2 {
 }
 
 pub fn knead(edit frame: Frame, pieces: [Blob]) -> Paste {
-  camera = Camera2d { top_left: Vec2.zero(), size }
+  camera = Camera2d { top_left: Vec2.zero(), size: grid.size }
   Paste.of(edit frame, pieces, camera, grid.columns * pixels_per_cell, grid.rows * pixels_per_cell)
 }
 
 pub fn draw(edit pass: RenderPass, dough: Paste, pieces: [Blob], face: F32) {
   pass.draw_quads(
-    paint.area(vec2(face - 1, 0), size),
+    paint.area(vec2(face - 1, 0), grid.size),
     :alpha,
     quad => quad,
     (pixel, _) => { color_at(dough, pixel.position_2d(), face).opaque() },
@@ -73,8 +72,9 @@ fn color_at(dough: Paste, at: Vec2, face: F32) -> Rgb {
 
 // Grains of semolina ride along in the dough. Stiff dough is full of them, and soft dough has none.
 fn draw_specks(edit pass: RenderPass, pieces: [Blob]) {
-  specks =
-    pieces.filter(blob => blob.grain < blob.stiffness.powi(2) * 0.3 and blob.quad.center.x < size.x)
+  specks = pieces.filter(
+    blob => blob.grain < blob.stiffness.powi(2) * 0.3 and blob.quad.center.x < grid.size.x
+  )
   pass.draw_quads(
     gpu.Buffer.of(specks),
     :alpha,

@@ -47,7 +47,9 @@ pub fn draw_base(edit pass: RenderPass, stage: Stage, face: F32) {
   )
 }
 
-fn outline(at: Vec2) -> F32 { box(at, vec2(back, -wall), vec2(length, height + wall), 3) }
+fn outline(at: Vec2) -> F32 {
+  box(at, vec2(back, -wall), vec2(length + 0.3, height + wall), 3)
+}
 
 fn screw(at: Vec2, face: F32) -> F32 {
   box(at, vec2(face - screw_length, middle - 4), vec2(face - 1, middle + 4), 1.5)
@@ -116,7 +118,7 @@ fn die_metal(at: Vec2, stage: Stage, cast: Texture) -> Rgba {
   )
   metal = lit(brushed(bronze, at), lean * 3.5, 0.5)
   shadow = paint.shadow(0.4 - solidity(cast, at - paint.shadow_direction * 0.9), 0.45, 0.6)
-  inside = stage.cover(box(at, vec2(die_start - 3, -1), vec2(length, height + 1), 0))
+  inside = stage.cover(box(at, vec2(die_start - 3, -1), vec2(length + 0.3, height + 1), 0))
   over(layer(metal, stage.cover((0.42 - here) * 2.2)), shadow) * inside
 }
 

@@ -16,6 +16,8 @@ const colors: [Rgb; 6] = [
   srgb(Flavor.ink.hex),
 ]
 
+pub fn color_of(flavor: Int) -> Rgb { colors[flavor.clamp(0, 5)] }
+
 // A blob fades out at this many times the distance between pieces.
 pub const reach: F32 = 3.2
 
