@@ -18,7 +18,10 @@ main > footer { display: grid; gap: 0.6rem; padding: 0.7rem 1.25rem; background:
 
 /* The readouts keep one height, so that the table doesn't jump when their words change. */
 .readouts { display: flex; gap: 1.5rem; align-items: center; height: 3.3rem; }
-[role=status] { flex: 1; font: 1.08rem/1.3 var(--font-heading); color: var(--cream); }
+.words { flex: 1; }
+.words small { color: var(--muted-foreground); }
+footer p { margin: 0; }
+[role=status] { font: 1.08rem/1.3 var(--font-heading); color: var(--cream); }
 [role=status].danger { color: #ff9d85; }
 
 .accounts, .accounts ul { display: flex; gap: 0.9rem; align-items: center; margin: 0; padding: 0; font-size: 0.78rem; font-variant-numeric: tabular-nums; }

@@ -7,7 +7,7 @@ with test_tabs
 fn open() -> BrowserTab {
   tab = open_blank_tab()
   tab.add_gpu()
-  tab.resize(900, 640)
+  tab.resize(1280, 820)
   tab.set_frame_rate(4)
   tab.set_gpu_drawing(false)
   tab.visit("/")
@@ -39,6 +39,7 @@ table Hue | r: Int | g: Int | b: Int {
   wood    | 98     | 66     | 40
   bronze  | 195    | 145    | 78
   steel   | 200    | 208    | 212
+  chalk   | 255    | 255    | 255
   enamel  | 40     | 88     | 94
 }
 
@@ -64,6 +65,21 @@ fn press_to_the_end(tab: BrowserTab) {
   wait(15s)
   tab.click("Hurry")
 }
+
+fn point_at(tab: BrowserTab, x: F32, y: F32) {
+  (left, top) = pixel_of(tab, x, y)
+  tab.point_at(css("canvas"), left, top)
+}
+
+fn drag(tab: BrowserTab, from: (F32, F32), to: (F32, F32)) {
+  point_at(tab, from.0, from.1)
+  tab.pointer_down()
+  point_at(tab, to.0, to.1)
+  tab.pointer_up()
+  wait(250ms)
+}
+
+fn touch(tab: BrowserTab, x: F32, y: F32) { drag(tab, (x, y), (x, y)) }
 
 fn status(tab: BrowserTab) -> Text { tab.texts(css("[role=status]")).join("") }
 
@@ -121,4 +137,28 @@ test "the batch carries on after the browser takes its GPU away" {
   wait(10s)
   redraw(tab)
   expect hue_at(tab, 20, 6) == :spinach
+}
+
+// The middle of the cell that the status line names.
+fn named_cell(tab: BrowserTab) -> (F32, F32) {
+  numbers = status(tab).replace(",", "").split(' ').list().filter_map(word => word.to_int())
+  (F32(numbers[0]) - 0.5, F32(numbers[1]) - 0.5)
+}
+
+test "touching the ribbon names its starting cell, and marks that in the barrel and on the card" {
+  set_time_limit(480s)
+  tab = open()
+  tab.click("Stop")
+  redraw(tab)
+  expect hue_at(tab, 160, 73) == :tomato
+
+  touch(tab, 160, 73)
+  expect status(tab).starts_with("This medium tomato dough began in column ")
+  (x, y) = named_cell(tab)
+
+  // Chevrons has a slab of tomato from 75 to 80 and another from 110 to 115.
+  expect 75 < x < 80 and 24 < y < 40
+  redraw(tab)
+  expect hue_at(tab, x, y) == :tomato and hue_at(tab, x, y + 1.3) == :chalk
+  expect hue_at(tab, x, y + 83) == :tomato and hue_at(tab, x + 1.3, y + 83) == :chalk
 }

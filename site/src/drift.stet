@@ -15,19 +15,35 @@ const longest_step: F32 = 1.0
 
 const most_settling_passes = 12
 
-// Both lists have an item for each piece. `before` is as things were before the last advance.
-pub type Drift { pub readonly places: List<Vec2>, pub readonly before: List<Vec2> }
+const trail_spacing: F32 = 2.5
+
+// Each list has an item for each piece. `before` is as things were before the last advance, and a
+// trail has places that the piece has passed.
+pub type Drift {
+  pub readonly places: List<Vec2>,
+  before: List<Vec2>,
+  pub readonly trails: List<List<Vec2>>,
+}
 
 pub fn Drift.new() -> Drift {
   places = List.filled_by(grid.cell_count, cell => grid.center_of(cell))
-  Drift { places, before: places }
+  Drift { places, before: places, trails: List.filled_by(grid.cell_count, _ => []) }
+}
+
+// Where a piece was at some point of the last advance, as `phase` goes from 0 to 1.
+pub fn Drift.place_of(self, piece: Piece, phase: F32) -> Vec2 {
+  @before[piece].mix(@places[piece], phase)
 }
 
 // Carries the pieces along for part of a stroke, by the end of which the plunger is at `face`.
 pub fn Drift.advance(edit self, pieces: [Piece], stream: Stream, strokes: F32, face: F32) {
   for piece in pieces {
-    @before[piece] = @places[piece]
-    moved = carry(@places[piece], stream, strokes)
+    from = @places[piece]
+    last_noted = @trails[piece].last() else grid.center_of(piece)
+    if (from - last_noted).length() > trail_spacing { @trails[piece].push(from) }
+
+    moved = carry(from, stream, strokes)
+    @before[piece] = from
     @places[piece] = vec2(max(moved.x, face), moved.y)
   }
 }

@@ -1,16 +1,25 @@
 // The words and figures on the table and under it.
 import shading { vec2 }
 import ./grid
+import ./report { Report }
 import ./session
 import ./stage
 
 pub view Status() {
-  <p role="status" class.danger={session.latest.progress == :blocked}>
-    match session.latest.progress {
-      :blocked => "No opening is clear, so the plunger won't move."
-      else => "{session.latest.recipe.note}"
-    }
-  </p>
+  <div class="words">
+    <p role="status" class.danger={session.latest.progress == :blocked}>
+      {headline(session.latest)}
+    </p>
+    <small>"Touch the ribbon to see where it began. Hold the plunger to push it by hand."</small>
+  </div>
+}
+
+fn headline(report: Report) -> Text {
+  if report.progress == :blocked { return "No opening is clear, so the plunger won't move." }
+  origin = report.traced else return report.recipe.note
+  dough = "{origin.dough.firmness.label} {origin.dough.flavor.label}".lower_ascii()
+  fate = origin.left_at.map(stroke => "left at stroke {stroke}") else "is still in the press"
+  "This {dough} dough began in column {origin.column}, row {origin.row}, and {fate}."
 }
 
 pub view Accounts() {

@@ -1,20 +1,41 @@
 // What the page says about the world, in words and figures.
 import ./account { Account }
-import ./dough { Flavor }
+import ./batch { Batch }
+import ./dough { Dough, Flavor }
 import ./grid
+import ./press { Piece }
 import ./recipes { Recipe }
+import ./tracing
 import ./world { World }
 
 pub type Progress = packed | pressing | paused | blocked | finished
+
+// Where a piece began, and which stroke pushed it out, all counted from 1.
+pub data Origin { dough: Dough, column: Int, row: Int, left_at: Int? }
+
+fn Origin.of(piece: Piece, batch: Batch) -> Origin {
+  Origin {
+    dough: batch.packing.at(piece),
+    column: grid.column_of(piece) + 1,
+    row: grid.row_of(piece) + 1,
+    left_at: tracing.leaving_stroke(batch, piece),
+  }
+}
 
 pub data Report {
   recipe: Recipe = :chevrons,
   progress: Progress = :packed,
   is_pushing: Bool = false,
+  traced: Origin? = none,
 }
 
 pub fn Report.of(world: World) -> Report {
-  Report { recipe: world.recipe, progress: progress_of(world), is_pushing: world.is_pushing }
+  Report {
+    recipe: world.recipe,
+    progress: progress_of(world),
+    is_pushing: world.is_pushing,
+    traced: world.traced().map(piece => Origin.of(piece, world.batch)),
+  }
 }
 
 fn progress_of(world: World) -> Progress {

@@ -82,6 +82,23 @@ pub fn Ribbon.place(self, strand: Strand, spot: Spot) -> Vec2 {
   section.center + section.across * (spot.across * 2 - 1)
 }
 
+// The way that a piece has slid from its opening. It's empty if the piece isn't on the table.
+pub fn Ribbon.path_of(self, piece: Piece) -> List<Vec2> {
+  for strand in @strands {
+    spot = strand.spot_of(piece) else continue
+    slid = strand.shown - spot.from_tip
+    if slid < 0 { break }
+
+    steps = (slid / 2).to_int_clamped(0, 9999) + 1
+    return List.filled_by(steps + 1, k => @place(strand, Spot {
+      ..spot,
+      from_tip: strand.shown - slid * F32(k) / F32(steps),
+    }))
+  }
+
+  []
+}
+
 fn Ribbon.length(self) -> F32 { @strands.map(strand => strand.shown).max() else 0 }
 
 // No part of the ribbon is below this point, or to the right of it.

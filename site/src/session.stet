@@ -3,7 +3,7 @@
 import browser
 import gpu
 import graphics
-import shading { vec2 }
+import shading { Vec2, vec2 }
 import ./draw/scene
 import ./report { Ledger, Report }
 import ./stage { Stage }
@@ -20,6 +20,11 @@ pub var view = Stage.fit(vec2(1, 1))
 var orders: List<Order> = []
 
 pub fn send(order: Order) { @orders.push(order) }
+
+// The place on the table that the pointer is over.
+pub fn place_of(event: PointerEvent) -> Vec2 {
+  @view.to_table(vec2(F32(event.x / max(event.width, 1.0)), F32(event.y / max(event.height, 1.0))))
+}
 
 // A browser may take its GPU away, as after a long sleep, and then have none for a while.
 task find_gpu {
@@ -58,7 +63,8 @@ fn advance(edit world: World, seconds: F32) {
   @latest = Report.of(world)
 
   // Counting every piece is too slow to do when nothing has changed.
-  if not given.is_empty() or world.batch.press.ribbon.size != @ledger.extruded {
+  if given.any(order => order is not :move(_))
+      or world.batch.press.ribbon.size != @ledger.extruded {
     @ledger = Ledger.of(world)
   }
 }

@@ -1,7 +1,10 @@
 // Everything on the table, and how it moves with time. It holds nothing that's on the GPU.
 import shading { Vec2 }
 import ./batch { Batch, ticks_per_stroke }
+import ./grid
+import ./press { Piece }
 import ./recipes { Recipe, Setup }
+import ./tracing
 
 const strokes_per_second: F32 = 2.2
 const hurry: F32 = 3
@@ -12,7 +15,22 @@ const head_start_strokes = 34
 // If nobody has touched anything, a finished ribbon is shown for this long before the next recipe.
 const tour_pause_seconds: F32 = 7
 
-pub type Order = cook(Recipe) | push(Bool) | repack | hurry(Bool)
+// The pointer goes `down` and `up`, and `move`s in between or while it hovers.
+pub type Order =
+  | cook(Recipe)
+  | push(Bool)
+  | repack
+  | hurry(Bool)
+  | down(Vec2)
+  | move(Vec2)
+  | up
+  | leave
+
+// The pasta maker's hand. A touch pins a piece, which is then followed as it moves.
+pub data Hand { at: Vec2? = none, grip: Grip = :nothing, pinned: Piece? = none }
+
+// What the hand has been doing since it came down.
+pub type Grip = nothing | plunger | tracing
 
 // A batch that has been replaced, whose ribbon is sliding off the table.
 pub data Leftover { batch: Batch, seconds: F32 = 0 }
@@ -27,6 +45,8 @@ pub type World {
   pub readonly face: F32 = 0,
   pub readonly reach: Vec2 = Vec2.zero(),
   pub readonly is_pushing: Bool = true,
+  pub readonly seconds: F32 = 0,
+  pub readonly hand: Hand = Hand {},
   is_hurrying: Bool = false,
   is_touring: Bool = true,
   seconds_finished: F32 = 0,
@@ -41,7 +61,7 @@ pub fn World.new() -> World {
 }
 
 pub fn World.obey(edit self, order: Order) {
-  @is_touring = false
+  if order is not :move(_) | :leave { @is_touring = false }
   match order {
     :cook(recipe) => @cook(recipe)
     :push(is_pushing) => {
@@ -53,8 +73,35 @@ pub fn World.obey(edit self, order: Order) {
       @is_pushing = false
     }
     :hurry(is_hurrying) => @is_hurrying = is_hurrying
+    :down(at) => {
+      @hand.grip = if @is_on_plunger(at) { :plunger } else { :tracing }
+      @move_hand(at)
+    }
+    :move(at) => @move_hand(at)
+    :up => @hand.grip = :nothing
+    :leave => (@hand.at, @hand.grip) = (none, :nothing)
   }
 }
+
+// Whether this place is on the plunger's head or its screw.
+fn World.is_on_plunger(self, at: Vec2) -> Bool {
+  (behind, off_center) = (@face - at.x, (at.y - grid.size.y / 2).abs())
+  behind > 0 and off_center < (if behind < 8 { grid.size.y / 2 } else { 6 })
+}
+
+fn World.move_hand(edit self, at: Vec2) {
+  @hand.at = at
+  if @hand.grip == :tracing { @hand.pinned = tracing.piece_at(@batch, at) }
+}
+
+// The piece whose journey is shown: the one that's pinned, or else the one under the pointer.
+pub fn World.traced(self) -> Piece? {
+  if @hand.pinned is some(piece) { return piece }
+  at = try @hand.at
+  if @is_on_plunger(at) { none } else { tracing.piece_at(@batch, at) }
+}
+
+pub fn World.is_under_pressure(self) -> Bool { @is_pushing or @hand.grip == :plunger }
 
 fn World.setup(self) -> Setup { Setup { packing: @batch.packing, die: @batch.press.die } }
 
@@ -67,14 +114,15 @@ fn World.cook(edit self, recipe: Recipe) {
 fn World.start(edit self, setup: Setup) {
   replaced = replace(edit @batch, Batch.new(setup.die, setup.packing))
   if replaced.press.travel > 0 { @leftover = Leftover { batch: replaced } }
-  (@phase, @seconds_finished) = (1, 0)
+  (@phase, @seconds_finished, @hand.pinned) = (1, 0, none)
 }
 
 // ## Time
 
 pub fn World.step(edit self, seconds: F32) {
+  @seconds += seconds
   is_drawing_back = @face > @batch.face() + 0.01
-  if (@is_pushing or @batch.is_finished()) and not is_drawing_back {
+  if (@is_under_pressure() or @batch.is_finished()) and not is_drawing_back {
     @press_on(seconds * strokes_per_second * (if @is_hurrying { hurry } else { 1 }))
   }
 

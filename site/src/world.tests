@@ -44,3 +44,32 @@ test "once someone has taken over, a finished ribbon stays until she pushes agai
   world.obey(:push(true))
   expect world.batch.press.travel == 0 and world.is_pushing
 }
+
+test "holding the plunger pushes it by hand" {
+  var world = World.new()
+  world.obey(:repack)
+  run(edit world, 3)
+  world.obey(:down(shading.vec2(-20, 32)))
+  run(edit world, 2)
+  world.obey(:up)
+  run(edit world, 2)
+  expect world.face.is_near(4.4, 0.01) and world.traced() is none
+}
+
+test "a touch pins a piece, which hovering doesn't, and a touch on the bare table lets it go" {
+  var world = World.new()
+  world.obey(:move(shading.vec2(132, 32)))
+  hovered = world.traced()
+  run(edit world, 1)
+  expect hovered is not none and world.traced() != hovered
+
+  world.obey(:down(shading.vec2(132, 32)))
+  world.obey(:up)
+  pinned = world.traced()
+  world.obey(:leave)
+  run(edit world, 1)
+  expect pinned is not none and world.traced() == pinned
+
+  world.obey(:down(shading.vec2(280, 0)))
+  expect world.traced() is none
+}

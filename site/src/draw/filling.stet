@@ -14,11 +14,10 @@ const semolina = srgb(0xfff3d0)
 // `phase` runs from 0 to 1 between the batch's last tick but one and its last.
 pub fn blobs(batch: Batch, phase: F32) -> List<Blob> {
   batch.moving().map(piece => {
-    (from, to) = (batch.drift.before[piece], batch.drift.places[piece])
     Blob.of(
       piece,
       batch.packing.at(piece),
-      stretched(from.mix(to, phase), piece, batch.drift.places),
+      stretched(batch.drift.place_of(piece, phase), piece, batch.drift.places),
     )
   })
 }

@@ -2,12 +2,16 @@
 import browser
 import graphics { Frame, RenderPass }
 import shading { vec2 }
+import ../press { Piece }
 import ../stage { Stage }
+import ../tracing
 import ../world { World }
 import ./card { Plan }
 import ./filling
 import ./machine
+import ./marks { Mark }
 import ./noodle { Noodle }
+import ./paste
 import ./table
 
 pub fn draw(world: World, view: Stage, canvas: HTMLCanvasElement) {
@@ -19,6 +23,7 @@ pub fn draw(world: World, view: Stage, canvas: HTMLCanvasElement) {
     old_one => Noodle.of(edit frame, old_one.batch.ribbon, old_one.batch.packing)
   )
   plan = Plan.of(world.batch.packing, world.batch.press.die)
+  traced = world.traced()
   cast = machine.cast_die(edit frame, world.batch.press.die)
 
   frame.render_to_screen(shading.black, (edit pass) => {
@@ -26,7 +31,7 @@ pub fn draw(world: World, view: Stage, canvas: HTMLCanvasElement) {
     table.draw(edit pass)
     plan.draw_card(edit pass, view)
     machine.draw_base(edit pass, view, world.face)
-    plan.draw_ghost(edit pass, world.face, 0.05)
+    plan.draw_ghost(edit pass, world.face, if traced is none { 0.04 } else { 0.15 })
     if leftover is some(noodle) {
       noodle.draw(edit pass, sliding(view, world.leftover?.seconds else 0))
     }
@@ -34,6 +39,7 @@ pub fn draw(world: World, view: Stage, canvas: HTMLCanvasElement) {
     ribbon.draw(edit pass, view)
     filling.draw(edit pass, dough, pieces, world.face)
     machine.draw_parts(edit pass, view, cast, world.face)
+    marks.draw(edit pass, journey_marks(world, traced), view)
   })
 }
 
@@ -42,4 +48,10 @@ fn sliding(view: Stage, seconds: F32) -> Stage {
   var shifted = view
   shifted.camera.top_left.x -= seconds * seconds * view.camera.size.x
   shifted
+}
+
+fn journey_marks(world: World, traced: Piece?) -> List<Mark> {
+  piece = traced else return []
+  color = paste.color_of(Int(world.batch.packing.at(piece).flavor))
+  marks.of_journey(tracing.journey(world.batch, piece, world.phase), color, world.seconds)
 }
