@@ -76,10 +76,29 @@ pub fn Ribbon.section(self, strand: Strand, distance: F32) -> Section {
   Section { center: bearing.beside(offset), across: bearing.forward.perpendicular() * (width / 2) }
 }
 
+// In the opening, the fast middle is narrow and the slow edges are broad. They even out on the
+// table. This is the share of a slice that lies before `side`, which runs from -1 to 1 across the
+// strand.
+pub fn share_before(side: F32, distance: F32) -> F32 {
+  (side + (side - side.powi(3)) / 2 * smoothstep(14, 0, distance)) / 2 + 0.5
+}
+
+// The reverse of that, found by halving.
+fn side_for(share: F32, distance: F32) -> F32 {
+  var side: F32 = 0, step: F32 = 0.5
+  for _ in 0..14 {
+    side += if share_before(side, distance) < share { step } else { -step }
+    step /= 2
+  }
+
+  side
+}
+
 // Where a spot lies on the table. One that hasn't slid into view yet is at the opening.
 pub fn Ribbon.place(self, strand: Strand, spot: Spot) -> Vec2 {
-  section = @section(strand, max(strand.shown - spot.from_tip, 0))
-  section.center + section.across * (spot.across * 2 - 1)
+  distance = max(strand.shown - spot.from_tip, 0)
+  section = @section(strand, distance)
+  section.center + section.across * side_for(spot.across, distance)
 }
 
 // The way that a piece has slid from its opening. It's empty if the piece isn't on the table.
@@ -109,7 +128,9 @@ pub fn Ribbon.piece_at(self, place: Vec2) -> Piece? {
   (distance, offset) = @track.locate(place, @length())
   for strand in @strands {
     (middle, width) = @lane(strand, distance)
-    spot = Spot { from_tip: strand.shown - distance, across: (offset - middle) / width + 0.5 }
+    side = (offset - middle) / width * 2
+    if side.abs() > 1 { continue }
+    spot = Spot { from_tip: strand.shown - distance, across: share_before(side, distance) }
     if strand.piece_at(spot) is some(piece) { return piece }
   }
 

@@ -67,3 +67,13 @@ test "even the widest ribbon is all within its reach" {
     }
   }
 }
+
+test "pieces come onto the table about where they were in the opening" {
+  pressing = pressed(:tricolore, 30)
+  (ribbon, strand) = (pressing.ribbon, pressing.ribbon.strands[0])
+  slice = strand.slices[29]
+  for index in 8..56 {
+    at_opening = ribbon.place(strand, Spot { ..slice.spot(index), from_tip: strand.shown })
+    expect at_opening.y.is_near(pressing.drift.places[slice.pieces[index]].y, 1)
+  }
+}

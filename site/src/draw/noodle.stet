@@ -5,7 +5,7 @@ import graphics { Frame, RenderPass }
 import shading { Camera2d, Quad, Rgba, Vec2, mix, noise, sin, smoothstep, vec2 }
 import ../dough { Packing }
 import ../grid
-import ../ribbon { Ribbon, Section }
+import ../ribbon { Ribbon, Section, share_before }
 import ../stage { Stage }
 import ../strand { Strand }
 import ./paint
@@ -134,12 +134,13 @@ fn Point.outside(self) -> F32 {
 
 fn Point.color(self, sheet: Paste, stage: Stage) -> Rgba {
   across = (@offset / @half_width()).clamp(-1, 1)
-  dough = sheet.at(@joint.sheet + vec2(0, across * @joint.band))
+  on_sheet = (share_before(across, @joint.from_die) * 2 - 1) * @joint.band
+  dough = sheet.at(@joint.sheet + vec2(0, on_sheet))
   right = @joint.section.across.normalize_or_zero()
 
   // The surface is rounded at its edges, ruffled near them, and scored along its length by the die.
   rim = smoothstep(-1.3, 0, @outside()) * across.sign() * 0.9
-  scores = (noise(vec2(@joint.from_tip * 0.03, across * @joint.band * 1.5)) - 0.5) * 0.2
+  scores = (noise(vec2(@joint.from_tip * 0.03, on_sheet * 1.5)) - 0.5) * 0.2
   ruffles = @ruffle().cos() * smoothstep(-5.5, 0, @outside()).powi(2) * @looseness() * 0.6
   swells = sin(@joint.from_tip * 0.13 + across * 0.7) * 0.13
   lean = right * (rim + scores + across * 0.12) + right.perpendicular() * (ruffles + swells)
