@@ -7,7 +7,8 @@ html, body { height: 100%; overflow: hidden; }
 
 main { position: fixed; inset: 0; display: grid; grid-template: minmax(0, 1fr) auto / minmax(0, 1fr); }
 .table { position: relative; container-type: size; overflow: hidden; background: #62422a; }
-canvas { position: absolute; inset: 0; width: 100%; height: 100%; touch-action: none; }
+canvas { position: absolute; inset: 0; width: 100%; height: 100%; touch-action: none; cursor: crosshair; }
+canvas.over-plunger { cursor: e-resize; }
 .table .alert { position: absolute; top: 45%; left: 50%; translate: -50% 0; }
 .caption { position: absolute; translate: -50% -50%; font-family: var(--font-heading); font-style: italic; color: #4d453d; white-space: nowrap; pointer-events: none; }
 
@@ -48,3 +49,10 @@ progress::-moz-progress-bar { background: var(--flavor); }
 .plunger { margin-inline-start: auto; }
 .plunger .primary { min-width: 7.6rem; }
 .ghost[aria-pressed=true] { color: var(--primary-text); }
+.options { gap: 0.7rem; }
+.swatch { width: 1.65rem; height: 1.65rem; min-height: 0; padding: 0; border-radius: 50%; background: var(--flavor); box-shadow: inset 0 -2px 3px #0004; }
+.swatch[aria-pressed=true] { box-shadow: 0 0 0 2px #1f1611, 0 0 0 4px var(--cream); }
+.nib { width: var(--nib); height: var(--nib); border-radius: 50%; background: currentColor; }
+.width-fine { --nib: 4px; }
+.width-middling { --nib: 8px; }
+.width-broad { --nib: 14px; }

@@ -1,5 +1,6 @@
 // The page: the table, with the controls below it.
 import browser
+import widgets/tooltips
 import ./controls { Controls }
 import ./readouts { Accounts, Caption, Status }
 import ./session
@@ -16,6 +17,7 @@ view Page() {
   <main class="dark">
     <div class="table">
       <canvas
+        class.over-plunger={session.latest.is_over_plunger}
         role="img"
         aria-label="A pasta press in section, and the ribbon that it lays on the table."
         on.mount={@screen = element}
@@ -33,5 +35,6 @@ view Page() {
       <div class="readouts"><Status/><Accounts/></div>
       <Controls/>
     </footer>
+    <tooltips.Tooltips/>
   </main>
 }

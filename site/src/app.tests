@@ -37,7 +37,7 @@ table Hue | r: Int | g: Int | b: Int {
   spinach | 92     | 148    | 64
   ink     | 43     | 42     | 56
   wood    | 98     | 66     | 40
-  bronze  | 195    | 145    | 78
+  bronze  | 165    | 115    | 58
   steel   | 200    | 208    | 212
   chalk   | 255    | 255    | 255
   enamel  | 40     | 88     | 94
@@ -54,7 +54,8 @@ fn hue_at(tab: BrowserTab, x: F32, y: F32) -> Hue {
 
 // Starts a recipe, and stops the plunger before it has moved.
 fn pack(tab: BrowserTab, recipe: Str) {
-  tab.type("Recipe", recipe)
+  tab.click("Recipes")
+  tab.click(recipe)
   tab.click("Repack")
   wait(2s)
 }
@@ -161,4 +162,45 @@ test "touching the ribbon names its starting cell, and marks that in the barrel 
   redraw(tab)
   expect hue_at(tab, x, y) == :tomato and hue_at(tab, x, y + 1.3) == :chalk
   expect hue_at(tab, x, y + 83) == :tomato and hue_at(tab, x + 1.3, y + 83) == :chalk
+}
+
+test "dough that's drawn in the barrel shows there and on the card, until it's undone" {
+  set_time_limit(480s)
+  tab = open()
+  pack(tab, "Plain dough")
+  tab.click("Squid ink")
+  drag(tab, (20, 10), (60, 10))
+  redraw(tab)
+  expect hue_at(tab, 40, 10) == :ink and hue_at(tab, 40, 54) == :ink and hue_at(tab, 40, 32) == :egg
+  expect hue_at(tab, 42.5, 83 + 10.5) == :ink
+  expect hue_at(tab, 63.2, 10) == :chalk
+  expect status(tab) == "A recipe of your own."
+
+  tab.click("Undo")
+  wait(250ms)
+  expect tab.texts(css(".accounts li span")) == ["Egg"]
+}
+
+test "a closed nozzle stops the plunger, until an opening is carved" {
+  set_time_limit(480s)
+  tab = open()
+  tab.click("Metal")
+  drag(tab, (124, 10), (124, 32))
+  tab.click("Push")
+  wait(4s)
+  redraw(tab)
+  expect status(tab) == "No opening is clear, so the plunger won't move."
+  expect tab.texts(css(".accounts b")) == ["0", "0"]
+  expect hue_at(tab, 124, 40) == :bronze and hue_at(tab, -4, 20) == :steel
+
+  tab.click("Carve")
+  drag(tab, (100, 8), (130, 8))
+  tab.click("Push")
+  wait(3s)
+  redraw(tab)
+
+  // In three and a half seconds, the plunger has begun its eighth stroke.
+  expect tab.texts(css(".accounts b")) == ["512", "512"]
+  expect hue_at(tab, 130, 8) != :wood and hue_at(tab, 130, 56) != :wood
+  expect hue_at(tab, 132, 32) == :wood
 }

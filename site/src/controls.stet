@@ -1,21 +1,23 @@
 // The buttons under the table.
 import icons { Icon }
+import widgets/menus
 import ./recipes { Recipe }
 import ./session
+import ./toolbox { Toolbox }
 
 var is_hurrying = false
 
 pub view Controls() {
   <div class="controls">
-    <select
-      aria-label="Recipe"
-      value={session.latest.recipe}
-      on.change={session.send(:cook(value))}
-    >
-      for recipe in Recipe.all {
-        <option value={recipe.name}>{recipe.label}</option>
+    <menus.Menu aria-label="Recipes">
+      view label() {
+        <Icon name={icons.book_open}/><span class="roomy">"Recipes"</span>
       }
-    </select>
+      for recipe in Recipe.all {
+        <menus.MenuItem on.click={session.send(:cook(recipe))}>{recipe.label}</menus.MenuItem>
+      }
+    </menus.Menu>
+    <Toolbox/>
     <PlungerButtons/>
   </div>
 }
@@ -27,11 +29,25 @@ view PlungerButtons() {
   }
 
   <div class="group plunger">
-    <button class="ghost" on.click={session.send(:repack)}>
-      <Icon name={icons.skip_back}/>"Repack"
+    <button
+      class="ghost icon"
+      aria-label="Undo"
+      data-tip="Undo"
+      disabled={not session.latest.can_undo}
+      on.click={session.send(:undo)}
+    >
+      <Icon name={icons.undo_2}/>
     </button>
-    <button class="ghost" aria-pressed={@is_hurrying} on.click={toggle_hurry()}>
-      <Icon name={icons.fast_forward}/>"Hurry"
+    <button
+      class="ghost"
+      aria-label="Repack"
+      data-tip="Draw back the plunger and pack again"
+      on.click={session.send(:repack)}
+    >
+      <Icon name={icons.skip_back}/><span class="roomy">"Repack"</span>
+    </button>
+    <button class="ghost" aria-label="Hurry" aria-pressed={@is_hurrying} on.click={toggle_hurry()}>
+      <Icon name={icons.fast_forward}/><span class="roomy">"Hurry"</span>
     </button>
     <button class="primary" on.click={session.send(:push(not session.latest.is_pushing))}>
       if session.latest.is_pushing {

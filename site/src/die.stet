@@ -35,6 +35,8 @@ pub fn Die.is_metal(self, cell: Cell) -> Bool {
   column >= 0 and @metal[column / block_size * block_rows + grid.row_of(cell) / block_size]
 }
 
+pub fn Die.put(edit self, block: Block, is_metal: Bool) { @metal[block] = is_metal }
+
 // The openings, from the top down. One may be listed though dough has no way to reach it.
 pub fn Die.openings(self) -> List<Opening> {
   var openings = List<Opening>()

@@ -29,3 +29,5 @@ pub fn Packing.shaped(choose: fn(Vec2) -> Dough) -> Packing {
 }
 
 pub fn Packing.at(self, cell: Cell) -> Dough { @doughs[cell] }
+
+pub fn Packing.put(edit self, cell: Cell, dough: Dough) { @doughs[cell] = dough }

@@ -4,19 +4,20 @@ import ./grid
 import ./report { Report }
 import ./session
 import ./stage
+import ./toolbox
 
 pub view Status() {
   <div class="words">
     <p role="status" class.danger={session.latest.progress == :blocked}>
       {headline(session.latest)}
     </p>
-    <small>"Touch the ribbon to see where it began. Hold the plunger to push it by hand."</small>
+    <small>{toolbox.brush.tool.hint}</small>
   </div>
 }
 
 fn headline(report: Report) -> Text {
   if report.progress == :blocked { return "No opening is clear, so the plunger won't move." }
-  origin = report.traced else return report.recipe.note
+  origin = report.traced else return report.recipe?.note else "A recipe of your own."
   dough = "{origin.dough.firmness.label} {origin.dough.flavor.label}".lower_ascii()
   fate = origin.left_at.map(stroke => "left at stroke {stroke}") else "is still in the press"
   "This {dough} dough began in column {origin.column}, row {origin.row}, and {fate}."

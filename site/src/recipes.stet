@@ -14,6 +14,7 @@ pub table Recipe | label: Str       | note: Str {
   race           | "Soft and stiff" | "The halves start level, but the soft saffron overtakes the stiff ink."
   tagliatelle    | "Tagliatelle"    | "Dividers part the dough into three ribbons, each with its own stripes."
   harlequin      | "Harlequin"      | "A flat plate makes dead corners. See which checks never leave."
+  blank          | "Plain dough"    | "Nothing but egg dough. Pick a color, and pack it your own way."
 }
 
 pub fn Recipe.setup(self) -> Setup {
@@ -34,12 +35,13 @@ fn Recipe.dough_at(self, at: Vec2) -> Dough {
       at.y / 7.12,
     )
     :harlequin => layers([:ink, :egg, :tomato, :egg], (at.x / 8).floor() + (at.y / 8).floor())
+    :blank => Dough { flavor: :egg }
   }
 }
 
 fn Recipe.has_metal_at(self, at: Vec2) -> Bool {
   match self {
-    :tricolore | :chevrons => is_outside_funnel(at, 20)
+    :tricolore | :chevrons | :blank => is_outside_funnel(at, 20)
     :feathers | :race => is_outside_funnel(at, 24)
     :tagliatelle => is_outside_funnel(at, 32) or is_in_divider(vec2(at.x, off_center(at) - 6))
     :harlequin => at.x > 116 and off_center(at) > 10

@@ -23,9 +23,11 @@ fn Origin.of(piece: Piece, batch: Batch) -> Origin {
 }
 
 pub data Report {
-  recipe: Recipe = :chevrons,
+  recipe: Recipe? = none,
   progress: Progress = :packed,
   is_pushing: Bool = false,
+  can_undo: Bool = false,
+  is_over_plunger: Bool = false,
   traced: Origin? = none,
 }
 
@@ -34,6 +36,8 @@ pub fn Report.of(world: World) -> Report {
     recipe: world.recipe,
     progress: progress_of(world),
     is_pushing: world.is_pushing,
+    can_undo: world.can_undo(),
+    is_over_plunger: world.hand.intent(world.face) == :plunger,
     traced: world.traced().map(piece => Origin.of(piece, world.batch)),
   }
 }

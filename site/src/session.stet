@@ -63,8 +63,7 @@ fn advance(edit world: World, seconds: F32) {
   @latest = Report.of(world)
 
   // Counting every piece is too slow to do when nothing has changed.
-  if given.any(order => order is not :move(_))
-      or world.batch.press.ribbon.size != @ledger.extruded {
+  if not given.is_empty() or world.batch.press.ribbon.size != @ledger.extruded {
     @ledger = Ledger.of(world)
   }
 }

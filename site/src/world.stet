@@ -1,7 +1,9 @@
 // Everything on the table, and how it moves with time. It holds nothing that's on the GPU.
 import shading { Vec2 }
+import extra/undo
 import ./batch { Batch, ticks_per_stroke }
-import ./grid
+import ./brush { Brush }
+import ./hand { Hand }
 import ./press { Piece }
 import ./recipes { Recipe, Setup }
 import ./tracing
@@ -21,24 +23,21 @@ pub type Order =
   | push(Bool)
   | repack
   | hurry(Bool)
+  | take_up(Brush)
+  | undo
   | down(Vec2)
   | move(Vec2)
   | up
   | leave
 
-// The pasta maker's hand. A touch pins a piece, which is then followed as it moves.
-pub data Hand { at: Vec2? = none, grip: Grip = :nothing, pinned: Piece? = none }
-
-// What the hand has been doing since it came down.
-pub type Grip = nothing | plunger | tracing
-
 // A batch that has been replaced, whose ribbon is sliding off the table.
 pub data Leftover { batch: Batch, seconds: F32 = 0 }
 
 // What's drawn trails the batch by up to one tick, and `phase` is how much of that tick has been
-// shown. `face` and `reach` are as they're drawn: they ease back when a batch is replaced.
+// shown. `face` and `reach` are as they're drawn: they ease back when a batch is replaced. `recipe`
+// is none once she has changed it.
 pub type World {
-  pub readonly recipe: Recipe,
+  pub readonly recipe: Recipe?,
   pub readonly batch: Batch,
   pub readonly leftover: Leftover? = none,
   pub readonly phase: F32 = 1,
@@ -47,6 +46,8 @@ pub type World {
   pub readonly is_pushing: Bool = true,
   pub readonly seconds: F32 = 0,
   pub readonly hand: Hand = Hand {},
+  history: undo.History<Setup> = undo.History<Setup>.new(max_steps: 50),
+  has_drawn: Bool = false,
   is_hurrying: Bool = false,
   is_touring: Bool = true,
   seconds_finished: F32 = 0,
@@ -63,7 +64,10 @@ pub fn World.new() -> World {
 pub fn World.obey(edit self, order: Order) {
   if order is not :move(_) | :leave { @is_touring = false }
   match order {
-    :cook(recipe) => @cook(recipe)
+    :cook(recipe) => {
+      @history.record(@setup())
+      @cook(recipe)
+    }
     :push(is_pushing) => {
       if is_pushing and @batch.is_finished() { @start(@setup()) }
       @is_pushing = is_pushing
@@ -73,8 +77,10 @@ pub fn World.obey(edit self, order: Order) {
       @is_pushing = false
     }
     :hurry(is_hurrying) => @is_hurrying = is_hurrying
+    :take_up(brush) => @hand.brush = brush
+    :undo => @undo()
     :down(at) => {
-      @hand.grip = if @is_on_plunger(at) { :plunger } else { :tracing }
+      (@hand.at, @hand.grip, @has_drawn) = (at, @hand.grip_at(at, @face), false)
       @move_hand(at)
     }
     :move(at) => @move_hand(at)
@@ -83,23 +89,36 @@ pub fn World.obey(edit self, order: Order) {
   }
 }
 
-// Whether this place is on the plunger's head or its screw.
-fn World.is_on_plunger(self, at: Vec2) -> Bool {
-  (behind, off_center) = (@face - at.x, (at.y - grid.size.y / 2).abs())
-  behind > 0 and off_center < (if behind < 8 { grid.size.y / 2 } else { 6 })
+fn World.move_hand(edit self, to: Vec2) {
+  from = replace(edit @hand.at, to) else to
+  match @hand.grip {
+    :tracing => @hand.pinned = tracing.piece_at(@batch, to)
+    :drawing(corner) => @draw(from - corner, to - corner)
+    :plunger | :nothing => {}
+  }
 }
 
-fn World.move_hand(edit self, at: Vec2) {
-  @hand.at = at
-  if @hand.grip == :tracing { @hand.pinned = tracing.piece_at(@batch, at) }
+// Dough can't be repacked or metal moved under pressure, so any change starts the batch again.
+fn World.draw(edit self, from: Vec2, to: Vec2) {
+  var setup = @setup()
+  @hand.brush.sweep(edit setup, from, to)
+  if setup == @setup() { return }
+
+  if not replace(edit @has_drawn, true) { @history.record(@setup()) }
+  @start(setup)
+  (@recipe, @is_pushing) = (none, false)
 }
 
-// The piece whose journey is shown: the one that's pinned, or else the one under the pointer.
-pub fn World.traced(self) -> Piece? {
-  if @hand.pinned is some(piece) { return piece }
-  at = try @hand.at
-  if @is_on_plunger(at) { none } else { tracing.piece_at(@batch, at) }
+fn World.undo(edit self) {
+  var setup = @setup()
+  if not @history.undo(edit setup) { return }
+  @start(setup)
+  (@recipe, @is_pushing) = (none, false)
 }
+
+pub fn World.can_undo(self) -> Bool { @history.can_undo() }
+
+pub fn World.traced(self) -> Piece? { @hand.traced(@batch, @face) }
 
 pub fn World.is_under_pressure(self) -> Bool { @is_pushing or @hand.grip == :plunger }
 
@@ -149,7 +168,7 @@ fn World.press_on(edit self, strokes: F32) {
 fn World.rest(edit self, seconds: F32) {
   @is_pushing = false
   @seconds_finished += seconds
-  if @is_touring and @seconds_finished > tour_pause_seconds {
-    @cook(Recipe.all[(Int(@recipe) + 1) % Recipe.all.size])
+  if @is_touring and @seconds_finished > tour_pause_seconds and @recipe is some(recipe) {
+    @cook(Recipe.all[(Int(recipe) + 1) % Int(Recipe.blank)])
   }
 }

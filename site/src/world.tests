@@ -1,3 +1,7 @@
+import shading { vec2 }
+import ./dough { Dough }
+import ./grid
+
 fn run(edit world: World, seconds: Int) {
   for _ in 0..seconds * 10 { world.step(0.1) }
 }
@@ -49,7 +53,7 @@ test "holding the plunger pushes it by hand" {
   var world = World.new()
   world.obey(:repack)
   run(edit world, 3)
-  world.obey(:down(shading.vec2(-20, 32)))
+  world.obey(:down(vec2(-20, 32)))
   run(edit world, 2)
   world.obey(:up)
   run(edit world, 2)
@@ -58,18 +62,41 @@ test "holding the plunger pushes it by hand" {
 
 test "a touch pins a piece, which hovering doesn't, and a touch on the bare table lets it go" {
   var world = World.new()
-  world.obey(:move(shading.vec2(132, 32)))
+  world.obey(:move(vec2(132, 32)))
   hovered = world.traced()
   run(edit world, 1)
   expect hovered is not none and world.traced() != hovered
 
-  world.obey(:down(shading.vec2(132, 32)))
+  world.obey(:down(vec2(132, 32)))
   world.obey(:up)
   pinned = world.traced()
   world.obey(:leave)
   run(edit world, 1)
   expect pinned is not none and world.traced() == pinned
 
-  world.obey(:down(shading.vec2(280, 0)))
+  world.obey(:down(vec2(280, 0)))
   expect world.traced() is none
+}
+
+fn sweep(edit world: World, from: Vec2, to: Vec2) {
+  for order in [Order.down(from), :move(from.mix(to, 0.5)), :move(to), :up] { world.obey(order) }
+}
+
+test "drawing on the card repacks the press, and one undo takes back the whole sweep" {
+  var world = World.new()
+  before = world.setup()
+  world.obey(:take_up(Brush { tool: :pack, dough: Dough { flavor: :ink } }))
+  sweep(edit world, vec2(10, 83 + 20), vec2(60, 83 + 20))
+  expect world.batch.packing.at(grid.cell_at(55, 20)).flavor == :ink
+  expect world.batch.press.travel == 0 and not world.is_pushing
+
+  world.obey(:undo)
+  expect world.setup() == before and not world.can_undo()
+}
+
+test "a sweep that changes nothing leaves the batch running" {
+  var world = World.new()
+  world.obey(:take_up(Brush { tool: :metal }))
+  sweep(edit world, vec2(10, 20), vec2(60, 20))
+  expect world.batch.press.travel > 0 and world.is_pushing and not world.can_undo()
 }

@@ -5,9 +5,10 @@ import graphics { RenderPass }
 import shading { Rgb, Rgba, Vec2, fract, noise, smoothstep, srgb, vec2 }
 import ../die { Die }
 import ../dough { Packing }
+import ../geometry { box }
 import ../grid
 import ../stage { Stage }
-import ./paint { box, layer, over }
+import ./paint { layer, over }
 import ./paste
 
 const paper = srgb(0xf3ead6)
@@ -71,7 +72,7 @@ pub fn Plan.draw_card(self, edit pass: RenderPass, view: Stage) {
 // The plan is in watercolor on squared paper, with a heavier line at every eighth cell.
 fn Plan.card_color(self, at: Vec2, view: Stage) -> Rgb {
   edge = box(at, Vec2.zero(), grid.size, 0)
-  wash = @color_at(at).mix(paper, 0.04 + noise(at * 0.22) * 0.07)
+  wash = @color_at(at) * (1 + noise(at * 0.22) * 0.2) + paper * 0.006
   lines =
     ruling(at, 1, view) * 0.07 * smoothstep(0.4, 0.25, view.pixel) + ruling(at, 8, view) * 0.16
   drawn = paper.mix(wash.mix(pencil, lines), view.cover(edge))

@@ -3,9 +3,10 @@ import gpu
 import graphics { Frame, RenderPass, Texture }
 import shading { Camera2d, Quad, Rgb, Rgba, Vec2, noise, saturate, sin, smoothstep, srgb, vec2 }
 import ../die { Die }
+import ../geometry { box }
 import ../grid
 import ../stage { Stage }
-import ./paint { box, layer, lit, over }
+import ./paint { layer, lit, over }
 
 const steel = srgb(0xa9b0b4)
 const bronze = srgb(0xb07a3c)
@@ -116,7 +117,7 @@ fn die_metal(at: Vec2, stage: Stage, cast: Texture) -> Rgba {
     solidity(cast, at - vec2(0.3, 0)) - solidity(cast, at + vec2(0.3, 0)),
     solidity(cast, at - vec2(0, 0.3)) - solidity(cast, at + vec2(0, 0.3)),
   )
-  metal = lit(brushed(bronze, at), lean * 3.5, 0.5)
+  metal = lit(brushed(bronze, at), lean * 3, 0.4) * (0.35 + 0.65 * smoothstep(0.42, 0.66, here))
   shadow = paint.shadow(0.4 - solidity(cast, at - paint.shadow_direction * 0.9), 0.45, 0.6)
   inside = stage.cover(box(at, vec2(die_start - 3, -1), vec2(length + 0.3, height + 1), 0))
   over(layer(metal, stage.cover((0.42 - here) * 2.2)), shadow) * inside

@@ -2,6 +2,10 @@
 import gpu
 import graphics { RenderPass }
 import shading { Quad, Rgb, Vec2, srgb, vec2 }
+import ../brush { Brush }
+import ../die
+import ../geometry
+import ../grid
 import ../stage { Stage }
 import ./paint { layer }
 
@@ -40,6 +44,24 @@ pub fn of_journey(path: [Vec2], color: Rgb, seconds: F32) -> List<Mark> {
   marks
 }
 
+// The brush's outline at a place on the press or the card, whose first cell is at `corner`.
+pub fn of_brush(tool: Brush, at: Vec2, corner: Vec2) -> List<Mark> {
+  var marks: List<Mark> = [ring(at, tool.width.radius)]
+  if tool.is_mirrored {
+    marks.push(ring(brush.mirrored(at - corner) + corner, tool.width.radius))
+  }
+
+  marks
+}
+
+// A dashed line across the barrel, where the die begins.
+pub fn of_die_edge() -> List<Mark> {
+  List.filled_by(grid.rows / 4, k => {
+    from = vec2(F32(die.first_column), F32(k) * 4 + 1.2)
+    Mark { from, to: from + vec2(0, 1.6), thickness: 0.2 }
+  })
+}
+
 // The outlines all go down first, so that marks which touch run together.
 pub fn draw(edit pass: RenderPass, marks: [Mark], view: Stage) {
   outlines =
@@ -49,7 +71,7 @@ pub fn draw(edit pass: RenderPass, marks: [Mark], view: Stage) {
     :premultiplied,
     mark => Quad.stroke(mark.from, mark.to + vec2(0.001, 0), mark.radius + mark.thickness + 1),
     (pixel, mark) => {
-      distance = (paint.line(pixel.position_2d(), mark.from, mark.to) - mark.radius).abs()
+      distance = (geometry.line(pixel.position_2d(), mark.from, mark.to) - mark.radius).abs()
       layer(mark.color, view.cover(distance - mark.thickness))
     },
   )

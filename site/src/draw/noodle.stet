@@ -4,6 +4,7 @@ import gpu
 import graphics { Frame, RenderPass }
 import shading { Camera2d, Quad, Rgba, Vec2, mix, noise, sin, smoothstep, vec2 }
 import ../dough { Packing }
+import ../geometry
 import ../grid
 import ../ribbon { Ribbon, Section, share_before }
 import ../stage { Stage }
@@ -124,7 +125,7 @@ fn Point.looseness(self) -> F32 {
 // The distance to the strand's edge or its tip, whose corners are rounded.
 fn Point.outside(self) -> F32 {
   edge = @half_width() + (sin(@ruffle()) * 0.28 + 0.1) * @looseness()
-  paint.box(
+  geometry.box(
     vec2(@joint.from_tip, @offset),
     vec2(0.3, -edge),
     vec2(@joint.from_tip + 99, edge),

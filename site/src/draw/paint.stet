@@ -1,4 +1,4 @@
-// Shapes and light that all the shaders share. A shape is given as the distance to its edge, which
+// Light and shade that all the shaders share. A shape is given as the distance to its edge, which
 // is negative inside it.
 import gpu
 import shading { Quad, Rgb, Rgba, Vec2, Vec3, saturate, smoothstep, vec2, vec3 }
@@ -8,16 +8,6 @@ const toward_light = vec3(-0.42, -0.56, 0.714)
 const halfway_to_eye = vec3(-0.227, -0.302, 0.926)
 pub const shadow_direction = vec2(0.6, 0.8)
 const shadow_color = shading.rgb(0.03, 0.012, 0.004)
-
-pub fn box(at: Vec2, top_left: Vec2, bottom_right: Vec2, rounding: F32) -> F32 {
-  beyond = (at - (top_left + bottom_right) / 2).abs() - (bottom_right - top_left) / 2 + rounding
-  beyond.max(Vec2.zero()).length() + min(max(beyond.x, beyond.y), 0) - rounding
-}
-
-pub fn line(at: Vec2, from: Vec2, to: Vec2) -> F32 {
-  along = saturate((at - from).dot(to - from) / max((to - from).length_squared(), 0.0001))
-  (at - from.mix(to, along)).length()
-}
 
 // A single quad between two corners, for a shader that draws one thing.
 pub fn area(top_left: Vec2, bottom_right: Vec2) -> gpu.Buffer<Quad> {

@@ -39,7 +39,7 @@ pub fn draw(world: World, view: Stage, canvas: HTMLCanvasElement) {
     ribbon.draw(edit pass, view)
     filling.draw(edit pass, dough, pieces, world.face)
     machine.draw_parts(edit pass, view, cast, world.face)
-    marks.draw(edit pass, journey_marks(world, traced), view)
+    marks.draw(edit pass, journey_marks(world, traced) + tool_marks(world), view)
   })
 }
 
@@ -54,4 +54,14 @@ fn journey_marks(world: World, traced: Piece?) -> List<Mark> {
   piece = traced else return []
   color = paste.color_of(Int(world.batch.packing.at(piece).flavor))
   marks.of_journey(tracing.journey(world.batch, piece, world.phase), color, world.seconds)
+}
+
+fn tool_marks(world: World) -> List<Mark> {
+  hand = world.hand
+  var shown = if hand.brush.tool is :metal | :carve { marks.of_die_edge() } else { [] }
+  if hand.at is some(at) and hand.intent(world.face) is :drawing(corner) {
+    shown.extend(marks.of_brush(hand.brush, at, corner))
+  }
+
+  shown
 }

@@ -1,0 +1,43 @@
+// The pasta maker's hand: where it is, and what it has hold of.
+import shading { Vec2 }
+import ./batch { Batch }
+import ./brush { Brush }
+import ./grid
+import ./press { Piece }
+import ./tracing
+
+// What the hand has been doing since it came down. It draws on either the press or the card, and
+// `corner` is where that one's first cell is.
+pub type Grip = nothing | plunger | tracing | drawing(corner: Vec2)
+
+// A touch pins a piece, which is then followed as it moves.
+pub data Hand {
+  brush: Brush = Brush {},
+  at: Vec2? = none,
+  grip: Grip = :nothing,
+  pinned: Piece? = none,
+}
+
+// What the hand would take hold of if it came down here, with the plunger drawn at `face`.
+pub fn Hand.grip_at(self, at: Vec2, face: F32) -> Grip {
+  if @brush.tool != :trace and brush.corner_under(at) is some(corner) { return :drawing(corner) }
+  if is_on_plunger(at, face) { :plunger } else { :tracing }
+}
+
+// Whether this place is on the plunger's head or its screw.
+fn is_on_plunger(at: Vec2, face: F32) -> Bool {
+  (behind, off_center) = (face - at.x, (at.y - grid.size.y / 2).abs())
+  behind > 0 and off_center < (if behind < 8 { grid.size.y / 2 } else { 6 })
+}
+
+// What it has hold of, or else what it's hovering over.
+pub fn Hand.intent(self, face: F32) -> Grip {
+  if @grip != :nothing { return @grip }
+  @at.map(at => @grip_at(at, face)) else :nothing
+}
+
+// The piece whose journey is shown: the one that's pinned, or else the one under the pointer.
+pub fn Hand.traced(self, batch: Batch, face: F32) -> Piece? {
+  if @pinned is some(piece) { return piece }
+  if @intent(face) == :tracing { tracing.piece_at(batch, try @at) } else { none }
+}
