@@ -204,3 +204,27 @@ test "a closed nozzle stops the plunger, until an opening is carved" {
   expect hue_at(tab, 130, 8) != :wood and hue_at(tab, 130, 56) != :wood
   expect hue_at(tab, 132, 32) == :wood
 }
+
+test "dye on the ribbon shows on the card, and a stencil waits for a finished ribbon" {
+  set_time_limit(480s)
+  tab = open()
+  pack(tab, "Plain dough")
+  tab.click("Dye")
+  tab.click("Spinach")
+  expect tab.is_disabled("Stencils")
+
+  press_to_the_end(tab)
+  tab.click("Broad brush")
+  touch(tab, 200, 61.3)
+  (x, y) = named_cell(tab)
+  point_at(tab, 290, -20)
+  redraw(tab)
+  expect hue_at(tab, 200, 61.3) == :spinach and hue_at(tab, x, y + 83) == :spinach
+  expect hue_at(tab, 160, 73) == :egg
+
+  tab.click("Stencils")
+  tab.click("Bars")
+  wait(250ms)
+  expect status(tab).starts_with("Bars, worked backward")
+  expect tab.texts(css(".flavor-spinach small"))[0].starts_with("0 in, 2")
+}

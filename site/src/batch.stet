@@ -90,3 +90,10 @@ fn departures(press: Press, drift: Drift, stroke: Stroke) -> List<Departure> {
 pub fn Batch.show_ribbon(edit self, face: F32) {
   @ribbon.show(saturate(face + 1 - F32(@press.travel)))
 }
+
+// Changes to another packing in mid-batch, if it would have flowed in just the same way.
+pub fn Batch.redye(edit self, packing: Packing) -> Bool {
+  if not packing.is_as_firm_as(@packing) { return false }
+  @packing = packing
+  true
+}

@@ -12,6 +12,7 @@ pub table Tool | label: Str | hint: Str {
   pack         | "Pack"     | "Draw in the barrel or on the card to pack it with dough. Then push."
   metal        | "Metal"    | "Draw metal in the die, to narrow the nozzle or add a divider. Then push."
   carve        | "Carve"    | "Carve metal out of the die, to widen the nozzle or cut another. Then push."
+  dye | "Dye" | "Paint the ribbon that you want, and the card shows how to pack for it. Stencils need a finished one."
 }
 
 pub table Width | label: Str | radius: F32 {
@@ -40,7 +41,7 @@ pub fn mirrored(at: Vec2) -> Vec2 { vec2(at.x, grid.size.y - at.y) }
 // `from` and `to` are measured from the press's first cell.
 pub fn Brush.sweep(self, edit setup: Setup, from: Vec2, to: Vec2) {
   match @tool {
-    :trace => {}
+    :trace | :dye => {}
     :pack => {
       for cell in 0..grid.cell_count {
         if @covers(grid.center_of(cell), from, to) { setup.packing.put(cell, @dough) }

@@ -31,3 +31,9 @@ pub fn Packing.shaped(choose: fn(Vec2) -> Dough) -> Packing {
 pub fn Packing.at(self, cell: Cell) -> Dough { @doughs[cell] }
 
 pub fn Packing.put(edit self, cell: Cell, dough: Dough) { @doughs[cell] = dough }
+
+pub fn Packing.dye(edit self, cell: Cell, flavor: Flavor) { @doughs[cell].flavor = flavor }
+
+pub fn Packing.is_as_firm_as(self, other: Packing) -> Bool {
+  @doughs.map(dough => dough.firmness) == other.doughs.map(dough => dough.firmness)
+}

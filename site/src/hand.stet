@@ -8,7 +8,7 @@ import ./tracing
 
 // What the hand has been doing since it came down. It draws on either the press or the card, and
 // `corner` is where that one's first cell is.
-pub type Grip = nothing | plunger | tracing | drawing(corner: Vec2)
+pub type Grip = nothing | plunger | tracing | dyeing | drawing(corner: Vec2)
 
 // A touch pins a piece, which is then followed as it moves.
 pub data Hand {
@@ -20,8 +20,8 @@ pub data Hand {
 
 // What the hand would take hold of if it came down here, with the plunger drawn at `face`.
 pub fn Hand.grip_at(self, at: Vec2, face: F32) -> Grip {
-  if @brush.tool != :trace and brush.corner_under(at) is some(corner) { return :drawing(corner) }
-  if is_on_plunger(at, face) { :plunger } else { :tracing }
+  if @brush.tool is :pack | :metal | :carve and brush.corner_under(at) is some(corner) { return :drawing(corner) }
+  if is_on_plunger(at, face) { :plunger } else if @brush.tool == :dye { :dyeing } else { :tracing }
 }
 
 // Whether this place is on the plunger's head or its screw.
@@ -39,5 +39,5 @@ pub fn Hand.intent(self, face: F32) -> Grip {
 // The piece whose journey is shown: the one that's pinned, or else the one under the pointer.
 pub fn Hand.traced(self, batch: Batch, face: F32) -> Piece? {
   if @pinned is some(piece) { return piece }
-  if @intent(face) == :tracing { tracing.piece_at(batch, try @at) } else { none }
+  if @intent(face) is :tracing | :dyeing { tracing.piece_at(batch, try @at) } else { none }
 }

@@ -5,6 +5,7 @@ import ./report { Report }
 import ./session
 import ./stage
 import ./toolbox
+import ./world { Source }
 
 pub view Status() {
   <div class="words">
@@ -17,10 +18,18 @@ pub view Status() {
 
 fn headline(report: Report) -> Text {
   if report.progress == :blocked { return "No opening is clear, so the plunger won't move." }
-  origin = report.traced else return report.recipe?.note else "A recipe of your own."
+  origin = report.traced else return note_on(report.source)
   dough = "{origin.dough.firmness.label} {origin.dough.flavor.label}".lower_ascii()
   fate = origin.left_at.map(stroke => "left at stroke {stroke}") else "is still in the press"
   "This {dough} dough began in column {origin.column}, row {origin.row}, and {fate}."
+}
+
+fn note_on(source: Source) -> Text {
+  match source {
+    :recipe(recipe) => recipe.note
+    :stencil(stencil) => "{stencil.label}, worked backward: pack as the card shows, and this comes out."
+    :own => "A recipe of your own."
+  }
 }
 
 pub view Accounts() {

@@ -4,9 +4,8 @@ import ./batch { Batch }
 import ./dough { Dough, Flavor }
 import ./grid
 import ./press { Piece }
-import ./recipes { Recipe }
 import ./tracing
-import ./world { World }
+import ./world { Source, World }
 
 pub type Progress = packed | pressing | paused | blocked | finished
 
@@ -23,7 +22,7 @@ fn Origin.of(piece: Piece, batch: Batch) -> Origin {
 }
 
 pub data Report {
-  recipe: Recipe? = none,
+  source: Source = :recipe(:chevrons),
   progress: Progress = :packed,
   is_pushing: Bool = false,
   can_undo: Bool = false,
@@ -33,7 +32,7 @@ pub data Report {
 
 pub fn Report.of(world: World) -> Report {
   Report {
-    recipe: world.recipe,
+    source: world.source,
     progress: progress_of(world),
     is_pushing: world.is_pushing,
     can_undo: world.can_undo(),

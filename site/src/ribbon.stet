@@ -136,3 +136,25 @@ pub fn Ribbon.piece_at(self, place: Vec2) -> Piece? {
 
   none
 }
+
+// The pieces under a round brush. They're long, so one that it barely touches at an end is left out.
+pub fn Ribbon.pieces_near(self, place: Vec2, radius: F32) -> List<Piece> {
+  (distance, offset) = @track.locate(place, @length())
+  var near = List<Piece>()
+  for strand in @strands {
+    (middle, width) = @lane(strand, distance)
+    for slice in strand.slices {
+      along = slice.distance_to(strand.shown - distance) * 2
+      if along >= radius { continue }
+
+      half_chord = (radius * radius - along * along).sqrt()
+      low = share_before(((offset - middle - half_chord) / width * 2).clamp(-1, 1), distance)
+      high = share_before(((offset - middle + half_chord) / width * 2).clamp(-1, 1), distance)
+      for index, piece in slice.pieces {
+        if low < slice.spot(index).across < high { near.push(piece) }
+      }
+    }
+  }
+
+  near
+}

@@ -51,6 +51,9 @@ pub fn Strand.piece_at(self, spot: Spot) -> Piece? {
   pieces[try (spot.across * F32(pieces.size)).floor().to_int(0, pieces.size - 1)]
 }
 
+// How far the slice is from a point along the strand.
+pub fn Slice.distance_to(self, from_tip: F32) -> F32 { max(max(@from - from_tip, from_tip - @to), 0) }
+
 // The middle of the slice's piece with this index.
 pub fn Slice.spot(self, index: Int) -> Spot {
   Spot { from_tip: (@from + @to) / 2, across: (F32(index) + 0.5) / F32(@pieces.size) }

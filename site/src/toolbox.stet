@@ -1,7 +1,9 @@
 // The choice of tool, and of what it draws with.
 import icons { Icon }
+import widgets/menus
 import ./brush { Brush, Tool, Width }
 import ./dough { Firmness, Flavor }
+import ./dye { Stencil }
 import ./session
 
 pub var brush = Brush {}
@@ -16,7 +18,10 @@ pub fn choose_tool(tool: Tool) {
 }
 
 fn choose_flavor(flavor: Flavor) {
-  change((edit chosen) => { (chosen.dough.flavor, chosen.tool) = (flavor, :pack) })
+  change((edit chosen) => {
+    chosen.dough.flavor = flavor
+    if chosen.tool == :trace { chosen.tool = :pack }
+  })
 }
 
 fn icon_of(tool: Tool) -> icons.Drawing {
@@ -25,6 +30,7 @@ fn icon_of(tool: Tool) -> icons.Drawing {
     :pack => icons.paintbrush
     :metal => icons.anvil
     :carve => icons.eraser
+    :dye => icons.droplet
   }
 }
 
@@ -41,9 +47,11 @@ pub view Toolbox() {
     }
   </div>
   <div class="group options">
-    if @brush.tool is :trace | :pack { <Flavors/> }
+    if @brush.tool is :trace | :pack | :dye { <Flavors/> }
     if @brush.tool == :pack { <Firmnesses/> }
-    if @brush.tool != :trace { <Widths/><Mirror/> }
+    if @brush.tool != :trace { <Widths/> }
+    if @brush.tool is :pack | :metal | :carve { <Mirror/> }
+    if @brush.tool == :dye { <Stencils/> }
   </div>
 }
 
@@ -99,4 +107,14 @@ view Mirror() {
   >
     <Icon name={icons.flip_horizontal_2}/>
   </button>
+}
+
+// A stencil is laid on a finished ribbon, so that the pattern runs all the way along it.
+view Stencils() {
+  <menus.Menu disabled={session.latest.progress != :finished}>
+    view label() { "Stencils" }
+    for stencil in Stencil.all {
+      <menus.MenuItem on.click={session.send(:stencil(stencil))}>{stencil.label}</menus.MenuItem>
+    }
+  </menus.Menu>
 }

@@ -3,6 +3,7 @@ import shading { Vec2 }
 import extra/undo
 import ./batch { Batch, ticks_per_stroke }
 import ./brush { Brush }
+import ./dye { Stencil }
 import ./hand { Hand }
 import ./press { Piece }
 import ./recipes { Recipe, Setup }
@@ -14,7 +15,18 @@ const hurry: F32 = 3
 // The first batch is already this far along, so that there's a ribbon to see at once.
 const head_start_strokes = 34
 
-// If nobody has touched anything, a finished ribbon is shown for this long before the next recipe.
+// Until someone takes over, the next of these is done whenever a finished ribbon has lain a while.
+const tour: List<Order> = [
+  :cook(:tricolore),
+  :stencil(:twist),
+  :push(true),
+  :cook(:feathers),
+  :cook(:race),
+  :cook(:tagliatelle),
+  :cook(:harlequin),
+  :cook(:chevrons),
+]
+
 const tour_pause_seconds: F32 = 7
 
 // The pointer goes `down` and `up`, and `move`s in between or while it hovers.
@@ -24,20 +36,23 @@ pub type Order =
   | repack
   | hurry(Bool)
   | take_up(Brush)
+  | stencil(Stencil)
   | undo
   | down(Vec2)
   | move(Vec2)
   | up
   | leave
 
+// Where the packing and the die came from.
+pub type Source = recipe(Recipe) | stencil(Stencil) | own
+
 // A batch that has been replaced, whose ribbon is sliding off the table.
 pub data Leftover { batch: Batch, seconds: F32 = 0 }
 
 // What's drawn trails the batch by up to one tick, and `phase` is how much of that tick has been
-// shown. `face` and `reach` are as they're drawn: they ease back when a batch is replaced. `recipe`
-// is none once she has changed it.
+// shown. `face` and `reach` are as they're drawn: they ease back when a batch is replaced.
 pub type World {
-  pub readonly recipe: Recipe?,
+  pub readonly source: Source,
   pub readonly batch: Batch,
   pub readonly leftover: Leftover? = none,
   pub readonly phase: F32 = 1,
@@ -49,25 +64,26 @@ pub type World {
   history: undo.History<Setup> = undo.History<Setup>.new(max_steps: 50),
   has_drawn: Bool = false,
   is_hurrying: Bool = false,
-  is_touring: Bool = true,
+  tour_step: Int? = 0,
   seconds_finished: F32 = 0,
 }
 
 pub fn World.new() -> World {
   recipe = Recipe.chevrons
   setup = recipe.setup()
-  var world = World { recipe, batch: Batch.new(setup.die, setup.packing) }
+  var world = World { source: :recipe(recipe), batch: Batch.new(setup.die, setup.packing) }
   world.step(F32(head_start_strokes) / strokes_per_second)
   world
 }
 
 pub fn World.obey(edit self, order: Order) {
-  if order is not :move(_) | :leave { @is_touring = false }
+  if order is not :move(_) | :leave { @tour_step = none }
+  @act(order)
+}
+
+fn World.act(edit self, order: Order) {
   match order {
-    :cook(recipe) => {
-      @history.record(@setup())
-      @cook(recipe)
-    }
+    :cook(recipe) => @cook(recipe)
     :push(is_pushing) => {
       if is_pushing and @batch.is_finished() { @start(@setup()) }
       @is_pushing = is_pushing
@@ -77,7 +93,16 @@ pub fn World.obey(edit self, order: Order) {
       @is_pushing = false
     }
     :hurry(is_hurrying) => @is_hurrying = is_hurrying
-    :take_up(brush) => @hand.brush = brush
+    :take_up(brush) => (@hand.brush, @hand.pinned) = (brush, none)
+    :stencil(stencil) => {
+      @history.record(@setup())
+      @adopt(Setup {
+        ..@setup(),
+        packing: dye.stenciled(@batch, stencil, @hand.brush.dough.flavor),
+      })
+
+      @source = :stencil(stencil)
+    }
     :undo => @undo()
     :down(at) => {
       (@hand.at, @hand.grip, @has_drawn) = (at, @hand.grip_at(at, @face), false)
@@ -93,6 +118,7 @@ fn World.move_hand(edit self, to: Vec2) {
   from = replace(edit @hand.at, to) else to
   match @hand.grip {
     :tracing => @hand.pinned = tracing.piece_at(@batch, to)
+    :dyeing => @dye(from, to)
     :drawing(corner) => @draw(from - corner, to - corner)
     :plunger | :nothing => {}
   }
@@ -102,18 +128,37 @@ fn World.move_hand(edit self, to: Vec2) {
 fn World.draw(edit self, from: Vec2, to: Vec2) {
   var setup = @setup()
   @hand.brush.sweep(edit setup, from, to)
-  if setup == @setup() { return }
-
-  if not replace(edit @has_drawn, true) { @history.record(@setup()) }
+  if not @note_change(setup) { return }
   @start(setup)
-  (@recipe, @is_pushing) = (none, false)
+  @is_pushing = false
+}
+
+fn World.dye(edit self, from: Vec2, to: Vec2) {
+  (flavor, radius) = (@hand.brush.dough.flavor, @hand.brush.width.radius)
+  setup = Setup { ..@setup(), packing: dye.swept(@batch, flavor, from, to, radius) }
+  if @note_change(setup) { @adopt(setup) }
+}
+
+// Returns false if this is no change. All that's drawn in one sweep is one step to undo.
+fn World.note_change(edit self, changed: Setup) -> Bool {
+  if changed == @setup() { return false }
+  if not replace(edit @has_drawn, true) { @history.record(@setup()) }
+  @source = :own
+  true
 }
 
 fn World.undo(edit self) {
   var setup = @setup()
   if not @history.undo(edit setup) { return }
+  @adopt(setup)
+  @source = :own
+}
+
+// The batch goes on if only its flavors have changed.
+fn World.adopt(edit self, setup: Setup) {
+  if setup.die == @batch.press.die and @batch.redye(setup.packing) { return }
   @start(setup)
-  (@recipe, @is_pushing) = (none, false)
+  @is_pushing = false
 }
 
 pub fn World.can_undo(self) -> Bool { @history.can_undo() }
@@ -125,8 +170,9 @@ pub fn World.is_under_pressure(self) -> Bool { @is_pushing or @hand.grip == :plu
 fn World.setup(self) -> Setup { Setup { packing: @batch.packing, die: @batch.press.die } }
 
 fn World.cook(edit self, recipe: Recipe) {
+  @history.record(@setup())
   @start(recipe.setup())
-  (@recipe, @is_pushing) = (recipe, true)
+  (@source, @is_pushing) = (:recipe(recipe), true)
 }
 
 // Clears the table, and packs the press afresh.
@@ -168,7 +214,8 @@ fn World.press_on(edit self, strokes: F32) {
 fn World.rest(edit self, seconds: F32) {
   @is_pushing = false
   @seconds_finished += seconds
-  if @is_touring and @seconds_finished > tour_pause_seconds and @recipe is some(recipe) {
-    @cook(Recipe.all[(Int(recipe) + 1) % Int(Recipe.blank)])
+  if @seconds_finished > tour_pause_seconds and @tour_step is some(step) {
+    (@tour_step, @seconds_finished) = ((step + 1) % tour.size, 0)
+    @act(tour[step])
   }
 }

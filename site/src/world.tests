@@ -34,7 +34,7 @@ test "left alone, it goes on to the next recipe" {
   set_time_limit(120s)
   var world = World.new()
   run(edit world, 35)
-  expect world.recipe == :feathers and world.is_pushing and 0 < world.face < 10
+  expect world.source == :recipe(:tricolore) and world.is_pushing and 0 < world.face < 10
 }
 
 test "once someone has taken over, a finished ribbon stays until she pushes again" {
@@ -42,7 +42,7 @@ test "once someone has taken over, a finished ribbon stays until she pushes agai
   var world = World.new()
   world.obey(:hurry(true))
   run(edit world, 20)
-  expect world.recipe == :chevrons and world.batch.is_finished() and not world.is_pushing
+  expect world.source == :recipe(:chevrons) and world.batch.is_finished() and not world.is_pushing
   expect world.batch.ribbon.strands.all(strand => strand.shown == strand.length())
 
   world.obey(:push(true))
@@ -99,4 +99,15 @@ test "a sweep that changes nothing leaves the batch running" {
   world.obey(:take_up(Brush { tool: :metal }))
   sweep(edit world, vec2(10, 20), vec2(60, 20))
   expect world.batch.press.travel > 0 and world.is_pushing and not world.can_undo()
+}
+
+test "dyeing, and undoing that, leave the batch running" {
+  var world = World.new()
+  before = world.setup()
+  world.obey(:take_up(Brush { tool: :dye, dough: Dough { flavor: :ink } }))
+  sweep(edit world, vec2(132, 26), vec2(132, 38))
+  expect world.setup() != before and world.batch.press.travel > 30 and world.is_pushing
+
+  world.obey(:undo)
+  expect world.setup() == before and world.batch.press.travel > 30 and world.is_pushing
 }

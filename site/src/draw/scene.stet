@@ -63,5 +63,9 @@ fn tool_marks(world: World) -> List<Mark> {
     shown.extend(marks.of_brush(hand.brush, at, corner))
   }
 
+  if hand.at is some(at) and hand.intent(world.face) == :dyeing {
+    shown.push(marks.ring(at, hand.brush.width.radius))
+  }
+
   shown
 }

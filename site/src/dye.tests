@@ -1,0 +1,51 @@
+import ./die { Die }
+import ./recipes { Recipe }
+import ./tracing
+
+fn pressed(die: Die, packing: Packing) -> Batch {
+  var pressing = Batch.new(die, packing)
+  for _ in 0..30 * batch.ticks_per_stroke { pressing.tick() }
+  pressing.show_ribbon(pressing.face())
+  pressing
+}
+
+fn flavor_at(pressing: Batch, place: Vec2) -> Flavor? {
+  pressing.packing.at(try tracing.piece_at(pressing, place)).flavor
+}
+
+test "a press that's packed as a stencil says gives that pattern, even with soft and stiff doughs" {
+  setup = Recipe.race.setup()
+  first = pressed(setup.die, setup.packing)
+  second = pressed(setup.die, stenciled(first, :bars, :beet))
+  expect second.press == first.press
+
+  var bars = List<Flavor>()
+  for slice in second.ribbon.strands[0].slices {
+    flavors = slice.pieces.map(piece => second.packing.at(piece).flavor)
+    expect flavors.all(flavor => flavor == flavors[0])
+    if bars.last() != flavors[0] { bars.push(flavors[0]) }
+  }
+
+  expect bars == [:beet, :egg, :beet, :egg, :beet, :egg, :beet]
+}
+
+test "dye goes where the brush passes, on the ribbon, in the press or on the card" {
+  setup = Recipe.blank.setup()
+  plain = pressed(setup.die, setup.packing)
+  for start in [vec2(132, 26), vec2(70, 26), vec2(70, 83 + 26)] {
+    var dyed = copy plain
+    expect dyed.redye(swept(plain, :ink, start, start + vec2(0, 6), 3))
+    expect flavor_at(dyed, start) == :ink and flavor_at(dyed, start + vec2(0, 8)) == :ink
+    expect flavor_at(dyed, start + vec2(0, 11)) == :egg
+    expect flavor_at(dyed, start + vec2(8, 4)) == :egg
+  }
+
+  expect swept(plain, :ink, vec2(280, 0), vec2(290, 0), 3) == plain.packing
+}
+
+test "a packing of a different firmness isn't a dye" {
+  setup = Recipe.blank.setup()
+  var pressing = Batch.new(setup.die, setup.packing)
+  expect not pressing.redye(Recipe.race.setup().packing)
+  expect pressing.packing == setup.packing
+}
