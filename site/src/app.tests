@@ -193,6 +193,11 @@ test "a closed nozzle stops the plunger, until an opening is carved" {
   expect tab.texts(css(".accounts b")) == ["0", "0"]
   expect hue_at(tab, 124, 40) == :bronze and hue_at(tab, -4, 20) == :steel
 
+  // The gauge's needle has swung down to the right, and the wheel is in its place.
+  expect any k in 0..12 { hue_at(tab, 113, -18 + F32(k) * 0.3) == :ink }
+  expect every k in 0..12 { hue_at(tab, 107, -18 + F32(k) * 0.3) != :ink }
+  expect hue_at(tab, -21, 20) is :bronze | :saffron | :egg
+
   tab.click("Carve")
   drag(tab, (100, 8), (130, 8))
   tab.click("Push")

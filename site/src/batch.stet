@@ -47,6 +47,9 @@ pub fn Batch.is_finished(self) -> Bool { @stroke is none and @press.travel == gr
 
 pub fn Batch.is_blocked(self) -> Bool { @stroke is none and @press.travel < grid.stroke_count }
 
+// The work that a stroke takes now, if one can be made.
+pub fn Batch.effort(self) -> F64? { @stroke?.flow.effort }
+
 // How far in the plunger's face is, in cells.
 pub fn Batch.face(self) -> F32 {
   F32(@press.travel) - F32(@ticks_left) / F32(ticks_per_stroke)

@@ -8,11 +8,11 @@ import ./recipes { Setup }
 import ./stage
 
 pub table Tool | label: Str | hint: Str {
-  trace        | "Trace"    | "Touch the ribbon to see where it began. Hold the plunger to push it by hand."
+  trace        | "Trace"    | "Touch the ribbon to see where it began. Hold the wheel to push by hand."
   pack         | "Pack"     | "Draw in the barrel or on the card to pack it with dough. Then push."
   metal        | "Metal"    | "Draw metal in the die, to narrow the nozzle or add a divider. Then push."
   carve        | "Carve"    | "Carve metal out of the die, to widen the nozzle or cut another. Then push."
-  dye | "Dye" | "Paint the ribbon that you want, and the card shows how to pack for it. Stencils need a finished one."
+  dye          | "Dye"      | "Paint the ribbon that you want, and the card shows how to pack for it. Stencils need a finished one."
 }
 
 pub table Width | label: Str | radius: F32 {

@@ -4,6 +4,7 @@ import ./batch { Batch }
 import ./brush { Brush }
 import ./grid
 import ./press { Piece }
+import ./stage
 import ./tracing
 
 // What the hand has been doing since it came down. It draws on either the press or the card, and
@@ -20,13 +21,17 @@ pub data Hand {
 
 // What the hand would take hold of if it came down here, with the plunger drawn at `face`.
 pub fn Hand.grip_at(self, at: Vec2, face: F32) -> Grip {
-  if @brush.tool is :pack | :metal | :carve and brush.corner_under(at) is some(corner) { return :drawing(corner) }
+  if @brush.tool is :pack | :metal | :carve and brush.corner_under(at) is some(corner) {
+    return :drawing(corner)
+  }
+
   if is_on_plunger(at, face) { :plunger } else if @brush.tool == :dye { :dyeing } else { :tracing }
 }
 
-// Whether this place is on the plunger's head or its screw.
+// Whether this place is on the plunger's head, its screw or its wheel.
 fn is_on_plunger(at: Vec2, face: F32) -> Bool {
   (behind, off_center) = (face - at.x, (at.y - grid.size.y / 2).abs())
+  if (at.x - stage.wheel_x).abs() < 6 { return off_center < stage.wheel_half_size.y }
   behind > 0 and off_center < (if behind < 8 { grid.size.y / 2 } else { 6 })
 }
 

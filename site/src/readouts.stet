@@ -27,7 +27,8 @@ fn headline(report: Report) -> Text {
 fn note_on(source: Source) -> Text {
   match source {
     :recipe(recipe) => recipe.note
-    :stencil(stencil) => "{stencil.label}, worked backward: pack as the card shows, and this comes out."
+    :stencil(stencil) =>
+      "{stencil.label}, worked backward: pack as the card shows, and this comes out."
     :own => "A recipe of your own."
   }
 }

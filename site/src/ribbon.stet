@@ -137,7 +137,8 @@ pub fn Ribbon.piece_at(self, place: Vec2) -> Piece? {
   none
 }
 
-// The pieces under a round brush. They're long, so one that it barely touches at an end is left out.
+// The pieces under a round brush. They're long, so one that it barely touches at an end is left
+// out.
 pub fn Ribbon.pieces_near(self, place: Vec2, radius: F32) -> List<Piece> {
   (distance, offset) = @track.locate(place, @length())
   var near = List<Piece>()

@@ -9,6 +9,9 @@ pub const bottom_right = vec2(312, 158)
 // The plan on the card is the same size as the press, and lies straight below it.
 pub const plan_corner = vec2(0, 83)
 
+pub const wheel_x: F32 = -21
+pub const wheel_half_size = vec2(3.6, 24)
+
 // `pixel` is the size of one of the picture's pixels, in cells.
 pub data Stage { camera: Camera2d, pixel: F32 }
 

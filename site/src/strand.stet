@@ -52,7 +52,9 @@ pub fn Strand.piece_at(self, spot: Spot) -> Piece? {
 }
 
 // How far the slice is from a point along the strand.
-pub fn Slice.distance_to(self, from_tip: F32) -> F32 { max(max(@from - from_tip, from_tip - @to), 0) }
+pub fn Slice.distance_to(self, from_tip: F32) -> F32 {
+  max(max(@from - from_tip, from_tip - @to), 0)
+}
 
 // The middle of the slice's piece with this index.
 pub fn Slice.spot(self, index: Int) -> Spot {

@@ -58,6 +58,7 @@ pub type World {
   pub readonly phase: F32 = 1,
   pub readonly face: F32 = 0,
   pub readonly reach: Vec2 = Vec2.zero(),
+  pub readonly strain: F32 = 0,
   pub readonly is_pushing: Bool = true,
   pub readonly seconds: F32 = 0,
   pub readonly hand: Hand = Hand {},
@@ -165,7 +166,7 @@ pub fn World.can_undo(self) -> Bool { @history.can_undo() }
 
 pub fn World.traced(self) -> Piece? { @hand.traced(@batch, @face) }
 
-pub fn World.is_under_pressure(self) -> Bool { @is_pushing or @hand.grip == :plunger }
+fn World.is_under_pressure(self) -> Bool { @is_pushing or @hand.grip == :plunger }
 
 fn World.setup(self) -> Setup { Setup { packing: @batch.packing, die: @batch.press.die } }
 
@@ -195,10 +196,19 @@ pub fn World.step(edit self, seconds: F32) {
   @face = max(true_face, @face - seconds * (30 + max(@face - true_face, 0) * 4))
   @batch.show_ribbon(true_face)
   @reach = @batch.ribbon.reach().max(@reach.mix(Vec2.zero(), min(seconds, 1)))
+  @strain += (@strain_wanted() - @strain) * min(seconds * 6, 1)
 
   if edit @leftover is some(leftover) { leftover.seconds += seconds }
   if (@leftover?.seconds else 0) > 1.5 { @leftover = none }
   if @batch.is_finished() { @rest(seconds) }
+}
+
+// What the gauge should read, from 0 to 1. Only a blocked press goes into the red, and quivers
+// there.
+fn World.strain_wanted(self) -> F32 {
+  if not @is_under_pressure() or @batch.is_finished() { return 0 }
+  effort = @batch.effort() else return 0.96 + (@seconds * 40).sin() * 0.1
+  (F32(effort / 60.0).log10() * 0.3).clamp(0.05, 0.8)
 }
 
 fn World.press_on(edit self, strokes: F32) {

@@ -111,3 +111,16 @@ test "dyeing, and undoing that, leave the batch running" {
   world.obey(:undo)
   expect world.setup() == before and world.batch.press.travel > 30 and world.is_pushing
 }
+
+test "the gauge rests at zero, rises with a push, and is in the red only against a closed die" {
+  var world = World.new()
+  expect 0.2 < world.strain < 0.6
+  world.obey(:take_up(Brush { tool: :metal }))
+  sweep(edit world, vec2(124, 10), vec2(124, 32))
+  run(edit world, 3)
+  expect world.strain < 0.01
+
+  world.obey(:down(vec2(-21, 12)))
+  run(edit world, 2)
+  expect world.strain > 0.85 and world.face == 0
+}

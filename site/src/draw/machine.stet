@@ -21,7 +21,7 @@ const wall: F32 = 6.5
 // The barrel reaches this far behind the first cell, to make room for the plunger.
 const back: F32 = -15
 const plunger_depth: F32 = 7
-const screw_length: F32 = 112
+const screw_length: F32 = 116
 
 const die_start = F32(die.first_column)
 
@@ -132,8 +132,7 @@ fn brushed(color: Rgb, at: Vec2) -> Rgb {
 fn roundness(offset: F32, radius: F32) -> Vec2 { vec2(0, offset / radius * 1.3) }
 
 fn plunger(at: Vec2, stage: Stage, face: F32) -> Rgba {
-  // The thread is fixed in the nut, so it stands still as the screw turns through it.
-  thread = sin((at.x - face * 1.6) * 2.4 + (at.y - middle) * 0.45)
+  thread = sin((at.x - face) * 2.4 + (at.y - middle) * 0.45)
   shaft =
     lit(steel * (0.62 + thread * 0.2), roundness(at.y - middle, 4) + vec2(thread * 0.5, 0), 0.6)
 

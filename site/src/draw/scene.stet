@@ -8,6 +8,7 @@ import ../tracing
 import ../world { World }
 import ./card { Plan }
 import ./filling
+import ./fittings
 import ./machine
 import ./marks { Mark }
 import ./noodle { Noodle }
@@ -39,6 +40,8 @@ pub fn draw(world: World, view: Stage, canvas: HTMLCanvasElement) {
     ribbon.draw(edit pass, view)
     filling.draw(edit pass, dough, pieces, world.face)
     machine.draw_parts(edit pass, view, cast, world.face)
+    fittings.draw_gauge(edit pass, view, world.strain)
+    fittings.draw_wheel(edit pass, view, world.face)
     marks.draw(edit pass, journey_marks(world, traced) + tool_marks(world), view)
   })
 }
