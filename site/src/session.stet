@@ -4,7 +4,8 @@ import browser
 import gpu
 import graphics
 import shading { Vec2, vec2 }
-import ./draw/scene
+import ./cache { Cache }
+import ./draw/scene { Scene }
 import ./report { Ledger, Report }
 import ./stage { Stage }
 import ./world { Order, World }
@@ -17,6 +18,7 @@ pub var latest = Report {}
 pub var ledger = Ledger {}
 pub var view = Stage.fit(vec2(1, 1))
 
+var gpus_lost = 0
 var orders: List<Order> = []
 
 pub fn send(order: Order) { @orders.push(order) }
@@ -33,6 +35,7 @@ task find_gpu {
     if @has_gpu == true {
       await gpu.lost()
       @has_gpu = none
+      @gpus_lost += 1
     }
 
     await sleep(2s)
@@ -41,29 +44,23 @@ task find_gpu {
 
 // Steps the world and draws it on every frame, for as long as the caller waits.
 pub fn play(canvas: HTMLCanvasElement) {
-  var world = World.new()
-  var last_frame = await Window.next_frame()
+  var world = World.new(), scene = Scene.new(), ledgers = Cache<(Int, Int), Ledger>.new()
+  var last_frame = await Window.next_frame(), scene_gpu = @gpus_lost
   loop {
     now = await Window.next_frame()
     seconds = min((now - last_frame) / 1000.0, longest_frame)
     last_frame = now
     if @has_gpu != true { continue }
 
+    for order in replace(edit @orders, []) { world.obey(order) }
+    world.step(F32(seconds))
+    ledgers.refresh((world.edition, world.batch.press.travel), () => Ledger.of(world))
+    (@latest, @ledger) = (Report.of(world), ledgers.value())
+
+    // All that the scene kept on a GPU is lost with it.
+    if replace(edit scene_gpu, @gpus_lost) != @gpus_lost { scene = Scene.new() }
     graphics.resize_to_display(canvas)
-    advance(edit world, F32(seconds))
     @view = Stage.fit(vec2(F32(canvas.width), F32(canvas.height)), reach: world.reach)
     scene.draw(world, @view, canvas)
-  }
-}
-
-fn advance(edit world: World, seconds: F32) {
-  given = replace(edit @orders, [])
-  for order in given { world.obey(order) }
-  world.step(seconds)
-  @latest = Report.of(world)
-
-  // Counting every piece is too slow to do when nothing has changed.
-  if not given.is_empty() or world.batch.press.ribbon.size != @ledger.extruded {
-    @ledger = Ledger.of(world)
   }
 }

@@ -3,10 +3,12 @@ import shading { Vec2 }
 import extra/undo
 import ./batch { Batch, ticks_per_stroke }
 import ./brush { Brush }
+import ./dough { Packing }
 import ./dye { Stencil }
 import ./hand { Hand }
 import ./press { Piece }
 import ./recipes { Recipe, Setup }
+import ./ribbon { Ribbon }
 import ./tracing
 
 const strokes_per_second: F32 = 2.2
@@ -46,14 +48,16 @@ pub type Order =
 // Where the packing and the die came from.
 pub type Source = recipe(Recipe) | stencil(Stencil) | own
 
-// A batch that has been replaced, whose ribbon is sliding off the table.
-pub data Leftover { batch: Batch, seconds: F32 = 0 }
+// The ribbon of a batch that has been replaced, which is sliding off the table.
+pub data Leftover { ribbon: Ribbon, packing: Packing, seconds: F32 = 0 }
 
 // What's drawn trails the batch by up to one tick, and `phase` is how much of that tick has been
 // shown. `face` and `reach` are as they're drawn: they ease back when a batch is replaced.
+// `edition` goes up whenever it is, or is dyed.
 pub type World {
   pub readonly source: Source,
   pub readonly batch: Batch,
+  pub readonly edition: Int = 0,
   pub readonly leftover: Leftover? = none,
   pub readonly phase: F32 = 1,
   pub readonly face: F32 = 0,
@@ -157,6 +161,7 @@ fn World.undo(edit self) {
 
 // The batch goes on if only its flavors have changed.
 fn World.adopt(edit self, setup: Setup) {
+  @edition += 1
   if setup.die == @batch.press.die and @batch.redye(setup.packing) { return }
   @start(setup)
   @is_pushing = false
@@ -178,8 +183,12 @@ fn World.cook(edit self, recipe: Recipe) {
 
 // Clears the table, and packs the press afresh.
 fn World.start(edit self, setup: Setup) {
-  replaced = replace(edit @batch, Batch.new(setup.die, setup.packing))
-  if replaced.press.travel > 0 { @leftover = Leftover { batch: replaced } }
+  if @batch.press.travel > 0 {
+    @leftover = Leftover { ribbon: @batch.ribbon, packing: @batch.packing }
+  }
+
+  @batch = Batch.new(setup.die, setup.packing)
+  @edition += 1
   (@phase, @seconds_finished, @hand.pinned) = (1, 0, none)
 }
 

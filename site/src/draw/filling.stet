@@ -1,35 +1,39 @@
 // The dough that's inside the press.
 import gpu
-import graphics { Frame, RenderPass }
+import graphics { RenderPass }
 import shading { Camera2d, Quad, Rgb, Vec2, smoothstep, srgb, vec2 }
 import ../batch { Batch }
 import ../grid
 import ../press { Piece }
 import ./paint
-import ./paste { Blob, Paste }
+import ./paste { Blob, Blobs, Paste }
 
 const pixels_per_cell = 4
 const semolina = srgb(0xfff3d0)
 
-// `phase` runs from 0 to 1 between the batch's last tick but one and its last.
-pub fn blobs(batch: Batch, phase: F32) -> List<Blob> {
-  batch.moving().map(piece => {
-    Blob.of(
-      piece,
-      batch.packing.at(piece),
-      stretched(batch.drift.place_of(piece, phase), piece, batch.drift.places),
-    )
+pub fn blobs(batch: Batch) -> Blobs {
+  places = batch.drift.places
+  items = batch.moving().map(piece => {
+    step = places[piece] - batch.drift.place_of(piece, 0)
+    Blob.of(piece, batch.packing.at(piece), stretched(piece, places), step: step)
   })
+
+  Blobs {
+    items: gpu.Buffer.of(items),
+    camera: Camera2d { top_left: Vec2.zero(), size: grid.size },
+    width: grid.columns * pixels_per_cell,
+    height: grid.rows * pixels_per_cell,
+  }
 }
 
 // A piece has been drawn out toward whichever of its first neighbors it has been pulled away from.
-fn stretched(center: Vec2, piece: Piece, places: [Vec2]) -> Quad {
+fn stretched(piece: Piece, places: [Vec2]) -> Quad {
   (along, down) = (gap(places, piece, grid.rows), gap(places, piece, 1))
   longest = if along.length_squared() > down.length_squared() { along } else { down }
   stretch = longest.length().clamp(1, 3.5)
   forward = longest.normalize() else vec2(1, 0)
   Quad {
-    center,
+    center: places[piece],
     across: forward * (paste.reach * stretch),
     down: forward.perpendicular() * (paste.reach / stretch.sqrt()),
   }
@@ -42,19 +46,14 @@ fn gap(places: [Vec2], piece: Piece, step: Int) -> Vec2 {
   if ahead.length_squared() < behind.length_squared() { ahead } else { behind }
 }
 
-pub fn knead(edit frame: Frame, pieces: [Blob]) -> Paste {
-  camera = Camera2d { top_left: Vec2.zero(), size: grid.size }
-  Paste.of(edit frame, pieces, camera, grid.columns * pixels_per_cell, grid.rows * pixels_per_cell)
-}
-
-pub fn draw(edit pass: RenderPass, dough: Paste, pieces: [Blob], face: F32) {
+pub fn draw(edit pass: RenderPass, dough: Paste, face: F32) {
+  bounds = paint.area(vec2(face - 1, 0), grid.size)
   pass.draw_quads(
-    paint.area(vec2(face - 1, 0), grid.size),
+    bounds,
     :alpha,
     quad => quad,
-    (pixel, _) => { color_at(dough, pixel.position_2d(), face).opaque() },
+    (pixel, _) => color_at(dough, pixel.position_2d(), face).opaque(),
   )
-  draw_specks(edit pass, pieces)
 }
 
 fn color_at(dough: Paste, at: Vec2, face: F32) -> Rgb {
@@ -70,17 +69,18 @@ fn color_at(dough: Paste, at: Vec2, face: F32) -> Rgb {
 }
 
 // Grains of semolina ride along in the dough. Stiff dough is full of them, and soft dough has none.
-fn draw_specks(edit pass: RenderPass, pieces: [Blob]) {
-  specks = pieces.filter(
-    blob => blob.grain < blob.stiffness.powi(2) * 0.3 and blob.quad.center.x < grid.size.x
-  )
+pub fn draw_specks(edit pass: RenderPass, pieces: Blobs, phase: F32, face: F32) {
   pass.draw_quads(
-    gpu.Buffer.of(specks),
+    pieces.items,
     :alpha,
-    blob => Quad.square(
-      blob.quad.center + shading.direction(blob.grain * 900) * 0.3,
-      0.2 + blob.stiffness * 0.14,
-    ),
+    blob => speck_of(blob, phase, face),
     (pixel, _) => semolina.with_alpha(smoothstep(0.5, 0.2, (pixel.uv - 0.5).length()) * 0.5),
   )
+}
+
+// The quad is empty for a piece that has no speck.
+fn speck_of(blob: Blob, phase: F32, face: F32) -> Quad {
+  at = blob.quad_at(phase).center + shading.direction(blob.grain * 900) * 0.3
+  has_speck = blob.grain < blob.stiffness.powi(2) * 0.3 and face < at.x < grid.size.x
+  Quad.square(at, if has_speck { 0.2 + blob.stiffness * 0.14 } else { 0 })
 }

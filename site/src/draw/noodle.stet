@@ -10,7 +10,7 @@ import ../ribbon { Ribbon, Section, share_before }
 import ../stage { Stage }
 import ../strand { Strand }
 import ./paint
-import ./paste { Blob, Paste }
+import ./paste { Blob, Blobs, Paste }
 
 const segment_length: F32 = 1.5
 
@@ -22,28 +22,37 @@ const margin: F32 = 2.6
 data Joint { section: Section, sheet: Vec2, band: F32, from_tip: F32, from_die: F32 }
 data Segment { from: Joint, to: Joint }
 
-// What a pixel is told. `offset` is its distance from the strand's middle, toward `right`.
+// What a pixel is told. `offset` is its distance from the strand's middle, to its right.
 data Point { joint: Joint, offset: F32 }
 
 pub data Noodle { sheet: Paste, segments: gpu.Buffer<Segment> }
 
-pub fn Noodle.of(edit frame: Frame, ribbon: Ribbon, packing: Packing) -> Noodle {
-  var blobs = List<Blob>(), segments = List<Segment>()
+// Lays the ribbon's pieces out on the flat sheet.
+pub fn blobs(ribbon: Ribbon, packing: Packing) -> Blobs {
+  var items = List<Blob>()
   for index, strand in ribbon.strands {
-    add_blobs(edit blobs, strand, middle_on_sheet(strand, index), packing)
+    add_blobs(edit items, strand, middle_on_sheet(strand, index), packing)
+  }
+
+  height = ribbon.width + 2 + sheet_gap * F32(max(ribbon.strands.size - 1, 0))
+  Blobs {
+    items: gpu.Buffer.of(items),
+    camera: Camera2d {
+      top_left: vec2(0, -ribbon.width / 2 - 1),
+      size: vec2(F32(grid.stroke_count), height),
+    },
+    width: grid.stroke_count * 5,
+    height: 384,
+  }
+}
+
+pub fn Noodle.of(edit frame: Frame, ribbon: Ribbon, pieces: Blobs) -> Noodle {
+  var segments = List<Segment>()
+  for index, strand in ribbon.strands {
     add_segments(edit segments, ribbon, strand, middle_on_sheet(strand, index))
   }
 
-  half = ribbon.width / 2 + 1
-  camera = Camera2d {
-    top_left: vec2(0, -half),
-    size: vec2(F32(grid.stroke_count), half * 2 + sheet_gap * F32(ribbon.strands.size - 1)),
-  }
-
-  Noodle {
-    sheet: Paste.of(edit frame, blobs, camera, grid.stroke_count * 5, 384),
-    segments: gpu.Buffer.of(segments),
-  }
+  Noodle { sheet: pieces.blend(edit frame), segments: gpu.Buffer.of(segments) }
 }
 
 // Strands lie farther apart on the sheet than on the table, so that their colors don't run
@@ -52,13 +61,13 @@ const sheet_gap: F32 = 3
 
 fn middle_on_sheet(strand: Strand, index: Int) -> F32 { strand.offset + sheet_gap * F32(index) }
 
-fn add_blobs(edit blobs: List<Blob>, strand: Strand, middle: F32, packing: Packing) {
+fn add_blobs(edit items: List<Blob>, strand: Strand, middle: F32, packing: Packing) {
   for column, slice in strand.slices {
     spacing = strand.width() / F32(slice.pieces.size)
     size = vec2(paste.reach * 0.9, min(spacing * paste.reach, spacing / 2 + sheet_gap)) * 2
     for index, piece in slice.pieces {
       center = vec2(F32(column) + 0.5, middle + (slice.spot(index).across - 0.5) * strand.width())
-      blobs.push(Blob.of(piece, packing.at(piece), Quad.rectangle(center, size, 0)))
+      items.push(Blob.of(piece, packing.at(piece), Quad.rectangle(center, size, 0)))
     }
   }
 }

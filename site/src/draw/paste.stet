@@ -21,55 +21,58 @@ pub fn color_of(flavor: Int) -> Rgb { colors[flavor.clamp(0, 5)] }
 // A blob fades out at this many times the distance between pieces.
 pub const reach: F32 = 3.2
 
-// `flavor` is the number of a channel. `stiffness` and `grain` run from 0 to 1.
-pub data Blob { quad: Quad, flavor: F32, stiffness: F32, grain: F32 }
+// `step` is how far the blob moved in the last tick. `flavor` is the number of a channel, and
+// `stiffness` and `grain` run from 0 to 1.
+pub data Blob { quad: Quad, step: Vec2, flavor: F32, stiffness: F32, grain: F32 }
 
 // Each piece has a slightly different shade, which shows the flow even in dough of one flavor.
-pub fn Blob.of(piece: Piece, dough: Dough, quad: Quad) -> Blob {
+pub fn Blob.of(piece: Piece, dough: Dough, quad: Quad, step: Vec2 = Vec2.zero()) -> Blob {
   Blob {
     quad,
+    step,
     flavor: F32(Int(dough.flavor)),
     stiffness: F32(Int(dough.firmness)) / 2,
     grain: shading.random(piece),
   }
 }
 
+// Where the blob was, as `phase` goes from 0 to 1 over the last tick.
+pub fn Blob.quad_at(self, phase: F32) -> Quad {
+  Quad { ..@quad, center: @quad.center - @step * (1 - phase) }
+}
+
+// Blobs, with the part of their plane that's blended and the size of the picture that's made of it.
+pub data Blobs { items: gpu.Buffer<Blob>, camera: Camera2d, width: Extent, height: Extent }
+
 // The first picture has four flavors. The second has the other two, the stiffness and the grain.
 pub data Paste { first: Texture, second: Texture, camera: Camera2d }
 
-pub fn Paste.of(
-  edit frame: Frame,
-  blobs: [Blob],
-  camera: Camera2d,
-  width: Extent,
-  height: Extent,
-) -> Paste {
-  items = gpu.Buffer.of(blobs)
-  first = frame.render_to_texture(width, height, shading.transparent, (edit pass) => {
-    pass.camera = camera
+pub fn Blobs.blend(self, edit frame: Frame, phase: F32 = 1) -> Paste {
+  Paste {
+    first: @add_up(
+      edit frame,
+      phase,
+      blob => rgba(blob.share(0), blob.share(1), blob.share(2), blob.share(3)),
+    ),
+    second: @add_up(
+      edit frame,
+      phase,
+      blob => rgba(blob.share(4), blob.share(5), blob.stiffness, blob.grain),
+    ),
+    camera: @camera,
+  }
+}
+
+fn Blobs.add_up(self, edit frame: Frame, phase: F32, channels: pure fn(Blob) -> Rgba) -> Texture {
+  frame.render_to_texture(@width, @height, shading.transparent, (edit pass) => {
+    pass.camera = @camera
     pass.draw_quads(
-      items,
+      @items,
       :sum,
-      blob => blob.quad,
-      (pixel, blob) => {
-        rgba(blob.share(0), blob.share(1), blob.share(2), blob.share(3)) * strength(pixel.uv)
-      },
+      blob => blob.quad_at(phase),
+      (pixel, blob) => channels(blob) * strength(pixel.uv),
     )
   })
-
-  second = frame.render_to_texture(width, height, shading.transparent, (edit pass) => {
-    pass.camera = camera
-    pass.draw_quads(
-      items,
-      :sum,
-      blob => blob.quad,
-      (pixel, blob) => {
-        rgba(blob.share(4), blob.share(5), blob.stiffness, blob.grain) * strength(pixel.uv)
-      },
-    )
-  })
-
-  Paste { first, second, camera }
 }
 
 fn Blob.share(self, channel: F32) -> F32 { saturate(1 - (@flavor - channel).abs()) }

@@ -1,7 +1,8 @@
 // Draws the world, from the table upward.
 import browser
-import graphics { Frame, RenderPass }
+import graphics { Frame, RenderPass, Texture }
 import shading { vec2 }
+import ../cache { Cache }
 import ../press { Piece }
 import ../stage { Stage }
 import ../tracing
@@ -12,38 +13,68 @@ import ./fittings
 import ./machine
 import ./marks { Mark }
 import ./noodle { Noodle }
-import ./paste
+import ./paste { Blobs, Paste }
 import ./table
 
-pub fn draw(world: World, view: Stage, canvas: HTMLCanvasElement) {
-  var frame = Frame.new(canvas)
-  pieces = filling.blobs(world.batch, world.phase)
-  dough = filling.knead(edit frame, pieces)
-  ribbon = Noodle.of(edit frame, world.batch.ribbon, world.batch.packing)
-  leftover = world.leftover.map(
-    old_one => Noodle.of(edit frame, old_one.batch.ribbon, old_one.batch.packing)
+// What's been sent to the GPU. Each part is kept until the world changes it, which is far less
+// often than once a frame.
+pub type Scene {
+  plan: Cache<Int, Plan> = Cache.new(),
+  filling: Cache<(Int, F32), Blobs> = Cache.new(),
+  ribbon: Cache<(Int, Int), Blobs> = Cache.new(),
+}
+
+pub fn Scene.new() -> Scene { Scene {} }
+
+pub fn Scene.draw(edit self, world: World, view: Stage, canvas: HTMLCanvasElement) {
+  batch = world.batch
+  @plan.refresh(world.edition, () => Plan.of(batch.packing, batch.press.die))
+  @filling.refresh((world.edition, batch.face()), () => filling.blobs(batch))
+  @ribbon.refresh(
+    (world.edition, batch.press.travel),
+    () => noodle.blobs(batch.ribbon, batch.packing),
   )
-  plan = Plan.of(world.batch.packing, world.batch.press.die)
+
+  var frame = Frame.new(canvas)
+  pictures = @pictures(edit frame, world)
+  frame.render_to_screen(
+    shading.black,
+    (edit pass) => @draw_table(edit pass, world, view, pictures),
+  )
+}
+
+// These are drawn first, for the table's shaders to read.
+data Pictures { dough: Paste, ribbon: Noodle, leftover: Noodle?, die: Texture }
+
+fn Scene.pictures(self, edit frame: Frame, world: World) -> Pictures {
+  Pictures {
+    dough: @filling.value().blend(edit frame, phase: world.phase),
+    ribbon: Noodle.of(edit frame, world.batch.ribbon, @ribbon.value()),
+    leftover: world.leftover.map(leftover => {
+      Noodle.of(edit frame, leftover.ribbon, noodle.blobs(leftover.ribbon, leftover.packing))
+    }),
+    die: machine.cast_die(edit frame, world.batch.press.die),
+  }
+}
+
+fn Scene.draw_table(self, edit pass: RenderPass, world: World, view: Stage, pictures: Pictures) {
   traced = world.traced()
-  cast = machine.cast_die(edit frame, world.batch.press.die)
+  pass.camera = view.camera
+  table.draw(edit pass)
+  @plan.value().draw_card(edit pass, view)
+  machine.draw_base(edit pass, view, world.face)
+  @plan.value().draw_ghost(edit pass, world.face, if traced is none { 0.04 } else { 0.15 })
+  if pictures.leftover is some(leftover) {
+    leftover.draw(edit pass, sliding(view, world.leftover?.seconds else 0))
+  }
 
-  frame.render_to_screen(shading.black, (edit pass) => {
-    pass.camera = view.camera
-    table.draw(edit pass)
-    plan.draw_card(edit pass, view)
-    machine.draw_base(edit pass, view, world.face)
-    plan.draw_ghost(edit pass, world.face, if traced is none { 0.04 } else { 0.15 })
-    if leftover is some(noodle) {
-      noodle.draw(edit pass, sliding(view, world.leftover?.seconds else 0))
-    }
-
-    ribbon.draw(edit pass, view)
-    filling.draw(edit pass, dough, pieces, world.face)
-    machine.draw_parts(edit pass, view, cast, world.face)
-    fittings.draw_gauge(edit pass, view, world.strain)
-    fittings.draw_wheel(edit pass, view, world.face)
-    marks.draw(edit pass, journey_marks(world, traced) + tool_marks(world), view)
-  })
+  pictures.ribbon.draw(edit pass, view)
+  filling.draw(edit pass, pictures.dough, world.face)
+  filling.draw_specks(edit pass, @filling.value(), world.phase, world.face)
+  machine.draw_parts(edit pass, view, pictures.die, world.face)
+  fittings.draw_gauge(edit pass, view, world.strain)
+  fittings.draw_wheel(edit pass, view, world.face)
+  marks.draw(edit pass, journey_marks(world, traced) + tool_marks(world), view)
 }
 
 // A view in which things seem to have been sliding off to the right for this long.
