@@ -11,11 +11,12 @@ canvas { position: absolute; inset: 0; width: 100%; height: 100%; touch-action: 
 canvas.over-plunger { cursor: e-resize; }
 .table .alert { position: absolute; top: 45%; left: 50%; translate: -50% 0; }
 .caption { position: absolute; translate: -50% -50%; font-family: var(--font-heading); font-style: italic; color: #4d453d; white-space: nowrap; pointer-events: none; }
+.caption.upright { writing-mode: vertical-rl; }
 
 main > header { position: absolute; top: 0.9rem; left: 1.25rem; pointer-events: none; }
 h1 { font-size: clamp(1.1rem, 2.1vw, 2rem); font-style: italic; font-weight: 400; color: var(--cream); text-shadow: 0 2px 8px #0009; }
 
-main > footer { display: grid; gap: 0.6rem; padding: 0.7rem 1.25rem; background: #1f1611; border-top: 1px solid #0008; }
+main > footer { display: grid; grid-template-columns: minmax(0, 1fr); gap: 0.6rem; padding: 0.7rem 1.25rem; background: #1f1611; border-top: 1px solid #0008; }
 
 /* The readouts keep one height, so that the table doesn't jump when their words change. */
 .readouts { display: flex; gap: 1.5rem; align-items: center; height: 3.3rem; }
@@ -56,3 +57,41 @@ progress::-moz-progress-bar { background: var(--flavor); }
 .width-fine { --nib: 4px; }
 .width-middling { --nib: 8px; }
 .width-broad { --nib: 14px; }
+
+@media (max-width: 1380px) {
+  .plunger .roomy { display: none; }
+}
+
+@media (max-width: 1180px) {
+  .roomy { display: none; }
+  .accounts li { width: 3.4rem; }
+  .accounts small { display: none; }
+  [role=status] { font-size: 0.95rem; }
+}
+
+/* The controls take fixed rows here, so that choosing a tool doesn't resize the table. */
+@media (max-width: 960px) {
+  .options { order: 1; flex: 0 0 100%; height: 2.3rem; gap: 0.4rem; }
+}
+
+@media (max-width: 700px) {
+  main > footer { gap: 0.4rem; padding: 0.5rem 0.6rem; }
+  .readouts { flex-direction: column; align-items: stretch; gap: 0.2rem; height: 5.6rem; }
+  [role=status] { font-size: 0.88rem; line-height: 1.15; }
+  .words small { display: block; font-size: 0.72rem; line-height: 1.2; }
+  .accounts, .accounts ul { flex: none; gap: 0.4rem; font-size: 0.68rem; }
+  .accounts ul, .accounts li { flex: 1; width: auto; min-width: 0; }
+  .accounts p { width: 5.8rem; line-height: 1.2; }
+  .controls { gap: 0.4rem; }
+  .controls :is(button, select) { min-height: 2.2rem; }
+  .options .segmented button { min-width: 0; min-height: 1.8rem; padding-inline: 0.45rem; }
+  .options .icon { width: 2.2rem; min-width: 0; }
+  .options select { padding-inline: 0.4rem 1.6rem; font-size: 0.8rem; }
+  .controls .swatch { width: 1.3rem; height: 1.3rem; min-height: 0; }
+  .plunger { order: 2; flex: 0 0 100%; }
+  .plunger .primary { flex: 1; }
+}
+
+@media (orientation: portrait) {
+  main > header { top: 0.5rem; left: auto; right: 0.8rem; }
+}

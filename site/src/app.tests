@@ -25,8 +25,8 @@ fn redraw(tab: BrowserTab) {
 fn pixel_of(tab: BrowserTab, x: F32, y: F32) -> (F64, F64) {
   canvas = tab.bounding_box(css("canvas"))
   view = Stage.fit(vec2(F32(canvas.width), F32(canvas.height)))
-  at = (vec2(x, y) - view.camera.top_left) / view.pixel
-  (F64(at.x), F64(at.y))
+  at = view.to_window(vec2(x, y))
+  (F64(at.x) * canvas.width, F64(at.y) * canvas.height)
 }
 
 table Hue | r: Int | g: Int | b: Int {
@@ -232,4 +232,24 @@ test "dye on the ribbon shows on the card, and a stencil waits for a finished ri
   wait(250ms)
   expect status(tab).starts_with("Bars, worked backward")
   expect tab.texts(css(".flavor-spinach small"))[0].starts_with("0 in, 2")
+}
+
+test "on a phone the press points down, the controls fit, and a touch still finds its piece" {
+  set_time_limit(480s)
+  tab = open()
+  tab.resize(390, 800)
+  tab.click("Stop")
+  redraw(tab)
+  expect pixel_of(tab, 120, 8).1 > pixel_of(tab, 0, 8).1 + 150.0
+  expect hue_at(tab, 120, 8) == :bronze and hue_at(tab, 160, 73) == :tomato
+  touch(tab, 160, 73)
+  expect status(tab).starts_with("This medium tomato dough began")
+
+  table_height = tab.bounding_box(css("canvas")).height
+  for tool in ["Pack", "Metal", "Dye"] {
+    tab.click(tool)
+    last_option = tab.bounding_box(css(".options > :last-child"))
+    expect last_option.x + last_option.width <= 390.0
+    expect tab.bounding_box(css("canvas")).height == table_height
+  }
 }

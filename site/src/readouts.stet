@@ -61,9 +61,10 @@ pub view Caption() {
 
   <p
     class="caption"
+    class.upright={session.view.is_upright}
     style.left="{at.x}%"
     style.top="{at.y}%"
-    style.font-size="{440 / session.view.camera.size.y}cqh"
+    style.font-size="{440 / session.view.camera.size.y}cqmin"
   >
     "The barrel as it was packed"
   </p>

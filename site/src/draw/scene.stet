@@ -37,10 +37,21 @@ pub fn Scene.draw(edit self, world: World, view: Stage, canvas: HTMLCanvasElemen
 
   var frame = Frame.new(canvas)
   pictures = @pictures(edit frame, world)
-  frame.render_to_screen(
-    shading.black,
-    (edit pass) => @draw_table(edit pass, world, view, pictures),
-  )
+  (width, height) = if view.is_upright {
+    (frame.height, frame.width)
+  } else {
+    (frame.width, frame.height)
+  }
+
+  whole = frame.render_to_texture(width, height, shading.transparent, (edit pass) => {
+    @draw_table(edit pass, world, view, pictures)
+  })
+
+  // The last pass stands the table upright if it should be, and dims its corners.
+  frame.render_to_screen(shading.black, (edit pass) => pass.fill(pixel => {
+    dimming = (pixel.uv - 0.5).length_squared().powi(2) * 1.7
+    pixel.sample(whole, stage.turned(pixel.uv, view.is_upright)).rgb() * (1 - dimming)
+  }))
 }
 
 // These are drawn first, for the table's shaders to read.
