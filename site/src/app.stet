@@ -2,6 +2,7 @@
 import browser
 import widgets/tooltips
 import ./controls { Controls }
+import ./keys
 import ./readouts { Accounts, Caption, Status }
 import ./session
 
@@ -14,7 +15,7 @@ task play {
 }
 
 view Page() {
-  <main class="dark">
+  <main class="dark" on.keydown={keys.press(event)}>
     <div class="table">
       <canvas
         class.over-plunger={session.latest.is_over_plunger}

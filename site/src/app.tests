@@ -253,3 +253,22 @@ test "on a phone the press points down, the controls fit, and a touch still find
     expect tab.bounding_box(css("canvas")).height == table_height
   }
 }
+
+test "keys stop the plunger, repack the press and choose a tool" {
+  set_time_limit(480s)
+  tab = open()
+  wait(250ms)
+  tab.press("p")
+  wait(250ms)
+  expect tab.is_visible("Push")
+  tab.press("r")
+  tab.press("4")
+  wait(250ms)
+  expect tab.texts(css(".accounts b")) == ["0", "0"]
+  expect tab.attribute("Carve", "aria-pressed") == "true"
+}
+
+test "random clicks and keys never make the page panic" {
+  set_time_limit(480s)
+  open().run_random_steps(40)
+}

@@ -39,6 +39,8 @@ pub view Toolbox() {
     for tool in Tool.all {
       <button
         aria-label={tool.label}
+        data-tip={tool.label}
+        data-tip-keys="{Int(tool) + 1}"
         aria-pressed={@brush.tool == tool}
         on.click={choose_tool(tool)}
       >

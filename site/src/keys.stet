@@ -1,0 +1,25 @@
+// The keyboard's shortcuts.
+import widgets/shortcuts { Command, Listener }
+import ./brush { Tool }
+import ./session
+import ./toolbox
+
+type Action = toggle_push | repack | undo | choose(Tool)
+
+const commands: List<Command<Action>> = [
+  Command { id: Action.toggle_push, label: "Push or stop", keys: "p" },
+  Command { id: Action.repack, label: "Repack", keys: "r" },
+  Command { id: Action.undo, label: "Undo", keys: "mod+z" },
+] + Tool.all.map(tool => Command { id: Action.choose(tool), label: tool.label, keys: "{Int(tool) + 1}" })
+
+var listener = Listener()
+
+pub fn press(event: KeyEvent) {
+  chosen = @listener.press(event, commands) else return
+  match chosen {
+    :toggle_push => session.send(:push(not session.latest.is_pushing))
+    :repack => session.send(:repack)
+    :undo => session.send(:undo)
+    :choose(tool) => toolbox.choose_tool(tool)
+  }
+}
