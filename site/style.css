@@ -53,7 +53,7 @@ progress::-moz-progress-bar { background: var(--flavor); }
 .options { gap: 0.7rem; }
 .swatch { width: 1.65rem; height: 1.65rem; min-height: 0; padding: 0; border-radius: 50%; background: var(--flavor); box-shadow: inset 0 -2px 3px #0004; }
 .swatch[aria-pressed=true] { box-shadow: 0 0 0 2px #1f1611, 0 0 0 4px var(--cream); }
-.nib { width: var(--nib); height: var(--nib); border-radius: 50%; background: currentColor; }
+.nib { flex: none; width: var(--nib); height: var(--nib); border-radius: 50%; background: currentColor; }
 .width-fine { --nib: 4px; }
 .width-middling { --nib: 8px; }
 .width-broad { --nib: 14px; }

@@ -47,10 +47,21 @@ view PlungerButtons() {
     >
       <Icon name={icons.skip_back}/><span class="roomy">"Repack"</span>
     </button>
-    <button class="ghost" aria-label="Hurry" data-tip="Three times as fast" aria-pressed={@is_hurrying} on.click={toggle_hurry()}>
+    <button
+      class="ghost"
+      aria-label="Hurry"
+      data-tip="Three times as fast"
+      aria-pressed={@is_hurrying}
+      on.click={toggle_hurry()}
+    >
       <Icon name={icons.fast_forward}/><span class="roomy">"Hurry"</span>
     </button>
-    <button class="primary" data-tip="Push or stop" data-tip-keys="P" on.click={session.send(:push(not session.latest.is_pushing))}>
+    <button
+      class="primary"
+      data-tip="Push or stop"
+      data-tip-keys="P"
+      on.click={session.send(:push(not session.latest.is_pushing))}
+    >
       if session.latest.is_pushing {
         <Icon name={icons.pause}/>"Stop"
       } else {

@@ -37,15 +37,17 @@ pub fn Die.is_metal(self, cell: Cell) -> Bool {
 
 pub fn Die.put(edit self, block: Block, is_metal: Bool) { @metal[block] = is_metal }
 
-// The openings, from the top down. One may be listed though dough has no way to reach it.
+// The openings that dough can reach from the barrel, from the top down.
 pub fn Die.openings(self) -> List<Opening> {
-  var openings = List<Opening>()
-  for row in 0..grid.rows {
-    if @is_metal(grid.cell_at(grid.columns - 1, row)) { continue }
-    if openings.last()?.bottom == row {
-      openings[openings.size - 1].bottom += 1
+  var unreached = @metal.map(is_metal => not is_metal), openings = List<Opening>()
+  for block in 0..block_rows { _ = flood(edit unreached, block, by_corners: false) }
+  for row in 0..block_rows {
+    (block, top) = (block_count - block_rows + row, row * block_size)
+    if @metal[block] or unreached[block] { continue }
+    if openings.last()?.bottom == top {
+      openings[openings.size - 1].bottom += block_size
     } else {
-      openings.push(Opening { top: row, bottom: row + 1 })
+      openings.push(Opening { top, bottom: top + block_size })
     }
   }
 
@@ -56,31 +58,28 @@ pub fn Die.openings(self) -> List<Opening> {
 // dough can't pass between them.
 pub fn Die.solids(self) -> List<List<Block>> {
   var unseen = copy @metal, solids = List<List<Block>>()
-  for first in 0..block_count {
-    if not replace(edit unseen[first], false) { continue }
-    var solid: List<Block> = [first], next = 0
-    while next < solid.size {
-      for block in blocks_around(solid[next]) {
-        if replace(edit unseen[block], false) { solid.push(block) }
-      }
-
-      next += 1
-    }
-
-    solids.push(solid)
+  for block in 0..block_count {
+    if unseen[block] { solids.push(flood(edit unseen, block, by_corners: true)) }
   }
 
   solids
 }
 
-fn blocks_around(block: Block) -> List<Block> {
-  (column, row) = (block / block_rows, block % block_rows)
-  var around = List<Block>()
-  for x in max(column - 1, 0)..min(column + 2, block_columns) {
-    for y in max(row - 1, 0)..min(row + 2, block_rows) { around.push(x * block_rows + y) }
+// Crosses off the blocks that are joined to `first` through ones still `left`, and returns them.
+fn flood(edit left: [Bool], first: Block, by_corners: Bool) -> List<Block> {
+  var found = List<Block>(), waiting: List<Block> = [first]
+  while waiting.pop() is some(block) {
+    if not replace(edit left[block], false) { continue }
+    found.push(block)
+    (column, row) = (block / block_rows, block % block_rows)
+    for x in max(column - 1, 0)..min(column + 2, block_columns) {
+      for y in max(row - 1, 0)..min(row + 2, block_rows) {
+        if by_corners or x == column or y == row { waiting.push(x * block_rows + y) }
+      }
+    }
   }
 
-  around
+  found
 }
 
 pub fn Opening.has(self, row: Row) -> Bool { @top <= row < @bottom }
@@ -91,3 +90,6 @@ expect Die.shaped(at => 10 < at.y < 60).openings()
   == [Opening { top: 0, bottom: 10 }, Opening { top: 60, bottom: 64 }]
 
 expect Die.shaped(at => at.y < 4 or at.x - at.y == 80).solids().map(solid => solid.size) == [36, 18]
+
+expect Die.shaped(at => 110 < at.x < 120 and at.y > 8 or at.x > 110 and 8 < at.y < 20).openings()
+  == [Opening { top: 0, bottom: 8 }]

@@ -10,7 +10,12 @@ const commands: List<Command<Action>> = [
   Command { id: Action.toggle_push, label: "Push or stop", keys: "p" },
   Command { id: Action.repack, label: "Repack", keys: "r" },
   Command { id: Action.undo, label: "Undo", keys: "mod+z" },
-] + Tool.all.map(tool => Command { id: Action.choose(tool), label: tool.label, keys: "{Int(tool) + 1}" })
+]
+  + Tool.all.map(tool => Command {
+    id: Action.choose(tool),
+    label: tool.label,
+    keys: "{Int(tool) + 1}",
+  })
 
 var listener = Listener()
 

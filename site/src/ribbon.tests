@@ -77,3 +77,20 @@ test "pieces come onto the table about where they were in the opening" {
     expect at_opening.y.is_near(pressing.drift.places[slice.pieces[index]].y, 1)
   }
 }
+
+// These dies have islands, dead ends and openings that lead nowhere.
+test "a maze that lets the first stroke through lets them all, and every piece lands on the table" {
+  set_time_limit(240s)
+  for seed in 0..3 {
+    maze = Die.shaped(
+      at => shading.random((at.x * 64 + at.y).to_int_clamped(0, 9999) + seed * 10_000) < 0.3
+    )
+    var pressing = Batch.new(maze, Recipe.race.setup().packing)
+    for _ in 0..88 * batch.ticks_per_stroke { pressing.tick() }
+    expect pressing.is_finished()
+
+    laid = pressing.ribbon.strands.flat_map(strand => strand.slices.flat_map(slice => slice.pieces))
+    expect laid.sorted() == pressing.press.ribbon.sorted()
+    expect pressing.drift.places.all(place => place.is_finite())
+  }
+}
