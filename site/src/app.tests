@@ -43,10 +43,14 @@ table Hue | r: Int | g: Int | b: Int {
   enamel  | 40     | 88     | 94
 }
 
-// Whichever of those the picture is most like at this place.
-fn hue_at(tab: BrowserTab, x: F32, y: F32) -> Hue {
+fn color_at(tab: BrowserTab, x: F32, y: F32) -> test_tabs.TestColor {
   (left, top) = pixel_of(tab, x, y)
-  seen = tab.color_at(css("canvas"), left, top)
+  tab.color_at(css("canvas"), left, top)
+}
+
+// Whichever of those hues the picture is most like at this place.
+fn hue_at(tab: BrowserTab, x: F32, y: F32) -> Hue {
+  seen = color_at(tab, x, y)
   nearest =
     Hue.all.min_by(hue => (hue.r - seen.r).abs() + (hue.g - seen.g).abs() + (hue.b - seen.b).abs())
   nearest else panic("there are hues")
@@ -162,6 +166,10 @@ test "touching the ribbon names its starting cell, and marks that in the barrel 
   redraw(tab)
   expect hue_at(tab, x, y) == :tomato and hue_at(tab, x, y + 1.3) == :chalk
   expect hue_at(tab, x, y + 83) == :tomato and hue_at(tab, x + 1.3, y + 83) == :chalk
+
+  // The thread runs along the axis and out of the nozzle.
+  expect any k in 0..40 { hue_at(tab, 100, 28 + F32(k) * 0.2) == :chalk }
+  expect any k in 0..40 { hue_at(tab, 131, 28 + F32(k) * 0.2) == :chalk }
 }
 
 test "dough that's drawn in the barrel shows there and on the card, until it's undone" {
@@ -271,4 +279,43 @@ test "keys stop the plunger, repack the press and choose a tool" {
 test "random clicks and keys never make the page panic" {
   set_time_limit(480s)
   open().run_random_steps(40)
+}
+
+test "soft dough fills most of the ribbon, on its own side, and stiff dough is speckled" {
+  set_time_limit(480s)
+  tab = open()
+  pack(tab, "Soft and stiff")
+  tab.click("Push")
+  wait(9s)
+  redraw(tab)
+  for x in [126, 134] {
+    expect hue_at(tab, F32(x), 25) is :saffron | :tomato
+    expect hue_at(tab, F32(x), 42) is :ink | :egg
+  }
+
+  // On the table, the soft dough takes up more than half of the ribbon's width.
+  expect hue_at(tab, 144, 38) is :saffron | :tomato
+
+  // A speck is paler than the ink around it, and darker than the egg bars.
+  expect any k in 0..60 { 100 < color_at(tab, 60 + F32(k) * 0.2, 50).b < 200 }
+
+  // The card dots the stiff dough, and the floor behind the plunger has a ghost of the packing.
+  expect color_at(tab, 11, 83 + 51).b > color_at(tab, 10, 83 + 50).b + 40
+  expect color_at(tab, 9, 14).r > color_at(tab, -3, 14).r + 10
+}
+
+test "a die is drawn the right way up, and an old ribbon slides off the table" {
+  set_time_limit(480s)
+  tab = open()
+  tab.click("Stop")
+  tab.click("Metal")
+  tab.click("Mirror")
+  wait(500ms)
+  tab.set_gpu_drawing(true)
+  touch(tab, 103, 27)
+  expect hue_at(tab, 160, 73) == :wood and hue_at(tab, 160 + 21, 73) == :tomato
+
+  point_at(tab, 290, -20)
+  redraw(tab)
+  expect hue_at(tab, 103, 27) == :bronze and hue_at(tab, 103, 37) == :beet
 }

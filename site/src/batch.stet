@@ -61,7 +61,7 @@ pub fn Batch.tick(edit self) {
   stroke = @stroke else return
   if @ticks_left == 0 {
     if not @press.push(stroke.routes) { panic("the press refused a stroke that it had accepted") }
-    @ribbon.add(departures(@press, @drift, stroke))
+    @ribbon.add(departures(@press, @drift, stroke), stroke.flow.stream)
     @ticks_left = ticks_per_stroke
   }
 

@@ -4,7 +4,9 @@ import shading { Vec2, mix, smoothstep, vec2 }
 import ./die { Die }
 import ./grid { Row }
 import ./press { Piece }
+import ./profile { Profile }
 import ./strand { Spot, Strand }
+import ./stream { Stream }
 import ./track { Track }
 
 const gap_between_strands: F32 = 1.8
@@ -47,11 +49,11 @@ pub fn Ribbon.new(die: Die) -> Ribbon {
 }
 
 // Adds the pieces that left in one stroke.
-pub fn Ribbon.add(edit self, departures: [Departure]) {
+pub fn Ribbon.add(edit self, departures: [Departure], stream: Stream) {
   in_order = departures.sorted_by(departure => departure.level)
   for edit strand in @strands {
     own = in_order.filter(departure => strand.opening.has(departure.row))
-    strand.add_slice(own.map(departure => departure.piece))
+    strand.add_slice(own.map(departure => departure.piece), Profile.of(strand.opening, stream))
   }
 }
 
@@ -76,29 +78,11 @@ pub fn Ribbon.section(self, strand: Strand, distance: F32) -> Section {
   Section { center: bearing.beside(offset), across: bearing.forward.perpendicular() * (width / 2) }
 }
 
-// In the opening, the fast middle is narrow and the slow edges are broad. They even out on the
-// table. This is the share of a slice that lies before `side`, which runs from -1 to 1 across the
-// strand.
-pub fn share_before(side: F32, distance: F32) -> F32 {
-  (side + (side - side.powi(3)) / 2 * smoothstep(14, 0, distance)) / 2 + 0.5
-}
-
-// The reverse of that, found by halving.
-fn side_for(share: F32, distance: F32) -> F32 {
-  var side: F32 = 0, step: F32 = 0.5
-  for _ in 0..14 {
-    side += if share_before(side, distance) < share { step } else { -step }
-    step /= 2
-  }
-
-  side
-}
-
 // Where a spot lies on the table. One that hasn't slid into view yet is at the opening.
 pub fn Ribbon.place(self, strand: Strand, spot: Spot) -> Vec2 {
   distance = max(strand.shown - spot.from_tip, 0)
   section = @section(strand, distance)
-  section.center + section.across * side_for(spot.across, distance)
+  section.center + section.across * strand.profile.side_for(spot.across, distance)
 }
 
 // The way that a piece has slid from its opening. It's empty if the piece isn't on the table.
@@ -130,7 +114,11 @@ pub fn Ribbon.piece_at(self, place: Vec2) -> Piece? {
     (middle, width) = @lane(strand, distance)
     side = (offset - middle) / width * 2
     if side.abs() > 1 { continue }
-    spot = Spot { from_tip: strand.shown - distance, across: share_before(side, distance) }
+    spot = Spot {
+      from_tip: strand.shown - distance,
+      across: strand.profile.share_before(side, distance),
+    }
+
     if strand.piece_at(spot) is some(piece) { return piece }
   }
 
@@ -149,8 +137,14 @@ pub fn Ribbon.pieces_near(self, place: Vec2, radius: F32) -> List<Piece> {
       if along >= radius { continue }
 
       half_chord = (radius * radius - along * along).sqrt()
-      low = share_before(((offset - middle - half_chord) / width * 2).clamp(-1, 1), distance)
-      high = share_before(((offset - middle + half_chord) / width * 2).clamp(-1, 1), distance)
+      low = strand.profile.share_before(
+        ((offset - middle - half_chord) / width * 2).clamp(-1, 1),
+        distance,
+      )
+      high = strand.profile.share_before(
+        ((offset - middle + half_chord) / width * 2).clamp(-1, 1),
+        distance,
+      )
       for index, piece in slice.pieces {
         if low < slice.spot(index).across < high { near.push(piece) }
       }

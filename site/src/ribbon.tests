@@ -94,3 +94,12 @@ test "a maze that lets the first stroke through lets them all, and every piece l
     expect pressing.drift.places.all(place => place.is_finite())
   }
 }
+
+test "the line between soft and stiff dough doesn't jump at the opening" {
+  pressing = pressed(:race, 22)
+  (ribbon, strand) = (pressing.ribbon, pressing.ribbon.strands[0])
+  slice = strand.slices[21]
+  index = slice.pieces.count(piece => pressing.packing.at(piece).firmness == :soft)
+  at_opening = ribbon.place(strand, Spot { ..slice.spot(index), from_tip: strand.shown })
+  expect index > 40 and at_opening.y.is_near(pressing.drift.places[slice.pieces[index]].y, 1.5)
+}

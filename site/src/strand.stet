@@ -1,6 +1,7 @@
 // The part of the ribbon that comes from one opening.
 import ./die { Opening }
 import ./press { Piece }
+import ./profile { Profile }
 
 // The die is also shallower than the barrel, so a piece covers this many cells on the table.
 pub const spread: F32 = 2
@@ -18,6 +19,7 @@ pub type Strand {
   pub readonly offset: F32,
   pub readonly slices: List<Slice> = [],
   pub readonly shown: F32 = 0,
+  pub readonly profile: Profile = Profile {},
   last_growth: F32 = 0,
 }
 
@@ -30,7 +32,8 @@ pub fn Strand.width(self) -> F32 { width_from(@opening) }
 
 pub fn Strand.length(self) -> F32 { @slices.last()?.to else 0 }
 
-pub fn Strand.add_slice(edit self, take pieces: List<Piece>) {
+pub fn Strand.add_slice(edit self, take pieces: List<Piece>, profile: Profile) {
+  @profile = profile
   @last_growth = F32(pieces.size) * spread / @width()
   if pieces.is_empty() { return }
   @slices.push(Slice { pieces, from: @length(), to: @length() + @last_growth })

@@ -6,7 +6,8 @@ import shading { Camera2d, Quad, Rgba, Vec2, mix, noise, sin, smoothstep, vec2 }
 import ../dough { Packing }
 import ../geometry
 import ../grid
-import ../ribbon { Ribbon, Section, share_before }
+import ../profile { Profile }
+import ../ribbon { Ribbon, Section }
 import ../stage { Stage }
 import ../strand { Strand }
 import ./paint
@@ -19,7 +20,15 @@ const margin: F32 = 2.6
 
 // One end of a segment. `sheet` is the strand's middle there on the flat sheet, and `band` is half
 // of the strand's width on that.
-data Joint { section: Section, sheet: Vec2, band: F32, from_tip: F32, from_die: F32 }
+data Joint {
+  section: Section,
+  profile: Profile,
+  sheet: Vec2,
+  band: F32,
+  from_tip: F32,
+  from_die: F32,
+}
+
 data Segment { from: Joint, to: Joint }
 
 // What a pixel is told. `offset` is its distance from the strand's middle, to its right.
@@ -79,6 +88,7 @@ fn add_segments(edit segments: List<Segment>, ribbon: Ribbon, strand: Strand, mi
     from_tip = strand.shown - from_die
     Joint {
       section: ribbon.section(strand, from_die),
+      profile: strand.profile,
       sheet: vec2(strand.slices_before(from_tip), middle),
       band: strand.width() / 2,
       from_tip,
@@ -144,7 +154,7 @@ fn Point.outside(self) -> F32 {
 
 fn Point.color(self, sheet: Paste, stage: Stage) -> Rgba {
   across = (@offset / @half_width()).clamp(-1, 1)
-  on_sheet = (share_before(across, @joint.from_die) * 2 - 1) * @joint.band
+  on_sheet = (@joint.profile.share_before(across, @joint.from_die) * 2 - 1) * @joint.band
   dough = sheet.at(@joint.sheet + vec2(0, on_sheet))
   right = @joint.section.across.normalize_or_zero()
 
