@@ -8,6 +8,9 @@ pub data Account { packed: Int, in_press: Int, in_ribbon: Int }
 pub fn of(flavor: Flavor, press: Press, packing: Packing) -> Account {
   // The three are counted separately, and no flavor is ever lost or gained.
   claim result.in_press + result.in_ribbon == result.packed
+  claim result.in_ribbon == press.ribbon.count(piece => packing.at(piece).flavor == flavor)
+  claim result.in_press
+    == press.cells.filter_map(piece => piece).count(piece => packing.at(piece).flavor == flavor)
 
   packed =
     List.filled_by(grid.cell_count, cell => Cell(cell)).filter(cell => not press.die.is_metal(cell))
