@@ -3,6 +3,7 @@ import browser
 import widgets/tooltips
 import ./controls { Controls }
 import ./keys
+import ./pointer
 import ./readouts { Accounts, Caption, Status }
 import ./session
 
@@ -22,11 +23,11 @@ view Page() {
         role="img"
         aria-label="A pasta press in section, and the ribbon that it lays on the table."
         on.mount={@screen = element}
-        on.pointerdown={if event.button == 0 { session.send(:down(session.place_of(event))) }}
-        on.pointermove={session.send(:move(session.place_of(event)))}
-        on.pointerup={session.send(:up)}
-        on.pointercancel={session.send(:leave)}
-        on.pointerleave={session.send(:leave)}
+        on.pointerdown={pointer.down(event)}
+        on.pointermove={pointer.move(event)}
+        on.pointerup={pointer.up(event)}
+        on.pointercancel={pointer.leave(event)}
+        on.pointerleave={pointer.leave(event)}
       ></canvas>
       if session.has_gpu == true { <Caption/> }
       if session.has_gpu == false { <p class="alert">"This page needs WebGPU."</p> }

@@ -177,12 +177,20 @@ test "dough that's drawn in the barrel shows there and on the card, until it's u
   tab = open()
   pack(tab, "Plain dough")
   tab.click("Squid ink")
+  tab.type("Firmness", "Soft")
   drag(tab, (20, 10), (60, 10))
   redraw(tab)
   expect hue_at(tab, 40, 10) == :ink and hue_at(tab, 40, 54) == :ink and hue_at(tab, 40, 32) == :egg
-  expect hue_at(tab, 42.5, 83 + 10.5) == :ink
+
+  // The card has pale ripples on soft dough.
+  expect hue_at(tab, 42.5, 83 + 9.1) == :ink and hue_at(tab, 42.5, 83 + 10.5) != :ink
   expect hue_at(tab, 63.2, 10) == :chalk
   expect status(tab) == "A recipe of your own."
+
+  tab.click("Trace")
+  touch(tab, 40.5, 10.5)
+  expect status(tab)
+    == "This soft squid ink dough began in column 41, row 11, and is still in the press."
 
   tab.click("Undo")
   wait(250ms)
@@ -318,4 +326,21 @@ test "a die is drawn the right way up, and an old ribbon slides off the table" {
   point_at(tab, 290, -20)
   redraw(tab)
   expect hue_at(tab, 103, 27) == :bronze and hue_at(tab, 103, 37) == :beet
+}
+
+test "holding the wheel pushes until it's let go, whatever a second finger does" {
+  set_time_limit(480s)
+  tab = open()
+  pack(tab, "Plain dough")
+  point_at(tab, -21, 16)
+  tab.pointer_down()
+  wait(1s)
+  tab.finger_down(css("canvas"), 900.0, 100.0)
+  tab.finger_up()
+  wait(1s)
+  tab.pointer_up()
+  wait(2s)
+
+  // In two seconds, the plunger has begun its fifth stroke.
+  expect tab.texts(css(".accounts b")) == ["320", "320"]
 }

@@ -3,7 +3,7 @@
 import browser
 import gpu
 import graphics
-import shading { Vec2, vec2 }
+import shading { vec2 }
 import ./cache { Cache }
 import ./draw/scene { Scene }
 import ./report { Ledger, Report }
@@ -22,11 +22,6 @@ var gpus_lost = 0
 var orders: List<Order> = []
 
 pub fn send(order: Order) { @orders.push(order) }
-
-// The place on the table that the pointer is over.
-pub fn place_of(event: PointerEvent) -> Vec2 {
-  @view.to_table(vec2(F32(event.x / max(event.width, 1.0)), F32(event.y / max(event.height, 1.0))))
-}
 
 // A browser may take its GPU away, as after a long sleep, and then have none for a while.
 task find_gpu {
@@ -50,9 +45,9 @@ pub fn play(canvas: HTMLCanvasElement) {
     now = await Window.next_frame()
     seconds = min((now - last_frame) / 1000.0, longest_frame)
     last_frame = now
+    for order in replace(edit @orders, []) { world.obey(order) }
     if @has_gpu != true { continue }
 
-    for order in replace(edit @orders, []) { world.obey(order) }
     world.step(F32(seconds))
     ledgers.refresh((world.edition, world.batch.press.travel), () => Ledger.of(world))
     (@latest, @ledger) = (Report.of(world), ledgers.value())
