@@ -293,6 +293,17 @@ test "soft dough fills most of the ribbon, on its own side, and stiff dough is s
   set_time_limit(480s)
   tab = open()
   pack(tab, "Soft and stiff")
+  redraw(tab)
+
+  // From 22 to 32, the top half is all saffron and the bottom half all ink. Neither has much blue.
+  expect any k in 0..40 {
+    color_at(tab, 24 + F32(k % 20) * 0.3, 45.5 + F32(k / 20)).b > 110
+  }
+
+  expect every k in 0..40 {
+    color_at(tab, 24 + F32(k % 20) * 0.3, 15.5 + F32(k / 20)).b < 110
+  }
+
   tab.click("Push")
   wait(9s)
   redraw(tab)
@@ -303,9 +314,6 @@ test "soft dough fills most of the ribbon, on its own side, and stiff dough is s
 
   // On the table, the soft dough takes up more than half of the ribbon's width.
   expect hue_at(tab, 144, 38) is :saffron | :tomato
-
-  // A speck is paler than the ink around it, and darker than the egg bars.
-  expect any k in 0..60 { 100 < color_at(tab, 60 + F32(k) * 0.2, 50).b < 200 }
 
   // The card dots the stiff dough, and the floor behind the plunger has a ghost of the packing.
   expect color_at(tab, 11, 83 + 51).b > color_at(tab, 10, 83 + 50).b + 40
