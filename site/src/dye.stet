@@ -1,17 +1,20 @@
 // Works backward from the ribbon that's wanted. To dye a piece is to change the flavor of the cell
 // that it started in. Flavor has no effect on the flow, so the batch is then just as it would have
 // been if it had been packed that way, and the card shows how to pack it.
-import shading { Vec2, vec2 }
+import shading { Vec2 }
 import ./batch { Batch }
 import ./dough { Flavor, Packing }
 import ./geometry
 import ./grid
 import ./stage
 
+// A pattern can't be much finer than the slices that it's made of.
+const slices_per_repeat: F32 = 6
+
 pub table Stencil | label: Str {
   bars            | "Bars"
   twist           | "Candy twist"
-  spots           | "Spots"
+  checks          | "Checks"
   wave            | "Wave"
 }
 
@@ -50,12 +53,10 @@ pub fn stenciled(batch: Batch, stencil: Stencil, flavor: Flavor) -> Packing {
   }
 
   for strand in batch.ribbon.strands {
-    for slice in strand.slices {
-      // A pattern can't be much finer than the slices, which are long if the strand is narrow.
-      repeat = max(strand.width() * 1.3, strand.length() / F32(strand.slices.size) * 6)
+    for number, slice in strand.slices {
+      along = (F32(number) + 0.5) / slices_per_repeat
       for index, piece in slice.pieces {
-        spot = slice.spot(index)
-        if stencil.covers(spot.from_tip / repeat, spot.across) { packing.dye(piece, flavor) }
+        if stencil.covers(along, slice.spot(index).across) { packing.dye(piece, flavor) }
       }
     }
   }
@@ -68,7 +69,7 @@ fn Stencil.covers(self, along: F32, across: F32) -> Bool {
   match self {
     :bars => shading.fract(along) < 0.5
     :twist => shading.fract(along * 0.6 + across * 1.6) < 0.5
-    :spots => vec2(shading.fract(along) - 0.5, (across - 0.5) * 0.9).length() < 0.3
-    :wave => (across - 0.5 - (along * 4).sin() * 0.26).abs() < 0.15
+    :checks => (shading.fract(along) < 0.5) == (shading.fract(across * 1.5) < 0.5)
+    :wave => (across - 0.5 - (along * 2.2).sin() * 0.24).abs() < 0.15
   }
 }

@@ -26,6 +26,8 @@ const tour: List<Order> = [
   :cook(:race),
   :cook(:tagliatelle),
   :cook(:harlequin),
+  :stencil(:checks),
+  :push(true),
   :cook(:chevrons),
 ]
 
