@@ -94,6 +94,15 @@ pub fn Press.can_push(self, routes: [Route]) -> Bool {
   true
 }
 
+// Traces a piece back through a shove along each of these routes in turn. It's in `cell` after
+// them, and this is where it was before them. Each shove brought it one cell along, if it lay on
+// that route.
+pub spec fn traced_back(cell: Cell, routes: [Route]) -> Cell {
+  route = routes.last() else return cell
+  came_from = if route.find(cell) is some(k) and k > 0 { route[k - 1] } else { cell }
+  traced_back(came_from, routes[..routes.size - 1])
+}
+
 // Moves the plunger on by one column, or refuses to and returns false.
 pub fn Press.push(edit self, routes: [Route]) -> Bool {
   claim result == (old self).can_push(routes)
@@ -103,15 +112,37 @@ pub fn Press.push(edit self, routes: [Route]) -> Bool {
   // Once a piece is in the ribbon, it keeps its place there.
   claim @ribbon[..old @ribbon.size] == old @ribbon
 
+  // Each cell's piece is the one that the routes brought there.
+  claim if result { are_brought(@cells, old @cells, routes) }
+
+  // The ribbon gains the piece that each route in turn found at its end.
+  claim if result {
+    are_pushed_out(@ribbon[old @ribbon.size..], old @cells, routes)
+  }
+
   if not @can_push(routes) { return false }
   for row, route in routes {
     invariant is_full_from(@cells, @die, @travel * rows + row)
+    invariant are_brought(@cells, old @cells, routes[..row])
+    invariant are_pushed_out(@ribbon[old @ribbon.size..], old @cells, routes[..row])
 
     @ribbon.push(shove(edit @cells, route))
   }
 
   @travel += 1
   true
+}
+
+spec fn are_brought(cells: [Piece?], before: [Piece?], routes: [Route]) -> Bool {
+  every cell: Cell {
+    cells[cell] is none or cells[cell] == before[traced_back(cell, routes)]
+  }
+}
+
+spec fn are_pushed_out(pieces: [Piece], before: [Piece?], routes: [Route]) -> Bool {
+  pieces.size == routes.size and every k, route in routes {
+    some(pieces[k]) == before[traced_back(route[route.size - 1], routes[..k])]
+  }
 }
 
 // Empties the route's first cell, moves each piece one cell along, and returns the one that's

@@ -16,6 +16,19 @@ test "a stroke moves each piece one cell along its route, and the last column le
   expect press.cells[cell_at(127, 7)] == cell_at(126, 7)
 }
 
+test "a piece on two routes is moved by both, in their order" {
+  var press = open_press(), routes = straight_routes(0)
+
+  // The top route drops into the second row at column 5, and follows that to the end.
+  routes[0] = routes[0][..6] + routes[1][5..]
+  expect press.push(routes)
+  expect press.ribbon[..3] == [cell_at(127, 1), cell_at(126, 1), cell_at(127, 2)]
+  expect press.cells[cell_at(6, 0)] == cell_at(6, 0)
+  expect press.cells[cell_at(5, 1)] == cell_at(4, 1)
+  expect press.cells[cell_at(6, 1)] == cell_at(5, 0)
+  expect press.cells[cell_at(7, 1)] == cell_at(5, 1)
+}
+
 test "the plunger stops at the end of its travel" {
   var press = open_press()
   for travel in 0..grid.stroke_count { expect press.push(straight_routes(travel)) }
