@@ -1,3 +1,4 @@
+import random
 import ./batch { Batch }
 import ./recipes { Recipe }
 
@@ -28,6 +29,59 @@ test "touching the middle of any piece finds that piece" {
         expect ribbon.piece_at(ribbon.place(strand, slice.spot(index))) == piece
       }
     }
+  }
+}
+
+// A die's last column is all that shapes its ribbon. Bit k says that its kth block is clear.
+fn die_with_openings(bits: u32) -> Die {
+  Die.shaped(at => at.x > 126 and (bits >> (at.y / 2).to_int_clamped(0, 31)) & 1 == 0)
+}
+
+// A whole batch's ribbon, made without a press. `favored` of each stroke's 64 pieces leave by one
+// opening, and the rest by any.
+fn laid_at_random(die: Die, favored: Int, seed: Int) -> Ribbon {
+  var ribbon = Ribbon.new(die), rng = random.new(seed)
+  rows = die.openings().map(opening => opening.top)
+  favorite = rows[rng.below(rows.size)]
+  for stroke in 0..grid.stroke_count {
+    departures = List.filled_by(64, k => Departure {
+      piece: stroke * 64 + k,
+      row: if k < favored { favorite } else { rows[rng.below(rows.size)] },
+      level: F64(k),
+    })
+
+    ribbon.add(departures, Stream.rigid())
+  }
+
+  ribbon.show(1)
+  ribbon
+}
+
+// Touches each piece once, in its middle or near one of its sides or corners.
+fn expect_touches_find(ribbon: Ribbon) {
+  for strand in ribbon.strands {
+    for slice in strand.slices {
+      for index, piece in slice.pieces {
+        (along, across) = (F32(piece % 3 - 1) * 0.45, F32(piece / 3 % 3 - 1) * 0.45)
+        spot = Spot {
+          from_tip: slice.spot(index).from_tip + along * (slice.to - slice.from),
+          across: slice.spot(index).across + across / F32(slice.pieces.size),
+        }
+
+        expect ribbon.piece_at(ribbon.place(strand, spot)) == piece
+      }
+    }
+  }
+}
+
+test "a touch finds the piece that lies there, whatever the openings" (
+  bits: u32,
+  favored: Row,
+  seed: u16,
+) {
+  set_time_limit(120s)
+  if bits != 0 {
+    expect_touches_find(laid_at_random(die_with_openings(bits), favored, seed))
   }
 }
 

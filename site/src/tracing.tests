@@ -1,11 +1,9 @@
 import ./die { Die }
+import ./helpers
 import ./recipes { Recipe }
 
 fn pressed(die: Die, strokes: Int) -> Batch {
-  var pressing = Batch.new(die, Recipe.chevrons.setup().packing)
-  for _ in 0..strokes * batch.ticks_per_stroke { pressing.tick() }
-  pressing.show_ribbon(pressing.face())
-  pressing
+  helpers.pressed(die, Recipe.chevrons.setup().packing, strokes)
 }
 
 fn funnel() -> Die { Recipe.chevrons.setup().die }
@@ -34,6 +32,32 @@ test "every journey runs unbroken from the starting cell to the piece, and keeps
       expect not is_deep_in_metal(path[k], pressing.press.die)
     }
   }
+}
+
+// Presses a whole batch, and touches the middle of each piece on the table.
+fn expect_all_traced(die: Die) {
+  pressing = pressed(die, grid.stroke_count)
+  var found = List<Piece>()
+  for strand in pressing.ribbon.strands {
+    for slice in strand.slices {
+      for index, piece in slice.pieces {
+        expect piece_at(pressing, pressing.ribbon.place(strand, slice.spot(index))) == piece
+        found.push(piece)
+      }
+    }
+  }
+
+  expect found.size == 5632 and found.sorted() == pressing.press.ribbon.sorted()
+}
+
+test "a whole batch is traced, with no metal at all" {
+  set_time_limit(120s)
+  expect_all_traced(Die.shaped(_ => false))
+}
+
+test "a whole batch is traced through a comb" {
+  set_time_limit(120s)
+  expect_all_traced(Die.shaped(at => at.x > 116 and at.y.floor_mod(8) < 2))
 }
 
 // Dough that clings to the metal is drawn up to a cell under its edge.

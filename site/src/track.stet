@@ -51,18 +51,30 @@ pub fn Track.reach(self, length: F32) -> Vec2 {
 // The place that's `offset` to the right of the track, for someone who's moving along it.
 pub fn Bearing.beside(self, offset: F32) -> Vec2 { @at + @forward.perpendicular() * offset }
 
-// The distance along the track, and the offset, of the nearest point that's within `length`.
+// How far a place is in front of the line that `beside` runs along.
+fn Bearing.lead_of(self, place: Vec2) -> F32 { (place - @at).dot(@forward) }
+
+// The reverse of `at(distance).beside(offset)`, on the nearest stretch that's within `length`. The
+// distance is negative for a place behind the start, and more than `length` for one past the end.
 pub fn Track.locate(self, place: Vec2, length: F32) -> (F32, F32) {
-  var nearest = 0
-  for index in 1..length.ceil().to_int_clamped(0, @points.size) {
-    if (@points[index].at - place).length_squared()
-        < (@points[nearest].at - place).length_squared() {
-      nearest = index
+  last = length.ceil().to_int_clamped(0, @points.size - 1)
+  var index = 0
+  for other in 1..=last {
+    if (@points[other].at - place).length_squared() < (@points[index].at - place).length_squared() {
+      index = other
     }
   }
 
-  (away, forward) = (place - @points[nearest].at, @points[nearest].forward)
-  (F32(nearest) + away.dot(forward), away.dot(forward.perpendicular()))
+  // On a bend, the line across to a place can start a few points away from the nearest.
+  while index < last and @points[index + 1].lead_of(place) >= 0 { index += 1 }
+  while index > 0 and @points[index].lead_of(place) < 0 { index -= 1 }
+
+  lead = @points[index].lead_of(place)
+  is_between = lead >= 0 and index < last
+  part = if is_between { lead / (lead - @points[index + 1].lead_of(place)) } else { lead }
+  bearing = if is_between { @at(F32(index) + part) } else { @points[index] }
+  right = bearing.forward.perpendicular()
+  (F32(index) + part, (place - bearing.at).dot(right) / right.length_squared())
 }
 
 test "a ribbon of any width stays below the table's top edge, and off itself and the press" {
@@ -80,8 +92,13 @@ test "a ribbon of any width stays below the table's top edge, and off itself and
   }
 }
 
-test "a place beside the track is located again" {
-  track = Track.new(vec2(128, 32), 8, 20, 400)
-  (distance, offset) = track.locate(track.at(237.4).beside(-7), 400)
-  expect distance.is_near(237.4, 0.3) and offset.is_near(-7, 0.3)
+test "a place beside the track is located again, even at the edge of a wide ribbon on a bend" {
+  for width in [F32(5), 20, 72, 113] {
+    track = Track.new(vec2(128, 32), 8, width, 400)
+    for k in 0..1000 {
+      (along, aside) = (F32(k) * 0.4, F32(k % 7 - 3) / 6 * width)
+      (distance, offset) = track.locate(track.at(along).beside(aside), 400)
+      expect distance.is_near(along, 0.005) and offset.is_near(aside, 0.005)
+    }
+  }
 }
