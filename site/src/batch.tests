@@ -1,16 +1,11 @@
 import ./dough { Dough }
+import ./helpers { pressed }
 
 fn plate(opening: F32) -> Die {
   Die.shaped(at => at.x > 110 and (at.y - 32).abs() > opening / 2)
 }
 
 fn plain() -> Packing { Packing.shaped(_ => Dough { flavor: :egg }) }
-
-fn pressed(die: Die, packing: Packing, strokes: Int) -> Batch {
-  var batch = Batch.new(die, packing)
-  for _ in 0..strokes * ticks_per_stroke { batch.tick() }
-  batch
-}
 
 test "a whole batch leaves the corners behind, and ends by itself" {
   set_time_limit(120s)

@@ -1,14 +1,10 @@
 import shading { vec2 }
 import ./die { Die }
+import ./helpers
 import ./recipes { Recipe }
 import ./tracing
 
-fn pressed(die: Die, packing: Packing) -> Batch {
-  var pressing = Batch.new(die, packing)
-  for _ in 0..30 * batch.ticks_per_stroke { pressing.tick() }
-  pressing.show_ribbon(pressing.face())
-  pressing
-}
+fn pressed(die: Die, packing: Packing) -> Batch { helpers.pressed(die, packing, 30) }
 
 fn flavor_at(pressing: Batch, place: Vec2) -> Flavor? {
   pressing.packing.at(try tracing.piece_at(pressing, place)).flavor

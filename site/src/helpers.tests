@@ -1,4 +1,5 @@
 // What several modules' tests share.
+import shading
 import ./batch { Batch }
 import ./die { Die }
 import ./dough { Packing }
@@ -8,4 +9,11 @@ pub fn pressed(die: Die, packing: Packing, strokes: Int) -> Batch {
   for _ in 0..strokes * batch.ticks_per_stroke { pressing.tick() }
   pressing.show_ribbon(pressing.face())
   pressing
+}
+
+// Random blocks, which make islands, dead ends and openings that lead nowhere.
+pub fn maze(seed: Int, density: F32) -> Die {
+  Die.shaped(
+    at => shading.random((at.x * 64 + at.y).to_int_clamped(0, 9999) + seed * 10_000) < density
+  )
 }

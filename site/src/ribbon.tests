@@ -1,13 +1,11 @@
 import random
 import ./batch { Batch }
+import ./helpers
 import ./recipes { Recipe }
 
 fn pressed(recipe: Recipe, strokes: Int) -> Batch {
   setup = recipe.setup()
-  var pressing = Batch.new(setup.die, setup.packing)
-  for _ in 0..strokes * batch.ticks_per_stroke { pressing.tick() }
-  pressing.show_ribbon(pressing.face())
-  pressing
+  helpers.pressed(setup.die, setup.packing, strokes)
 }
 
 test "the strands hold just the pieces that have left the press" {
@@ -109,9 +107,8 @@ test "layers keep their order across the ribbon" {
 
 test "even the widest ribbon is all within its reach" {
   comb = Die.shaped(at => at.x > 126 and at.y.floor_mod(4) < 2)
-  var pressing = Batch.new(comb, Recipe.tricolore.setup().packing)
-  while not pressing.is_finished() { pressing.tick() }
-  pressing.show_ribbon(pressing.face())
+  pressing = helpers.pressed(comb, Recipe.tricolore.setup().packing, grid.stroke_count)
+  expect pressing.is_finished()
 
   (ribbon, reach) = (pressing.ribbon, pressing.ribbon.reach())
   expect ribbon.strands.size == 16
@@ -132,15 +129,10 @@ test "pieces come onto the table about where they were in the opening" {
   }
 }
 
-// These dies have islands, dead ends and openings that lead nowhere.
 test "a maze that lets the first stroke through lets them all, and every piece lands on the table" {
   set_time_limit(240s)
   for seed in 0..3 {
-    maze = Die.shaped(
-      at => shading.random((at.x * 64 + at.y).to_int_clamped(0, 9999) + seed * 10_000) < 0.3
-    )
-    var pressing = Batch.new(maze, Recipe.race.setup().packing)
-    for _ in 0..88 * batch.ticks_per_stroke { pressing.tick() }
+    pressing = helpers.pressed(helpers.maze(seed, 0.3), Recipe.race.setup().packing, 88)
     expect pressing.is_finished()
 
     laid = pressing.ribbon.strands.flat_map(strand => strand.slices.flat_map(slice => slice.pieces))
