@@ -11,6 +11,11 @@ pub fn pressed(die: Die, packing: Packing, strokes: Int) -> Batch {
   pressing
 }
 
+// A flat plate from column 110 on, which is clear from row `top` to the row before `bottom`.
+pub fn slit(top: F32, bottom: F32) -> Die {
+  Die.shaped(at => at.x > 110 and not (top < at.y < bottom))
+}
+
 // Random blocks, which make islands, dead ends and openings that lead nowhere.
 pub fn maze(seed: Int, density: F32) -> Die {
   Die.shaped(

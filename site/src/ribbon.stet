@@ -85,6 +85,10 @@ pub fn Ribbon.place(self, strand: Strand, spot: Spot) -> Vec2 {
   section.center + section.across * strand.profile.side_for(spot.across, distance)
 }
 
+pub fn Ribbon.place_of(self, piece: Piece) -> Vec2? {
+  @strands.filter_map(strand => @place(strand, try strand.spot_of(piece))).first()
+}
+
 // The way that a piece has slid from its opening. It's empty if the piece isn't on the table.
 pub fn Ribbon.path_of(self, piece: Piece) -> List<Vec2> {
   for strand in @strands {

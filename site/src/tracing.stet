@@ -4,6 +4,7 @@ import ./batch { Batch }
 import ./grid { Cell }
 import ./press { Piece }
 import ./stage
+import ./thread { Thread }
 
 // The piece that's seen here, on the ribbon or in the press. On the card, or on the floor that the
 // plunger has uncovered, it's the one that started in that cell.
@@ -25,10 +26,27 @@ pub fn leaving_stroke(batch: Batch, piece: Piece) -> Int? {
 
 // The way from the middle of a piece's starting cell to where it's drawn now.
 pub fn journey(batch: Batch, piece: Piece, phase: F32) -> List<Vec2> {
-  now = batch.drift.place_of(piece, phase)
   on_table = batch.ribbon.path_of(piece)
-  var path: List<Vec2> = [grid.center_of(piece)]
-  path.extend(batch.drift.trails[piece].filter(point => point.x < grid.size.x))
-  if on_table.is_empty() { path.push(now.min(grid.size)) } else { path.extend(on_table) }
-  path
+  inside = thread_to(on_table.first() else batch.drift.place_of(piece, phase), batch, piece)
+  inside.knots.map(knot => knot.place()) + on_table
+}
+
+fn thread_to(end: Vec2, batch: Batch, piece: Piece) -> Thread {
+  claim result.start == piece and result.die == batch.press.die
+
+  var inside = Thread.new(batch.press.die, piece)
+  for place in batch.drift.trails[piece] {
+    if place.x < grid.size.x { _ = inside.lead_to(place) }
+  }
+
+  // Dough that clings to the metal can be drawn under its edge, but is never really there.
+  if not inside.lead_to(end) and true_place(batch, piece) is some(place) {
+    _ = inside.lead_to(place)
+  }
+
+  inside
+}
+
+fn true_place(batch: Batch, piece: Piece) -> Vec2? {
+  grid.center_of(batch.press.cells.find(some(piece)) else return batch.ribbon.place_of(piece))
 }
