@@ -26,7 +26,18 @@ pub type Batch {
   ticks_left: Int = 0,
 }
 
+// It's the same pressing as `was`, at that moment or a later one.
+pub spec fn Batch.goes_on_from(self, was: Batch) -> Bool {
+  @press.die == was.press.die
+    and @packing == was.packing
+    and @press.ribbon.size >= was.press.ribbon.size
+    and @press.ribbon[..was.press.ribbon.size] == was.press.ribbon
+}
+
 pub fn Batch.new(die: Die, packing: Packing) -> Batch {
+  claim result.press.die == die and result.packing == packing and result.press.travel == 0
+  claim every cell: grid.Cell { die.is_metal(cell) or result.press.cells[cell] == some(cell) }
+
   packed = Press.new(die)
   Batch {
     stroke: plan_stroke(packed, packing),
@@ -58,6 +69,9 @@ pub fn Batch.face(self) -> F32 {
 // Moves the plunger a little, unless it's blocked or finished. The press makes each stroke all at
 // once, at its first tick, and the pieces then drift to catch up with it.
 pub fn Batch.tick(edit self) {
+  claim @goes_on_from(old self)
+  claim if (old self).is_blocked() or (old self).is_finished() { identical(self, old self) }
+
   stroke = @stroke else return
   if @ticks_left == 0 {
     if not @press.push(stroke.routes) { panic("the press refused a stroke that it had accepted") }
@@ -91,11 +105,18 @@ fn departures(press: Press, drift: Drift, stroke: Stroke) -> List<Departure> {
 
 // Slides the ribbon out to match a plunger that's drawn at `face`.
 pub fn Batch.show_ribbon(edit self, face: F32) {
+  claim identical(self, Batch { ..old self, ribbon: @ribbon })
+
   @ribbon.show(saturate(face + 1 - F32(@press.travel)))
 }
 
 // Changes to another packing in mid-batch, if it would have flowed in just the same way.
 pub fn Batch.redye(edit self, packing: Packing) -> Bool {
+  claim identical(self, if result { Batch { ..old self, packing } } else { old self })
+  claim result == every cell: grid.Cell {
+    packing.at(cell).firmness == (old @packing).at(cell).firmness
+  }
+
   if not packing.is_as_firm_as(@packing) { return false }
   @packing = packing
   true

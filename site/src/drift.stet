@@ -62,6 +62,8 @@ fn carry(from: Vec2, stream: Stream, strokes: F32) -> Vec2 {
 
 // Brings the press's cells and the pieces' places back together after a stroke.
 pub fn Drift.settle(edit self, edit press: Press) {
+  claim press.is_rearranged(old press)
+
   for _ in 0..most_settling_passes {
     if @trade_once(edit press) == 0 { break }
   }
@@ -75,6 +77,8 @@ pub fn Drift.settle(edit self, edit press: Press) {
 
 // Has each two neighbors trade cells if they're in the wrong order, and returns how many did.
 fn Drift.trade_once(self, edit press: Press) -> Int {
+  claim press.is_rearranged(old press)
+
   var trades = 0
   for cell in press.travel * grid.rows..grid.cell_count {
     if grid.row_of(cell) < grid.rows - 1 and @gap(press, cell, cell + 1).y < 0 {

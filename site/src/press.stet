@@ -171,11 +171,16 @@ pub fn Press.trade(edit self, a: Cell, b: Cell) {
   spec can_trade =
     grid.are_neighbors(a, b) and old @cells[a] is not none and old @cells[b] is not none
   claim @cells == if can_trade { (old @cells).swapped(a, b) } else { old @cells }
-  claim identical(self, Press { ..old self, cells: @cells })
+  claim @is_rearranged(old self)
 
   if grid.are_neighbors(a, b) and @cells[a] is not none and @cells[b] is not none {
     @cells.swap(a, b)
   }
+}
+
+// Nothing has changed but which piece is in which cell.
+pub spec fn Press.is_rearranged(self, was: Press) -> Bool {
+  identical(self, Press { ..was, cells: @cells })
 }
 
 // Say that `region` has a cell of the plunger's face and none of the last column, and that dough

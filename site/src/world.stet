@@ -74,6 +74,13 @@ pub type World {
   tour_step: Int? = 0,
   seconds_finished: F32 = 0,
 }
+  claim every method { @follows(old self) }
+
+// An edition is never used again, and within one the batch only goes on. So the edition and the
+// plunger's travel tell whether the die, the packing or the pieces that have left are out of date.
+pub spec fn World.follows(self, was: World) -> Bool {
+  @edition > was.edition or (@edition == was.edition and @batch.goes_on_from(was.batch))
+}
 
 pub fn World.new() -> World {
   recipe = Recipe.chevrons
