@@ -1,7 +1,6 @@
 // What the page says about the world, in words and figures.
-import ./account { Account }
 import ./batch { Batch }
-import ./dough { Dough, Flavor }
+import ./dough { Dough }
 import ./grid
 import ./press { Piece }
 import ./tracing
@@ -46,19 +45,4 @@ fn progress_of(world: World) -> Progress {
   if world.batch.is_finished() { return :finished }
   if world.is_pushing { return :pressing }
   if world.batch.face() == 0 { :packed } else { :paused }
-}
-
-pub data Line { key flavor: Flavor, account: Account }
-
-// `lines` has each flavor that was packed.
-pub data Ledger { displaced: Int = 0, extruded: Int = 0, lines: List<Line> = [] }
-
-pub fn Ledger.of(world: World) -> Ledger {
-  (press, packing) = (world.batch.press, world.batch.packing)
-  lines = Flavor.all.map(flavor => Line { flavor, account: account.of(flavor, press, packing) })
-  Ledger {
-    displaced: press.travel * grid.rows,
-    extruded: press.ribbon.size,
-    lines: lines.filter(line => line.account.packed > 0),
-  }
 }

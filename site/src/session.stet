@@ -4,9 +4,9 @@ import browser
 import gpu
 import graphics
 import shading { vec2 }
-import ./cache { Cache }
 import ./draw/scene { Scene }
-import ./report { Ledger, Report }
+import ./ledger { CountedWorld, Ledger }
+import ./report { Report }
 import ./stage { Stage }
 import ./world { Order, World }
 
@@ -39,18 +39,18 @@ task find_gpu {
 
 // Steps the world and draws it on every frame, for as long as the caller waits.
 pub fn play(canvas: HTMLCanvasElement) {
-  var world = World.new(), scene = Scene.new(), ledgers = Cache<(Int, Int), Ledger>.new()
+  var counted = CountedWorld.new(World.new()), scene = Scene.new()
   var last_frame = await Window.next_frame(), scene_gpu = @gpus_lost
   loop {
     now = await Window.next_frame()
     seconds = min((now - last_frame) / 1000.0, longest_frame)
     last_frame = now
-    for order in replace(edit @orders, []) { world.obey(order) }
+    counted.obey(replace(edit @orders, []))
     if @has_gpu != true { continue }
 
-    world.step(F32(seconds))
-    ledgers.refresh((world.edition, world.batch.press.travel), () => Ledger.of(world))
-    (@latest, @ledger) = (Report.of(world), ledgers.value())
+    counted.step(F32(seconds))
+    world = counted.world
+    (@latest, @ledger) = (Report.of(world), counted.ledger)
 
     // All that the scene kept on a GPU is lost with it.
     if replace(edit scene_gpu, @gpus_lost) != @gpus_lost { scene = Scene.new() }

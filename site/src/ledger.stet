@@ -1,0 +1,76 @@
+// The figures under the table. Counting is too slow for every frame, so they're kept with the
+// world, and are proved to be those of its batch after any orders.
+import ./account { Account }
+import ./batch { Batch }
+import ./dough { Flavor }
+import ./grid
+import ./world { Order, World }
+
+pub data Line { key flavor: Flavor, account: Account }
+
+pub data Ledger { displaced: Int = 0, extruded: Int = 0, lines: List<Line> = [] }
+
+// There's one line for each flavor that was packed, and all the figures are this batch's.
+pub spec fn Ledger.is_true_of(self, batch: Batch) -> Bool {
+  @displaced == batch.press.travel * grid.rows
+    and @extruded == batch.press.ribbon.size
+    and @lines.all(line => line.account.is_true(line.flavor, batch.press, batch.packing))
+    and @lines.map(line => line.flavor) == Flavor.all.filter(
+      flavor => account.packed_count(flavor, batch.press.die, batch.packing) > 0
+    )
+}
+
+fn Ledger.of(batch: Batch) -> Ledger {
+  claim result.is_true_of(batch)
+
+  (press, packing) = (batch.press, batch.packing)
+  lines = Flavor.all.map(flavor => Line { flavor, account: account.of(flavor, press, packing) })
+  Ledger {
+    displaced: press.travel * grid.rows,
+    extruded: press.ribbon.size,
+    lines: lines.filter(line => line.account.packed > 0),
+  }
+}
+
+// Other modules can change this world only through the methods here.
+pub type CountedWorld { pub readonly world: World, pub readonly ledger: Ledger }
+  claim @ledger.is_true_of(@world.batch)
+  claim @ledger.displaced == @ledger.extruded
+
+pub fn CountedWorld.new(take world: World) -> CountedWorld {
+  CountedWorld { ledger: Ledger.of(world.batch), world }
+}
+
+pub fn CountedWorld.obey(edit self, orders: [Order]) {
+  spec was = @world
+  counted = version(@world)
+  for order in orders { @world.obey(order) }
+  if version(@world) != counted { @ledger = Ledger.of(@world.batch) }
+  proof holds_for_a_version(old @ledger, was, @world)
+}
+
+pub fn CountedWorld.step(edit self, seconds: F32) {
+  spec was = @world
+  counted = version(@world)
+  @world.step(seconds)
+  if version(@world) != counted { @ledger = Ledger.of(@world.batch) }
+  proof holds_for_a_version(old @ledger, was, @world)
+}
+
+fn version(world: World) -> (Int, Int) { (world.edition, world.batch.press.travel) }
+
+proof fn holds_for_a_version(ledger: Ledger, was: World, now: World) {
+  require ledger.is_true_of(was.batch) and now.follows(was)
+  claim if version(now) == version(was) { ledger.is_true_of(now.batch) }
+
+  if version(now) == version(was) {
+    prove now.batch.press.ribbon == was.batch.press.ribbon
+    prove every line in ledger.lines {
+      line.account.is_true(line.flavor, now.batch.press, now.batch.packing)
+    } by {
+      account.stays_true(
+        line.account, line.flavor, was.batch.press, now.batch.press, now.batch.packing,
+      )
+    }
+  }
+}
