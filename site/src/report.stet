@@ -11,7 +11,16 @@ pub type Progress = packed | pressing | paused | blocked | finished
 // Where a piece began, and which stroke pushed it out, all counted from 1.
 pub data Origin { dough: Dough, column: Int, row: Int, left_at: Int? }
 
+pub spec fn Origin.names(self, piece: Piece, batch: Batch) -> Bool {
+  1 <= @row <= grid.rows
+    and (@column - 1) * grid.rows + (@row - 1) == piece
+    and @dough == batch.packing.doughs[piece]
+    and @left_at == tracing.leaving_stroke(batch, piece)
+}
+
 fn Origin.of(piece: Piece, batch: Batch) -> Origin {
+  claim result.names(piece, batch)
+
   Origin {
     dough: batch.packing.at(piece),
     column: grid.column_of(piece) + 1,
@@ -30,6 +39,12 @@ pub data Report {
 }
 
 pub fn Report.of(world: World) -> Report {
+  claim (result.progress == :blocked) == world.batch.is_blocked()
+  claim match world.traced() {
+    some(piece) => result.traced is some(origin) and origin.names(piece, world.batch)
+    none => result.traced is none
+  }
+
   Report {
     source: world.source,
     progress: progress_of(world),

@@ -9,6 +9,10 @@ import ./thread { Thread }
 // The piece that's seen here, on the ribbon or in the press. On the card, or on the floor that the
 // plunger has uncovered, it's the one that started in that cell.
 pub fn piece_at(batch: Batch, place: Vec2) -> Piece? {
+  claim if grid.cell_under(place - stage.plan_corner) is some(cell) {
+    if batch.press.die.is_metal(cell) { result is none } else { result == cell }
+  }
+
   if grid.cell_under(place - stage.plan_corner) is some(cell) { return packed_in(batch, cell) }
   cell = grid.cell_under(place) else return batch.ribbon.piece_at(place)
   if place.x < batch.face() or batch.press.die.is_metal(cell) { return packed_in(batch, cell) }
@@ -21,6 +25,12 @@ fn packed_in(batch: Batch, cell: Cell) -> Piece? {
 
 // The number of the stroke that pushed a piece out, counting from 1, if it has left.
 pub fn leaving_stroke(batch: Batch, piece: Piece) -> Int? {
+  claim match result {
+    some(stroke) => 1 <= stroke <= batch.press.travel
+      and batch.press.ribbon[(stroke - 1) * grid.rows..stroke * grid.rows].has(piece)
+    none => batch.press.cells.has(some(piece)) or batch.press.die.is_metal(piece)
+  }
+
   (try batch.press.ribbon.find(piece)) / grid.rows + 1
 }
 
