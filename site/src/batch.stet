@@ -38,17 +38,29 @@ pub fn Batch.new(die: Die, packing: Packing) -> Batch {
   claim result.press.die == die and result.packing == packing and result.press.travel == 0
   claim every cell: grid.Cell { die.is_metal(cell) or result.press.cells[cell] == some(cell) }
 
-  packed = Press.new(die)
-  Batch {
-    stroke: plan_stroke(packed, packing),
-    press: packed,
-    packing,
-    drift: Drift.new(),
-    ribbon: Ribbon.new(die),
+  // The plunger never starts if metal walls it off from every opening.
+  claim every region: Set<grid.Cell> {
+    if region.has(grid.cell_at(0, 0)) and press.is_walled_in(region, die) { result.is_blocked() }
   }
+
+  packed = Press.new(die)
+  stroke = plan_stroke(packed, packing)
+  prove every region: Set<grid.Cell> {
+    if region.has(grid.cell_at(0, 0)) and press.is_walled_in(region, die) { stroke is none }
+  } by {
+    if region.has(grid.cell_at(0, 0))
+        and press.is_walled_in(region, die)
+        and stroke is some(planned) {
+      press.sealed_press_refuses(packed, planned.routes, region, 0)
+    }
+  }
+
+  Batch { stroke, press: packed, packing, drift: Drift.new(), ribbon: Ribbon.new(die) }
 }
 
 fn plan_stroke(press: Press, packing: Packing) -> Stroke? {
+  claim if result is some(stroke) { press.can_push(stroke.routes) }
+
   found = try flow.solve(press, packing)
   chains = routes.through(found.stream, press.travel)
   if press.can_push(chains) { Stroke { flow: found, routes: chains } } else { none }

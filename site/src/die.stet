@@ -31,8 +31,16 @@ pub fn center_of(block: Block) -> Vec2 {
 }
 
 pub fn Die.is_metal(self, cell: Cell) -> Bool {
+  claim result == any block: Block { @metal[block] and covers(block, cell) }
+
   column = grid.column_of(cell) - first_column
   column >= 0 and @metal[column / block_size * block_rows + grid.row_of(cell) / block_size]
+}
+
+// The cell is in the block's square.
+pub spec fn covers(block: Block, cell: Cell) -> Bool {
+  (left, top) = (first_column + block / block_rows * block_size, block % block_rows * block_size)
+  left <= grid.column_of(cell) < left + block_size and top <= grid.row_of(cell) < top + block_size
 }
 
 pub fn Die.put(edit self, block: Block, is_metal: Bool) { @metal[block] = is_metal }

@@ -15,7 +15,11 @@ pub type Cell = Int where 0 <= it < cell_count
 pub type Column = Int where 0 <= it < columns
 pub type Row = Int where 0 <= it < rows
 
-pub fn cell_at(column: Column, row: Row) -> Cell { column * rows + row }
+pub fn cell_at(column: Column, row: Row) -> Cell {
+  claim column_of(result) == column and row_of(result) == row
+
+  column * rows + row
+}
 
 pub fn column_of(cell: Cell) -> Column { cell / rows }
 
@@ -23,6 +27,9 @@ pub fn row_of(cell: Cell) -> Row { cell % rows }
 
 // Whether two cells share a side.
 pub fn are_neighbors(a: Cell, b: Cell) -> Bool {
+  // The foot of one column isn't beside the head of the next, though their numbers are.
+  claim result == ((a - b).abs() == rows or ((a - b).abs() == 1 and max(a, b) % rows != 0))
+
   (column_of(a) - column_of(b)).abs() + (row_of(a) - row_of(b)).abs() == 1
 }
 
