@@ -4,18 +4,23 @@ import ./dough { Dough, Firmness, Packing }
 import ./flow
 import ./press { Press }
 
-// This floods the press from the plunger's face, and shares nothing with the flow or its routes.
-fn has_way_out(die: Die) -> Bool {
+// The rows of the last column that dough can reach. This floods the press from the plunger's face,
+// and shares nothing with the flow, its routes or the die's openings.
+fn ways_out(die: Die) -> List<Int> {
   var seen = Set<(Int, Int)>(), waiting: List<(Int, Int)> = [(0, 0)]
   while waiting.pop() is some((x, y)) {
-    if x == 128 { return true }
-    if x < 0 or y < 0 or y >= 64 or die.is_metal(x * 64 + y) or seen.has((x, y)) { continue }
+    if not (0 <= x < 128 and 0 <= y < 64) or die.is_metal(x * 64 + y) or seen.has((x, y)) {
+      continue
+    }
+
     seen.add((x, y))
     waiting.extend([(x - 1, y), (x, y - 1), (x, y + 1), (x + 1, y)])
   }
 
-  false
+  List.filled_by(64, row => row).filter(row => seen.has((127, row)))
 }
+
+fn has_way_out(die: Die) -> Bool { not ways_out(die).is_empty() }
 
 fn scatter(at: shading.Vec2, seed: Int) -> F32 {
   shading.random(seed * 100_000 + at.x.to_int_clamped(0, 128) * 64 + at.y.to_int_clamped(0, 64))
@@ -40,6 +45,20 @@ test "the plunger can move exactly when the die has a way out" {
   }
 
   expect 10 < sealed < 50
+}
+
+// A piece that left by a row with no opening would never reach the table, and one that left by a
+// row with two would be there twice.
+test "each row that dough can leave by is in just one opening" {
+  set_time_limit(120s)
+  for seed in 0..120 {
+    die = Die.shaped(at => scatter(at, seed) < F32(seed % 24) * 0.02)
+    rows = die.openings().flat_map(opening => {
+      List.filled_by(64, row => Row(row)).filter(row => opening.has(row))
+    })
+
+    expect rows.map(row => Int(row)) == ways_out(die)
+  }
 }
 
 test "routes run straight if the dough moves as one" {

@@ -28,6 +28,7 @@ test "the ribbon is the same at any frame rate" {
   for _ in 0..240 { smooth.step(1.0 / 60.0) }
   for _ in 0..16 { jerky.step(0.25) }
   expect smooth.batch.press == jerky.batch.press
+  expect smooth.batch.ribbon.strands[0].slices == jerky.batch.ribbon.strands[0].slices
 }
 
 test "left alone, it goes on to the next recipe" {
