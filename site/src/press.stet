@@ -28,6 +28,16 @@ pub type Press {
   claim every piece: Piece {
     @cells.count_of(some(piece)) + @ribbon.count_of(piece) == Int(not @die.is_metal(piece))
   }
+  // Apart from a stroke, a call moves no piece, or trades one pair of neighbors.
+  claim every method except [push] {
+    @is_rearranged(old self) and (@cells == old @cells or is_one_trade(@cells, old @cells))
+  }
+
+spec fn is_one_trade(cells: [Piece?], before: [Piece?]) -> Bool {
+  any a: Cell {
+    any b: Cell { grid.are_neighbors(a, b) and cells == before.swapped(a, b) }
+  }
+}
 
 spec fn is_full_from(cells: [Piece?], die: Die, first: Int) -> Bool {
   every cell in 0..cell_count {
