@@ -75,6 +75,7 @@ pub proof fn stays_true(
   require account.is_true(flavor, was, packing) and now.die == was.die and now.ribbon == was.ribbon
   claim account.is_true(flavor, now, packing)
 
+  // Both times, what's in the press is what was packed, less what has left.
   adds_up(flavor, was, packing)
   adds_up(flavor, now, packing)
 }

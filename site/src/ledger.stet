@@ -64,7 +64,6 @@ proof fn holds_for_a_version(ledger: Ledger, was: World, now: World) {
   claim if version(now) == version(was) { ledger.is_true_of(now.batch) }
 
   if version(now) == version(was) {
-    prove now.batch.press.ribbon == was.batch.press.ribbon
     prove every line in ledger.lines {
       line.account.is_true(line.flavor, now.batch.press, now.batch.packing)
     } by {
