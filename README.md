@@ -26,38 +26,70 @@ those, and shoves the pieces along them. `drift.stet` keeps a finer place for ea
 it's drawn, and has neighbors trade cells to match. The press makes a stroke all at once, so the
 figures on the page count the one that's under way.
 
-`world.stet` takes the page's orders and keeps time, and `draw/` has the shaders. All of these are
-in site/src.
+`world.stet` takes the page's orders and keeps time, `ledger.stet` keeps its figures, `tracing.stet`
+and `thread.stet` follow a piece back, and `draw/` has the shaders. All of these are in site/src.
 
 ## The rules
 
-These are proved, in `press.stet` and `account.stet`, for any die, packing and routes:
+### Proved
 
-- Exactly as many pieces have left as the plunger has displaced cells. Ahead of the plunger, every
-  clear cell is full.
-- Every piece that was packed is in exactly one place, a cell or the ribbon. For each flavor, the
-  pieces in the press and in the ribbon add up to those in the packing.
-- A piece is named for the cell that it starts in. A shove moves each piece on its route one cell
-  along, and a trade swaps two neighbors. Neither moves any other piece, and one that's in the
-  ribbon keeps its place there.
-- The press makes a stroke just when it has travel left and is given a clear route from every cell
-  of the plunger's face. Otherwise nothing changes. If metal walls the plunger off from every
-  opening, it refuses all routes.
+These hold for any die, packing and routes. They don't say that a call always ends, or never panics.
 
-These are only tested:
+- **As much leaves as is displaced.** Exactly as many pieces have left as the plunger has displaced
+  cells. Ahead of the plunger, every clear cell is full (`press.stet`).
+- **No color is lost.** Every piece that was packed is in exactly one place, a cell or the ribbon.
+  For each flavor, the pieces in the press and in the ribbon add up to those in the packing
+  (`account.stet`).
+- **Each piece traces back to its starting cell.** It's named for that cell. After a stroke, each
+  cell and each new place in the ribbon has the piece that the routes brought there, one cell along
+  for each route that it lay on. The press's only other move is a trade between two neighbors, and
+  a piece that's in the ribbon keeps its place (`press.stet`). Here the ribbon is the list of pieces
+  that have left. Laying those on the table is only tested.
+- **With no clear opening, the plunger refuses.** The press makes a stroke just when it has travel
+  left and is given a clear route from every cell of the plunger's face. Otherwise nothing changes.
+  If metal walls the plunger off from every opening, it refuses all routes, the batch is blocked
+  from the start, and a blocked batch stands still (`batch.stet`). Finding routes is only tested.
+- **The figures are those of the batch on the table,** after any orders and any time, dye, undo and
+  repacking included. There's a line for each flavor that was packed, and each figure is a true
+  count (`ledger.stet`). That each order does what it should, and that the page prints the figures,
+  is only tested.
+- **The report on a traced piece** has its own column, row and dough, and the stroke that it left
+  at (`report.stet`). Finding the piece under a touch on the ribbon or in the press is only tested,
+  and so is putting the report into words.
+- **A thread keeps out of the metal.** Inside the press it starts in the piece's own cell, and each
+  step goes at most five columns and rows in all, with no metal in the box between its two cells
+  (`thread.stet`). That it gets as far as the piece, the points that it takes within those cells,
+  and its part on the table are only tested.
 
-- Routes are found whenever there is a way out. That's tried on random mazes.
+Those proofs rest on which cells are neighbors and which a block of metal covers, and both are
+proved too (`grid.stet`, `die.stet`).
+
+### Checked as it runs
+
+The flow and its routes are worked out in floating point, and nothing is proved of them. The press
+checks every stroke's routes, so a bad one would block the plunger, and couldn't lose or misplace
+any dough.
+
+### Only tested
+
+- Routes are found whenever there is a way out, and each row that dough can leave by is in just one
+  opening. Both are tried on random mazes, against a plain flood.
 - The middle runs ahead, the edges drag, corners linger, and soft dough overtakes stiff.
 - The table has just the pieces that have left, a touch finds the piece that lies there, and its
-  thread runs back to its starting cell.
-- The same packing and die give the same ribbon at any frame rate, and so a stencil's packing gives
-  its pattern.
-- Which cells are neighbors, and which the die's blocks cover. The proofs take those as given.
-- All that's drawn and written on the page.
+  thread runs all the way to it in steps of under seven cells. That's tried on every piece of a
+  whole batch with no metal, a comb, two slits and a maze. Touches are also tried on generated
+  openings.
+- The same packing and die give the same ribbon at any frame rate, and after any dye or undo. So a
+  stencil's packing gives its pattern.
+- All that's drawn and written on the page, and that the GPU's copies are up to date.
 
-The picture is smoother than the cells. A piece is drawn up to two and a half cells from its own,
-and colors are blended, so a lone piece may be hidden by those around it. The tests draw on a
-software GPU, and the frame rate on a real one hasn't been measured.
+### The picture
+
+It's smoother than the cells. After a stroke, a piece is drawn up to two and a half cells from its
+own, and colors are blended, so a lone piece may be hidden by those around it. A thread goes by the
+places where its piece was drawn. Where those are far apart or have metal between them, as in a
+narrow slit, it takes the shortest clear way, which needn't be the cells that the piece went
+through. The tests draw on a software GPU, and the frame rate on a real one hasn't been measured.
 
 ## Stet's parts
 
