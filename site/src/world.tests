@@ -125,3 +125,13 @@ test "the gauge rests at zero, rises with a push, and is in the red only against
   run(edit world, 2)
   expect world.strain > 0.85 and world.face == 0
 }
+
+// Its menu stays open if Ctrl+Z starts the batch again, so it can still be picked.
+test "a stencil leaves the packing alone if the ribbon has gone" {
+  var world = World.new()
+  world.obey(:cook(:feathers))
+  world.obey(:undo)
+  world.obey(:stencil(:bars))
+  is_unchanged = world.setup() == Recipe.chevrons.setup()
+  expect is_unchanged and world.source != :stencil(:bars)
+}
