@@ -45,8 +45,11 @@ pub fn swept(batch: Batch, flavor: Flavor, from: Vec2, to: Vec2, radius: F32) ->
   packing
 }
 
-// The packing that puts a pattern on all of the ribbon so far, with plain dough everywhere else.
+// The packing that puts a pattern on the whole ribbon, with plain dough everywhere else.
 pub fn stenciled(batch: Batch, stencil: Stencil, flavor: Flavor) -> Packing {
+  // Any dough that had yet to leave would lose its flavor, and get none of the pattern.
+  proved require batch.is_finished()
+
   var packing = batch.packing
   for cell in 0..grid.cell_count {
     packing.dye(cell, if flavor == :egg { :spinach } else { :egg })

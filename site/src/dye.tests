@@ -11,9 +11,10 @@ fn flavor_at(pressing: Batch, place: Vec2) -> Flavor? {
 }
 
 test "a press that's packed as a stencil says gives that pattern, even with soft and stiff doughs" {
+  set_time_limit(120s)
   setup = Recipe.race.setup()
-  first = pressed(setup.die, setup.packing)
-  second = pressed(setup.die, stenciled(first, :bars, :beet))
+  first = helpers.pressed(setup.die, setup.packing, grid.stroke_count)
+  second = helpers.pressed(setup.die, stenciled(first, :bars, :beet), grid.stroke_count)
   expect second.press == first.press
 
   var bars = List<Flavor>()
@@ -23,8 +24,8 @@ test "a press that's packed as a stencil says gives that pattern, even with soft
     if bars.last() != flavors[0] { bars.push(flavors[0]) }
   }
 
-  // Thirty slices make ten bars.
-  expect bars.size == 10 and bars[..2] == [:beet, :egg]
+  // There are 88 slices, and three make a bar.
+  expect bars.size == 30 and bars[..2] == [:beet, :egg]
 }
 
 test "dye goes where the brush passes, on the ribbon, in the press or on the card" {
