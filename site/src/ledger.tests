@@ -72,6 +72,12 @@ fn orders_for(deed: Deed) -> List<Order> {
 fn expect_true_figures(deeds: [Deed]) {
   var counted = CountedWorld.new(World.new())
   for deed in deeds {
+    // A stencil needs a finished ribbon.
+    if deed is :stencil(_) and not counted.world.batch.is_finished() {
+      counted.obey([:push(true)])
+      counted.step(41)
+    }
+
     counted.obey(orders_for(deed))
     expect counted.ledger == counted_by_hand(counted.world.batch)
 

@@ -108,15 +108,7 @@ fn World.act(edit self, order: Order) {
     }
     :hurry(is_hurrying) => @is_hurrying = is_hurrying
     :take_up(brush) => (@hand.brush, @hand.pinned) = (brush, none)
-    :stencil(stencil) => {
-      @history.record(@setup())
-      @adopt(Setup {
-        ..@setup(),
-        packing: dye.stenciled(@batch, stencil, @hand.brush.dough.flavor),
-      })
-
-      @source = :stencil(stencil)
-    }
+    :stencil(stencil) => @lay(stencil)
     :undo => @undo()
     :down(at) => {
       (@hand.at, @hand.grip, @has_drawn) = (at, @hand.grip_at(at, @face), false)
@@ -151,6 +143,14 @@ fn World.dye(edit self, from: Vec2, to: Vec2) {
   (flavor, radius) = (@hand.brush.dough.flavor, @hand.brush.width.radius)
   setup = Setup { ..@setup(), packing: dye.swept(@batch, flavor, from, to, radius) }
   if @note_change(setup) { @adopt(setup) }
+}
+
+fn World.lay(edit self, stencil: Stencil) {
+  if not @batch.is_finished() { return }
+  packing = dye.stenciled(@batch, stencil, @hand.brush.dough.flavor)
+  @history.record(@setup())
+  @adopt(Setup { ..@setup(), packing })
+  @source = :stencil(stencil)
 }
 
 // Returns false if this is no change. All that's drawn in one sweep is one step to undo.
