@@ -135,3 +135,23 @@ test "a stencil leaves the packing alone if the ribbon has gone" {
   is_unchanged = world.setup() == Recipe.chevrons.setup()
   expect is_unchanged and world.source != :stencil(:bars)
 }
+
+test "an Undo in the middle of a sweep doesn't cost her the sweep before" {
+  var world = World.new()
+  world.obey(:take_up(Brush { tool: :pack, dough: Dough { flavor: :ink } }))
+  sweep(edit world, vec2(10, 10), vec2(60, 10))
+  first = world.setup()
+  for order in [Order.down(vec2(10, 20)), :undo, :move(vec2(60, 20)), :up, :undo] {
+    world.obey(order)
+  }
+
+  is_back = world.setup() == first
+  expect is_back
+}
+
+test "Undo brings a recipe back under its own name" {
+  var world = World.new()
+  world.obey(:cook(:race))
+  world.obey(:undo)
+  expect world.source == :recipe(:chevrons)
+}
