@@ -1,5 +1,7 @@
+import random
 import shading { vec2 }
-import ./dough { Dough }
+import ./brush { Tool }
+import ./dough { Dough, Flavor }
 import ./grid
 
 fn run(edit world: World, seconds: Int) {
@@ -154,4 +156,45 @@ test "Undo brings a recipe back under its own name" {
   world.obey(:cook(:race))
   world.obey(:undo)
   expect world.source == :recipe(:chevrons)
+}
+
+fn random_order(edit rng: random.Rng) -> Order {
+  at = vec2(F32(60 + rng.below(68)), F32(rng.below(64) + 83 * rng.below(2)))
+  match rng.below(14) {
+    0 => :cook(Recipe.all[rng.below(7)])
+    1 => :take_up(Brush {
+      tool: Tool.all[1 + rng.below(4)],
+      dough: Dough { flavor: Flavor.all[rng.below(6)] },
+    })
+    2 => [Order.repack, :push(true), :stencil(:bars), :leave][rng.below(4)]
+    3 | 4 => :undo
+    5 => :up
+    6 | 7 => :down(at)
+    else => :move(at)
+  }
+}
+
+// Keys and buttons work while the pointer is down, so any order can come in the middle of a sweep.
+test "one Undo takes back any change, and no more than an unbroken sweep, after orders at random" {
+  set_time_limit(240s)
+  var rng = random.new(each([1, 2, 3, 4])), world = World.new(), changes = 0
+  var settled = (world.setup(), world.source)
+  for _ in 0..120 {
+    order = random_order(edit rng)
+    before = (world.setup(), world.source)
+    if order is not :move(_) { settled = before }
+    world.obey(order)
+    if order != :undo and world.setup() != before.0 {
+      var undone = copy world
+      undone.obey(:undo)
+      is_back = undone.setup() == settled.0
+      expect is_back
+      expect undone.source == settled.1
+      changes += 1
+    }
+
+    if order is not :move(_) | :down(_) { settled = (world.setup(), world.source) }
+  }
+
+  expect changes > 15
 }
