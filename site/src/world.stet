@@ -50,6 +50,9 @@ pub type Order =
 // Where the packing and the die came from.
 pub type Source = recipe(Recipe) | stencil(Stencil) | own
 
+// What Undo goes back to.
+data Draft { setup: Setup, source: Source }
+
 // The ribbon of a batch that has been replaced, which is sliding off the table.
 pub data Leftover { ribbon: Ribbon, packing: Packing, seconds: F32 = 0 }
 
@@ -68,7 +71,7 @@ pub type World {
   pub readonly is_pushing: Bool = true,
   pub readonly seconds: F32 = 0,
   pub readonly hand: Hand = Hand {},
-  history: undo.History<Setup> = undo.History<Setup>.new(max_steps: 50),
+  history: undo.History<Draft> = undo.History<Draft>.new(max_steps: 50),
   has_drawn: Bool = false,
   is_hurrying: Bool = false,
   tour_step: Int? = 0,
@@ -96,6 +99,8 @@ pub fn World.obey(edit self, order: Order) {
 }
 
 fn World.act(edit self, order: Order) {
+  // Any other order ends a step of Undo, even if the pointer stays down.
+  if order is not :move(_) { @has_drawn = false }
   match order {
     :cook(recipe) => @cook(recipe)
     :push(is_pushing) => {
@@ -111,7 +116,7 @@ fn World.act(edit self, order: Order) {
     :stencil(stencil) => @lay(stencil)
     :undo => @undo()
     :down(at) => {
-      (@hand.at, @hand.grip, @has_drawn) = (at, @hand.grip_at(at, @face), false)
+      (@hand.at, @hand.grip) = (at, @hand.grip_at(at, @face))
       @move_hand(at)
     }
     :move(at) => @move_hand(at)
@@ -148,7 +153,7 @@ fn World.dye(edit self, from: Vec2, to: Vec2) {
 fn World.lay(edit self, stencil: Stencil) {
   if not @batch.is_finished() { return }
   packing = dye.stenciled(@batch, stencil, @hand.brush.dough.flavor)
-  @history.record(@setup())
+  @history.record(@draft())
   @adopt(Setup { ..@setup(), packing })
   @source = :stencil(stencil)
 }
@@ -156,16 +161,16 @@ fn World.lay(edit self, stencil: Stencil) {
 // Returns false if this is no change. All that's drawn in one sweep is one step to undo.
 fn World.note_change(edit self, changed: Setup) -> Bool {
   if changed == @setup() { return false }
-  if not replace(edit @has_drawn, true) { @history.record(@setup()) }
+  if not replace(edit @has_drawn, true) { @history.record(@draft()) }
   @source = :own
   true
 }
 
 fn World.undo(edit self) {
-  var setup = @setup()
-  if not @history.undo(edit setup) { return }
-  @adopt(setup)
-  @source = :own
+  var draft = @draft()
+  if not @history.undo(edit draft) { return }
+  @adopt(draft.setup)
+  @source = draft.source
 }
 
 // The batch goes on if only its flavors have changed.
@@ -184,8 +189,10 @@ fn World.is_under_pressure(self) -> Bool { @is_pushing or @hand.grip == :plunger
 
 fn World.setup(self) -> Setup { Setup { packing: @batch.packing, die: @batch.press.die } }
 
+fn World.draft(self) -> Draft { Draft { setup: @setup(), source: @source } }
+
 fn World.cook(edit self, recipe: Recipe) {
-  @history.record(@setup())
+  @history.record(@draft())
   @start(recipe.setup())
   (@source, @is_pushing) = (:recipe(recipe), true)
 }
