@@ -1,8 +1,10 @@
 import random
 import shading { vec2 }
 import ./brush { Tool }
+import ./die { Die }
 import ./dough { Dough, Flavor }
 import ./grid
+import ./helpers
 
 fn run(edit world: World, seconds: Int) {
   for _ in 0..seconds * 10 { world.step(0.1) }
@@ -197,4 +199,21 @@ test "one Undo takes back any change, and no more than an unbroken sweep, after 
   }
 
   expect changes > 15
+}
+
+// A world that has been stopped this many ticks into a batch.
+fn stopped(die: Die, ticks: F32) -> World {
+  var world = World { source: :own, batch: Batch.new(die, Recipe.blank.setup().packing) }
+  world.step(ticks / F32(ticks_per_stroke) / strokes_per_second)
+  world.obey(:push(false))
+  world
+}
+
+test "between two ticks, a touch in a slit finds the piece that's drawn there" {
+  var world = stopped(helpers.slit(30, 32), 61.1)
+  place = vec2(114, 31)
+  drawn = world.batch.moving()
+    .min_by(piece => (world.batch.drift.place_of(piece, world.phase) - place).length())
+  world.obey(:down(place))
+  expect world.traced() == drawn
 }
