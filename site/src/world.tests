@@ -217,3 +217,28 @@ test "between two ticks, a touch in a slit finds the piece that's drawn there" {
   world.obey(:down(place))
   expect world.traced() == drawn
 }
+
+test "wherever the plunger stops, a touch or a dab of dye gets the piece that's drawn there" {
+  set_time_limit(240s)
+  var rng = random.new(each([1, 2, 3, 4, 5, 6])), tried = 0
+  die = [Recipe.blank.setup().die, helpers.slit(30, 32), helpers.maze(0, 0.3)][rng.below(3)]
+  var world = stopped(die, F32(6.0 + rng.float() * 90.0))
+  world.obey(:take_up(Brush { tool: :dye, width: :fine }))
+  (pieces, drift) = (world.batch.moving(), copy world.batch.drift)
+  for k, piece in pieces {
+    place = drift.place_of(piece, world.phase)
+    cell = grid.cell_under(place) else continue
+    is_fast = (place - drift.places[piece]).length() > 1
+    if die.is_metal(cell) or place.x < world.face or not (is_fast or k % 97 == 0) { continue }
+
+    world.obey(:move(place))
+    expect world.traced() == piece
+    world.obey(:down(place))
+    world.obey(:up)
+    expect world.batch.packing.at(piece).flavor == :beet
+    world.obey(:undo)
+    tried += 1
+  }
+
+  expect tried > 40
+}
