@@ -78,6 +78,9 @@ pub fn Batch.face(self) -> F32 {
   F32(@press.travel) - F32(@ticks_left) / F32(ticks_per_stroke)
 }
 
+// Where the face was at some point of the last tick, as `phase` goes from 0 to 1.
+pub fn Batch.face_at(self, phase: F32) -> F32 { @face() - (1 - phase) / F32(ticks_per_stroke) }
+
 // Moves the plunger a little, unless it's blocked or finished. The press makes each stroke all at
 // once, at its first tick, and the pieces then drift to catch up with it.
 pub fn Batch.tick(edit self) {

@@ -20,10 +20,17 @@ pub table Stencil | label: Str {
 
 // The packing that dyes whatever a round brush passes over, on the ribbon, in the press or on the
 // card.
-pub fn swept(batch: Batch, flavor: Flavor, from: Vec2, to: Vec2, radius: F32) -> Packing {
+pub fn swept(
+  batch: Batch,
+  flavor: Flavor,
+  from: Vec2,
+  to: Vec2,
+  radius: F32,
+  phase: F32,
+) -> Packing {
   var packing = batch.packing
   for piece in batch.moving() {
-    place = batch.drift.places[piece]
+    place = batch.drift.place_of(piece, phase)
     if place.x < grid.size.x and geometry.line(place, from, to) < radius {
       packing.dye(piece, flavor)
     }

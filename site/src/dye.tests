@@ -7,7 +7,7 @@ import ./tracing
 fn pressed(die: Die, packing: Packing) -> Batch { helpers.pressed(die, packing, 30) }
 
 fn flavor_at(pressing: Batch, place: Vec2) -> Flavor? {
-  pressing.packing.at(try tracing.piece_at(pressing, place)).flavor
+  pressing.packing.at(try tracing.piece_at(pressing, place, 1)).flavor
 }
 
 test "a press that's packed as a stencil says gives that pattern, even with soft and stiff doughs" {
@@ -33,13 +33,13 @@ test "dye goes where the brush passes, on the ribbon, in the press or on the car
   plain = pressed(setup.die, setup.packing)
   for start in [vec2(132, 26), vec2(70, 26), vec2(70, 83 + 26)] {
     var dyed = copy plain
-    expect dyed.redye(swept(plain, :ink, start, start + vec2(0, 6), 3))
+    expect dyed.redye(swept(plain, :ink, start, start + vec2(0, 6), 3, 1))
     expect flavor_at(dyed, start) == :ink and flavor_at(dyed, start + vec2(0, 8)) == :ink
     expect flavor_at(dyed, start + vec2(0, 11)) == :egg
     expect flavor_at(dyed, start + vec2(8, 4)) == :egg
   }
 
-  expect swept(plain, :ink, vec2(280, 0), vec2(290, 0), 3) == plain.packing
+  expect swept(plain, :ink, vec2(280, 0), vec2(290, 0), 3, 1) == plain.packing
 }
 
 test "a packing of a different firmness isn't a dye" {

@@ -42,7 +42,7 @@ pub fn Hand.intent(self, face: F32) -> Grip {
 }
 
 // The piece whose journey is shown: the one that's pinned, or else the one under the pointer.
-pub fn Hand.traced(self, batch: Batch, face: F32) -> Piece? {
+pub fn Hand.traced(self, batch: Batch, face: F32, phase: F32) -> Piece? {
   if @pinned is some(piece) { return piece }
-  if @intent(face) is :tracing | :dyeing { tracing.piece_at(batch, try @at) } else { none }
+  if @intent(face) is :tracing | :dyeing { tracing.piece_at(batch, try @at, phase) } else { none }
 }

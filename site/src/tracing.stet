@@ -6,17 +6,20 @@ import ./press { Piece }
 import ./stage
 import ./thread { Thread }
 
-// The piece that's seen here, on the ribbon or in the press. On the card, or on the floor that the
-// plunger has uncovered, it's the one that started in that cell.
-pub fn piece_at(batch: Batch, place: Vec2) -> Piece? {
+// The piece that's seen here at this phase of the last tick, on the ribbon or in the press. On the
+// card, or on the floor that the plunger has uncovered, it's the one that started in that cell.
+pub fn piece_at(batch: Batch, place: Vec2, phase: F32) -> Piece? {
   claim if grid.cell_under(place - stage.plan_corner) is some(cell) {
     if batch.press.die.is_metal(cell) { result is none } else { result == cell }
   }
 
   if grid.cell_under(place - stage.plan_corner) is some(cell) { return packed_in(batch, cell) }
   cell = grid.cell_under(place) else return batch.ribbon.piece_at(place)
-  if place.x < batch.face() or batch.press.die.is_metal(cell) { return packed_in(batch, cell) }
-  batch.moving().min_by(piece => (batch.drift.places[piece] - place).length_squared())
+  if place.x < batch.face_at(phase) or batch.press.die.is_metal(cell) {
+    return packed_in(batch, cell)
+  }
+
+  batch.moving().min_by(piece => (batch.drift.place_of(piece, phase) - place).length_squared())
 }
 
 fn packed_in(batch: Batch, cell: Cell) -> Piece? {

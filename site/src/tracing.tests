@@ -14,7 +14,7 @@ test "the ribbon's tip began at the opening, and its middle on the barrel's axis
   strand = pressing.ribbon.strands[0]
   for piece in strand.slices[0].pieces { expect grid.column_of(piece) >= 121 }
 
-  at_nozzle = piece_at(pressing, vec2(129, 32)) else panic("there's ribbon here")
+  at_nozzle = piece_at(pressing, vec2(129, 32), 1) else panic("there's ribbon here")
   expect 30 <= grid.row_of(at_nozzle) <= 33 and 45 < grid.column_of(at_nozzle) < 65
   expect leaving_stroke(pressing, at_nozzle) == 40
   expect leaving_stroke(pressing, strand.slices[0].pieces[0]) == 1
@@ -50,7 +50,7 @@ test "every journey runs unbroken from the starting cell to the piece, and keeps
   set_time_limit(120s)
   pressing = pressed(Recipe.tagliatelle.setup().die, 40)
   for piece in pressing.press.ribbon {
-    expect piece_at(pressing, end_of_sound_thread(pressing, piece, 1)) == piece
+    expect piece_at(pressing, end_of_sound_thread(pressing, piece, 1), 1) == piece
   }
 }
 
@@ -63,7 +63,7 @@ fn expect_all_traced(die: Die) {
     for slice in strand.slices {
       for index, piece in slice.pieces {
         middle = pressing.ribbon.place(strand, slice.spot(index))
-        expect piece_at(pressing, middle) == piece
+        expect piece_at(pressing, middle, 1) == piece
         expect (end_of_sound_thread(pressing, piece, 1) - middle).length() < 0.01
         found.push(piece)
       }
@@ -115,7 +115,7 @@ test "in the middle of a stroke, a thread ends at the piece as it's drawn" {
       (end, drawn) =
         (end_of_sound_thread(pressing, piece, 0.4), pressing.drift.place_of(piece, 0.4))
       if not pressing.ribbon.path_of(piece).is_empty() {
-        expect piece_at(pressing, end) == piece
+        expect piece_at(pressing, end, 0.4) == piece
       } else if grid.cell_under(drawn) is some(cell) and not pressing.press.die.is_metal(cell) {
         expect (end - drawn).length() < 0.01
       }
@@ -126,11 +126,11 @@ test "in the middle of a stroke, a thread ends at the piece as it's drawn" {
 test "the card and the bare floor give the piece that started there, and the dough the one that's there now" {
   pressing = pressed(funnel(), 20)
   piece = grid.cell_at(10, 32)
-  expect piece_at(pressing, stage.plan_corner + vec2(10.5, 32.5)) == piece
-  expect piece_at(pressing, vec2(10.5, 32.5)) == piece
+  expect piece_at(pressing, stage.plan_corner + vec2(10.5, 32.5), 1) == piece
+  expect piece_at(pressing, vec2(10.5, 32.5), 1) == piece
 
   now = pressing.drift.places[piece]
-  expect now.x > 30 and piece_at(pressing, now) == piece
-  expect piece_at(pressing, vec2(125, 3)) is none
-  expect piece_at(pressing, stage.plan_corner + vec2(125, 3)) is none
+  expect now.x > 30 and piece_at(pressing, now, 1) == piece
+  expect piece_at(pressing, vec2(125, 3), 1) is none
+  expect piece_at(pressing, stage.plan_corner + vec2(125, 3), 1) is none
 }

@@ -128,7 +128,7 @@ fn World.act(edit self, order: Order) {
 fn World.move_hand(edit self, to: Vec2) {
   from = replace(edit @hand.at, to) else to
   match @hand.grip {
-    :tracing => @hand.pinned = tracing.piece_at(@batch, to)
+    :tracing => @hand.pinned = tracing.piece_at(@batch, to, @phase)
     :dyeing => @dye(from, to)
     :drawing(corner) => @draw(from - corner, to - corner)
     :plunger | :nothing => {}
@@ -146,7 +146,7 @@ fn World.draw(edit self, from: Vec2, to: Vec2) {
 
 fn World.dye(edit self, from: Vec2, to: Vec2) {
   (flavor, radius) = (@hand.brush.dough.flavor, @hand.brush.width.radius)
-  setup = Setup { ..@setup(), packing: dye.swept(@batch, flavor, from, to, radius) }
+  setup = Setup { ..@setup(), packing: dye.swept(@batch, flavor, from, to, radius, @phase) }
   if @note_change(setup) { @adopt(setup) }
 }
 
@@ -183,7 +183,7 @@ fn World.adopt(edit self, setup: Setup) {
 
 pub fn World.can_undo(self) -> Bool { @history.can_undo() }
 
-pub fn World.traced(self) -> Piece? { @hand.traced(@batch, @face) }
+pub fn World.traced(self) -> Piece? { @hand.traced(@batch, @face, @phase) }
 
 fn World.is_under_pressure(self) -> Bool { @is_pushing or @hand.grip == :plunger }
 
@@ -217,7 +217,7 @@ pub fn World.step(edit self, seconds: F32) {
     @press_on(seconds * strokes_per_second * (if @is_hurrying { hurry } else { 1 }))
   }
 
-  true_face = @batch.face() - (1 - @phase) / F32(ticks_per_stroke)
+  true_face = @batch.face_at(@phase)
   @face = max(true_face, @face - seconds * (30 + max(@face - true_face, 0) * 4))
   @batch.show_ribbon(true_face)
   @reach = @batch.ribbon.reach().max(@reach.mix(Vec2.zero(), min(seconds, 1)))
