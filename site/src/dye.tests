@@ -1,4 +1,5 @@
 import shading { vec2 }
+import ./brush { Width }
 import ./die { Die }
 import ./helpers
 import ./recipes { Recipe }
@@ -47,4 +48,16 @@ test "a packing of a different firmness isn't a dye" {
   var pressing = Batch.new(setup.die, setup.packing)
   expect not pressing.redye(Recipe.race.setup().packing)
   expect pressing.packing == setup.packing
+}
+
+// So little leaves by the slit that its strand is only a piece or two across.
+test "the fine brush dyes the edge of a strand that only trickles out" {
+  die = Die.shaped(at => at.x > 100 and not (4 < at.y < 34 or 56 < at.y < 60))
+  var pressing = pressed(die, Recipe.blank.setup().packing)
+  strand = copy pressing.ribbon.strands[1]
+  section = pressing.ribbon.section(strand, strand.shown * 0.8)
+  edge = section.center + section.across * 0.95
+  expect flavor_at(pressing, edge) == :egg
+  expect pressing.redye(swept(pressing, :ink, edge, edge, Width.fine.radius, 1))
+  expect flavor_at(pressing, edge) == :ink
 }
