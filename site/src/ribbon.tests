@@ -1,5 +1,6 @@
 import random
 import ./batch { Batch }
+import ./brush { Width }
 import ./helpers
 import ./recipes { Recipe }
 
@@ -80,6 +81,28 @@ test "a touch finds the piece that lies there, whatever the openings" (
   set_time_limit(120s)
   if bits != 0 {
     expect_touches_find(laid_at_random(die_with_openings(bits), favored, seed))
+  }
+}
+
+test "the finest brush takes in the piece that it's on, whatever the openings" (
+  bits: u32,
+  favored: Row,
+  seed: u16,
+) {
+  set_time_limit(120s)
+  if bits == 0 { return }
+  var rng = random.new(seed)
+  ribbon = laid_at_random(die_with_openings(bits), favored, seed)
+  for strand in ribbon.strands {
+    for _ in 0..10 {
+      spot = Spot {
+        from_tip: F32(0.01 + rng.float() * 0.98) * strand.shown,
+        across: F32(0.01 + rng.float() * 0.98),
+      }
+
+      piece = strand.piece_at(spot) else continue
+      expect ribbon.pieces_near(ribbon.place(strand, spot), Width.fine.radius).has(piece)
+    }
   }
 }
 
