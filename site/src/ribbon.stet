@@ -129,28 +129,29 @@ pub fn Ribbon.piece_at(self, place: Vec2) -> Piece? {
   none
 }
 
-// The pieces under a round brush. They're long, so one that it barely touches at an end is left
-// out.
+// The pieces under a round brush, some of them twice. They're long, so one that it barely touches
+// at an end is left out.
 pub fn Ribbon.pieces_near(self, place: Vec2, radius: F32) -> List<Piece> {
   (distance, offset) = @track.locate(place, @length())
   var near = List<Piece>()
   for strand in @strands {
     (middle, width) = @lane(strand, distance)
+    side = (offset - middle) / width * 2
     for slice in strand.slices {
       along = slice.distance_to(strand.shown - distance) * 2
       if along >= radius { continue }
 
-      half_chord = (radius * radius - along * along).sqrt()
-      low = strand.profile.share_before(
-        ((offset - middle - half_chord) / width * 2).clamp(-1, 1),
-        distance,
-      )
-      high = strand.profile.share_before(
-        ((offset - middle + half_chord) / width * 2).clamp(-1, 1),
-        distance,
-      )
+      half_chord = (radius * radius - along * along).sqrt() / width * 2
+      low = strand.profile.share_before((side - half_chord).clamp(-1, 1), distance)
+      high = strand.profile.share_before((side + half_chord).clamp(-1, 1), distance)
       for index, piece in slice.pieces {
         if low < slice.spot(index).across < high { near.push(piece) }
+      }
+
+      // A piece can be so wide that the brush is on it, and still misses its middle.
+      if side.abs() <= 1
+          and slice.piece_at(strand.profile.share_before(side, distance)) is some(piece) {
+        near.push(piece)
       }
     }
   }

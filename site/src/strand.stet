@@ -50,8 +50,11 @@ pub fn Strand.slices_before(self, from_tip: F32) -> F32 {
 
 pub fn Strand.piece_at(self, spot: Spot) -> Piece? {
   if not (0 <= spot.from_tip <= @shown) { return none }
-  pieces = (try @slices.first_where(slice => spot.from_tip <= slice.to)).pieces
-  pieces[try (spot.across * F32(pieces.size)).floor().to_int(0, pieces.size - 1)]
+  (try @slices.first_where(slice => spot.from_tip <= slice.to)).piece_at(spot.across)
+}
+
+pub fn Slice.piece_at(self, across: F32) -> Piece? {
+  @pieces[try (across * F32(@pieces.size)).floor().to_int(0, @pieces.size - 1)]
 }
 
 // How far the slice is from a point along the strand.
