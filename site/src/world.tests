@@ -5,6 +5,7 @@ import ./die { Die }
 import ./dough { Dough, Flavor }
 import ./grid
 import ./helpers
+import ./stage { Stage }
 
 fn run(edit world: World, seconds: Int) {
   for _ in 0..seconds * 10 { world.step(0.1) }
@@ -241,4 +242,23 @@ test "wherever the plunger stops, a touch or a dab of dye gets the piece that's 
   }
 
   expect tried > 40
+}
+
+// The view has backed away to show this long ribbon, and the first dab clears that off the table.
+test "a brush that's held still makes one dab, however long the ribbon was" {
+  set_time_limit(120s)
+  var world = stopped(helpers.slit(30, 32), 88 * 6)
+  window = vec2(1280, 700)
+  point = Stage.fit(window, reach: world.reach).to_window(vec2(124, 10))
+  world.obey(:take_up(Brush { tool: :carve }))
+  world.obey(:down(Stage.fit(window, reach: world.reach).to_table(point)))
+  dabbed = copy world.batch.press.die
+  run(edit world, 1)
+  world.obey(:move(Stage.fit(window, reach: world.reach).to_table(point)))
+  is_one_dab = world.batch.press.die == dabbed
+  expect is_one_dab
+
+  world.obey(:up)
+  run(edit world, 2)
+  expect Stage.fit(window, reach: world.reach) == Stage.fit(window)
 }
