@@ -35,6 +35,8 @@ fn is_on_plunger(at: Vec2, face: F32) -> Bool {
   behind > 0 and off_center < (if behind < 8 { grid.size.y / 2 } else { 6 })
 }
 
+pub fn Hand.is_painting(self) -> Bool { @grip is :drawing(_) | :dyeing }
+
 // What it has hold of, or else what it's hovering over.
 pub fn Hand.intent(self, face: F32) -> Grip {
   if @grip != :nothing { return @grip }

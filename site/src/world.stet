@@ -78,6 +78,10 @@ pub type World {
   seconds_finished: F32 = 0,
 }
   claim every method { @follows(old self) }
+  // The view goes by `reach`, and never moves under a brush that's down.
+  claim every method {
+    if (old @hand).is_painting() { identical(@reach, old @reach) }
+  }
 
 // An edition is never used again, and within one the batch only goes on. So the edition and the
 // plunger's travel tell whether the die, the packing or the pieces that have left are out of date.
