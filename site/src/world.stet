@@ -224,7 +224,10 @@ pub fn World.step(edit self, seconds: F32) {
   true_face = @batch.face_at(@phase)
   @face = max(true_face, @face - seconds * (30 + max(@face - true_face, 0) * 4))
   @batch.show_ribbon(true_face)
-  @reach = @batch.ribbon.reach().max(@reach.mix(Vec2.zero(), min(seconds, 1)))
+  if not @hand.is_painting() {
+    @reach = @batch.ribbon.reach().max(@reach.mix(Vec2.zero(), min(seconds, 1)))
+  }
+
   @strain += (@strain_wanted() - @strain) * min(seconds * 6, 1)
 
   if edit @leftover is some(leftover) { leftover.seconds += seconds }
