@@ -60,10 +60,13 @@ pub fn Batch.new(die: Die, packing: Packing) -> Batch {
 
 fn plan_stroke(press: Press, packing: Packing) -> Stroke? {
   claim if result is some(stroke) { press.can_push(stroke.routes) }
+  claim (result is none) == (press.travel == grid.stroke_count or press.die.openings().is_empty())
 
-  found = try flow.solve(press, packing)
+  if press.travel == grid.stroke_count or press.die.openings().is_empty() { return none }
+  found = flow.solve(press, packing) else panic("a die with an opening has a flow")
   chains = routes.through(found.stream, press.travel)
-  if press.can_push(chains) { Stroke { flow: found, routes: chains } } else { none }
+  if not press.can_push(chains) { panic("a flow's routes are clear") }
+  Stroke { flow: found, routes: chains }
 }
 
 pub fn Batch.is_finished(self) -> Bool { @stroke is none and @press.travel == grid.stroke_count }
