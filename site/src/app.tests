@@ -352,3 +352,15 @@ test "holding the wheel pushes until it's let go, whatever a second finger does"
   // In two seconds, the plunger has begun its fifth stroke.
   expect tab.texts(css(".accounts b")) == ["320", "320"]
 }
+
+test "what she has packed is still there after a reload" {
+  set_time_limit(480s)
+  tab = open()
+  pack(tab, "Plain dough")
+  tab.click("Squid ink")
+  drag(tab, (20, 10), (60, 10))
+  tab.reload()
+  wait(500ms)
+  expect tab.texts(css(".accounts li span")) == ["Egg", "Squid ink"]
+  expect status(tab) == "A recipe of your own."
+}
