@@ -364,3 +364,46 @@ test "what she has packed is still there after a reload" {
   expect tab.texts(css(".accounts li span")) == ["Egg", "Squid ink"]
   expect status(tab) == "A recipe of your own."
 }
+
+// Each flavor, and how much of it was packed.
+fn amounts(tab: BrowserTab) -> List<Text> {
+  tab.texts(css(".accounts li")).map(line => {
+    words = line.replace(",", " ").words().list().map(word => word.utf8_lossy())
+    "{words[0]} {words.filter_map(word => word.to_int()).sum()}"
+  })
+}
+
+test "whatever she made last outlasts a look at a recipe and a reload" {
+  set_time_limit(480s)
+  tab = open()
+  for k, way in ["Pack", "Metal", "Carve", "Dye", "Stencils", "Undo"] {
+    wait(500ms)
+    before = amounts(tab)
+    match way {
+      "Stencils" => {
+        tab.click("Repack")
+        press_to_the_end(tab)
+        tab.click("Dye")
+        tab.click("Stencils")
+        tab.click("Bars")
+      }
+      "Undo" => {
+        tab.click("Tomato")
+        drag(tab, (10, 10), (30, 10))
+        drag(tab, (10, 20), (30, 20))
+        tab.click("Undo")
+      }
+      else => {
+        tab.click(way)
+        drag(tab, (96, 83 + 28 - F32(k) * 8), (114, 83 + 28 - F32(k) * 8))
+      }
+    }
+
+    wait(500ms)
+    made = amounts(tab)
+    pack(tab, "Harlequin")
+    tab.reload()
+    wait(500ms)
+    expect made != before and amounts(tab) == made
+  }
+}
