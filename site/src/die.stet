@@ -1,4 +1,5 @@
 // The die is the metal at the far end of the press: its nozzle, and any dividers.
+import json { Json }
 import shading { Vec2, vec2 }
 import ./grid { Cell, Row }
 
@@ -16,6 +17,7 @@ pub const block_count = block_columns * block_rows
 pub type Block = Int where 0 <= it < block_count
 
 pub type Die { pub readonly metal: List<Bool> } where metal.size == block_count
+pub Die is Json
 
 // A run of clear cells in the last column, from row `top` to the row before `bottom`.
 pub data Opening { top: Int, bottom: Int }

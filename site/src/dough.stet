@@ -1,4 +1,5 @@
 // The doughs, and how they're packed into the press.
+import json { Json }
 import shading { Vec2 }
 import ./grid { Cell }
 
@@ -19,9 +20,11 @@ pub table Firmness | label: Str | stiffness: F64 {
 }
 
 pub data Dough { flavor: Flavor, firmness: Firmness = :medium }
+Dough is Json
 
 // The dough that starts in each cell. A cell that the die fills with metal ignores its dough.
 pub type Packing { pub readonly doughs: List<Dough> } where doughs.size == grid.cell_count
+pub Packing is Json
 
 // Packs each cell with the dough that's chosen for its center.
 pub fn Packing.shaped(choose: fn(Vec2) -> Dough) -> Packing {

@@ -1,4 +1,5 @@
 // Packings and dies to start from.
+import json { Json }
 import shading { Vec2, vec2 }
 import ./die { Die }
 import ./dough { Dough, Flavor, Packing }
@@ -6,6 +7,7 @@ import ./grid
 
 // All that the pasta maker decides before she pushes.
 pub data Setup { packing: Packing, die: Die }
+Setup is Json
 
 pub table Recipe | label: Str       | note: Str {
   tricolore      | "Tricolore"      | "Layers packed along the barrel come out as stripes."

@@ -4,8 +4,10 @@ import browser
 import gpu
 import graphics
 import shading { vec2 }
+import storage
 import ./draw/scene { Scene }
 import ./ledger { CountedWorld, Ledger }
+import ./recipes { Setup }
 import ./report { Report }
 import ./stage { Stage }
 import ./world { Order, World }
@@ -20,6 +22,8 @@ pub var view = Stage.fit(vec2(1, 1))
 
 var gpus_lost = 0
 var orders: List<Order> = []
+
+live saved = storage.slot<Setup?>("setup", none)
 
 pub fn send(order: Order) { @orders.push(order) }
 
@@ -39,13 +43,21 @@ task find_gpu {
 
 // Steps the world and draws it on every frame, for as long as the caller waits.
 pub fn play(canvas: HTMLCanvasElement) {
-  var counted = CountedWorld.new(World.new()), scene = Scene.new()
+  var kept = @saved.value, scene = Scene.new()
+  var counted = CountedWorld.new(if kept is some(made) { World.resumed(made) } else { World.new() })
   var last_frame = await Window.next_frame(), scene_gpu = @gpus_lost
   loop {
     now = await Window.next_frame()
     seconds = min((now - last_frame) / 1000.0, longest_frame)
     last_frame = now
     counted.obey(replace(edit @orders, []))
+
+    // Saving is too slow for every frame of a sweep, so it waits for the end.
+    if not counted.world.hand.is_painting() and counted.world.made != kept {
+      kept = counted.world.made
+      @saved.set(kept)
+    }
+
     if @has_gpu != true { continue }
 
     counted.step(F32(seconds))

@@ -58,11 +58,12 @@ pub data Leftover { ribbon: Ribbon, packing: Packing, seconds: F32 = 0 }
 
 // What's drawn trails the batch by up to one tick, and `phase` is how much of that tick has been
 // shown. `face` and `reach` are as they're drawn: they ease back when a batch is replaced.
-// `edition` goes up whenever it is, or is dyed.
+// `edition` goes up whenever it is, or is dyed. `made` is the last setup that she made herself.
 pub type World {
   pub readonly source: Source,
   pub readonly batch: Batch,
   pub readonly edition: Int = 0,
+  pub readonly made: Setup? = none,
   pub readonly leftover: Leftover? = none,
   pub readonly phase: F32 = 1,
   pub readonly face: F32 = 0,
@@ -97,9 +98,16 @@ pub fn World.new() -> World {
   world
 }
 
+// Starts on a setup that she made on an earlier visit. There's no tour, which would replace it.
+pub fn World.resumed(made: Setup) -> World {
+  World { source: :own, batch: Batch.new(made.die, made.packing), made, tour_step: none }
+}
+
 pub fn World.obey(edit self, order: Order) {
   if order is not :move(_) | :leave { @tour_step = none }
+  before = @setup()
   @act(order)
+  if @source is not :recipe(_) and @setup() != before { @made = @setup() }
 }
 
 fn World.act(edit self, order: Order) {

@@ -262,3 +262,24 @@ test "a brush that's held still makes one dab, however long the ribbon was" {
   run(edit world, 2)
   expect Stage.fit(window, reach: world.reach) == Stage.fit(window)
 }
+
+test "a recipe, the tour or pushing again never takes the place of what she made" {
+  set_time_limit(120s)
+  var world = World.new()
+  for seconds in [F32(30), 1, 50] { world.step(seconds) }
+  expect world.source == :stencil(:twist)
+  world.obey(:repack)
+  expect world.made is none
+
+  world.obey(:take_up(Brush { tool: :pack }))
+  sweep(edit world, vec2(10, 10), vec2(60, 10))
+  own = world.setup()
+  for order in [Order.cook(:race), :cook(:blank), :undo, :repack] { world.obey(order) }
+  is_kept = world.made == own
+  expect is_kept
+
+  var later = World.resumed(own)
+  later.step(60)
+  is_still_there = later.setup() == own
+  expect later.batch.is_finished() and is_still_there
+}
