@@ -407,3 +407,19 @@ test "whatever she made last outlasts a look at a recipe and a reload" {
     expect made != before and amounts(tab) == made
   }
 }
+
+test "one Undo too many can be taken back, by the keys or the button" {
+  set_time_limit(480s)
+  tab = open()
+  pack(tab, "Plain dough")
+  tab.click("Squid ink")
+  drag(tab, (20, 10), (60, 10))
+  for is_by_keys in [true, false] {
+    tab.click("Undo")
+    wait(250ms)
+    expect tab.texts(css(".accounts li span")) == ["Egg"]
+    if is_by_keys { tab.press("ctrl+shift+z") } else { tab.click("Redo") }
+    wait(250ms)
+    expect tab.texts(css(".accounts li span")) == ["Egg", "Squid ink"] and tab.is_disabled("Redo")
+  }
+}
