@@ -39,6 +39,15 @@ view PlungerButtons() {
       <Icon name={icons.undo_2}/>
     </button>
     <button
+      class="ghost icon"
+      aria-label="Redo"
+      data-tip="Redo"
+      disabled={not session.latest.can_redo}
+      on.click={session.send(:redo)}
+    >
+      <Icon name={icons.redo_2}/>
+    </button>
+    <button
       class="ghost"
       aria-label="Repack"
       data-tip="Draw back the plunger and pack again"

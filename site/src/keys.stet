@@ -4,12 +4,13 @@ import ./brush { Tool }
 import ./session
 import ./toolbox
 
-type Action = toggle_push | repack | undo | choose(Tool)
+type Action = toggle_push | repack | undo | redo | choose(Tool)
 
 const commands: List<Command<Action>> = [
   Command { id: Action.toggle_push, label: "Push or stop", keys: "p" },
   Command { id: Action.repack, label: "Repack", keys: "r" },
   Command { id: Action.undo, label: "Undo", keys: "mod+z" },
+  Command { id: Action.redo, label: "Redo", keys: "mod+shift+z" },
 ]
   + Tool.all.map(tool => Command {
     id: Action.choose(tool),
@@ -25,6 +26,7 @@ pub fn press(event: KeyEvent) {
     :toggle_push => session.send(:push(not session.latest.is_pushing))
     :repack => session.send(:repack)
     :undo => session.send(:undo)
+    :redo => session.send(:redo)
     :choose(tool) => toolbox.choose_tool(tool)
   }
 }

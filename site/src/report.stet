@@ -34,6 +34,7 @@ pub data Report {
   progress: Progress = :packed,
   is_pushing: Bool = false,
   can_undo: Bool = false,
+  can_redo: Bool = false,
   is_over_plunger: Bool = false,
   traced: Origin? = none,
 }
@@ -50,6 +51,7 @@ pub fn Report.of(world: World) -> Report {
     progress: progress_of(world),
     is_pushing: world.is_pushing,
     can_undo: world.can_undo(),
+    can_redo: world.can_redo(),
     is_over_plunger: world.hand.intent(world.face) == :plunger,
     traced: world.traced().map(piece => Origin.of(piece, world.batch)),
   }

@@ -42,6 +42,7 @@ pub type Order =
   | take_up(Brush)
   | stencil(Stencil)
   | undo
+  | redo
   | down(Vec2)
   | move(Vec2)
   | up
@@ -50,7 +51,7 @@ pub type Order =
 // Where the packing and the die came from.
 pub type Source = recipe(Recipe) | stencil(Stencil) | own
 
-// What Undo goes back to.
+// What Undo and Redo go back to.
 data Draft { setup: Setup, source: Source }
 
 // The ribbon of a batch that has been replaced, which is sliding off the table.
@@ -126,7 +127,7 @@ fn World.act(edit self, order: Order) {
     :hurry(is_hurrying) => @is_hurrying = is_hurrying
     :take_up(brush) => (@hand.brush, @hand.pinned) = (brush, none)
     :stencil(stencil) => @lay(stencil)
-    :undo => @undo()
+    :undo | :redo => @revisit(order == :undo)
     :down(at) => {
       (@hand.at, @hand.grip) = (at, @hand.grip_at(at, @face))
       @move_hand(at)
@@ -178,9 +179,10 @@ fn World.note_change(edit self, changed: Setup) -> Bool {
   true
 }
 
-fn World.undo(edit self) {
+fn World.revisit(edit self, is_back: Bool) {
   var draft = @draft()
-  if not @history.undo(edit draft) { return }
+  has_moved = if is_back { @history.undo(edit draft) } else { @history.redo(edit draft) }
+  if not has_moved { return }
   @adopt(draft.setup)
   @source = draft.source
 }
@@ -194,6 +196,8 @@ fn World.adopt(edit self, setup: Setup) {
 }
 
 pub fn World.can_undo(self) -> Bool { @history.can_undo() }
+
+pub fn World.can_redo(self) -> Bool { @history.can_redo() }
 
 pub fn World.traced(self) -> Piece? { @hand.traced(@batch, @face, @phase) }
 

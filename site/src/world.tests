@@ -193,6 +193,9 @@ test "one Undo takes back any change, and no more than an unbroken sweep, after 
       is_back = undone.setup() == settled.0
       expect is_back
       expect undone.source == settled.1
+      undone.obey(:redo)
+      is_redone = undone.draft() == world.draft()
+      expect is_redone
       changes += 1
     }
 
