@@ -423,3 +423,12 @@ test "one Undo too many can be taken back, by the keys or the button" {
     expect tab.texts(css(".accounts li span")) == ["Egg", "Squid ink"] and tab.is_disabled("Redo")
   }
 }
+
+test "the ribbon can be traced with the keyboard alone" {
+  set_time_limit(480s)
+  tab = open()
+  tab.click("Stop")
+  tab.press_in(css("canvas"), "right")
+  wait(250ms)
+  expect status(tab).starts_with("This medium ")
+}
