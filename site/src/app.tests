@@ -432,3 +432,57 @@ test "the ribbon can be traced with the keyboard alone" {
   wait(250ms)
   expect status(tab).starts_with("This medium ")
 }
+
+fn press_times(tab: BrowserTab, key: Str, times: Int) {
+  for _ in 0..times { tab.press(key) }
+}
+
+// The keys' cursor starts at (132.5, 32.5), and Shift takes it eight cells at a time.
+test "each tool does the same by the keys as by the pointer, on a table that's upright or not" {
+  set_time_limit(480s)
+  tab = open()
+  is_upright = each(false, true)
+  if is_upright { tab.resize(390, 800) }
+  (back, up, down) = if is_upright { ("up", "left", "right") } else { ("left", "up", "down") }
+  pack(tab, "Tricolore")
+  tab.focus(css("canvas"))
+  press_times(tab, "shift+{back}", 3)
+  tab.press(up)
+  wait(250ms)
+  expect status(tab).contains("column 109, row 32,")
+
+  for tool in ["Dye", "Pack", "Metal", "Carve"] {
+    tab.click(tool)
+    before = amounts(tab)
+    drag(tab, (108.5, 31.5), (108.5, 15.5))
+    by_pointer = amounts(tab)
+    tab.click("Undo")
+
+    tab.focus(css("canvas"))
+    tab.key_down("space")
+    press_times(tab, "shift+{up}", 2)
+    tab.key_up("space")
+    press_times(tab, "shift+{down}", 2)
+    wait(250ms)
+    expect by_pointer != before and amounts(tab) == by_pointer
+  }
+}
+
+test "the keys' brush lifts when the table loses the focus, and the pointer then works again" {
+  set_time_limit(480s)
+  tab = open()
+  pack(tab, "Plain dough")
+  tab.click("Squid ink")
+  tab.press_in(css("canvas"), "shift+left")
+  tab.key_down("space")
+  tab.focus("Squid ink")
+  tab.key_up("space")
+  wait(250ms)
+  dabbed = amounts(tab)
+  point_at(tab, 20, 10)
+  wait(250ms)
+  expect dabbed.size == 2 and amounts(tab) == dabbed
+
+  touch(tab, 20, 10)
+  expect amounts(tab) != dabbed
+}
