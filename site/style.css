@@ -13,6 +13,12 @@ canvas.over-plunger { cursor: e-resize; }
 .caption { position: absolute; translate: -50% -50%; font-family: var(--font-heading); font-style: italic; color: #4d453d; white-space: nowrap; pointer-events: none; }
 .caption.upright { writing-mode: vertical-rl; }
 
+.cursor, #keys { display: none; position: absolute; pointer-events: none; }
+canvas:focus-visible { outline-offset: -2px; }
+canvas:focus-visible ~ :is(.cursor, #keys) { display: block; }
+.cursor { width: 12px; height: 12px; translate: -50% -50%; border: 2px solid #fff; border-radius: 50%; box-shadow: 0 0 0 2px #1c120b; }
+#keys { right: 0.5rem; bottom: 0.5rem; margin: 0 0 0 0.5rem; padding: 0.2rem 0.6rem; border-radius: 0.4rem; color: var(--cream); background: #1f1611; }
+
 main > header { position: absolute; top: 0.9rem; left: 1.25rem; pointer-events: none; }
 h1 { font-size: clamp(1.1rem, 2.1vw, 2rem); font-style: italic; font-weight: 400; color: var(--cream); text-shadow: 0 2px 8px #0009; }
 

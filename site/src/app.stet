@@ -4,7 +4,7 @@ import widgets/tooltips
 import ./controls { Controls }
 import ./keys
 import ./pointer
-import ./readouts { Accounts, Caption, Status }
+import ./readouts { Accounts, Caption, Cursor, Status }
 import ./session
 
 var screen: HTMLCanvasElement? = none
@@ -20,7 +20,9 @@ view Page() {
     <div class="table">
       <canvas
         class.over-plunger={session.latest.is_over_plunger}
-        role="img"
+        role="application"
+        tabindex="0"
+        aria-describedby="keys"
         aria-label="A pasta press in section, and the ribbon that it lays on the table."
         on.mount={@screen = element}
         on.pointerdown={pointer.down(event)}
@@ -28,7 +30,11 @@ view Page() {
         on.pointerup={pointer.up(event)}
         on.pointercancel={pointer.leave(event)}
         on.pointerleave={pointer.leave(event)}
+        on.keydown={pointer.key_down(event)}
+        on.keyup={pointer.key_up(event)}
+        on.blur={pointer.blur()}
       ></canvas>
+      <Cursor/>
       if session.has_gpu == true { <Caption/> }
       if session.has_gpu == false { <p class="alert">"This page needs WebGPU."</p> }
     </div>

@@ -367,9 +367,10 @@ test "what she has packed is still there after a reload" {
 
 // Each flavor, and how much of it was packed.
 fn amounts(tab: BrowserTab) -> List<Text> {
-  tab.texts(css(".accounts li")).map(line => {
-    words = line.replace(",", " ").words().list().map(word => word.utf8_lossy())
-    "{words[0]} {words.filter_map(word => word.to_int()).sum()}"
+  tab.texts(css(".accounts li span")).map(flavor => {
+    bar = css("[aria-label='{flavor} that has come out']")
+    packed = tab.attribute(bar, "max") else panic("each bar has a length")
+    "{flavor} {packed}"
   })
 }
 

@@ -1,6 +1,7 @@
 // The words and figures on the table and under it.
 import shading { vec2 }
 import ./grid
+import ./pointer
 import ./report { Report }
 import ./session
 import ./stage
@@ -68,4 +69,12 @@ pub view Caption() {
   >
     "The barrel as it was packed"
   </p>
+}
+
+// These only show while the keyboard has the table.
+pub view Cursor() {
+  at = session.view.to_window(pointer.cursor) * 100
+
+  <span class="cursor" style.left="{at.x}%" style.top="{at.y}%"></span>
+  <p id="keys">"The arrows move, and faster with Shift. Hold Space to touch or draw."</p>
 }
