@@ -487,3 +487,18 @@ test "the keys' brush lifts when the table loses the focus, and the pointer then
   touch(tab, 20, 10)
   expect amounts(tab) != dabbed
 }
+
+// How far the words under the table run over it, or over the controls.
+fn spill(tab: BrowserTab) -> F64 {
+  (above, words) = (tab.bounding_box(css("canvas")), tab.bounding_box(css(".words")))
+  below = tab.bounding_box(css(".controls"))
+  max(above.y + above.height - words.y, words.y + words.height - below.y)
+}
+
+test "on a tablet, the words keep off the table and the controls" {
+  set_time_limit(480s)
+  tab = open()
+  tab.resize(768, 1024)
+  tab.click("Dye")
+  expect spill(tab) <= 0.0
+}
