@@ -502,3 +502,32 @@ test "on a tablet, the words keep off the table and the controls" {
   tab.click("Dye")
   expect spill(tab) <= 0.0
 }
+
+// Things are tightest just above a width at which the styles change.
+const widths = [320, 390, 701, 844, 961, 1061, 1181, 1280, 1381, 1501]
+
+test "at any width, the longest words fit, and choosing a tool doesn't resize the table" {
+  set_time_limit(480s)
+  tab = open()
+  tab.click("Squid ink")
+  drag(tab, (20, 10), (60, 10))
+  tab.click("Trace")
+  touch(tab, 40.5, 10.5)
+  expect tab.count(css(".accounts li")) == 6 and status(tab).size > 75
+
+  var heights = Map<Int, F64>(), faults = List<Text>()
+  for tool in ["Dye", "Pack", "Metal", "Trace"] {
+    tab.click(tool)
+    for width in widths {
+      tab.resize(width, 820)
+      wait(250ms)
+      point_at(tab, 40.5, 10.5)
+      wait(250ms)
+      height = tab.bounding_box(css("canvas")).height
+      if spill(tab) > 0.0 { faults.push("{tool} spills at {width}") }
+      if heights.get_or_insert(width, height) != height { faults.push("{tool} resizes at {width}") }
+    }
+  }
+
+  expect faults.join(", ") == ""
+}
