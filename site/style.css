@@ -64,11 +64,12 @@ progress::-moz-progress-bar { background: var(--flavor); }
 .width-middling { --nib: 8px; }
 .width-broad { --nib: 14px; }
 
-@media (max-width: 1380px) {
+@media (max-width: 1500px) {
+  .readouts { height: 4.4rem; }
   .plunger .roomy { display: none; }
 }
 
-@media (max-width: 1180px) {
+@media (max-width: 1279px) {
   .roomy { display: none; }
   .accounts li { width: 3.4rem; }
   .accounts small { display: none; }
@@ -76,13 +77,14 @@ progress::-moz-progress-bar { background: var(--flavor); }
 }
 
 /* The controls take fixed rows here, so that choosing a tool doesn't resize the table. */
-@media (max-width: 960px) {
+@media (max-width: 1060px) {
+  .readouts { flex-direction: column; align-items: stretch; gap: 0.2rem; height: 4.8rem; }
   .options { order: 1; flex: 0 0 100%; height: 2.3rem; gap: 0.4rem; }
 }
 
 @media (max-width: 700px) {
   main > footer { gap: 0.4rem; padding: 0.5rem 0.6rem; }
-  .readouts { flex-direction: column; align-items: stretch; gap: 0.2rem; height: 5.6rem; }
+  .readouts { height: 5.6rem; }
   [role=status] { font-size: 0.88rem; line-height: 1.15; }
   .words small { display: block; font-size: 0.72rem; line-height: 1.2; }
   .accounts, .accounts ul { flex: none; gap: 0.4rem; font-size: 0.68rem; }
