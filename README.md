@@ -2,7 +2,7 @@
 
 A pasta press, seen in section and drawn by WebGPU. Colored doughs go into the barrel, the plunger
 pushes, and the fast middle and the dragging edges stretch them into a striped ribbon that winds
-across the table. Left alone, it works through its recipes.
+across the table. Left alone on a first visit, it works through its recipes.
 
     stet run     # serves it at http://127.0.0.1:8080
     stet test    # runs the tests, some of them in Chromium
@@ -15,7 +15,25 @@ across the table. Left alone, it works through its recipes.
 - **Dye** the ribbon by hand or with a stencil, and the card shows how to pack for that pattern.
   Dye changes the flavor of a piece's starting cell, so it rewrites what was packed.
 
-The keys are P to push or stop, R to repack, 1 to 5 for the tools, and Ctrl+Z to undo.
+The keys are P to push or stop, R to repack, 1 to 5 for the tools, Ctrl+Z to undo and Ctrl+Shift+Z
+to redo. While the table has the focus, the arrows move a cursor, and Space touches or draws.
+
+The browser keeps the last packing and die that you made, and the page opens with those. Picking a
+recipe doesn't replace them, but drawing on it does. Undo goes back 50 steps, within one visit.
+
+## Questions for the owner
+
+- **Is one saved design enough?** A newer one replaces it, even from another tab, and once there is
+  one the tour no longer runs. The alternative is a list of named designs.
+- **Should the picture show every piece?** Colors are blended, so at the edge of a stripe a touch
+  can name the color beside the one that's seen. That's about one spot in seven on Chevrons, and one
+  in twenty on Tagliatelle. The alternative is crisp pieces, with stepped stripes.
+- **Should the figures wait for the picture?** They count the stroke that's under way, so they're up
+  to 64 pieces ahead. A piece of that stroke can be said to have left while it's still drawn in the
+  nozzle. The alternative is to count only finished strokes, and be as far behind.
+- **Must a thread be the very way that its piece went?** Its starting cell is the true one, but past
+  a thin divider about one thread in a thousand takes the wrong side. The alternative is to record
+  every cell that each piece passes through, and draw a jagged thread.
 
 ## How it works
 
@@ -43,8 +61,9 @@ These hold for any die, packing and routes. They don't say that a call always en
 - **Each piece traces back to its starting cell.** It's named for that cell. After a stroke, each
   cell and each new place in the ribbon has the piece that the routes brought there, one cell along
   for each route that it lay on. The press's only other move is a trade between two neighbors, and
-  a piece that's in the ribbon keeps its place (`press.stet`). Here the ribbon is the list of pieces
-  that have left. Laying those on the table is only tested.
+  a piece that's in the ribbon keeps its place (`press.stet`). No claim limits how many trades are
+  made. Here the ribbon is the list of pieces that have left. Laying those on the table is only
+  tested.
 - **With no clear opening, the plunger refuses.** The press makes a stroke just when it has travel
   left and is given a clear route from every cell of the plunger's face. Otherwise nothing changes.
   If metal walls the plunger off from every opening, it refuses all routes, the batch is blocked
@@ -60,6 +79,9 @@ These hold for any die, packing and routes. They don't say that a call always en
   step goes at most five columns and rows in all, with no metal in the box between its two cells
   (`thread.stet`). That it gets as far as the piece, the points that it takes within those cells,
   and its part on the table are only tested.
+- **A stencil is only worked out for a finished batch** (`dye.stet`), and **the view doesn't zoom
+  while a brush is down** (`world.stet`). That's proved of how far the view has to reach, and not of
+  the page's use of that.
 
 Those proofs rest on which cells are neighbors and which a block of metal covers, and both are
 proved too (`grid.stet`, `die.stet`).
@@ -67,8 +89,8 @@ proved too (`grid.stet`, `die.stet`).
 ### Checked as it runs
 
 The flow and its routes are worked out in floating point, and nothing is proved of them. The press
-checks every stroke's routes, so a bad one would block the plunger, and couldn't lose or misplace
-any dough.
+checks every stroke's routes, so a bad one couldn't lose or misplace any dough. If a die had an
+opening and its routes failed, the page would panic, and wouldn't say that the die was closed.
 
 ### Only tested
 
@@ -79,6 +101,10 @@ any dough.
   thread runs all the way to it in steps of under seven cells. That's tried on every piece of a
   whole batch with no metal, a comb, two slits and a maze. Touches are also tried on generated
   openings.
+- Wherever the plunger stops, a touch or a dab of dye in the press gets the piece that's drawn
+  there. On the ribbon, dye always takes on the piece under the brush.
+- One Undo takes back any change, and Redo restores it. What was made last outlasts a reload, and
+  each tool does the same by the keys as by the pointer.
 - The same packing and die give the same ribbon at any frame rate, and after any dye or undo. So a
   stencil's packing gives its pattern.
 - All that's drawn and written on the page, and that the GPU's copies are up to date.
@@ -93,6 +119,6 @@ through. The tests draw on a software GPU, and the frame rate on a real one hasn
 
 ## Stet's parts
 
-The page uses the look, icons, menus, tooltips, shortcuts and extra/undo. It leaves tabs, since the
-tools have no panels, and toasts, since a blocked press is a lasting state that the status line
-shows.
+The page uses the look, icons, menus, tooltips, shortcuts, storage and extra/undo. It leaves tabs,
+since the tools have no panels, and toasts, since a blocked press is a lasting state that the status
+line shows.
