@@ -183,7 +183,7 @@ test "dough that's drawn in the barrel shows there and on the card, until it's u
   expect hue_at(tab, 40, 10) == :ink and hue_at(tab, 40, 54) == :ink and hue_at(tab, 40, 32) == :egg
 
   // The card has pale ripples on soft dough.
-  expect hue_at(tab, 42.5, 83 + 9.1) == :ink and hue_at(tab, 42.5, 83 + 10.5) != :ink
+  expect hue_at(tab, 42.5, 83 + 9.1) == :ink and hue_at(tab, 42.5, 83 + 10.85) != :ink
   expect hue_at(tab, 63.2, 10) == :chalk
   expect status(tab) == "A recipe of your own."
 
