@@ -21,19 +21,49 @@ to redo. While the table has the focus, the arrows move a cursor, and Space touc
 The browser keeps the last packing and die that you made, and the page opens with those. Picking a
 recipe doesn't replace them, but drawing on it does. Undo goes back 50 steps, within one visit.
 
-## Questions for the owner
+## Ordering stripes
 
-- **Is one saved design enough?** A newer one replaces it, even from another tab, and once there is
-  one the tour no longer runs. The alternative is a list of named designs.
-- **Should the picture show every piece?** Colors are blended, so at the edge of a stripe a touch
-  can name the color beside the one that's seen. That's about one spot in seven on Chevrons, and one
-  in twenty on Tagliatelle. The alternative is crisp pieces, with stepped stripes.
-- **Should the figures wait for the picture?** They count the stroke that's under way, so they're up
-  to 64 pieces ahead. A piece of that stroke can be said to have left while it's still drawn in the
-  nozzle. The alternative is to count only finished strokes, and be as far behind.
-- **Must a thread be the very way that its piece went?** Its starting cell is the true one, but past
-  a thin divider about one thread in a thousand takes the wrong side. The alternative is to record
-  every cell that each piece passes through, and draw a jagged thread.
+**The order** has two to seven stripes, from the top of the opening down, each with a flavor and a
+width of 1 to 9 parts. Neighbors must differ. Every strand is to have the whole order. It stands
+until you clear it, even if you pick a recipe.
+
+**The good length.** While an order stands, any ribbon is judged against it.
+
+- The pieces that a stroke adds to a strand count as evenly spaced across it. Each belongs to the
+  stripe under its middle, or on a border to the later one, and is right if it has that flavor.
+- A stroke is good if at least 58 of its 64 pieces are right, and at least half of each stripe's,
+  counting all strands together.
+- The good length is the longest unbroken run of good strokes so far, and the earliest on a tie. A
+  cut is marked across each strand at both ends.
+- Each flavor's pieces are good, trimmed (out, but not in the good length) or still in the press.
+
+**Work it out** repacks the press for the order and the die, in medium dough, ready to push. The
+same order and die always give the same loading. Its good length is long, but needn't be the longest.
+
+- There are at most six courses, each at least 8 columns long, which fill all 128 columns.
+- A course fills all 64 rows with flat layers, each at least 2 rows thick: one for each stripe, in
+  order, repeated for each opening. Metal stays metal.
+- Any change to the order, packing or die abandons the work.
+- It's refused, and nothing changes, if no opening is clear, a course would need over 16 layers, or
+  no loading with a good stroke is found.
+
+**The sheet** lists the courses, die end first, and promises the good length and each flavor's
+figures. It prints by itself on one page. It shows only while the order, packing and die are those
+that it was worked out for.
+
+Changing the order is a step of Undo, and so is working it out. The order and the sheet outlast a
+reload.
+
+## Limits
+
+- **There's one saved design.** A newer one replaces it, even from another tab, and once there is
+  one the tour no longer runs.
+- **Colors are blended,** so at the edge of a stripe a touch can name the color beside the one
+  that's seen. That's about one spot in seven on Chevrons, and one in twenty on Tagliatelle.
+- **The figures count the stroke that's under way,** so they're up to 64 pieces ahead of the
+  picture. A piece of that stroke can be said to have left while it's still drawn in the nozzle.
+- **A thread needn't be the very way that its piece went.** Its starting cell is the true one, but
+  past a thin divider about one thread in a thousand takes the wrong side.
 
 ## How it works
 
