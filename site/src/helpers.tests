@@ -2,7 +2,8 @@
 import shading
 import ./batch { Batch }
 import ./die { Die }
-import ./dough { Packing }
+import ./dough { Flavor, Packing }
+import ./stripes { Stripe, Stripes }
 
 pub fn pressed(die: Die, packing: Packing, strokes: Int) -> Batch {
   var pressing = Batch.new(die, packing)
@@ -21,4 +22,10 @@ pub fn maze(seed: Int, density: F32) -> Die {
   Die.shaped(
     at => shading.random((at.x * 64 + at.y).to_int_clamped(0, 9999) + seed * 10_000) < density
   )
+}
+
+// An order, from each stripe's flavor and width.
+pub fn striped(list: [(Flavor, Int)]) -> Stripes {
+  Stripes.from_list(list.map(((flavor, parts)) => Stripe { flavor, parts }))
+    else panic("a test's order keeps the rules")
 }
