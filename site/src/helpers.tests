@@ -1,4 +1,5 @@
 // What several modules' tests share.
+import random
 import shading
 import ./batch { Batch }
 import ./die { Die }
@@ -28,4 +29,14 @@ pub fn maze(seed: Int, density: F32) -> Die {
 pub fn striped(list: [(Flavor, Int)]) -> Stripes {
   Stripes.from_list(list.map(((flavor, parts)) => Stripe { flavor, parts }))
     else panic("a test's order keeps the rules")
+}
+
+pub fn random_stripes(edit rng: random.Rng) -> Stripes {
+  var list = List<(Flavor, Int)>(), flavor = rng.below(6)
+  for _ in 0..2 + rng.below(6) {
+    flavor = (flavor + 1 + rng.below(5)) % 6
+    list.push((Flavor.all[flavor], 1 + rng.below(9)))
+  }
+
+  striped(list)
 }

@@ -5,7 +5,7 @@ import ./die { Die }
 import ./grid { Row }
 import ./press { Piece }
 import ./profile { Profile }
-import ./strand { Spot, Strand }
+import ./strand { Slice, Spot, Strand }
 import ./stream { Stream }
 import ./track { Track }
 
@@ -17,6 +17,7 @@ pub type Ribbon {
   pub readonly width: F32,
   track: Track,
   lead: F32,
+  strokes: Int = 0,
 }
 
 // A piece as it leaves: the row that it left by, and the level of the flow that carried it.
@@ -51,11 +52,15 @@ pub fn Ribbon.new(die: Die) -> Ribbon {
 // Adds the pieces that left in one stroke.
 pub fn Ribbon.add(edit self, departures: [Departure], stream: Stream) {
   in_order = departures.sorted_by(departure => departure.level)
+  @strokes += 1
   for edit strand in @strands {
     own = in_order.filter(departure => strand.opening.has(departure.row))
-    strand.add_slice(own.map(departure => departure.piece), Profile.of(strand.opening, stream))
+    pieces = own.map(departure => departure.piece)
+    strand.add_slice(@strokes, pieces, Profile.of(strand.opening, stream))
   }
 }
+
+pub fn Ribbon.slices(self) -> List<Slice> { @strands.flat_map(strand => strand.slices) }
 
 // Shows this part of what the last stroke added.
 pub fn Ribbon.show(edit self, part: F32) {

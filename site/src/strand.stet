@@ -7,8 +7,8 @@ import ./profile { Profile }
 pub const spread: F32 = 2
 
 // The pieces that left in one stroke, side by side from the opening's top edge to its bottom one.
-// `from` and `to` are measured from the strand's tip.
-pub data Slice { pieces: List<Piece>, from: F32, to: F32 }
+// Strokes are counted from 1, and `from` and `to` are measured from the strand's tip.
+pub data Slice { stroke: Int, pieces: List<Piece>, from: F32, to: F32 }
 
 // A place on a strand. `from_tip` is a distance, and `across` runs from 0 to 1.
 pub data Spot { from_tip: F32, across: F32 }
@@ -32,11 +32,11 @@ pub fn Strand.width(self) -> F32 { width_from(@opening) }
 
 pub fn Strand.length(self) -> F32 { @slices.last()?.to else 0 }
 
-pub fn Strand.add_slice(edit self, take pieces: List<Piece>, profile: Profile) {
+pub fn Strand.add_slice(edit self, stroke: Int, take pieces: List<Piece>, profile: Profile) {
   @profile = profile
   @last_growth = F32(pieces.size) * spread / @width()
   if pieces.is_empty() { return }
-  @slices.push(Slice { pieces, from: @length(), to: @length() + @last_growth })
+  @slices.push(Slice { stroke, pieces, from: @length(), to: @length() + @last_growth })
 }
 
 pub fn Strand.show(edit self, part: F32) { @shown = @length() - @last_growth * (1 - part) }

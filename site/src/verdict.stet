@@ -1,0 +1,125 @@
+// Judges a ribbon against an order: which strokes are good, where to cut, and what that leaves of
+// each flavor.
+import json { Json }
+import ./account
+import ./batch { Batch }
+import ./dough { Flavor, Packing }
+import ./grid
+import ./press { Piece, Press }
+import ./strand { Slice }
+import ./stripes { Stripes }
+
+// A good stroke has at least this many of its pieces right.
+pub const fewest_right = 58
+
+// The strokes from `first` to `last`, which are counted from 1.
+pub data Run { first: Int, last: Int } where 1 <= first <= last
+Run is Json
+
+pub fn Run.length(self) -> Int { @last - @first + 1 }
+
+pub data Tally { key flavor: Flavor, good: Int, trimmed: Int, in_press: Int }
+Tally is Json
+
+// There's a tally for each flavor that was packed.
+pub data Verdict { good_length: Run?, tallies: List<Tally> }
+Verdict is Json
+
+pub fn Verdict.of(batch: Batch, stripes: Stripes) -> Verdict {
+  claim result.adds_up(batch)
+
+  (press, packing) = (batch.press, batch.packing)
+  good_length = longest_run(good_strokes(batch.ribbon.slices(), press.travel, stripes, packing))
+  tallies = Flavor.all.map(flavor => Tally.of(flavor, good_length, press, packing))
+  Verdict { good_length, tallies: tallies.filter(tally => tally.packed() > 0) }
+}
+
+// Each flavor's good, trimmed and in-press pieces add up to what was packed.
+pub spec fn Verdict.adds_up(self, batch: Batch) -> Bool {
+  @tallies.all(
+    tally => tally.good + tally.trimmed + tally.in_press
+      == account.packed_count(tally.flavor, batch.press.die, batch.packing)
+  )
+}
+
+// ## Good strokes
+
+// A piece on the ribbon, and the position of the stripe that it belongs to.
+pub data Placing { piece: Piece, stripe: Size }
+
+// The pieces that one stroke added to all of the strands.
+pub fn placings(slices: [Slice], stroke: Int, stripes: Stripes) -> List<Placing> {
+  var placed = List<Placing>()
+  for slice in slices {
+    if slice.stroke != stroke { continue }
+    for index, piece in slice.pieces {
+      placed.push(Placing { piece, stripe: stripes.under(index, slice.pieces.size) })
+    }
+  }
+
+  placed
+}
+
+fn is_good(placed: [Placing], stripes: Stripes, packing: Packing) -> Bool {
+  right = placed.filter(it => packing.at(it.piece).flavor == stripes.list[it.stripe].flavor)
+  for stripe in 0..stripes.list.size {
+    if right.count(it => it.stripe == stripe) * 2 < placed.count(it => it.stripe == stripe) {
+      return false
+    }
+  }
+
+  right.size >= fewest_right
+}
+
+fn good_strokes(slices: [Slice], count: Size, stripes: Stripes, packing: Packing) -> List<Bool> {
+  claim result.size == count
+
+  List.filled_by(count, k => is_good(placings(slices, k + 1, stripes), stripes, packing))
+}
+
+// ## The good length
+
+spec fn are_all_good(are_good: [Bool], first: Int, last: Int) -> Bool {
+  1 <= first <= last <= are_good.size and every k in first - 1..last { are_good[k] }
+}
+
+fn longest_run(are_good: [Bool]) -> Run? {
+  claim (result is none) == not are_good.has(true)
+  claim if result is some(run) { are_all_good(are_good, run.first, run.last) }
+
+  // No run is longer, and none that's as long comes earlier.
+  claim every first: Int {
+    every last: Int {
+      if result is some(run) and are_all_good(are_good, first, last) {
+        last - first < run.last - run.first
+          or (last - first == run.last - run.first and run.first <= first)
+      }
+    }
+  }
+
+  var longest: Run? = none, first = 1
+  for index, is_stroke_good in are_good {
+    stroke = index + 1
+    if not is_stroke_good {
+      first = stroke + 1
+    } else if stroke - first + 1 > (longest?.length() else 0) {
+      longest = Run { first, last: stroke }
+    }
+  }
+
+  longest
+}
+
+// ## Each flavor's figures
+
+fn Tally.of(flavor: Flavor, good_length: Run?, press: Press, packing: Packing) -> Tally {
+  require (good_length?.last else 0) <= press.travel
+
+  from = ((good_length?.first else 1) - 1) * grid.rows
+  to = (good_length?.last else 0) * grid.rows
+  good = press.ribbon[from..to].count(piece => packing.at(piece).flavor == flavor)
+  whole = account.of(flavor, press, packing)
+  Tally { flavor, good, trimmed: whole.in_ribbon - good, in_press: whole.in_press }
+}
+
+pub fn Tally.packed(self) -> Int { @good + @trimmed + @in_press }
