@@ -4,6 +4,7 @@ import ./account { Account }
 import ./batch { Batch }
 import ./dough { Flavor }
 import ./grid
+import ./verdict { Verdict }
 import ./world { Order, World }
 
 pub data Line { key flavor: Flavor, account: Account }
@@ -32,20 +33,30 @@ fn Ledger.of(batch: Batch) -> Ledger {
   }
 }
 
+fn judge(world: World) -> Verdict? { Verdict.of(world.batch, try world.stripes) }
+
 // Other modules can change this world only through the methods here.
-pub type CountedWorld { pub readonly world: World, pub readonly ledger: Ledger }
+pub type CountedWorld {
+  pub readonly world: World,
+  pub readonly ledger: Ledger,
+  pub readonly verdict: Verdict?,
+}
   claim @ledger.is_true_of(@world.batch)
   claim @ledger.displaced == @ledger.extruded
+  claim @verdict == judge(@world)
 
 pub fn CountedWorld.new(take world: World) -> CountedWorld {
-  CountedWorld { ledger: Ledger.of(world.batch), world }
+  CountedWorld { ledger: Ledger.of(world.batch), verdict: judge(world), world }
 }
 
 pub fn CountedWorld.obey(edit self, orders: [Order]) {
   spec was = @world
   counted = version(@world)
   for order in orders { @world.obey(order) }
-  if version(@world) != counted { @ledger = Ledger.of(@world.batch) }
+  if version(@world) != counted {
+    (@ledger, @verdict) = (Ledger.of(@world.batch), judge(@world))
+  }
+
   proof holds_for_a_version(old @ledger, was, @world)
 }
 
@@ -53,7 +64,10 @@ pub fn CountedWorld.step(edit self, seconds: F32) {
   spec was = @world
   counted = version(@world)
   @world.step(seconds)
-  if version(@world) != counted { @ledger = Ledger.of(@world.batch) }
+  if version(@world) != counted {
+    (@ledger, @verdict) = (Ledger.of(@world.batch), judge(@world))
+  }
+
   proof holds_for_a_version(old @ledger, was, @world)
 }
 

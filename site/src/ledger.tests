@@ -132,3 +132,23 @@ test "orders and time reach the world that's counted" {
   counted.step(1)
   expect counted.ledger.extruded == 3 * 64
 }
+
+test "the verdict follows the order, the plunger, dye and Undo" {
+  set_time_limit(120s)
+  order = helpers.striped([(:spinach, 1), (:egg, 2), (:tomato, 2), (:egg, 2), (:spinach, 1)])
+  var counted = CountedWorld.new(World.new())
+  counted.obey([:cook(:tricolore), :want(order)])
+  expect counted.verdict is some(Verdict { good_length: none, .. })
+
+  // The plunger draws back, and then gets to its 40th stroke.
+  counted.step(1)
+  counted.step(18)
+  expect counted.verdict?.good_length == verdict.Run { first: 31, last: 40 }
+
+  counted.obey([:take_up(Brush { tool: :dye, width: :broad }), :down(vec2(130, 32)), :up])
+  expect counted.verdict?.good_length == verdict.Run { first: 31, last: 38 }
+  counted.obey([:undo])
+  expect counted.verdict?.good_length == verdict.Run { first: 31, last: 40 }
+  counted.obey([:want(none)])
+  expect counted.verdict is none
+}

@@ -9,6 +9,7 @@ import ./hand { Hand }
 import ./press { Piece }
 import ./recipes { Recipe, Setup }
 import ./ribbon { Ribbon }
+import ./stripes { Stripes }
 import ./tracing
 
 const strokes_per_second: F32 = 2.2
@@ -41,6 +42,7 @@ pub type Order =
   | hurry(Bool)
   | take_up(Brush)
   | stencil(Stencil)
+  | want(Stripes?)
   | undo
   | redo
   | down(Vec2)
@@ -52,17 +54,19 @@ pub type Order =
 pub type Source = recipe(Recipe) | stencil(Stencil) | own
 
 // What Undo and Redo go back to.
-data Draft { setup: Setup, source: Source }
+data Draft { setup: Setup, source: Source, stripes: Stripes? }
 
 // The ribbon of a batch that has been replaced, which is sliding off the table.
 pub data Leftover { ribbon: Ribbon, packing: Packing, seconds: F32 = 0 }
 
 // What's drawn trails the batch by up to one tick, and `phase` is how much of that tick has been
 // shown. `face` and `reach` are as they're drawn: they ease back when a batch is replaced.
-// `edition` goes up whenever it is, or is dyed. `made` is the last setup that she made herself.
+// `edition` goes up whenever it is, or is dyed, or other `stripes` are wanted of it. `made` is the
+// last setup that she made herself.
 pub type World {
   pub readonly source: Source,
   pub readonly batch: Batch,
+  pub readonly stripes: Stripes? = none,
   pub readonly edition: Int = 0,
   pub readonly made: Setup? = none,
   pub readonly leftover: Leftover? = none,
@@ -86,9 +90,11 @@ pub type World {
   }
 
 // An edition is never used again, and within one the batch only goes on. So the edition and the
-// plunger's travel tell whether the die, the packing or the pieces that have left are out of date.
+// plunger's travel tell whether the die, the packing, the stripes or the pieces that have left are
+// out of date.
 pub spec fn World.follows(self, was: World) -> Bool {
-  @edition > was.edition or (@edition == was.edition and @batch.goes_on_from(was.batch))
+  @edition > was.edition
+    or (@edition == was.edition and @stripes == was.stripes and @batch.goes_on_from(was.batch))
 }
 
 pub fn World.new() -> World {
@@ -127,6 +133,7 @@ fn World.act(edit self, order: Order) {
     :hurry(is_hurrying) => @is_hurrying = is_hurrying
     :take_up(brush) => (@hand.brush, @hand.pinned) = (brush, none)
     :stencil(stencil) => @lay(stencil)
+    :want(stripes) => @want(stripes)
     :undo | :redo => @revisit(order == :undo)
     :down(at) => {
       (@hand.at, @hand.grip) = (at, @hand.grip_at(at, @face))
@@ -171,6 +178,13 @@ fn World.lay(edit self, stencil: Stencil) {
   @source = :stencil(stencil)
 }
 
+fn World.want(edit self, stripes: Stripes?) {
+  if stripes == @stripes { return }
+  @history.record(@draft())
+  @stripes = stripes
+  @edition += 1
+}
+
 // Returns false if this is no change. All that's drawn in one sweep is one step to undo.
 fn World.note_change(edit self, changed: Setup) -> Bool {
   if changed == @setup() { return false }
@@ -184,7 +198,7 @@ fn World.revisit(edit self, is_back: Bool) {
   has_moved = if is_back { @history.undo(edit draft) } else { @history.redo(edit draft) }
   if not has_moved { return }
   @adopt(draft.setup)
-  @source = draft.source
+  (@source, @stripes) = (draft.source, draft.stripes)
 }
 
 // The batch goes on if only its flavors have changed.
@@ -205,7 +219,9 @@ fn World.is_under_pressure(self) -> Bool { @is_pushing or @hand.grip == :plunger
 
 fn World.setup(self) -> Setup { Setup { packing: @batch.packing, die: @batch.press.die } }
 
-fn World.draft(self) -> Draft { Draft { setup: @setup(), source: @source } }
+fn World.draft(self) -> Draft {
+  Draft { setup: @setup(), source: @source, stripes: @stripes }
+}
 
 fn World.cook(edit self, recipe: Recipe) {
   @history.record(@draft())

@@ -286,3 +286,19 @@ test "a recipe, the tour or pushing again never takes the place of what she made
   is_still_there = later.setup() == own
   expect later.batch.is_finished() and is_still_there
 }
+
+test "an order stands through a recipe, and each change to it is one step of Undo" {
+  (first, second) =
+    (helpers.striped([(:egg, 1), (:ink, 1)]), helpers.striped([(:egg, 2), (:ink, 1)]))
+  var world = World.new()
+  for order in [Order.want(first), :want(first), :want(second), :want(none)] { world.obey(order) }
+  for expected in [some(second), some(first), none] {
+    world.obey(:undo)
+    expect world.stripes == expected
+  }
+
+  expect not world.can_undo() and world.batch.press.travel > 30 and world.is_pushing
+  world.obey(:redo)
+  world.obey(:cook(:race))
+  expect world.stripes == first and world.made is none
+}
