@@ -5,7 +5,7 @@
 :root { --font-size: 14px; --font-heading: Georgia, "Times New Roman", serif; --cream: #fbeed2; }
 html, body { height: 100%; overflow: hidden; }
 
-main { position: fixed; inset: 0; display: grid; grid-template: minmax(0, 1fr) auto / minmax(0, 1fr); }
+main { position: fixed; inset: 0; display: grid; grid-template: minmax(0, 1fr) auto auto / minmax(0, 1fr) auto; }
 .table { position: relative; container-type: size; overflow: hidden; background: #62422a; }
 canvas { position: absolute; inset: 0; width: 100%; height: 100%; touch-action: none; cursor: crosshair; }
 canvas.over-plunger { cursor: e-resize; }
@@ -22,7 +22,7 @@ canvas:focus-visible ~ :is(.cursor, #keys) { display: block; }
 main > header { position: absolute; top: 0.9rem; left: 1.25rem; pointer-events: none; }
 h1 { font-size: clamp(1.1rem, 2.1vw, 2rem); font-style: italic; font-weight: 400; color: var(--cream); text-shadow: 0 2px 8px #0009; }
 
-main > footer { display: grid; grid-template-columns: minmax(0, 1fr); gap: 0.6rem; padding: 0.7rem 1.25rem; background: #1f1611; border-top: 1px solid #0008; }
+main > footer { grid-area: 3 / 1 / auto / -1; display: grid; grid-template-columns: minmax(0, 1fr); gap: 0.6rem; padding: 0.7rem 1.25rem; background: #1f1611; border-top: 1px solid #0008; }
 
 /* The readouts keep one height, so that the table doesn't jump when their words change. */
 .readouts { display: flex; gap: 1.5rem; align-items: center; height: 3.3rem; }
@@ -64,6 +64,17 @@ progress::-moz-progress-bar { background: var(--flavor); }
 .width-middling { --nib: 8px; }
 .width-broad { --nib: 14px; }
 
+#stripes { grid-area: 1 / 2; position: relative; width: 25rem; overflow-y: auto; outline-offset: -2px; background: #1f1611; border-bottom: 1px solid #fff2; }
+#stripes > section { display: grid; grid-template-columns: minmax(0, 1fr); gap: 0.5rem; padding: 0.8rem 1rem; outline: none; }
+#stripes > section + section { border-top: 1px solid #fff2; }
+#stripes :is(h2, p, ol) { margin: 0; padding: 0; }
+#stripes h2 { font-size: 1.2rem; font-weight: 400; color: var(--cream); }
+.order ol { display: grid; gap: 0.3rem; }
+.order li { display: grid; grid-template-columns: auto 3fr 2fr auto; gap: 0.4rem; align-items: center; margin: 0; }
+.figures { font-size: 0.9rem; }
+.figures :is(th, td) { height: auto; padding: 0.2rem 0.4rem; }
+.figures .swatch { display: inline-block; width: 0.8em; height: 0.8em; margin-inline-end: 0.4em; }
+
 @media (max-width: 1500px) {
   .readouts { height: 4.4rem; }
   .plunger .roomy { display: none; }
@@ -102,4 +113,5 @@ progress::-moz-progress-bar { background: var(--flavor); }
 
 @media (orientation: portrait) {
   main > header { top: 0.5rem; left: auto; right: 0.8rem; }
+  #stripes { grid-area: 2 / 1; width: auto; height: 38dvh; }
 }

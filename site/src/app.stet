@@ -3,6 +3,7 @@ import browser
 import widgets/tooltips
 import ./controls { Controls }
 import ./keys
+import ./panel { Panel }
 import ./pointer
 import ./readouts { Accounts, Caption, Cursor, Status }
 import ./session
@@ -39,6 +40,7 @@ view Page() {
       if session.has_gpu == false { <p class="alert">"This page needs WebGPU."</p> }
     </div>
     <header><h1>"Through the Pasta Die"</h1></header>
+    <Panel/>
     <footer>
       <div class="readouts"><Status/><Accounts/></div>
       <Controls/>

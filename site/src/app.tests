@@ -4,7 +4,7 @@ import ./stage { Stage }
 
 with test_tabs
 
-fn open() -> BrowserTab {
+pub fn open() -> BrowserTab {
   tab = open_blank_tab()
   tab.add_gpu()
   tab.resize(1280, 820)
@@ -57,14 +57,14 @@ fn hue_at(tab: BrowserTab, x: F32, y: F32) -> Hue {
 }
 
 // Starts a recipe, and stops the plunger before it has moved.
-fn pack(tab: BrowserTab, recipe: Str) {
+pub fn pack(tab: BrowserTab, recipe: Str) {
   tab.click("Recipes")
   tab.click(recipe)
   tab.click("Repack")
   wait(2s)
 }
 
-fn press_to_the_end(tab: BrowserTab) {
+pub fn press_to_the_end(tab: BrowserTab) {
   tab.click("Hurry")
   tab.click("Push")
   wait(15s)

@@ -10,6 +10,8 @@ import ./ledger { CountedWorld, Ledger }
 import ./recipes { Setup }
 import ./report { Report }
 import ./stage { Stage }
+import ./stripes { Stripes }
+import ./verdict { Verdict }
 import ./world { Order, World }
 
 // A hidden tab gets no frames, so the world never moves on by more than this many seconds at once.
@@ -18,6 +20,8 @@ const longest_frame = 0.25
 pub var has_gpu: Bool? = none
 pub var latest = Report {}
 pub var ledger = Ledger {}
+pub var wanted: Stripes? = none
+pub var verdict: Verdict? = none
 pub var view = Stage.fit(vec2(1, 1))
 
 var gpus_lost = 0
@@ -26,6 +30,12 @@ var orders: List<Order> = []
 live saved = storage.slot<Setup?>("setup", none)
 
 pub fn send(order: Order) { @orders.push(order) }
+
+// The page has these stripes at once, so that a second change before the next frame builds on them.
+pub fn want(stripes: Stripes?) {
+  @wanted = stripes
+  send(:want(stripes))
+}
 
 // A browser may take its GPU away, as after a long sleep, and then have none for a while.
 task find_gpu {
@@ -51,6 +61,7 @@ pub fn play(canvas: HTMLCanvasElement) {
     seconds = min((now - last_frame) / 1000.0, longest_frame)
     last_frame = now
     counted.obey(replace(edit @orders, []))
+    @wanted = counted.world.stripes
 
     // Saving is too slow for every frame of a sweep, so it waits for the end.
     if not counted.world.hand.is_painting() and counted.world.made != kept {
@@ -62,7 +73,7 @@ pub fn play(canvas: HTMLCanvasElement) {
 
     counted.step(F32(seconds))
     world = counted.world
-    (@latest, @ledger) = (Report.of(world), counted.ledger)
+    (@latest, @ledger, @verdict) = (Report.of(world), counted.ledger, counted.verdict)
 
     // All that the scene kept on a GPU is lost with it.
     if replace(edit scene_gpu, @gpus_lost) != @gpus_lost { scene = Scene.new() }

@@ -1,0 +1,107 @@
+// The form in which she lists her stripes. Each change is her order at once, if it keeps the rules.
+import icons { Icon }
+import ./dough { Flavor }
+import ./session
+import ./stripes { Stripe, Stripes }
+
+const first_order: List<Stripe> = [
+  Stripe { flavor: :spinach, parts: 1 },
+  Stripe { flavor: :egg, parts: 1 },
+]
+
+// On her way from one order to another, two neighbors may be alike. Such a list waits here.
+var unfinished: List<Stripe>? = none
+
+live rows: List<Stripe> = @unfinished else session.wanted?.list else []
+
+task follow_undo {
+  restart on session.wanted
+
+  @unfinished = none
+}
+
+fn change(adjust: fn(edit List<Stripe>)) {
+  var list = @rows
+  adjust(edit list)
+  if Stripes.from_list(list) is some(order) {
+    @unfinished = none
+    session.want(order)
+  } else {
+    @unfinished = list
+  }
+}
+
+fn add_stripe() {
+  change((edit list) => {
+    list.push(Stripe { flavor: if list.last()?.flavor == :egg { :tomato } else { :egg }, parts: 1 })
+  })
+
+  Window.focus("flavor-{@rows.size}")
+}
+
+fn start() {
+  session.want(Stripes.from_list(first_order))
+  Window.focus("flavor-1")
+}
+
+fn clear() {
+  session.want(none)
+  Window.focus("start-order")
+}
+
+pub view OrderForm() {
+  <section class="order" tabindex="-1" aria-label="The order">
+    <h2>"The order"</h2>
+    if @rows.is_empty() {
+      <p>"List the stripes that you want, to see where to cut and how to load the press."</p>
+      <button id="start-order" on.click={start()}>"Start an order"</button>
+    } else {
+      <p class="muted">"From the top of each opening down."</p>
+      <ol>
+        for position, stripe in @rows key position { <Row position={position} stripe={stripe}/> }
+      </ol>
+      if stripes.first_repeat(@rows) is some(position) {
+        <p role="alert" class="danger">
+          "Stripes {position} and {position + 1} must differ. Until they do, the last order stands."
+        </p>
+      }
+      <div class="row">
+        <button disabled={@rows.size == stripes.most} on.click={add_stripe()}>
+          <Icon name={icons.plus}/>"Add a stripe"
+        </button>
+        <button class="ghost" on.click={clear()}>"Clear the order"</button>
+      </div>
+    }
+  </section>
+}
+
+view Row(position: Int, stripe: Stripe) {
+  <li class="flavor-{stripe.flavor.name}">
+    <span class="swatch"></span>
+    <select
+      id="flavor-{position + 1}"
+      aria-label="Flavor of stripe {position + 1}"
+      value={stripe.flavor}
+      on.change={change((edit list) => { list[position].flavor = value })}
+    >
+      for flavor in Flavor.all { <option value={flavor.name}>{flavor.label}</option> }
+    </select>
+    <select
+      aria-label="Width of stripe {position + 1}"
+      value={stripe.parts}
+      on.change={change((edit list) => { list[position].parts = value })}
+    >
+      for parts in 1..=stripes.most_parts {
+        <option value="{parts}">{parts.with_noun("part", "parts")}</option>
+      }
+    </select>
+    <button
+      class="ghost icon"
+      aria-label="Remove stripe {position + 1}"
+      disabled={@rows.size == stripes.fewest}
+      on.click={change((edit list) => { _ = list.remove(position) })}
+    >
+      <Icon name={icons.x}/>
+    </button>
+  </li>
+}

@@ -1,0 +1,46 @@
+// The panel beside the table, which has the order and what comes of it.
+import icons { Icon }
+import ./figures { Tallies }
+import ./order_form { OrderForm }
+import ./session
+import ./verdict { Verdict }
+
+var is_open = false
+
+fn toggle() {
+  @is_open = not @is_open
+  if @is_open { Window.focus("stripes") }
+}
+
+pub view PanelButton() {
+  <button
+    aria-label="Stripes"
+    data-tip="Order stripes"
+    aria-expanded={@is_open}
+    on.click={toggle()}
+  >
+    <Icon name={icons.rows_3}/><span class="roomy">"Stripes"</span>
+  </button>
+}
+
+pub view Panel() {
+  if @is_open {
+    <aside id="stripes" tabindex="0" aria-label="Stripes to order">
+      <OrderForm/>
+      if session.verdict is some(judged) { <GoodLength judged={judged}/> }
+    </aside>
+  }
+}
+
+view GoodLength(judged: Verdict) {
+  <section class="verdict" aria-label="The ribbon so far">
+    <h2>"The ribbon so far"</h2>
+    <p>
+      match judged.good_length {
+        some(run) => "The good length is {figures.strokes_in(run)}."
+        none => "There's no good length."
+      }
+    </p>
+    <Tallies tallies={judged.tallies}/>
+  </section>
+}
