@@ -15,7 +15,7 @@ pub fn open() -> BrowserTab {
 }
 
 // Drawing is slow without a real GPU, so it's only turned on for a moment, before a look.
-fn redraw(tab: BrowserTab) {
+pub fn redraw(tab: BrowserTab) {
   tab.set_gpu_drawing(true)
   wait(500ms)
   tab.set_gpu_drawing(false)
@@ -29,7 +29,7 @@ fn pixel_of(tab: BrowserTab, x: F32, y: F32) -> (F64, F64) {
   (F64(at.x) * canvas.width, F64(at.y) * canvas.height)
 }
 
-table Hue | r: Int | g: Int | b: Int {
+pub table Hue | r: Int | g: Int | b: Int {
   egg     | 246    | 223    | 164
   saffron | 244    | 171    | 42
   tomato  | 217    | 72     | 43
@@ -49,7 +49,7 @@ fn color_at(tab: BrowserTab, x: F32, y: F32) -> test_tabs.TestColor {
 }
 
 // Whichever of those hues the picture is most like at this place.
-fn hue_at(tab: BrowserTab, x: F32, y: F32) -> Hue {
+pub fn hue_at(tab: BrowserTab, x: F32, y: F32) -> Hue {
   seen = color_at(tab, x, y)
   nearest =
     Hue.all.min_by(hue => (hue.r - seen.r).abs() + (hue.g - seen.g).abs() + (hue.b - seen.b).abs())
@@ -76,7 +76,7 @@ fn point_at(tab: BrowserTab, x: F32, y: F32) {
   tab.point_at(css("canvas"), left, top)
 }
 
-fn drag(tab: BrowserTab, from: (F32, F32), to: (F32, F32)) {
+pub fn drag(tab: BrowserTab, from: (F32, F32), to: (F32, F32)) {
   point_at(tab, from.0, from.1)
   tab.pointer_down()
   point_at(tab, to.0, to.1)
@@ -84,7 +84,7 @@ fn drag(tab: BrowserTab, from: (F32, F32), to: (F32, F32)) {
   wait(250ms)
 }
 
-fn touch(tab: BrowserTab, x: F32, y: F32) { drag(tab, (x, y), (x, y)) }
+pub fn touch(tab: BrowserTab, x: F32, y: F32) { drag(tab, (x, y), (x, y)) }
 
 fn status(tab: BrowserTab) -> Text { tab.texts(css("[role=status]")).join("") }
 
@@ -366,7 +366,7 @@ test "what she has packed is still there after a reload" {
 }
 
 // Each flavor, and how much of it was packed.
-fn amounts(tab: BrowserTab) -> List<Text> {
+pub fn amounts(tab: BrowserTab) -> List<Text> {
   tab.texts(css(".accounts li span")).map(flavor => {
     bar = css("[aria-label='{flavor} that has come out']")
     packed = tab.attribute(bar, "max") else panic("each bar has a length")

@@ -1,5 +1,5 @@
 import test_tabs { BrowserTab, css, wait }
-import ./app { open, pack, press_to_the_end }
+import ./app { hue_at, open, pack, press_to_the_end, redraw }
 
 with test_tabs
 
@@ -46,9 +46,12 @@ test "a finished ribbon is judged against each order that she gives it" {
   ]
   expect good_length(tab) == "The good length is strokes 31 to 67."
   expect rows_in(tab, ".verdict") == expected
+  redraw(tab)
+  expect hue_at(tab, 237.8, 17.9) == :chalk and hue_at(tab, 169.4, 118.1) == :chalk
 
   for k in 1..=5 { tab.type("Width of stripe {k}", "1 part") }
-  wait(250ms)
+  redraw(tab)
+  expect hue_at(tab, 237.8, 17.9) == :tomato and hue_at(tab, 169.4, 118.1) == :tomato
   expect good_length(tab) == "There's no good length."
   expect rows_in(tab, ".verdict")[0] == "Egg | 0 | 2,905 | 179"
 

@@ -83,6 +83,20 @@ pub fn Ribbon.section(self, strand: Strand, distance: F32) -> Section {
   Section { center: bearing.beside(offset), across: bearing.forward.perpendicular() * (width / 2) }
 }
 
+// Where to cut each strand, to keep what left from stroke `first` to stroke `last`. A cut that
+// hasn't slid into view yet is at the opening.
+pub fn Ribbon.cuts(self, first: Int, last: Int) -> List<Section> {
+  var cuts = List<Section>()
+  for strand in @strands {
+    if strand.slices.is_empty() { continue }
+    for strokes in [first - 1, last] {
+      cuts.push(@section(strand, max(strand.shown - strand.length_after(strokes), 0)))
+    }
+  }
+
+  cuts
+}
+
 // Where a spot lies on the table. One that hasn't slid into view yet is at the opening.
 pub fn Ribbon.place(self, strand: Strand, spot: Spot) -> Vec2 {
   distance = max(strand.shown - spot.from_tip, 0)

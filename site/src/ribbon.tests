@@ -172,3 +172,28 @@ test "the line between soft and stiff dough doesn't jump at the opening" {
   at_opening = ribbon.place(strand, Spot { ..slice.spot(index), from_tip: strand.shown })
   expect index > 40 and at_opening.y.is_near(pressing.drift.places[slice.pieces[index]].y, 1.5)
 }
+
+// A maze has strands that some strokes add nothing to.
+test "between a strand's two cuts lie just the pieces of those strokes" {
+  set_time_limit(120s)
+  die = [Recipe.tagliatelle.setup().die, helpers.maze(0, 0.3)][each(0, 1)]
+  pressing = helpers.pressed(die, Recipe.blank.setup().packing, 30)
+  ribbon = pressing.ribbon
+  strands = ribbon.strands.filter(strand => strand.shown > 0)
+  for (first, last) in [(1, 30), (7, 7), (12, 25)] {
+    (cuts, out) = (ribbon.cuts(first, last), pressing.press.ribbon)
+    expect strands.size >= 3 and cuts.size == 2 * strands.size
+    for k, cut in cuts {
+      (strand, later) = (strands[k / 2], out[[first - 1, last][k % 2] * 64..])
+      behind = strand.slices.sum(slice => slice.pieces.count(piece => later.has(piece)))
+      expected = ribbon.section(strand, F32(behind) * 2 / strand.width())
+      expect (cut.center - expected.center).length() < 0.01
+    }
+  }
+}
+
+test "a cut behind the stroke that's under way waits at the opening" {
+  var ribbon = pressed(:tricolore, 3).ribbon
+  ribbon.show(0.5)
+  expect ribbon.cuts(1, 3)[1].center == vec2(128, 32)
+}

@@ -79,6 +79,6 @@ pub fn play(canvas: HTMLCanvasElement) {
     if replace(edit scene_gpu, @gpus_lost) != @gpus_lost { scene = Scene.new() }
     graphics.resize_to_display(canvas)
     @view = Stage.fit(vec2(F32(canvas.width), F32(canvas.height)), reach: world.reach)
-    scene.draw(world, @view, canvas)
+    scene.draw(world, counted.verdict?.good_length, @view, canvas)
   }
 }

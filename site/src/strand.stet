@@ -32,6 +32,11 @@ pub fn Strand.width(self) -> F32 { width_from(@opening) }
 
 pub fn Strand.length(self) -> F32 { @slices.last()?.to else 0 }
 
+// How long the strand was after this many strokes.
+pub fn Strand.length_after(self, strokes: Int) -> F32 {
+  @slices.last_where(slice => slice.stroke <= strokes)?.to else 0
+}
+
 pub fn Strand.add_slice(edit self, stroke: Int, take pieces: List<Piece>, profile: Profile) {
   @profile = profile
   @last_growth = F32(pieces.size) * spread / @width()

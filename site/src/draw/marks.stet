@@ -6,6 +6,7 @@ import ../brush { Brush }
 import ../die
 import ../geometry
 import ../grid
+import ../ribbon { Section }
 import ../stage { Stage }
 import ./paint { layer }
 
@@ -60,6 +61,12 @@ pub fn of_die_edge() -> List<Mark> {
     from = vec2(F32(die.first_column), F32(k) * 4 + 1.2)
     Mark { from, to: from + vec2(0, 1.6), thickness: 0.2 }
   })
+}
+
+// A line across a strand, and a little way past each edge.
+pub fn of_cut(cut: Section) -> Mark {
+  half = cut.across + cut.across.normalize_or_zero() * 0.6
+  Mark { from: cut.center - half, to: cut.center + half, thickness: 0.55 }
 }
 
 // The outlines all go down first, so that marks which touch run together.

@@ -6,6 +6,7 @@ import ../cache { Cache }
 import ../press { Piece }
 import ../stage { Stage }
 import ../tracing
+import ../verdict { Run }
 import ../world { World }
 import ./card { Plan }
 import ./filling
@@ -26,7 +27,7 @@ pub type Scene {
 
 pub fn Scene.new() -> Scene { Scene {} }
 
-pub fn Scene.draw(edit self, world: World, view: Stage, canvas: HTMLCanvasElement) {
+pub fn Scene.draw(edit self, world: World, good_length: Run?, view: Stage, canvas: HTMLCanvasElement) {
   batch = world.batch
   @plan.refresh(world.edition, () => Plan.of(batch.packing, batch.press.die))
   @filling.refresh((world.edition, batch.face()), () => filling.blobs(batch))
@@ -44,7 +45,7 @@ pub fn Scene.draw(edit self, world: World, view: Stage, canvas: HTMLCanvasElemen
   }
 
   whole = frame.render_to_texture(width, height, shading.transparent, (edit pass) => {
-    @draw_table(edit pass, world, view, pictures)
+    @draw_table(edit pass, world, good_length, view, pictures)
   })
 
   // The last pass stands the table upright if it should be, and dims its corners.
@@ -68,7 +69,7 @@ fn Scene.pictures(self, edit frame: Frame, world: World) -> Pictures {
   }
 }
 
-fn Scene.draw_table(self, edit pass: RenderPass, world: World, view: Stage, pictures: Pictures) {
+fn Scene.draw_table(self, edit pass: RenderPass, world: World, good_length: Run?, view: Stage, pictures: Pictures) {
   traced = world.traced()
   pass.camera = view.camera
   table.draw(edit pass)
@@ -85,7 +86,8 @@ fn Scene.draw_table(self, edit pass: RenderPass, world: World, view: Stage, pict
   machine.draw_parts(edit pass, view, pictures.die, world.face)
   fittings.draw_gauge(edit pass, view, world.strain)
   fittings.draw_wheel(edit pass, view, world.face)
-  marks.draw(edit pass, journey_marks(world, traced) + tool_marks(world), view)
+  shown = cut_marks(world, good_length) + journey_marks(world, traced) + tool_marks(world)
+  marks.draw(edit pass, shown, view)
 }
 
 // A view in which things seem to have been sliding off to the right for this long.
@@ -93,6 +95,11 @@ fn sliding(view: Stage, seconds: F32) -> Stage {
   var shifted = view
   shifted.camera.top_left.x -= seconds * seconds * view.camera.size.x
   shifted
+}
+
+fn cut_marks(world: World, good_length: Run?) -> List<Mark> {
+  run = good_length else return []
+  world.batch.ribbon.cuts(run.first, run.last).map(marks.of_cut)
 }
 
 fn journey_marks(world: World, traced: Piece?) -> List<Mark> {
