@@ -64,11 +64,13 @@ progress::-moz-progress-bar { background: var(--flavor); }
 .width-middling { --nib: 8px; }
 .width-broad { --nib: 14px; }
 
+.opens-panel { position: absolute; top: 0.5rem; right: 0.5rem; color: var(--cream); background: #1f1611; }
+.opens-panel[aria-expanded=true] { color: var(--primary-text); }
 #stripes { grid-area: 1 / 2; position: relative; width: 25rem; overflow-y: auto; outline-offset: -2px; background: #1f1611; border-bottom: 1px solid #fff2; }
 #stripes > section { display: grid; grid-template-columns: minmax(0, 1fr); gap: 0.5rem; padding: 0.8rem 1rem; outline: none; }
 #stripes > section + section { border-top: 1px solid #fff2; }
 #stripes :is(h2, p, ol) { margin: 0; padding: 0; }
-#stripes h2 { font-size: 1.2rem; font-weight: 400; color: var(--cream); }
+#stripes h2 { font: 1.2rem var(--font-heading); color: var(--cream); }
 .order ol { display: grid; gap: 0.3rem; }
 .order li { display: grid; grid-template-columns: auto 3fr 2fr auto; gap: 0.4rem; align-items: center; margin: 0; }
 .figures { font-size: 0.9rem; }
@@ -113,5 +115,6 @@ progress::-moz-progress-bar { background: var(--flavor); }
 
 @media (orientation: portrait) {
   main > header { top: 0.5rem; left: auto; right: 0.8rem; }
+  .opens-panel { top: 0.3rem; left: 0.3rem; right: auto; padding-inline: 0.5rem; }
   #stripes { grid-area: 2 / 1; width: auto; height: 38dvh; }
 }

@@ -3,7 +3,7 @@ import browser
 import widgets/tooltips
 import ./controls { Controls }
 import ./keys
-import ./panel { Panel }
+import ./panel { Panel, PanelButton }
 import ./pointer
 import ./readouts { Accounts, Caption, Cursor, Status }
 import ./session
@@ -36,6 +36,7 @@ view Page() {
         on.blur={pointer.blur()}
       ></canvas>
       <Cursor/>
+      <PanelButton/>
       if session.has_gpu == true { <Caption/> }
       if session.has_gpu == false { <p class="alert">"This page needs WebGPU."</p> }
     </div>

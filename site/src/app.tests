@@ -30,17 +30,17 @@ fn pixel_of(tab: BrowserTab, x: F32, y: F32) -> (F64, F64) {
 }
 
 pub table Hue | r: Int | g: Int | b: Int {
-  egg     | 246    | 223    | 164
-  saffron | 244    | 171    | 42
-  tomato  | 217    | 72     | 43
-  beet    | 163    | 36     | 95
-  spinach | 92     | 148    | 64
-  ink     | 43     | 42     | 56
-  wood    | 98     | 66     | 40
-  bronze  | 165    | 115    | 58
-  steel   | 200    | 208    | 212
-  chalk   | 255    | 255    | 255
-  enamel  | 40     | 88     | 94
+  egg         | 246    | 223    | 164
+  saffron     | 244    | 171    | 42
+  tomato      | 217    | 72     | 43
+  beet        | 163    | 36     | 95
+  spinach     | 92     | 148    | 64
+  ink         | 43     | 42     | 56
+  wood        | 98     | 66     | 40
+  bronze      | 165    | 115    | 58
+  steel       | 200    | 208    | 212
+  chalk       | 255    | 255    | 255
+  enamel      | 40     | 88     | 94
 }
 
 fn color_at(tab: BrowserTab, x: F32, y: F32) -> test_tabs.TestColor {

@@ -1,7 +1,6 @@
 // The buttons under the table.
 import icons { Icon }
 import widgets/menus
-import ./panel { PanelButton }
 import ./recipes { Recipe }
 import ./session
 import ./toolbox { Toolbox }
@@ -18,7 +17,6 @@ pub view Controls() {
         <menus.MenuItem on.click={session.send(:cook(recipe))}>{recipe.label}</menus.MenuItem>
       }
     </menus.Menu>
-    <PanelButton/>
     <Toolbox/>
     <PlungerButtons/>
   </div>

@@ -13,13 +13,8 @@ fn toggle() {
 }
 
 pub view PanelButton() {
-  <button
-    aria-label="Stripes"
-    data-tip="Order stripes"
-    aria-expanded={@is_open}
-    on.click={toggle()}
-  >
-    <Icon name={icons.rows_3}/><span class="roomy">"Stripes"</span>
+  <button class="opens-panel" aria-expanded={@is_open} on.click={toggle()}>
+    <Icon name={icons.rows_3}/>"Stripes"
   </button>
 }
 
