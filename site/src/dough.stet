@@ -26,9 +26,13 @@ Dough is Json
 pub type Packing { pub readonly doughs: List<Dough> } where doughs.size == grid.cell_count
 pub Packing is Json
 
+pub fn Packing.by_cell(choose: fn(Cell) -> Dough) -> Packing {
+  Packing { doughs: List.filled_by(grid.cell_count, cell => choose(cell)) }
+}
+
 // Packs each cell with the dough that's chosen for its center.
 pub fn Packing.shaped(choose: fn(Vec2) -> Dough) -> Packing {
-  Packing { doughs: List.filled_by(grid.cell_count, cell => choose(grid.center_of(cell))) }
+  Packing.by_cell(cell => choose(grid.center_of(cell)))
 }
 
 pub fn Packing.at(self, cell: Cell) -> Dough { @doughs[cell] }
