@@ -33,6 +33,11 @@ pub fn first_repeat(list: [Stripe]) -> Int? {
   none
 }
 
+// The flavors of a course's layers: one for each stripe, in order, repeated for each opening.
+pub fn Stripes.layers(self, openings: Size) -> List<Flavor> {
+  List.filled_by(@list.size * openings, layer => @list[layer % @list.size].flavor)
+}
+
 pub fn Stripes.parts(self) -> Int { @parts_above(@list.size) }
 
 pub fn Stripes.parts_above(self, position: Size) -> Int {

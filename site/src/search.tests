@@ -1,0 +1,39 @@
+import ./batch { Batch }
+import ./die { Die }
+import ./helpers { striped }
+import ./recipes { Recipe }
+import ./verdict { Verdict }
+
+fn pressed(die: Die) -> Batch { helpers.pressed(die, Recipe.blank.setup().packing, 88) }
+
+fn good_strokes(take batch: Batch, loading: Loading, order: Stripes) -> Int {
+  expect batch.redye(loading.packing())
+  Verdict.of(batch, order).good_length?.length() else 0
+}
+
+test "through Tricolore's die, three even stripes are good for 60 strokes, and five for 45" {
+  set_time_limit(240s)
+  batch = pressed(Recipe.tricolore.setup().die)
+  three = striped([(:spinach, 1), (:egg, 1), (:tomato, 1)])
+  five = striped([(:spinach, 1), (:egg, 1), (:tomato, 1), (:egg, 1), (:spinach, 1)])
+  expect good_strokes(batch, best_loading(batch.ribbon, three), three) >= 60
+  expect good_strokes(batch, best_loading(batch.ribbon, five), five) >= 45
+}
+
+test "after any nudges, the scorecard is that of the loading, and agrees with the verdict" {
+  set_time_limit(240s)
+  die = [Recipe.blank.setup().die, Recipe.tagliatelle.setup().die][each(0, 1)]
+  (batch, order) = (pressed(die), striped([(:egg, 3), (:ink, 2), (:egg, 4)]))
+  blank = Scorecard.new(batch.ribbon.slices(), order)
+  var trial = Trial.new(flat_loading(batch.ribbon, order), blank), rng = random.new(2)
+  var lengths = Set<Int>()
+  for _ in 0..20 {
+    for _ in 0..150 { _ = trial.try_nudge(edit rng, 10) }
+    is_up_to_date = trial == Trial.new(trial.loading, blank)
+    expect is_up_to_date
+    expect trial.card.length() == good_strokes(batch, trial.loading, order)
+    lengths.add(trial.card.length())
+  }
+
+  expect lengths.size > 2
+}
