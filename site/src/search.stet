@@ -2,6 +2,7 @@
 // medium dough shows where each cell's piece comes out, whatever the loading. The search nudges
 // the edges of courses and layers at random, and keeps each nudge that doesn't cost much.
 import random
+import ./dough { Flavor }
 import ./grid
 import ./loading { Loading }
 import ./ribbon { Ribbon }
@@ -18,9 +19,12 @@ const fines = [10, 15, 22, 33, 50, 70, 100, 150, 220, 330, 500, 1000]
 // A nudge may lose up to this much of the score, which lets an attempt get out of a rut.
 const most_loss = scorecard.stroke_worth * 4 / 5
 
-// `ribbon` is that of a whole batch of medium dough.
-pub fn best_loading(ribbon: Ribbon, stripes: Stripes) -> Loading {
-  start = Trial.new(flat_loading(ribbon, stripes), Scorecard.new(ribbon.slices(), stripes))
+// `ribbon` is that of a whole batch of medium dough, and `flavors` are those of a course's layers.
+pub fn best_loading(ribbon: Ribbon, stripes: Stripes, flavors: [Flavor]) -> Loading {
+  claim result.flavors == flavors
+
+  flat = Loading.flat(flavors, shares(ribbon, stripes))
+  start = Trial.new(flat, Scorecard.new(ribbon.slices(), stripes))
 
   // The seed is fixed, so the same order and die always give the same loading.
   var rng = random.new(1), best = start.loading, best_rank = start.rank()
@@ -40,14 +44,12 @@ pub fn best_loading(ribbon: Ribbon, stripes: Stripes) -> Loading {
   best
 }
 
-// Each layer is as thick as its stripe's share of the whole ribbon.
-fn flat_loading(ribbon: Ribbon, stripes: Stripes) -> Loading {
-  shares = ribbon.strands.flat_map(strand => {
+// The share of the whole ribbon that each stripe of each strand is to have.
+fn shares(ribbon: Ribbon, stripes: Stripes) -> List<Size> {
+  ribbon.strands.flat_map(strand => {
     pieces = strand.slices.sum(slice => slice.pieces.size)
     stripes.list.map(stripe => Size(pieces * stripe.parts))
   })
-
-  Loading.flat(stripes.layers(ribbon.strands.size), shares)
 }
 
 // A loading, and the scorecard of its packing.

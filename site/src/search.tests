@@ -16,8 +16,8 @@ test "through Tricolore's die, three even stripes are good for 60 strokes, and f
   batch = pressed(Recipe.tricolore.setup().die)
   three = striped([(:spinach, 1), (:egg, 1), (:tomato, 1)])
   five = striped([(:spinach, 1), (:egg, 1), (:tomato, 1), (:egg, 1), (:spinach, 1)])
-  expect good_strokes(batch, best_loading(batch.ribbon, three), three) >= 60
-  expect good_strokes(batch, best_loading(batch.ribbon, five), five) >= 45
+  expect good_strokes(batch, best_loading(batch.ribbon, three, three.layers(1)), three) >= 60
+  expect good_strokes(batch, best_loading(batch.ribbon, five, five.layers(1)), five) >= 45
 }
 
 test "after any nudges, the scorecard is that of the loading, and agrees with the verdict" {
@@ -25,7 +25,8 @@ test "after any nudges, the scorecard is that of the loading, and agrees with th
   die = [Recipe.blank.setup().die, Recipe.tagliatelle.setup().die][each(0, 1)]
   (batch, order) = (pressed(die), striped([(:egg, 3), (:ink, 2), (:egg, 4)]))
   blank = Scorecard.new(batch.ribbon.slices(), order)
-  var trial = Trial.new(flat_loading(batch.ribbon, order), blank), rng = random.new(2)
+  flat = Loading.flat(order.layers(die.openings().size), shares(batch.ribbon, order))
+  var trial = Trial.new(flat, blank), rng = random.new(2)
   var lengths = Set<Int>()
   for _ in 0..20 {
     for _ in 0..150 { _ = trial.try_nudge(edit rng, 10) }

@@ -1,0 +1,83 @@
+// The loading sheet: how to pack the press for an order, and what that will give.
+import fields
+import json { Json }
+import ./batch { Batch }
+import ./die { Die }
+import ./dough { Dough, Flavor, Packing }
+import ./grid
+import ./loading { Loading }
+import ./recipes { Setup }
+import ./search
+import ./stripes { Stripes }
+import ./verdict { Run, Tally, Verdict }
+
+// `good_length` and `tallies` are what's promised at the end of the plunger's travel.
+pub type Sheet {
+  pub readonly stripes: Stripes,
+  pub readonly die: Die,
+  pub readonly loading: Loading,
+  pub readonly good_length: Run,
+  pub readonly tallies: List<Tally>,
+}
+  // A course has a layer for each stripe, in order, repeated for each opening.
+  claim @loading.flavors == @stripes.layers(@die.openings().size)
+
+pub Sheet is Json
+
+pub type Refusal = no_opening | too_many_layers(needed: Int) | no_good_stroke
+
+// This takes seconds, so the page calls it in a worker.
+pub fn Sheet.work_out(stripes: Stripes, die: Die) -> Sheet {
+  claim if succeeds { result.stripes == stripes and result.die == die }
+
+  flavors = stripes.layers(die.openings().size)
+  if flavors.is_empty() { fail Refusal.no_opening }
+  if flavors.size > loading.most_layers { fail Refusal.too_many_layers(flavors.size) }
+
+  var trial = Batch.new(die, Packing.by_cell(_ => Dough { flavor: :egg, firmness: :medium }))
+  for _ in 0..grid.stroke_count * batch.ticks_per_stroke { trial.tick() }
+  found = search.best_loading(trial.ribbon, stripes, flavors)
+
+  // The promise is the same verdict that she'll get, on this batch with the loading's flavors.
+  if not trial.redye(found.packing()) { panic("a loading is all medium dough") }
+  Verdict { good_length, tallies } = Verdict.of(trial, stripes)
+  run = good_length else fail Refusal.no_good_stroke
+  Sheet { stripes, die, loading: found, good_length: run, tallies }
+}
+
+pub fn Sheet.setup(self) -> Setup { Setup { packing: @loading.packing(), die: @die } }
+
+// ## What it lists
+
+// Rows and columns are counted from 1, as they are for a traced piece.
+pub data Layer { flavor: Flavor, first_row: Int, last_row: Int, pieces: Int }
+Layer is fields.Fields
+
+pub data Course { first_column: Int, last_column: Int, layers: List<Layer> }
+
+// As she loads them, die end first.
+pub fn Sheet.courses(self) -> List<Course> {
+  List.filled_by(@loading.rows.size, course => @course(course)).reversed()
+}
+
+fn Sheet.course(self, course: Size) -> Course {
+  (left, right) = (@loading.columns[course], @loading.columns[course + 1])
+  layers = List.filled_by(@loading.flavors.size, layer => {
+    (top, bottom) = (@loading.rows[course][layer], @loading.rows[course][layer + 1])
+    pieces = clear_cells(@die, left, right, top, bottom)
+    Layer { flavor: @loading.flavors[layer], first_row: top + 1, last_row: bottom, pieces }
+  })
+
+  Course { first_column: left + 1, last_column: right, layers }
+}
+
+fn clear_cells(die: Die, left: Int, right: Int, top: Int, bottom: Int) -> Int {
+  var count = 0
+  for column in left..right {
+    for row in top..bottom {
+      if not die.is_metal(grid.cell_at(column, row)) { count += 1 }
+    }
+  }
+
+  count
+}

@@ -1,0 +1,127 @@
+import random
+import ./helpers { striped }
+import ./recipes { Recipe }
+
+// Packs just what the sheet lists, and holds that to the limits on the way.
+fn packed_by_hand(sheet: Sheet) -> Packing {
+  var packing = Packing.by_cell(_ => Dough { flavor: :egg, firmness: :stiff }), last_column = 128
+  var totals = [0; 6]
+  order = sheet.stripes.list
+  expect sheet.courses().size <= 6
+  for course in sheet.courses() {
+    expect course.last_column == last_column and course.first_column <= last_column - 7
+    expect course.layers.size == order.size * sheet.die.openings().size
+    last_column = course.first_column - 1
+
+    var first_row = 1
+    for k, layer in course.layers {
+      expect layer.first_row == first_row and layer.last_row > first_row
+      expect layer.flavor == order[k % order.size].flavor
+      first_row = layer.last_row + 1
+
+      var left = layer.pieces
+      for column in course.first_column..=course.last_column {
+        for row in layer.first_row..=layer.last_row {
+          cell = grid.cell_at(column - 1, row - 1)
+          if sheet.die.is_metal(cell) { continue }
+          packing.put(cell, Dough { flavor: layer.flavor })
+          left -= 1
+        }
+      }
+
+      expect left == 0
+      totals[Int(layer.flavor)] += layer.pieces
+    }
+
+    expect first_row == 65
+  }
+
+  expect last_column == 0
+  expect sheet.tallies.map(tally => tally.packed()) == totals.filter(total => total > 0)
+  packing
+}
+
+fn expect_truth(sheet: Sheet) {
+  pushed = helpers.pressed(sheet.die, packed_by_hand(sheet), 88)
+  expect Verdict.of(pushed, sheet.stripes)
+    == Verdict { good_length: sheet.good_length, tallies: sheet.tallies }
+}
+
+test "on Tricolore's die, a sheet for three stripes has 7,312 pieces and 60 good strokes" {
+  set_time_limit(120s)
+  (order, die) = (striped([(:spinach, 1), (:egg, 1), (:tomato, 1)]), Recipe.tricolore.setup().die)
+  sheet = Sheet.work_out(order, die)
+  expect sheet.tallies.sum(tally => tally.packed()) == 7312 and sheet.good_length.length() >= 60
+  expect_truth(sheet)
+  expect Sheet.work_out(order, die) == sheet
+  expect json.try_decode<Sheet>(json.encode(sheet)) == sheet
+}
+
+test "on Tagliatelle's die, all three strands get both stripes for 80 strokes" {
+  set_time_limit(120s)
+  sheet = Sheet.work_out(striped([(:beet, 1), (:saffron, 3)]), Recipe.tagliatelle.setup().die)
+  expect sheet.tallies.sum(tally => tally.packed()) == 7600 and sheet.good_length.length() >= 80
+  expect sheet.courses().all(course => course.layers.size == 6)
+  expect_truth(sheet)
+
+  (packing, run) = (sheet.setup().packing, sheet.good_length)
+  ribbon = helpers.pressed(sheet.die, packing, 88).ribbon
+  expect ribbon.strands.size == 3 and ribbon.cuts(run.first, run.last).size == 6
+  for strand in ribbon.strands {
+    var lead = [0, 0]
+    for stroke in run.first..=run.last {
+      for it in verdict.placings(strand.slices, stroke, sheet.stripes) {
+        is_right = packing.at(it.piece).flavor == sheet.stripes.list[it.stripe].flavor
+        lead[it.stripe] += if is_right { 1 } else { -2 }
+      }
+    }
+
+    // Each stripe of this strand is over two thirds right.
+    expect lead[0] > 0 and lead[1] > 0
+  }
+}
+
+test "a sheet tells the truth and keeps to the limits, for any die and order" {
+  set_time_limit(240s)
+  var rng = random.new(each(1..=4)), sheets = 0
+  for _ in 0..6 {
+    top = F32(rng.below(30) * 2)
+    die = match rng.below(3) {
+      0 => Recipe.all[rng.below(7)].setup().die
+      1 => helpers.slit(top, top + F32(2 + rng.below(10) * 2))
+      else => helpers.maze(rng.below(99), 0.08)
+    }
+
+    sheet = Sheet.work_out(helpers.random_stripes(edit rng), die) catch _ { continue }
+    expect_truth(sheet)
+    sheets += 1
+  }
+
+  expect sheets >= 4
+}
+
+fn alternating(count: Size) -> Stripes {
+  striped(List.filled_by(count, k => (Flavor.all[k % 2], 1)))
+}
+
+// Thin dividers part the whole height of the press into this many openings.
+fn comb(openings: F32) -> Die {
+  Die.shaped(at => at.x > 124 and at.y.floor_mod(64 / openings) < 2)
+}
+
+test "a sealed die is refused, and so are more layers than 16" {
+  set_time_limit(120s)
+  expect Sheet.work_out(alternating(2), helpers.slit(0, 0)) fails Refusal.no_opening
+  expect Sheet.work_out(
+    alternating(7),
+    Recipe.tagliatelle.setup().die,
+  ) fails Refusal.too_many_layers(21)
+  expect Sheet.work_out(alternating(2), comb(9)) fails Refusal.too_many_layers(18)
+  expect_truth(Sheet.work_out(alternating(2), comb(8)))
+}
+
+test "an order is refused if no loading with a good stroke is found" {
+  set_time_limit(120s)
+  channel_along_the_wall = Die.shaped(at => at.y > 2)
+  expect Sheet.work_out(alternating(7), channel_along_the_wall) fails Refusal.no_good_stroke
+}
