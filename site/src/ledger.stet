@@ -4,6 +4,7 @@ import ./account { Account }
 import ./batch { Batch }
 import ./dough { Flavor }
 import ./grid
+import ./sheet { Sheet }
 import ./verdict { Verdict }
 import ./world { Order, World }
 
@@ -40,13 +41,15 @@ pub type CountedWorld {
   pub readonly world: World,
   pub readonly ledger: Ledger,
   pub readonly verdict: Verdict?,
+  pub readonly sheet: Sheet?,
 }
   claim @ledger.is_true_of(@world.batch)
   claim @ledger.displaced == @ledger.extruded
   claim @verdict == judge(@world)
+  claim @sheet == @world.shown_sheet()
 
 pub fn CountedWorld.new(take world: World) -> CountedWorld {
-  CountedWorld { ledger: Ledger.of(world.batch), verdict: judge(world), world }
+  CountedWorld { ledger: Ledger.of(world.batch), verdict: judge(world), sheet: world.shown_sheet(), world }
 }
 
 pub fn CountedWorld.obey(edit self, orders: [Order]) {
@@ -54,7 +57,7 @@ pub fn CountedWorld.obey(edit self, orders: [Order]) {
   counted = version(@world)
   for order in orders { @world.obey(order) }
   if version(@world) != counted {
-    (@ledger, @verdict) = (Ledger.of(@world.batch), judge(@world))
+    (@ledger, @verdict, @sheet) = (Ledger.of(@world.batch), judge(@world), @world.shown_sheet())
   }
 
   proof holds_for_a_version(old @ledger, was, @world)
@@ -65,7 +68,7 @@ pub fn CountedWorld.step(edit self, seconds: F32) {
   counted = version(@world)
   @world.step(seconds)
   if version(@world) != counted {
-    (@ledger, @verdict) = (Ledger.of(@world.batch), judge(@world))
+    (@ledger, @verdict, @sheet) = (Ledger.of(@world.batch), judge(@world), @world.shown_sheet())
   }
 
   proof holds_for_a_version(old @ledger, was, @world)

@@ -9,8 +9,10 @@ import ./hand { Hand }
 import ./press { Piece }
 import ./recipes { Recipe, Setup }
 import ./ribbon { Ribbon }
+import ./sheet { Sheet }
 import ./stripes { Stripes }
 import ./tracing
+import ./work { Answer, Job, Work }
 
 const strokes_per_second: F32 = 2.2
 const hurry: F32 = 3
@@ -43,6 +45,8 @@ pub type Order =
   | take_up(Brush)
   | stencil(Stencil)
   | want(Stripes?)
+  | work_out
+  | answer(Job, Answer)
   | undo
   | redo
   | down(Vec2)
@@ -54,7 +58,7 @@ pub type Order =
 pub type Source = recipe(Recipe) | stencil(Stencil) | own
 
 // What Undo and Redo go back to.
-data Draft { setup: Setup, source: Source, stripes: Stripes? }
+data Draft { setup: Setup, source: Source, stripes: Stripes?, sheet: Sheet? }
 
 // The ribbon of a batch that has been replaced, which is sliding off the table.
 pub data Leftover { ribbon: Ribbon, packing: Packing, seconds: F32 = 0 }
@@ -62,11 +66,12 @@ pub data Leftover { ribbon: Ribbon, packing: Packing, seconds: F32 = 0 }
 // What's drawn trails the batch by up to one tick, and `phase` is how much of that tick has been
 // shown. `face` and `reach` are as they're drawn: they ease back when a batch is replaced.
 // `edition` goes up whenever it is, or is dyed, or other `stripes` are wanted of it. `made` is the
-// last setup that she made herself.
+// last setup that she made herself, and `sheet` the last that was worked out, which may not hold now.
 pub type World {
   pub readonly source: Source,
   pub readonly batch: Batch,
   pub readonly stripes: Stripes? = none,
+  pub readonly work: Work = :idle,
   pub readonly edition: Int = 0,
   pub readonly made: Setup? = none,
   pub readonly leftover: Leftover? = none,
@@ -78,6 +83,8 @@ pub type World {
   pub readonly seconds: F32 = 0,
   pub readonly hand: Hand = Hand {},
   history: undo.History<Draft> = undo.History<Draft>.new(max_steps: 50),
+  sheet: Sheet? = none,
+  jobs: Int = 0,
   has_drawn: Bool = false,
   is_hurrying: Bool = false,
   tour_step: Int? = 0,
@@ -90,11 +97,11 @@ pub type World {
   }
 
 // An edition is never used again, and within one the batch only goes on. So the edition and the
-// plunger's travel tell whether the die, the packing, the stripes or the pieces that have left are
-// out of date.
+// plunger's travel tell whether the die, the packing, the stripes, the sheet or the pieces that
+// have left are out of date.
 pub spec fn World.follows(self, was: World) -> Bool {
   @edition > was.edition
-    or (@edition == was.edition and @stripes == was.stripes and @batch.goes_on_from(was.batch))
+    or (@edition == was.edition and @stripes == was.stripes and @sheet == was.sheet and @batch.goes_on_from(was.batch))
 }
 
 pub fn World.new() -> World {
@@ -112,9 +119,11 @@ pub fn World.resumed(made: Setup) -> World {
 
 pub fn World.obey(edit self, order: Order) {
   if order is not :move(_) | :leave { @tour_step = none }
-  before = @setup()
+  (before, stripes_before) = (@setup(), @stripes)
   @act(order)
-  if @source is not :recipe(_) and @setup() != before { @made = @setup() }
+  is_changed = @setup() != before
+  if is_changed or @stripes != stripes_before { @work = :idle }
+  if @source is not :recipe(_) and is_changed { @made = @setup() }
 }
 
 fn World.act(edit self, order: Order) {
@@ -134,6 +143,8 @@ fn World.act(edit self, order: Order) {
     :take_up(brush) => (@hand.brush, @hand.pinned) = (brush, none)
     :stencil(stencil) => @lay(stencil)
     :want(stripes) => @want(stripes)
+    :work_out => @ask()
+    :answer(job, answer) => if @work == :busy(job) { @accept(answer) }
     :undo | :redo => @revisit(order == :undo)
     :down(at) => {
       (@hand.at, @hand.grip) = (at, @hand.grip_at(at, @face))
@@ -185,6 +196,38 @@ fn World.want(edit self, stripes: Stripes?) {
   @edition += 1
 }
 
+fn World.ask(edit self) {
+  stripes = @stripes else return
+  if @work is :busy(_) { return }
+  @jobs += 1
+  @work = :busy(Job { number: @jobs, stripes, die: @batch.press.die })
+}
+
+fn World.accept(edit self, answer: Answer) {
+  match answer {
+    :refusal(refusal) => @work = :refused(refusal)
+    :sheet(sheet) => {
+      if @shown_sheet() != sheet { @history.record(@draft()) }
+      @start(sheet.setup())
+      (@sheet, @source, @is_pushing, @work) = (sheet, :own, false, :idle)
+    }
+  }
+}
+
+pub fn World.shown_sheet(self) -> Sheet? {
+  claim if result is some(shown) { @suits(shown) }
+
+  sheet = try @sheet
+  if @stripes == sheet.stripes and @setup() == sheet.setup() { sheet } else { none }
+}
+
+// The order, the packing and the die are those that the sheet was worked out for.
+pub spec fn World.suits(self, sheet: Sheet) -> Bool {
+  @stripes == sheet.stripes
+    and @batch.packing == sheet.loading.packing()
+    and @batch.press.die == sheet.die
+}
+
 // Returns false if this is no change. All that's drawn in one sweep is one step to undo.
 fn World.note_change(edit self, changed: Setup) -> Bool {
   if changed == @setup() { return false }
@@ -198,7 +241,7 @@ fn World.revisit(edit self, is_back: Bool) {
   has_moved = if is_back { @history.undo(edit draft) } else { @history.redo(edit draft) }
   if not has_moved { return }
   @adopt(draft.setup)
-  (@source, @stripes) = (draft.source, draft.stripes)
+  (@source, @stripes, @sheet) = (draft.source, draft.stripes, draft.sheet)
 }
 
 // The batch goes on if only its flavors have changed.
@@ -220,7 +263,7 @@ fn World.is_under_pressure(self) -> Bool { @is_pushing or @hand.grip == :plunger
 fn World.setup(self) -> Setup { Setup { packing: @batch.packing, die: @batch.press.die } }
 
 fn World.draft(self) -> Draft {
-  Draft { setup: @setup(), source: @source, stripes: @stripes }
+  Draft { setup: @setup(), source: @source, stripes: @stripes, sheet: @sheet }
 }
 
 fn World.cook(edit self, recipe: Recipe) {
