@@ -73,6 +73,9 @@ progress::-moz-progress-bar { background: var(--flavor); }
 #stripes h2 { font: 1.2rem var(--font-heading); color: var(--cream); }
 .order ol { display: grid; gap: 0.3rem; }
 .order li { display: grid; grid-template-columns: auto 3fr 2fr auto; gap: 0.4rem; align-items: center; margin: 0; }
+.work:not(.danger) { color: var(--muted-foreground); }
+.courses { display: grid; grid-template-columns: repeat(auto-fill, minmax(13.5rem, 1fr)); gap: 0.8rem 1rem; }
+.courses h3 { margin: 0 0 0.2rem; font-size: 0.95rem; }
 .figures { font-size: 0.9rem; }
 .figures :is(th, td) { height: auto; padding: 0.2rem 0.4rem; }
 .figures .swatch { display: inline-block; width: 0.8em; height: 0.8em; margin-inline-end: 0.4em; }
@@ -117,4 +120,17 @@ progress::-moz-progress-bar { background: var(--flavor); }
   main > header { top: 0.5rem; left: auto; right: 0.8rem; }
   .opens-panel { top: 0.3rem; left: 0.3rem; right: auto; padding-inline: 0.5rem; }
   #stripes { grid-area: 2 / 1; width: auto; height: 38dvh; }
+}
+
+/* The sheet is printed by itself. Six courses of 16 layers fit on a page of A4 or Letter. */
+@media print {
+  :is(html, body):has(.loading-sheet) { height: auto; overflow: visible; }
+  main:has(.loading-sheet) { position: static; display: block; }
+  :is(main, #stripes):has(.loading-sheet) > :not(#stripes, .loading-sheet), .loading-sheet button { display: none; }
+  main #stripes:has(.loading-sheet) { width: auto; height: auto; overflow: visible; background: none; border: 0; outline: none; }
+  #stripes > section.loading-sheet { padding: 0; border: 0; }
+  #stripes .loading-sheet * { color: #000; }
+  .courses { grid-template-columns: repeat(3, minmax(0, 1fr)); }
+  .figures :is(th, td) { padding-block: 0; font-size: 0.8rem; line-height: 1.25; }
+  .figures .swatch { print-color-adjust: exact; }
 }

@@ -3,11 +3,8 @@ import extra/data_table { Column }
 import ./dough { Flavor }
 import ./verdict { Run, Tally }
 
-pub fn strokes_in(run: Run) -> Text { span("stroke", run.first, run.last) }
-
-// Such as "row 3" or "rows 3 to 9".
-pub fn span(noun: Str, first: Int, last: Int) -> Text {
-  if first == last { "{noun} {first}" } else { "{noun}s {first} to {last}" }
+pub fn strokes_in(run: Run) -> Text {
+  if run.length() == 1 { "stroke {run.first}" } else { "strokes {run.first} to {run.last}" }
 }
 
 pub fn column(field: Str, label: Str, numeric: Bool = true) -> Column {
@@ -18,13 +15,20 @@ pub view FlavorName(flavor: Flavor) {
   <span class="swatch flavor-{flavor.name}"></span>{flavor.label}
 }
 
-pub view Tallies(tallies: List<Tally>) {
-  live columns = [
+fn tally_columns(is_promise: Bool) -> List<Column> {
+  var columns: List<Column> = [
     column("flavor", "Flavor", numeric: false),
     column("good", "Good"),
     column("trimmed", "Trimmed"),
-    column("in_press", "In the press"),
+    column("in_press", if is_promise { "Left over" } else { "In the press" }),
   ]
+
+  if is_promise { columns.push(column("total", "Total")) }
+  columns
+}
+
+pub view Tallies(tallies: List<Tally>, is_promise: Bool = false) {
+  live columns = tally_columns(is_promise)
   live table = data_table.table(tallies, tally => tally.flavor.name, @columns)
 
   <data_table.Table table={@table} label="Each flavor's pieces" cards={false} class="figures">
@@ -33,7 +37,8 @@ pub view Tallies(tallies: List<Tally>) {
         "flavor" => <FlavorName flavor={tally.flavor}/>
         "good" => "{tally.good.with_commas()}"
         "trimmed" => "{tally.trimmed.with_commas()}"
-        else => "{tally.in_press.with_commas()}"
+        "in_press" => "{tally.in_press.with_commas()}"
+        else => "{tally.packed().with_commas()}"
       }
     }
   </data_table.Table>

@@ -1,7 +1,9 @@
 // The form in which she lists her stripes. Each change is her order at once, if it keeps the rules.
 import icons { Icon }
 import ./dough { Flavor }
+import ./loading
 import ./session
+import ./sheet { Refusal }
 import ./stripes { Stripe, Stripes }
 
 const first_order: List<Stripe> = [
@@ -71,6 +73,7 @@ pub view OrderForm() {
         </button>
         <button class="ghost" on.click={clear()}>"Clear the order"</button>
       </div>
+      <WorkItOut/>
     }
   </section>
 }
@@ -104,4 +107,28 @@ view Row(position: Int, stripe: Stripe) {
       <Icon name={icons.x}/>
     </button>
   </li>
+}
+
+view WorkItOut() {
+  <button disabled={@unfinished is not none} on.click={session.send(:work_out)}>
+    <Icon name={icons.calculator}/>"Work it out"
+  </button>
+  <p class="work" aria-live="polite" class.danger={session.work is :refused(_)}>
+    match session.work {
+      :busy(_) => <span class="row"><span class="spinner"></span>"Working it out…"</span>
+      :refused(refusal) => "{reason(refusal)} Nothing has changed."
+      :idle if session.sheet is not none => "The press is packed by the sheet below."
+      :idle => "This repacks the press for the order."
+    }
+  </p>
+}
+
+fn reason(refusal: Refusal) -> Text {
+  match refusal {
+    :no_opening => "No opening is clear."
+    :too_many_layers(needed) =>
+      "A course would need {needed} layers, and hands can pack {loading.most_layers}."
+    :no_good_stroke => "No loading with a good stroke was found."
+    :no_worker => "The part of the page that works it out couldn't be loaded."
+  }
 }

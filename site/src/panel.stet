@@ -3,6 +3,7 @@ import icons { Icon }
 import ./figures { Tallies }
 import ./order_form { OrderForm }
 import ./session
+import ./sheet_view { LoadingSheet }
 import ./verdict { Verdict }
 
 var is_open = false
@@ -23,6 +24,7 @@ pub view Panel() {
     <aside id="stripes" tabindex="0" aria-label="Stripes to order">
       <OrderForm/>
       if session.verdict is some(judged) { <GoodLength judged={judged}/> }
+      if session.sheet is some(sheet) { <LoadingSheet sheet={sheet}/> }
     </aside>
   }
 }

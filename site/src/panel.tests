@@ -1,5 +1,8 @@
 import test_tabs { BrowserTab, css, wait }
-import ./app { hue_at, open, pack, press_to_the_end, redraw }
+import ./app { amounts, drag, hue_at, open, pack, press_to_the_end, redraw }
+import ./helpers
+import ./recipes { Recipe }
+import ./sheet { Sheet }
 
 with test_tabs
 
@@ -92,4 +95,66 @@ test "an order can be given by the keys alone, and a width's digit doesn't choos
   for key in ["tab", "enter", "b", "tab", "3"] { tab.press(key) }
   wait(250ms)
   expect listed(tab) == "beet 3, egg 1" and tab.attribute("Trace", "aria-pressed") == "true"
+}
+
+fn work(tab: BrowserTab) -> Text { tab.texts(css(".work")).join("") }
+
+fn work_out(tab: BrowserTab) {
+  tab.click("Work it out")
+  wait(750ms)
+}
+
+test "the page lists the sheet that's worked out, and pushing gives what it promised" {
+  set_time_limit(480s)
+  tab = open()
+  pack(tab, "Tricolore")
+  order(tab, [("Spinach", 1), ("Egg", 1), ("Tomato", 1), ("Egg", 1), ("Spinach", 1)])
+  tab.click("Work it out")
+  expect test_tabs.becomes_true(300ms, () => work(tab) == "Working it out…")
+  wait(500ms)
+  expect work(tab) == "The press is packed by the sheet below."
+
+  five = helpers.striped([(:spinach, 1), (:egg, 1), (:tomato, 1), (:egg, 1), (:spinach, 1)])
+  sheet = Sheet.work_out(five, Recipe.tricolore.setup().die)
+  (courses, run) = (sheet.courses(), sheet.good_length)
+  expect tab.texts(css(".loading-sheet > p:not(.muted)")) == [
+    "For spinach 1, egg 1, tomato 1, egg 1, spinach 1, through 1 opening. "
+      + "It takes 7,312 pieces of medium dough.",
+    "Push to the end for a good length of {run.length()} strokes: strokes {run.first} to {run.last}.",
+  ]
+  expect tab.texts(css(".courses h3")) == List.filled_by(
+    6,
+    k => "Course {k + 1}: columns {courses[k].first_column} to {courses[k].last_column}",
+  )
+  expect rows_in(tab, ".courses") == courses
+    .flat_map(course => course.layers)
+    .map(it => "{it.flavor.label} | {it.first_row} to {it.last_row} | {it.pieces.with_commas()}")
+
+  promised = rows_in(tab, ".promise").map(row => row.split_text(" | ").list().map(it => Text(it)))
+  expect promised.map(cells => cells[0] + " " + cells[4].replace(",", "")) == amounts(tab)
+  press_to_the_end(tab)
+  expect good_length(tab) == "The good length is strokes {run.first} to {run.last}."
+  expect rows_in(tab, ".verdict") == promised.map(cells => cells[..4].join(" | "))
+}
+
+test "a refusal says why, and leaves the packing and Undo as they were" {
+  set_time_limit(480s)
+  tab = open()
+  pack(tab, "Tagliatelle")
+  order(tab, [])
+  for _ in 0..5 { tab.click("Add a stripe") }
+  before = amounts(tab)
+  work_out(tab)
+  expect work(tab) == "A course would need 21 layers, and hands can pack 16. Nothing has changed."
+  expect amounts(tab) == before
+
+  tab.click("Metal")
+  drag(tab, (124, 10), (124, 32))
+  sealed = amounts(tab)
+  work_out(tab)
+  expect work(tab) == "No opening is clear. Nothing has changed."
+  expect amounts(tab) == sealed and tab.count(css(".loading-sheet")) == 0
+  tab.click("Undo")
+  wait(250ms)
+  expect sealed != before and amounts(tab) == before
 }

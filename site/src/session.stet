@@ -5,13 +5,16 @@ import gpu
 import graphics
 import shading { vec2 }
 import storage
+import worker
 import ./draw/scene { Scene }
 import ./ledger { CountedWorld, Ledger }
 import ./recipes { Setup }
 import ./report { Report }
+import ./sheet { Sheet }
 import ./stage { Stage }
 import ./stripes { Stripes }
 import ./verdict { Verdict }
+import ./work { Work }
 import ./world { Order, World }
 
 // A hidden tab gets no frames, so the world never moves on by more than this many seconds at once.
@@ -22,6 +25,8 @@ pub var latest = Report {}
 pub var ledger = Ledger {}
 pub var wanted: Stripes? = none
 pub var verdict: Verdict? = none
+pub var sheet: Sheet? = none
+pub var work = Work.idle
 pub var view = Stage.fit(vec2(1, 1))
 
 var gpus_lost = 0
@@ -51,6 +56,16 @@ task find_gpu {
   }
 }
 
+// Stopping this task ends its worker.
+task answer {
+  run while @work is :busy(job)
+  restart on @work
+
+  asked = copy job
+  found = await worker.run(() => asked.answer())
+  send(:answer(asked, found else :refusal(:no_worker)))
+}
+
 // Steps the world and draws it on every frame, for as long as the caller waits.
 pub fn play(canvas: HTMLCanvasElement) {
   var kept = @saved.value, scene = Scene.new()
@@ -61,7 +76,7 @@ pub fn play(canvas: HTMLCanvasElement) {
     seconds = min((now - last_frame) / 1000.0, longest_frame)
     last_frame = now
     counted.obey(replace(edit @orders, []))
-    @wanted = counted.world.stripes
+    (@wanted, @work, @sheet) = (counted.world.stripes, counted.world.work, counted.sheet)
 
     // Saving is too slow for every frame of a sweep, so it waits for the end.
     if not counted.world.hand.is_painting() and counted.world.made != kept {

@@ -24,7 +24,7 @@ pub type Sheet {
 
 pub Sheet is Json
 
-pub type Refusal = no_opening | too_many_layers(needed: Int) | no_good_stroke
+pub type Refusal = no_opening | too_many_layers(needed: Int) | no_good_stroke | no_worker
 
 // This takes seconds, so the page calls it in a worker.
 pub fn Sheet.work_out(stripes: Stripes, die: Die) -> Sheet {
