@@ -6,7 +6,7 @@ import ./session
 import ./sheet_view { LoadingSheet }
 import ./verdict { Verdict }
 
-var is_open = false
+var is_open = session.wanted is not none
 
 fn toggle() {
   @is_open = not @is_open

@@ -1,5 +1,6 @@
+import json
 import test_tabs { BrowserTab, css, wait }
-import ./app { amounts, drag, hue_at, open, pack, press_to_the_end, redraw }
+import ./app { amounts, drag, hue_at, open, pack, press_to_the_end, redraw, touch }
 import ./helpers
 import ./recipes { Recipe }
 import ./sheet { Sheet }
@@ -157,4 +158,65 @@ test "a refusal says why, and leaves the packing and Undo as they were" {
   tab.click("Undo")
   wait(250ms)
   expect sealed != before and amounts(tab) == before
+}
+
+fn sheet_text(tab: BrowserTab) -> Text { tab.texts(css(".loading-sheet")).join("") }
+
+fn reload(tab: BrowserTab) {
+  tab.reload()
+  wait(500ms)
+}
+
+test "a sheet outlasts a reload, goes at one dab, and is back after Undo" {
+  set_time_limit(480s)
+  tab = open()
+  order(tab, [("Spinach", 2), ("Egg", 2)])
+  work_out(tab)
+
+  // This order has the same packing as the last, but its own sheet.
+  for k in 1..=2 { tab.type("Width of stripe {k}", "1 part") }
+  work_out(tab)
+  (sheet, packed) = (sheet_text(tab), amounts(tab))
+  expect sheet.contains("For spinach 1, egg 1,")
+  reload(tab)
+  expect listed(tab) == "spinach 1, egg 1" and amounts(tab) == packed and sheet_text(tab) == sheet
+
+  tab.click("Pack")
+  touch(tab, 60, 32)
+  expect sheet_text(tab) == "" and listed(tab) == "spinach 1, egg 1"
+  tab.click("Push")
+  wait(2s)
+  expect good_length(tab) == "The good length is strokes 1 to 5."
+  expect rows_in(tab, ".verdict")[1] == "Beet | 0 | 0 | 32"
+
+  tab.click("Undo")
+  wait(250ms)
+  expect sheet_text(tab) == sheet
+
+  tab.click("Clear the order")
+  wait(250ms)
+  reload(tab)
+  tab.click("Stripes")
+  expect tab.is_visible("Start an order") and sheet_text(tab) == "" and amounts(tab) == packed
+}
+
+// As the page saved a design before there were orders: soft ink, and no metal.
+fn old_design() -> Text {
+  doughs = List.filled(8192, Text(`{"flavor":"ink","firmness":"soft"}`)).join(",")
+  metal = List.filled(576, Text("false")).join(",")
+  `{"packing":{"doughs":[` + doughs + `]},"die":{"metal":[` + metal + `]}}`
+}
+
+test "an old design still opens, and outlasts an order that's given on a recipe" {
+  set_time_limit(480s)
+  tab = open()
+  tab.store(:local, "setup", old_design())
+  reload(tab)
+  expect amounts(tab) == ["Squid ink 8192"] and not tab.is_visible("The order")
+
+  pack(tab, "Tricolore")
+  order(tab, [("Beet", 9), ("Saffron", 3)])
+  reload(tab)
+  expect amounts(tab) == ["Squid ink 8192"] and tab.is_visible("The order")
+  expect listed(tab) == "beet 9, saffron 3"
 }

@@ -15,15 +15,19 @@ import ./stage { Stage }
 import ./stripes { Stripes }
 import ./verdict { Verdict }
 import ./work { Work }
-import ./world { Order, World }
+import ./world { Design, Order, World }
 
 // A hidden tab gets no frames, so the world never moves on by more than this many seconds at once.
 const longest_frame = 0.25
 
+live saved_setup = storage.slot<Setup?>("setup", none)
+live saved_sheet = storage.slot<Sheet?>("sheet", none)
+live saved_stripes = storage.slot<Stripes?>("stripes", none)
+
 pub var has_gpu: Bool? = none
 pub var latest = Report {}
 pub var ledger = Ledger {}
-pub var wanted: Stripes? = none
+pub var wanted = @saved_stripes.value
 pub var verdict: Verdict? = none
 pub var sheet: Sheet? = none
 pub var work = Work.idle
@@ -31,8 +35,6 @@ pub var view = Stage.fit(vec2(1, 1))
 
 var gpus_lost = 0
 var orders: List<Order> = []
-
-live saved = storage.slot<Setup?>("setup", none)
 
 pub fn send(order: Order) { @orders.push(order) }
 
@@ -68,8 +70,9 @@ task answer {
 
 // Steps the world and draws it on every frame, for as long as the caller waits.
 pub fn play(canvas: HTMLCanvasElement) {
-  var kept = @saved.value, scene = Scene.new()
-  var counted = CountedWorld.new(if kept is some(made) { World.resumed(made) } else { World.new() })
+  var kept = @saved_setup.value.map(setup => Design { setup, sheet: @saved_sheet.value })
+  var kept_stripes = @saved_stripes.value, scene = Scene.new()
+  var counted = CountedWorld.new(World.resumed(kept, kept_stripes))
   var last_frame = await Window.next_frame(), scene_gpu = @gpus_lost
   loop {
     now = await Window.next_frame()
@@ -79,9 +82,17 @@ pub fn play(canvas: HTMLCanvasElement) {
     (@wanted, @work, @sheet) = (counted.world.stripes, counted.world.work, counted.sheet)
 
     // Saving is too slow for every frame of a sweep, so it waits for the end.
-    if not counted.world.hand.is_painting() and counted.world.made != kept {
+    is_new_design = not counted.world.hand.is_painting() and counted.world.made != kept
+    if is_new_design {
       kept = counted.world.made
-      @saved.set(kept)
+      @saved_setup.set(kept?.setup)
+      @saved_sheet.set(kept?.sheet)
+    }
+
+    // A design brings its order along, in case another tab has saved a different one.
+    if is_new_design or @wanted != kept_stripes {
+      kept_stripes = @wanted
+      @saved_stripes.set(kept_stripes)
     }
 
     if @has_gpu != true { continue }

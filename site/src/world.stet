@@ -57,6 +57,9 @@ pub type Order =
 // Where the packing and the die came from.
 pub type Source = recipe(Recipe) | stencil(Stencil) | own
 
+// A setup, with the last sheet that was worked out before it.
+pub data Design { setup: Setup, sheet: Sheet? }
+
 // What Undo and Redo go back to.
 data Draft { setup: Setup, source: Source, stripes: Stripes?, sheet: Sheet? }
 
@@ -66,14 +69,14 @@ pub data Leftover { ribbon: Ribbon, packing: Packing, seconds: F32 = 0 }
 // What's drawn trails the batch by up to one tick, and `phase` is how much of that tick has been
 // shown. `face` and `reach` are as they're drawn: they ease back when a batch is replaced.
 // `edition` goes up whenever it is, or is dyed, or other `stripes` are wanted of it. `made` is the
-// last setup that she made herself, and `sheet` the last that was worked out, which may not hold now.
+// last design that she made herself, and `sheet` the last that was worked out, which may not hold now.
 pub type World {
   pub readonly source: Source,
   pub readonly batch: Batch,
   pub readonly stripes: Stripes? = none,
   pub readonly work: Work = :idle,
   pub readonly edition: Int = 0,
-  pub readonly made: Setup? = none,
+  pub readonly made: Design? = none,
   pub readonly leftover: Leftover? = none,
   pub readonly phase: F32 = 1,
   pub readonly face: F32 = 0,
@@ -112,18 +115,24 @@ pub fn World.new() -> World {
   world
 }
 
-// Starts on a setup that she made on an earlier visit. There's no tour, which would replace it.
-pub fn World.resumed(made: Setup) -> World {
-  World { source: :own, batch: Batch.new(made.die, made.packing), made, tour_step: none }
+// Starts with what she made and ordered on an earlier visit. If there's either, she has taken over,
+// and there's no tour.
+pub fn World.resumed(made: Design?, stripes: Stripes?) -> World {
+  Design { setup, sheet } = made else {
+    return World { ..World.new(), stripes, tour_step: if stripes is none { 0 } else { none } }
+  }
+
+  batch = Batch.new(setup.die, setup.packing)
+  World { source: :own, batch, stripes, made, sheet, tour_step: none }
 }
 
 pub fn World.obey(edit self, order: Order) {
   if order is not :move(_) | :leave { @tour_step = none }
-  (before, stripes_before) = (@setup(), @stripes)
+  (before, stripes_before) = (@design(), @stripes)
   @act(order)
-  is_changed = @setup() != before
-  if is_changed or @stripes != stripes_before { @work = :idle }
-  if @source is not :recipe(_) and is_changed { @made = @setup() }
+  after = @design()
+  if after.setup != before.setup or @stripes != stripes_before { @work = :idle }
+  if @source is not :recipe(_) and after != before { @made = after }
 }
 
 fn World.act(edit self, order: Order) {
@@ -261,6 +270,8 @@ pub fn World.traced(self) -> Piece? { @hand.traced(@batch, @face, @phase) }
 fn World.is_under_pressure(self) -> Bool { @is_pushing or @hand.grip == :plunger }
 
 fn World.setup(self) -> Setup { Setup { packing: @batch.packing, die: @batch.press.die } }
+
+fn World.design(self) -> Design { Design { setup: @setup(), sheet: @sheet } }
 
 fn World.draft(self) -> Draft {
   Draft { setup: @setup(), source: @source, stripes: @stripes, sheet: @sheet }

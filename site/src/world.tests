@@ -276,14 +276,14 @@ test "a recipe, the tour or pushing again never takes the place of what she made
 
   world.obey(:take_up(Brush { tool: :pack }))
   sweep(edit world, vec2(10, 10), vec2(60, 10))
-  own = world.setup()
+  own = world.design()
   for order in [Order.cook(:race), :cook(:blank), :undo, :repack] { world.obey(order) }
   is_kept = world.made == own
   expect is_kept
 
-  var later = World.resumed(own)
+  var later = World.resumed(own, none)
   later.step(60)
-  is_still_there = later.setup() == own
+  is_still_there = later.design() == own
   expect later.batch.is_finished() and is_still_there
 }
 
@@ -301,4 +301,13 @@ test "an order stands through a recipe, and each change to it is one step of Und
   world.obey(:redo)
   world.obey(:cook(:race))
   expect world.stripes == first and world.made is none
+}
+
+test "the tour runs on a later visit only if she left no order" {
+  set_time_limit(120s)
+  wanted = each(none, some(helpers.striped([(:egg, 1), (:ink, 1)])))
+  var world = World.resumed(none, wanted)
+  world.step(40)
+  expect world.stripes == wanted
+  expect world.source == :recipe(if wanted is none { :tricolore } else { :chevrons })
 }
