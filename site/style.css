@@ -114,11 +114,13 @@ progress::-moz-progress-bar { background: var(--flavor); }
   .controls .swatch { width: 1.3rem; height: 1.3rem; min-height: 0; }
   .plunger { order: 2; flex: 0 0 100%; }
   .plunger .primary { flex: 1; }
+  .figures :is(th, td) { padding-inline: 0.2rem; font-size: 0.8rem; }
 }
 
 @media (orientation: portrait) {
   main > header { top: 0.5rem; left: auto; right: 0.8rem; }
-  .opens-panel { top: 0.3rem; left: 0.3rem; right: auto; padding-inline: 0.5rem; }
+  .opens-panel { top: 2.4rem; padding-inline: 0.5rem; }
+  @container (orientation: portrait) { .opens-panel { top: 0.3rem; left: 0.3rem; right: auto; } }
   #stripes { grid-area: 2 / 1; width: auto; height: 38dvh; }
 }
 

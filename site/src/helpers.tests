@@ -40,3 +40,8 @@ pub fn random_stripes(edit rng: random.Rng) -> Stripes {
 
   striped(list)
 }
+
+// Thin dividers part the whole height of the press into this many openings.
+pub fn comb(openings: F32) -> Die {
+  Die.shaped(at => at.x > 124 and at.y.floor_mod(64 / openings) < 2)
+}

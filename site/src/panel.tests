@@ -2,7 +2,7 @@ import json
 import test_tabs { BrowserTab, css, wait }
 import ./app { amounts, drag, hue_at, open, pack, press_to_the_end, redraw, touch }
 import ./helpers
-import ./recipes { Recipe }
+import ./recipes { Recipe, Setup }
 import ./sheet { Sheet }
 
 with test_tabs
@@ -219,4 +219,44 @@ test "an old design still opens, and outlasts an order that's given on a recipe"
   reload(tab)
   expect amounts(tab) == ["Squid ink 8192"] and tab.is_visible("The order")
   expect listed(tab) == "beet 9, saffron 3"
+}
+
+// One of the two longest sheets: that with the most layers, or that with every flavor.
+fn open_long_sheet(has_most_layers: Bool) -> BrowserTab {
+  tab = open()
+  die = helpers.comb(if has_most_layers { 4 } else { 2 })
+  tab.store(:local, "setup", json.encode(Setup { ..Recipe.blank.setup(), die }))
+  reload(tab)
+  tab.resize(320, 640)
+  flavors = ["Squid ink", "Saffron", "Spinach", "Tomato", "Beet", "Egg", "Squid ink"]
+  order(tab, flavors[..if has_most_layers { 4 } else { 7 }].map(flavor => (flavor, 1)))
+  work_out(tab)
+  tab
+}
+
+test "the longest sheets fit a phone with all their figures, and print alone on one page" {
+  set_time_limit(480s)
+  (has_most_layers, layers, flavors) = each((true, 16, 4), (false, 14, 6))
+  tab = open_long_sheet(has_most_layers)
+  for (width, height) in [(320, 640), (844, 390)] {
+    tab.resize(width, height)
+    (panel, table) = (tab.bounding_box(css("#stripes")), tab.bounding_box(css("canvas")))
+    expect panel.x + panel.width <= F64(width) and panel.height > 150.0 and table.height > 150.0
+    expect not panel.overlaps(table) and not tab.overflows_horizontally(css("#stripes"))
+    expect tab.bounding_boxes(css("td")).all(cell => cell.x + cell.width <= F64(width) - 8.0)
+    expect rows_in(tab, ".verdict").size == flavors
+  }
+
+  // Both A4 and Letter have this much room, within margins of 15 mm.
+  tab.resize(680, 940)
+  tab.set_printing(true)
+  for other in ["canvas", "h1", "footer", ".order", ".verdict", "button"] {
+    expect not tab.is_visible(css(other))
+  }
+
+  expect rows_in(tab, ".courses").size == 6 * layers and rows_in(tab, ".promise").size == flavors
+  page = tab.bounding_box(css("html"))
+  expect page.height <= 940.0
+  expect tab.bounding_boxes(css(".loading-sheet td"))
+    .all(cell => cell.x + cell.width <= 680.0 and cell.y + cell.height <= page.height)
 }

@@ -104,11 +104,6 @@ fn alternating(count: Size) -> Stripes {
   striped(List.filled_by(count, k => (Flavor.all[k % 2], 1)))
 }
 
-// Thin dividers part the whole height of the press into this many openings.
-fn comb(openings: F32) -> Die {
-  Die.shaped(at => at.x > 124 and at.y.floor_mod(64 / openings) < 2)
-}
-
 test "a sealed die is refused, and so are more layers than 16" {
   set_time_limit(120s)
   expect Sheet.work_out(alternating(2), helpers.slit(0, 0)) fails Refusal.no_opening
@@ -116,8 +111,8 @@ test "a sealed die is refused, and so are more layers than 16" {
     alternating(7),
     Recipe.tagliatelle.setup().die,
   ) fails Refusal.too_many_layers(21)
-  expect Sheet.work_out(alternating(2), comb(9)) fails Refusal.too_many_layers(18)
-  expect_truth(Sheet.work_out(alternating(2), comb(8)))
+  expect Sheet.work_out(alternating(2), helpers.comb(9)) fails Refusal.too_many_layers(18)
+  expect_truth(Sheet.work_out(alternating(2), helpers.comb(8)))
 }
 
 test "an order is refused if no loading with a good stroke is found" {
