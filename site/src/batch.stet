@@ -32,6 +32,7 @@ pub spec fn Batch.goes_on_from(self, was: Batch) -> Bool {
     and @packing == was.packing
     and @press.ribbon.size >= was.press.ribbon.size
     and @press.ribbon[..was.press.ribbon.size] == was.press.ribbon
+    and (@press.travel > was.press.travel or identical(@ribbon.slices(), was.ribbon.slices()))
 }
 
 pub fn Batch.new(die: Die, packing: Packing) -> Batch {
@@ -124,6 +125,7 @@ fn departures(press: Press, drift: Drift, stroke: Stroke) -> List<Departure> {
 // Slides the ribbon out to match a plunger that's drawn at `face`.
 pub fn Batch.show_ribbon(edit self, face: F32) {
   claim identical(self, Batch { ..old self, ribbon: @ribbon })
+  claim identical(@ribbon.slices(), old @ribbon.slices())
 
   @ribbon.show(saturate(face + 1 - F32(@press.travel)))
 }

@@ -34,7 +34,19 @@ fn Ledger.of(batch: Batch) -> Ledger {
   }
 }
 
-fn judge(world: World) -> Verdict? { Verdict.of(world.batch, try world.stripes) }
+// There's a verdict just while an order stands.
+spec fn is_verdict_on(world: World, judged: Verdict?) -> Bool {
+  match world.stripes {
+    some(stripes) => judged is some(found) and found.is_true_of(world.batch, stripes)
+    none => judged is none
+  }
+}
+
+fn judge(world: World) -> Verdict? {
+  claim is_verdict_on(world, result)
+
+  Verdict.of(world.batch, try world.stripes)
+}
 
 // Other modules can change this world only through the methods here.
 pub type CountedWorld {
@@ -45,11 +57,16 @@ pub type CountedWorld {
 }
   claim @ledger.is_true_of(@world.batch)
   claim @ledger.displaced == @ledger.extruded
-  claim @verdict == judge(@world)
+  claim is_verdict_on(@world, @verdict)
   claim @sheet == @world.shown_sheet()
 
 pub fn CountedWorld.new(take world: World) -> CountedWorld {
-  CountedWorld { ledger: Ledger.of(world.batch), verdict: judge(world), sheet: world.shown_sheet(), world }
+  CountedWorld {
+    ledger: Ledger.of(world.batch),
+    verdict: judge(world),
+    sheet: world.shown_sheet(),
+    world,
+  }
 }
 
 pub fn CountedWorld.obey(edit self, orders: [Order]) {

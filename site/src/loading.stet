@@ -39,10 +39,14 @@ pub fn Loading.flat(flavors: [Flavor], shares: [Size]) -> Loading {
   claim result.flavors == flavors
 
   spare = grid.rows - thinnest_layer * flavors.size
-  edges = List.filled_by(
-    flavors.size + 1,
-    k => thinnest_layer * k + spare * shares[..k].sum() / shares.sum(),
-  )
+  var edges: List<Int> = [0], above = 0
+  for k, share in shares {
+    invariant above == shares[..k].sum() and 0 <= above <= shares.sum()
+    invariant divides(edges, 2 * k + spare * above / shares.sum(), k, 2)
+
+    above += share
+    edges.push(thinnest_layer * (k + 1) + spare * above / shares.sum())
+  }
 
   Loading {
     flavors,

@@ -60,10 +60,13 @@ pub fn Ribbon.add(edit self, departures: [Departure], stream: Stream) {
   }
 }
 
-pub fn Ribbon.slices(self) -> List<Slice> { @strands.flat_map(strand => strand.slices) }
+// Each strand's slices.
+pub fn Ribbon.slices(self) -> List<List<Slice>> { @strands.map(strand => strand.slices) }
 
 // Shows this part of what the last stroke added.
 pub fn Ribbon.show(edit self, part: F32) {
+  claim identical(@slices(), old @slices())
+
   for edit strand in @strands { strand.show(part) }
 }
 

@@ -21,7 +21,7 @@ fn Lack.faults(self) -> Int { max(@all, 0) + @short }
 pub type Scorecard { goals: List<Goal?>, lacks: List<Lack>, pub readonly right: Int = 0 }
 
 // For a whole batch that has come out in these slices. No piece is right until it's packed.
-pub fn Scorecard.new(slices: [Slice], stripes: Stripes) -> Scorecard {
+pub fn Scorecard.new(slices: [List<Slice>], stripes: Stripes) -> Scorecard {
   var goals = List<Goal?>.filled(grid.cell_count, none), lacks = List<Lack>()
   for stroke in 0..grid.stroke_count {
     var counts = List.filled(stripes.list.size, 0)

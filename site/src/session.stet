@@ -85,8 +85,8 @@ pub fn play(canvas: HTMLCanvasElement) {
     is_new_design = not counted.world.hand.is_painting() and counted.world.made != kept
     if is_new_design {
       kept = counted.world.made
-      @saved_setup.set(kept?.setup)
-      @saved_sheet.set(kept?.sheet)
+      @saved_setup.set(copy kept?.setup)
+      @saved_sheet.set(copy kept?.sheet)
     }
 
     // A design brings its order along, in case another tab has saved a different one.

@@ -70,7 +70,7 @@ test "on Tagliatelle's die, all three strands get both stripes for 80 strokes" {
   for strand in ribbon.strands {
     var lead = [0, 0]
     for stroke in run.first..=run.last {
-      for it in verdict.placings(strand.slices, stroke, sheet.stripes) {
+      for it in verdict.placings([strand.slices], stroke, sheet.stripes) {
         is_right = packing.at(it.piece).flavor == sheet.stripes.list[it.stripe].flavor
         lead[it.stripe] += if is_right { 1 } else { -2 }
       }

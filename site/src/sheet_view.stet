@@ -1,6 +1,6 @@
 // The loading sheet, as it's shown and printed.
-import extra/data_table
 import icons { Icon }
+import extra/data_table
 import ./figures { FlavorName, Tallies, column }
 import ./sheet { Course, Sheet }
 
@@ -38,7 +38,12 @@ view Layers(number: Int, course: Course) {
 
   <div>
     <h3>"Course {number}: columns {course.first_column} to {course.last_column}"</h3>
-    <data_table.Table table={@table} label="Layers of course {number}" cards={false} class="figures">
+    <data_table.Table
+      table={@table}
+      label="Layers of course {number}"
+      cards={false}
+      class="figures"
+    >
       view cell(layer, field) {
         match field {
           "flavor" => <FlavorName flavor={layer.flavor}/>

@@ -4,6 +4,7 @@ import fields
 import json { Json }
 import ./account
 import ./batch { Batch }
+import ./die { Die }
 import ./dough { Flavor, Packing }
 import ./grid
 import ./press { Piece, Press }
@@ -28,20 +29,24 @@ pub data Verdict { good_length: Run?, tallies: List<Tally> }
 Verdict is Json
 
 pub fn Verdict.of(batch: Batch, stripes: Stripes) -> Verdict {
-  claim result.adds_up(batch)
+  claim result.is_true_of(batch, stripes)
 
   (press, packing) = (batch.press, batch.packing)
   good_length = longest_run(good_strokes(batch.ribbon.slices(), press.travel, stripes, packing))
   tallies = Flavor.all.map(flavor => Tally.of(flavor, good_length, press, packing))
-  Verdict { good_length, tallies: tallies.filter(tally => tally.packed() > 0) }
+  Verdict {
+    good_length,
+    tallies: tallies.filter(tally => tally.good + tally.trimmed + tally.in_press > 0),
+  }
 }
 
-// Each flavor's good, trimmed and in-press pieces add up to what was packed.
-pub spec fn Verdict.adds_up(self, batch: Batch) -> Bool {
-  @tallies.all(
-    tally => tally.good + tally.trimmed + tally.in_press
-      == account.packed_count(tally.flavor, batch.press.die, batch.packing)
-  )
+// The good length is this ribbon's, and each flavor that was packed has a true tally.
+pub spec fn Verdict.is_true_of(self, batch: Batch, stripes: Stripes) -> Bool {
+  (press, packing) = (batch.press, batch.packing)
+  @good_length == longest_run(good_strokes(batch.ribbon.slices(), press.travel, stripes, packing))
+    and @tallies.all(tally => tally.is_true(@good_length, press.ribbon, press.die, packing))
+    and @tallies.map(tally => tally.flavor)
+      == Flavor.all.filter(flavor => account.packed_count(flavor, press.die, packing) > 0)
 }
 
 // ## Good strokes
@@ -50,10 +55,10 @@ pub spec fn Verdict.adds_up(self, batch: Batch) -> Bool {
 pub data Placing { piece: Piece, stripe: Size }
 
 // The pieces that one stroke added to all of the strands.
-pub fn placings(slices: [Slice], stroke: Int, stripes: Stripes) -> List<Placing> {
+pub fn placings(slices: [List<Slice>], stroke: Int, stripes: Stripes) -> List<Placing> {
   var placed = List<Placing>()
-  for slice in slices {
-    if slice.stroke != stroke { continue }
+  for of_strand in slices {
+    slice = of_strand.first_where(it => it.stroke == stroke) else continue
     for index, piece in slice.pieces {
       placed.push(Placing { piece, stripe: stripes.under(index, slice.pieces.size) })
     }
@@ -73,7 +78,12 @@ fn is_good(placed: [Placing], stripes: Stripes, packing: Packing) -> Bool {
   right.size >= fewest_right
 }
 
-fn good_strokes(slices: [Slice], count: Size, stripes: Stripes, packing: Packing) -> List<Bool> {
+fn good_strokes(
+  slices: [List<Slice>],
+  count: Size,
+  stripes: Stripes,
+  packing: Packing,
+) -> List<Bool> {
   claim result.size == count
 
   List.filled_by(count, k => is_good(placings(slices, k + 1, stripes), stripes, packing))
@@ -85,22 +95,29 @@ spec fn are_all_good(are_good: [Bool], first: Int, last: Int) -> Bool {
   1 <= first <= last <= are_good.size and every k in first - 1..last { are_good[k] }
 }
 
-fn longest_run(are_good: [Bool]) -> Run? {
-  claim (result is none) == not are_good.has(true)
-  claim if result is some(run) { are_all_good(are_good, run.first, run.last) }
-
-  // No run is longer, and none that's as long comes earlier.
-  claim every first: Int {
-    every last: Int {
-      if result is some(run) and are_all_good(are_good, first, last) {
+// Among the first `count` strokes, no good run is longer, and none that's as long comes earlier.
+spec fn is_best(run: Run, are_good: [Bool], count: Int) -> Bool {
+  run.last <= count and are_all_good(are_good, run.first, run.last) and every last in 1..=count {
+    every first in 1..=last {
+      if are_all_good(are_good, first, last) {
         last - first < run.last - run.first
           or (last - first == run.last - run.first and run.first <= first)
       }
     }
   }
+}
+
+fn longest_run(are_good: [Bool]) -> Run? {
+  claim (result is none) == not are_good.has(true)
+  claim if result is some(run) { is_best(run, are_good, are_good.size) }
 
   var longest: Run? = none, first = 1
   for index, is_stroke_good in are_good {
+    invariant (longest is none) == not are_good[..index].has(true)
+    invariant 1 <= first <= index + 1 and (first == 1 or not are_good[first - 2])
+    invariant every k in first - 1..index { are_good[k] }
+    invariant if longest is some(run) { is_best(run, are_good, index) }
+
     stroke = index + 1
     if not is_stroke_good {
       first = stroke + 1
@@ -114,8 +131,24 @@ fn longest_run(are_good: [Bool]) -> Run? {
 
 // ## Each flavor's figures
 
+// Of the pieces that are `out`, those in the good length are good and the rest are trimmed. With
+// those in the press, they add up to what was packed.
+pub spec fn Tally.is_true(
+  self,
+  good_length: Run?,
+  out: [Piece],
+  die: Die,
+  packing: Packing,
+) -> Bool {
+  kept = if good_length is some(run) { out[(run.first - 1) * 64..run.last * 64] } else { out[..0] }
+  @good == kept.count(piece => packing.at(piece).flavor == @flavor)
+    and @good + @trimmed == out.count(piece => packing.at(piece).flavor == @flavor)
+    and @good + @trimmed + @in_press == account.packed_count(@flavor, die, packing)
+}
+
 fn Tally.of(flavor: Flavor, good_length: Run?, press: Press, packing: Packing) -> Tally {
   require (good_length?.last else 0) <= press.travel
+  claim result.flavor == flavor and result.is_true(good_length, press.ribbon, press.die, packing)
 
   from = ((good_length?.first else 1) - 1) * grid.rows
   to = (good_length?.last else 0) * grid.rows

@@ -69,7 +69,8 @@ pub data Leftover { ribbon: Ribbon, packing: Packing, seconds: F32 = 0 }
 // What's drawn trails the batch by up to one tick, and `phase` is how much of that tick has been
 // shown. `face` and `reach` are as they're drawn: they ease back when a batch is replaced.
 // `edition` goes up whenever it is, or is dyed, or other `stripes` are wanted of it. `made` is the
-// last design that she made herself, and `sheet` the last that was worked out, which may not hold now.
+// last design that she made herself, and `sheet` the last that was worked out, which may not hold
+// now.
 pub type World {
   pub readonly source: Source,
   pub readonly batch: Batch,
@@ -104,7 +105,10 @@ pub type World {
 // have left are out of date.
 pub spec fn World.follows(self, was: World) -> Bool {
   @edition > was.edition
-    or (@edition == was.edition and @stripes == was.stripes and @sheet == was.sheet and @batch.goes_on_from(was.batch))
+    or (@edition == was.edition
+      and @stripes == was.stripes
+      and @sheet == was.sheet
+      and @batch.goes_on_from(was.batch))
 }
 
 pub fn World.new() -> World {
@@ -118,9 +122,8 @@ pub fn World.new() -> World {
 // Starts with what she made and ordered on an earlier visit. If there's either, she has taken over,
 // and there's no tour.
 pub fn World.resumed(made: Design?, stripes: Stripes?) -> World {
-  Design { setup, sheet } = made else {
-    return World { ..World.new(), stripes, tour_step: if stripes is none { 0 } else { none } }
-  }
+  Design { setup, sheet } = made
+    else return World { ..World.new(), stripes, tour_step: if stripes is none { 0 } else { none } }
 
   batch = Batch.new(setup.die, setup.packing)
   World { source: :own, batch, stripes, made, sheet, tour_step: none }

@@ -27,7 +27,13 @@ pub type Scene {
 
 pub fn Scene.new() -> Scene { Scene {} }
 
-pub fn Scene.draw(edit self, world: World, good_length: Run?, view: Stage, canvas: HTMLCanvasElement) {
+pub fn Scene.draw(
+  edit self,
+  world: World,
+  good_length: Run?,
+  view: Stage,
+  canvas: HTMLCanvasElement,
+) {
   batch = world.batch
   @plan.refresh(world.edition, () => Plan.of(batch.packing, batch.press.die))
   @filling.refresh((world.edition, batch.face()), () => filling.blobs(batch))
@@ -69,7 +75,14 @@ fn Scene.pictures(self, edit frame: Frame, world: World) -> Pictures {
   }
 }
 
-fn Scene.draw_table(self, edit pass: RenderPass, world: World, good_length: Run?, view: Stage, pictures: Pictures) {
+fn Scene.draw_table(
+  self,
+  edit pass: RenderPass,
+  world: World,
+  good_length: Run?,
+  view: Stage,
+  pictures: Pictures,
+) {
   traced = world.traced()
   pass.camera = view.camera
   table.draw(edit pass)
