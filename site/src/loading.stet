@@ -77,17 +77,37 @@ fn shift(edit edges: [Int], k: Size, step: Int, least: Int) -> Bool {
   true
 }
 
+// The cell is within a layer of this flavor.
+pub spec fn Loading.has_layer_at(self, cell: Cell, flavor: Flavor) -> Bool {
+  any course in 0..@rows.size {
+    @columns[course] <= grid.column_of(cell) < @columns[course + 1]
+      and any layer in 0..@flavors.size {
+        @rows[course][layer] <= grid.row_of(cell) < @rows[course][layer + 1]
+          and @flavors[layer] == flavor
+      }
+  }
+}
+
 pub fn Loading.flavor_at(self, cell: Cell) -> Flavor {
+  claim @has_layer_at(cell, result)
+
   course = part_at(@columns, grid.column_of(cell))
   @flavors[part_at(@rows[course], grid.row_of(cell))]
 }
 
 fn part_at(edges: [Int], place: Int) -> Size {
+  require edges.size > 1 and edges[0] <= place < edges[edges.size - 1]
+  claim result < edges.size - 1 and edges[result] <= place < edges[result + 1]
+
   var part = 0
   while edges[part + 1] <= place { part += 1 }
   part
 }
 
 pub fn Loading.packing(self) -> Packing {
+  claim every cell: Cell {
+    result.at(cell).firmness == :medium and @has_layer_at(cell, result.at(cell).flavor)
+  }
+
   Packing.by_cell(cell => Dough { flavor: @flavor_at(cell), firmness: :medium })
 }

@@ -1,6 +1,7 @@
 // The loading sheet: how to pack the press for an order, and what that will give.
 import fields
 import json { Json }
+import ./account
 import ./batch { Batch }
 import ./die { Die }
 import ./dough { Dough, Flavor, Packing }
@@ -29,6 +30,14 @@ pub type Refusal = no_opening | too_many_layers(needed: Int) | no_good_stroke | 
 // This takes seconds, so the page calls it in a worker.
 pub fn Sheet.work_out(stripes: Stripes, die: Die) -> Sheet {
   claim if succeeds { result.stripes == stripes and result.die == die }
+
+  // What's promised of a flavor is just what's packed of it.
+  claim if succeeds {
+    result.tallies.all(
+      tally => tally.good + tally.trimmed + tally.in_press
+        == account.packed_count(tally.flavor, die, result.loading.packing())
+    )
+  }
 
   flavors = stripes.layers(die.openings().size)
   if flavors.is_empty() { fail Refusal.no_opening }
