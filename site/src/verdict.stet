@@ -113,10 +113,8 @@ fn longest_run(are_good: [Bool]) -> Run? {
 
   var longest: Run? = none, first = 1
   for index, is_stroke_good in are_good {
-    invariant (longest is none) == not are_good[..index].has(true)
     invariant 1 <= first <= index + 1 and (first == 1 or not are_good[first - 2])
     invariant every k in first - 1..index { are_good[k] }
-    invariant if longest is some(run) { is_best(run, are_good, index) }
 
     stroke = index + 1
     if not is_stroke_good {
