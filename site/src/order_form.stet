@@ -47,6 +47,7 @@ fn start() {
 }
 
 fn clear() {
+  @unfinished = none
   session.want(none)
   Window.focus("start-order")
 }

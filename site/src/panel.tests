@@ -87,6 +87,10 @@ test "the form keeps an order to two to seven stripes whose neighbors differ" {
   wait(250ms)
   expect listed(tab) == "spinach 1, egg 1, tomato 1, egg 1, tomato 1, egg 1"
   expect tab.count(css(".order [role=alert]")) == 0
+
+  tab.click("Remove stripe 3")
+  tab.click("Clear the order")
+  expect listed(tab) == "" and tab.is_focused("Start an order")
 }
 
 test "an order can be given by the keys alone, and a width's digit doesn't choose a tool" {
@@ -136,6 +140,26 @@ test "the page lists the sheet that's worked out, and pushing gives what it prom
   press_to_the_end(tab)
   expect good_length(tab) == "The good length is strokes {run.first} to {run.last}."
   expect rows_in(tab, ".verdict") == promised.map(cells => cells[..4].join(" | "))
+}
+
+test "a change abandons the work, and the keys can ask for it again and reach the sheet" {
+  set_time_limit(480s)
+  tab = open()
+  order(tab, [("Spinach", 1), ("Egg", 1)])
+  before = amounts(tab)
+  tab.click("Work it out")
+  expect test_tabs.becomes_true(300ms, () => work(tab) == "Working it out…")
+  tab.type("Width of stripe 2", "4 parts")
+  wait(1s)
+  expect work(tab) == "This repacks the press for the order."
+  expect amounts(tab) == before and sheet_text(tab) == ""
+
+  tab.press_in("Work it out", "enter")
+  wait(750ms)
+  tab.press("tab")
+  expect tab.is_focused(css(".verdict .figures"))
+  tab.press("tab")
+  expect sheet_text(tab).contains("For spinach 1, egg 4,") and tab.is_focused("Print")
 }
 
 test "a refusal says why, and leaves the packing and Undo as they were" {
