@@ -119,8 +119,8 @@ progress::-moz-progress-bar { background: var(--flavor); }
 
 @media (orientation: portrait) {
   main > header { top: 0.5rem; left: auto; right: 0.8rem; }
-  .opens-panel { top: 2.4rem; padding-inline: 0.5rem; }
-  @container (orientation: portrait) { .opens-panel { top: 0.3rem; left: 0.3rem; right: auto; } }
+  .opens-panel { top: auto; bottom: 0.3rem; padding-inline: 0.5rem; }
+  @container (orientation: portrait) { .opens-panel { inset: 0.3rem auto auto 0.3rem; } }
   #stripes { grid-area: 2 / 1; width: auto; height: 38dvh; }
 }
 
