@@ -14,27 +14,31 @@ across the table. Left alone on a first visit, it works through its recipes.
 - **Push**, or hold the wheel to push by hand. Repacking or changing the die starts the batch again.
 - **Dye** the ribbon by hand or with a stencil, and the card shows how to pack for that pattern.
   Dye changes the flavor of a piece's starting cell, so it rewrites what was packed.
+- Order **stripes**, to see where to cut the ribbon and get a sheet that says how to load the press.
 
 The keys are P to push or stop, R to repack, 1 to 5 for the tools, Ctrl+Z to undo and Ctrl+Shift+Z
 to redo. While the table has the focus, the arrows move a cursor, and Space touches or draws.
 
 The browser keeps the last packing and die that you made, and the page opens with those. Picking a
-recipe doesn't replace them, but drawing on it does. Undo goes back 50 steps, within one visit.
+recipe doesn't replace them, but drawing on it or working out a loading does. Undo goes back 50
+steps, within one visit.
 
 ## Ordering stripes
 
 **The order** has two to seven stripes, from the top of the opening down, each with a flavor and a
 width of 1 to 9 parts. Neighbors must differ. Every strand is to have the whole order. It stands
-until you clear it, even if you pick a recipe.
+until you clear it, even if you pick a recipe. The Stripes button opens its form, where each change
+counts at once. While two neighbors are alike, the form says so, and the last order stands.
 
 **The good length.** While an order stands, any ribbon is judged against it.
 
 - The pieces that a stroke adds to a strand count as evenly spaced across it. Each belongs to the
   stripe under its middle, or on a border to the later one, and is right if it has that flavor.
 - A stroke is good if at least 58 of its 64 pieces are right, and at least half of each stripe's,
-  counting all strands together.
+  counting all strands together. So one strand may miss a stripe in a good stroke, and a stripe
+  that's too thin to have any piece in a stroke doesn't count against it.
 - The good length is the longest unbroken run of good strokes so far, and the earliest on a tie. A
-  cut is marked across each strand at both ends.
+  cut is marked across each strand at both ends. One that hasn't slid out yet is at the opening.
 - Each flavor's pieces are good, trimmed (out, but not in the good length) or still in the press.
 
 **Work it out** repacks the press for the order and the die, in medium dough, ready to push. The
@@ -51,8 +55,9 @@ same order and die always give the same loading. Its good length is long, but ne
 figures. It prints by itself on one page. It shows only while the order, packing and die are those
 that it was worked out for.
 
-Changing the order is a step of Undo, and so is working it out. The order and the sheet outlast a
-reload.
+Changing the order is a step of Undo, and so is working it out, unless that sheet is already showing.
+The order and the sheet outlast a reload. The sheet is saved with its design, and its promise is
+read back as it was saved. An order by itself doesn't replace the saved design, but does end the tour.
 
 ## Limits
 
@@ -76,6 +81,11 @@ figures on the page count the one that's under way.
 
 `world.stet` takes the page's orders and keeps time, `ledger.stet` keeps its figures, `tracing.stet`
 and `thread.stet` follow a piece back, and `draw/` has the shaders. All of these are in site/src.
+
+`verdict.stet` judges a ribbon against the order in `stripes.stet`. Flavor has no effect on the flow,
+so `sheet.stet` presses one batch of medium dough, in a worker, to see where each cell's piece comes
+out. `search.stet` then nudges the edges of a `loading.stet` from a fixed seed, and the promise is the
+verdict on that batch with the best loading's flavors. It takes a few seconds in all.
 
 ## The rules
 
@@ -112,6 +122,18 @@ These hold for any die, packing and routes. They don't say that a call always en
 - **A stencil is only worked out for a finished batch** (`dye.stet`), and **the view doesn't zoom
   while a brush is down** (`world.stet`). That's proved of how far the view has to reach, and not of
   the page's use of that.
+- **An order keeps its rules,** and a piece's place across a strand is given to the stripe under its
+  middle, or on a border to the later one (`stripes.stet`).
+- **Good, trimmed and in-press pieces add up to what was packed,** for each flavor, after any orders
+  and any time. The good ones are those that left in the good length, and the trimmed ones are the
+  rest that have left. The good length is the longest run of the strokes that were found good, and
+  the earliest on a tie (`verdict.stet`, `ledger.stet`). Finding which are good is only tested.
+- **A loading keeps to the limits on courses and layers,** and packs each cell with its layer's
+  flavor, in medium dough (`loading.stet`). Listing the order's flavors for each opening, and
+  finding the openings, are only tested.
+- **The page is given a sheet only while its order, packing and die are those on the table**
+  (`world.stet`, `ledger.stet`). When one is worked out, the figures that it promises for a flavor
+  add up to what it packs of that flavor (`sheet.stet`). That they come true is only tested.
 
 Those proofs rest on which cells are neighbors and which a block of metal covers, and both are
 proved too (`grid.stet`, `die.stet`).
@@ -137,6 +159,12 @@ opening and its routes failed, the page would panic, and wouldn't say that the d
   each tool does the same by the keys as by the pointer.
 - The same packing and die give the same ribbon at any frame rate, and after any dye or undo. So a
   stencil's packing gives its pattern.
+- The sheet tells the truth. Tests pack just what it lists, count each layer, push to the end and
+  compare, for the ticket's cases and for random orders on recipes' dies, slits and mazes.
+- Which strokes are good, against a plain model. How long a good length the search finds, that it
+  finds the same one again, its refusals, and abandoning it.
+- The order and the sheet outlast a reload, and an older saved design opens. The longest sheets fit
+  a phone 320 pixels wide, and one page of A4 or Letter.
 - All that's drawn and written on the page, and that the GPU's copies are up to date.
 
 ### The picture
@@ -149,6 +177,10 @@ through. The tests draw on a software GPU, and the frame rate on a real one hasn
 
 ## Stet's parts
 
-The page uses the look, icons, menus, tooltips, shortcuts, storage and extra/undo. It leaves tabs,
-since the tools have no panels, and toasts, since a blocked press is a lasting state that the status
-line shows.
+The page uses the look, icons, menus, tooltips, shortcuts, storage, worker, extra/data_table and
+extra/undo. It leaves these:
+
+- Tabs, since the tools have no panels.
+- Toasts, since a blocked press and a refusal are lasting states, which stay on the page.
+- Dialog, since it's modal, and the press has to stay in reach beside the order and the sheet.
+- extra/sortable, since a stripe is only a flavor and a width, which can be picked in any row.
