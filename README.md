@@ -59,8 +59,31 @@ Changing the order is a step of Undo, and so is working it out, unless that shee
 The order and the sheet outlast a reload. The sheet is saved with its design, and its promise is
 read back as it was saved. An order by itself doesn't replace the saved design, but does end the tour.
 
+## Weighing in grams
+
+**The batch's weight** is that of all the dough in the press, in whole grams from 500 to 20,000. Its
+field is under the order, and is there without one too. It counts at Enter, or on leaving the field.
+
+- Write it in digits, as 14624 or 14,624. Anything else is refused with the range, and stays in the
+  field to be mended, while the last weight stands. Emptying the field clears the weight.
+- It stands until you change it, whatever becomes of the order, packing or die. It outlasts a
+  reload, and is the same in every tab.
+- It never changes the loading, the ribbon or the good length. Changing it isn't a step of Undo, and
+  doesn't restart the batch, abandon the work, take the sheet away or end the tour.
+
+**The figures.** Every piece weighs the same. While a weight stands, the sheet and "The ribbon so
+far" give whole grams in place of pieces. Rows, columns, strokes and the counts under the table stay.
+
+- Each weight is less than a gram from what its pieces really weigh.
+- The grams add up as the pieces do. A flavor's good, trimmed and in-press dough make its total, and
+  so do its layers. The totals make the batch's weight.
+- So a figure isn't always the nearest gram, and two layers of one size may be a gram apart. A layer
+  that weighs less than a gram may be listed as 0 g.
+
 ## Limits
 
+- **Many layers or very thin stripes can get only a short good length.** That's often so from about
+  12 layers up.
 - **There's one saved design.** A newer one replaces it, even from another tab, and once there is
   one the tour no longer runs.
 - **Colors are blended,** so at the edge of a stripe a touch can name the color beside the one
