@@ -73,6 +73,9 @@ progress::-moz-progress-bar { background: var(--flavor); }
 #stripes h2 { font: 1.2rem var(--font-heading); color: var(--cream); }
 .order ol { display: grid; gap: 0.3rem; }
 .order li { display: grid; grid-template-columns: auto 3fr 2fr auto; gap: 0.4rem; align-items: center; margin: 0; }
+.weight { display: grid; grid-template-columns: auto minmax(0, 1fr); gap: 0.3rem 0.8rem; align-items: center; }
+/* A refusal takes the same room as the hint, so the button below doesn't move as it's clicked. */
+.weight p { grid-column: 1 / -1; min-height: 2lh; }
 .work:not(.danger) { color: var(--muted-foreground); }
 .courses { display: grid; grid-template-columns: repeat(auto-fill, minmax(13.5rem, 1fr)); gap: 0.8rem 1rem; }
 .courses h3 { margin: 0 0 0.2rem; font-size: 0.95rem; }

@@ -1,10 +1,16 @@
 // A verdict in words and figures.
 import extra/data_table { Column }
 import ./dough { Flavor }
+import ./scale { Scale, Weight }
 import ./verdict { Run, Tally }
 
 pub fn strokes_in(run: Run) -> Text {
   if run.length() == 1 { "stroke {run.first}" } else { "strokes {run.first} to {run.last}" }
+}
+
+// While a weight stands, dough is given in grams. Otherwise it's a count of pieces.
+pub fn amount(figure: Int, weight: Weight?) -> Text {
+  if weight is none { figure.with_commas() } else { "{figure.with_commas()} g" }
 }
 
 pub fn column(field: Str, label: Str, numeric: Bool = true) -> Column {
@@ -27,18 +33,21 @@ fn tally_columns(is_promise: Bool) -> List<Column> {
   columns
 }
 
-pub view Tallies(tallies: List<Tally>, is_promise: Bool = false) {
+pub view Tallies(tallies: List<Tally>, weight: Weight?, is_promise: Bool = false) {
   live columns = tally_columns(is_promise)
-  live table = data_table.table(tallies, tally => tally.flavor.name, @columns)
+  live shown = weight.map(grams => Scale { weight: grams, tallies }.tallies_in_grams()) else tallies
+  live table = data_table.table(@shown, tally => tally.flavor.name, @columns)
 
-  <data_table.Table table={@table} label="Each flavor's pieces" cards={false} class="figures">
+  unit = if weight is none { "pieces" } else { "grams" }
+
+  <data_table.Table table={@table} label="Each flavor's {unit}" cards={false} class="figures">
     view cell(tally, field) {
       match field {
         "flavor" => <FlavorName flavor={tally.flavor}/>
-        "good" => "{tally.good.with_commas()}"
-        "trimmed" => "{tally.trimmed.with_commas()}"
-        "in_press" => "{tally.in_press.with_commas()}"
-        else => "{tally.packed().with_commas()}"
+        "good" => "{amount(tally.good, weight)}"
+        "trimmed" => "{amount(tally.trimmed, weight)}"
+        "in_press" => "{amount(tally.in_press, weight)}"
+        else => "{amount(tally.packed(), weight)}"
       }
     }
   </data_table.Table>

@@ -5,6 +5,7 @@ import ./loading
 import ./session
 import ./sheet { Refusal }
 import ./stripes { Stripe, Stripes }
+import ./weighing { WeightField }
 
 const first_order: List<Stripe> = [
   Stripe { flavor: :spinach, parts: 1 },
@@ -74,8 +75,9 @@ pub view OrderForm() {
         </button>
         <button class="ghost" on.click={clear()}>"Clear the order"</button>
       </div>
-      <WorkItOut/>
     }
+    <WeightField/>
+    if not @rows.is_empty() { <WorkItOut/> }
   </section>
 }
 

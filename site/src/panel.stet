@@ -5,6 +5,7 @@ import ./order_form { OrderForm }
 import ./session
 import ./sheet_view { LoadingSheet }
 import ./verdict { Verdict }
+import ./weighing
 
 var is_open = session.wanted is not none
 
@@ -38,6 +39,6 @@ view GoodLength(judged: Verdict) {
         none => "There's no good length."
       }
     </p>
-    <Tallies tallies={judged.tallies}/>
+    <Tallies tallies={judged.tallies} weight={weighing.weight}/>
   </section>
 }

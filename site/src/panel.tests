@@ -8,7 +8,7 @@ import ./sheet { Sheet }
 with test_tabs
 
 // Opens the panel, and lists these stripes.
-fn order(tab: BrowserTab, list: [(Str, Int)]) {
+pub fn order(tab: BrowserTab, list: [(Str, Int)]) {
   tab.click("Stripes")
   tab.click("Start an order")
   for position, (flavor, parts) in list {
@@ -30,12 +30,12 @@ fn listed(tab: BrowserTab) -> Text {
 }
 
 // Each row of the tables in this part of the page.
-fn rows_in(tab: BrowserTab, part: Str) -> List<Text> {
+pub fn rows_in(tab: BrowserTab, part: Str) -> List<Text> {
   width = tab.count(css("{part} th")) / tab.count(css("{part} table"))
   tab.texts(css("{part} td")).chunks(width).map(cells => cells.join(" | "))
 }
 
-fn good_length(tab: BrowserTab) -> Text { tab.texts(css(".verdict > p")).join("") }
+pub fn good_length(tab: BrowserTab) -> Text { tab.texts(css(".verdict > p")).join("") }
 
 test "a finished ribbon is judged against each order that she gives it" {
   set_time_limit(480s)
@@ -186,7 +186,7 @@ test "a refusal says why, and leaves the packing and Undo as they were" {
 
 fn sheet_text(tab: BrowserTab) -> Text { tab.texts(css(".loading-sheet")).join("") }
 
-fn reload(tab: BrowserTab) {
+pub fn reload(tab: BrowserTab) {
   tab.reload()
   wait(500ms)
 }

@@ -17,7 +17,7 @@ pub view LoadingSheet(sheet: Sheet) {
     </div>
     <p>"For {order.join(", ")}, through {openings}. It takes {pieces} pieces of medium dough."</p>
     <p>"Push to the end for a good length of {length}: {figures.strokes_in(sheet.good_length)}."</p>
-    <div class="promise"><Tallies tallies={sheet.tallies} is_promise={true}/></div>
+    <div class="promise"><Tallies tallies={sheet.tallies} weight={none} is_promise={true}/></div>
     <p class="muted">
       "Load the die end first. Columns count from the plunger, and rows from the top. "
       "Metal takes no dough."

@@ -1,0 +1,118 @@
+import test_tabs { BrowserTab, css, wait }
+import ./app { hue_at, open, pack, press_to_the_end, redraw }
+import ./panel { good_length, order, reload, rows_in }
+
+with test_tabs
+
+const field = "Batch weight"
+
+fn give(tab: BrowserTab, entry: Str) {
+  tab.type(field, entry)
+  tab.press("enter")
+  wait(250ms)
+}
+
+fn refusal(tab: BrowserTab) -> Text { tab.texts(css(".weight [role=alert]")).join("") }
+
+test "the ribbon's figures are in grams while a weight stands, and in pieces once it's cleared" {
+  set_time_limit(480s)
+  tab = open()
+  pack(tab, "Tricolore")
+  order(tab, [("Spinach", 1), ("Egg", 2), ("Tomato", 2), ("Egg", 2), ("Spinach", 1)])
+  give(tab, "14,624")
+  press_to_the_end(tab)
+  expect good_length(tab) == "The good length is strokes 31 to 67."
+  expect rows_in(tab, ".verdict") == [
+    "Egg | 2,440 g | 3,370 g | 358 g",
+    "Tomato | 1,144 g | 1,750 g | 178 g",
+    "Spinach | 1,152 g | 1,408 g | 2,824 g",
+  ]
+  expect tab.texts(css(".accounts b")) == ["5,632", "5,632"]
+  expect tab.texts(css(".accounts .flavor-egg small")) == ["179 in, 2905 out"]
+
+  give(tab, "")
+  expect rows_in(tab, ".verdict")[0] == "Egg | 1,220 | 1,685 | 179" and refusal(tab) == ""
+  expect good_length(tab) == "The good length is strokes 31 to 67."
+  redraw(tab)
+  expect hue_at(tab, 237.8, 17.9) == :chalk and hue_at(tab, 169.4, 118.1) == :chalk
+}
+
+test "a weight counts at Enter or on leaving the field, and anything else is refused" {
+  set_time_limit(480s)
+  tab = open()
+  pack(tab, "Plain dough")
+  order(tab, [("Egg", 9), ("Squid ink", 1), ("Egg", 9)])
+  give(tab, "a lot")
+  expect refusal(tab)
+    == "Give whole grams from 500 to 20,000. Until you do, the figures count pieces."
+  give(tab, " 914 ")
+  press_to_the_end(tab)
+  tab.type(field, "1000")
+  wait(500ms)
+  expect rows_in(tab, ".verdict") == ["Egg | 0 g | 704 g | 210 g"] and refusal(tab) == ""
+  tab.press("tab")
+  expect rows_in(tab, ".verdict") == ["Egg | 0 g | 770 g | 230 g"] and tab.value(field) == "1,000"
+
+  for entry in ["499", "20001", "750.5", "-800"] {
+    give(tab, entry)
+    expect refusal(tab) == "Give whole grams from 500 to 20,000. Until you do, 1,000 g stands."
+    expect rows_in(tab, ".verdict") == ["Egg | 0 g | 770 g | 230 g"] and tab.value(field) == entry
+  }
+
+  give(tab, "500")
+  expect rows_in(tab, ".verdict") == ["Egg | 0 g | 385 g | 115 g"] and refusal(tab) == ""
+  give(tab, "20000")
+  expect rows_in(tab, ".verdict") == ["Egg | 0 g | 15,405 g | 4,595 g"] and refusal(tab) == ""
+}
+
+test "a weight outlasts a recipe with another die, clearing the order, Undo and a reload" {
+  set_time_limit(480s)
+  tab = open()
+  order(tab, [("Egg", 1), ("Beet", 1)])
+  give(tab, "1000")
+  pack(tab, "Tagliatelle")
+  pack(tab, "Plain dough")
+  expect rows_in(tab, ".verdict") == ["Egg | 0 g | 0 g | 1,000 g"]
+  tab.click("Clear the order")
+  wait(250ms)
+  expect tab.value(field) == "1,000"
+
+  give(tab, "2000")
+  tab.click("Undo")
+  wait(250ms)
+  expect rows_in(tab, ".verdict") == ["Egg | 0 g | 0 g | 2,000 g"]
+  give(tab, "499")
+  reload(tab)
+  expect tab.value(field) == "2,000" and refusal(tab) == ""
+  give(tab, "")
+  reload(tab)
+  expect tab.value(field) == ""
+}
+
+test "a weight is taken from another tab, and stands even if it can't be saved" {
+  set_time_limit(480s)
+  tab = open()
+  pack(tab, "Plain dough")
+  order(tab, [("Egg", 1), ("Beet", 1)])
+  give(tab, "499")
+  tab.store(:local, "weight", "800")
+  wait(250ms)
+  expect tab.value(field) == "800" and rows_in(tab, ".verdict") == ["Egg | 0 g | 0 g | 800 g"]
+
+  tab.set_storage_full(true)
+  give(tab, "9000")
+  expect tab.value(field) == "9,000" and rows_in(tab, ".verdict") == ["Egg | 0 g | 0 g | 9,000 g"]
+}
+
+test "a refusal doesn't move the button below it" {
+  set_time_limit(480s)
+  tab = open()
+  tab.resize(each(320, 700, 1280), 1000)
+  order(tab, [])
+  for standing in ["", "20000"] {
+    give(tab, standing)
+    before = tab.bounding_box(css(".weight")).height
+    give(tab, "499")
+    expect refusal(tab) != "" and tab.bounding_box(css(".weight")).height == before
+  }
+}
