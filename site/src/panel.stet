@@ -25,7 +25,7 @@ pub view Panel() {
     <aside id="stripes" tabindex="0" aria-label="Stripes to order">
       <OrderForm/>
       if session.verdict is some(judged) { <GoodLength judged={judged}/> }
-      if session.sheet is some(sheet) { <LoadingSheet sheet={sheet}/> }
+      if session.sheet is some(sheet) { <LoadingSheet sheet={sheet} weight={weighing.weight}/> }
     </aside>
   }
 }

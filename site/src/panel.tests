@@ -102,9 +102,9 @@ test "an order can be given by the keys alone, and a width's digit doesn't choos
   expect listed(tab) == "beet 3, egg 1" and tab.attribute("Trace", "aria-pressed") == "true"
 }
 
-fn work(tab: BrowserTab) -> Text { tab.texts(css(".work")).join("") }
+pub fn work(tab: BrowserTab) -> Text { tab.texts(css(".work")).join("") }
 
-fn work_out(tab: BrowserTab) {
+pub fn work_out(tab: BrowserTab) {
   tab.click("Work it out")
   wait(750ms)
 }
@@ -133,7 +133,7 @@ test "the page lists the sheet that's worked out, and pushing gives what it prom
   )
   expect rows_in(tab, ".courses") == courses
     .flat_map(course => course.layers)
-    .map(it => "{it.flavor.label} | {it.first_row} to {it.last_row} | {it.pieces.with_commas()}")
+    .map(it => "{it.flavor.label} | {it.first_row} to {it.last_row} | {it.amount.with_commas()}")
 
   promised = rows_in(tab, ".promise").map(row => row.split_text(" | ").list().map(it => Text(it)))
   expect promised.map(cells => cells[0] + " " + cells[4].replace(",", "")) == amounts(tab)
@@ -184,7 +184,7 @@ test "a refusal says why, and leaves the packing and Undo as they were" {
   expect sealed != before and amounts(tab) == before
 }
 
-fn sheet_text(tab: BrowserTab) -> Text { tab.texts(css(".loading-sheet")).join("") }
+pub fn sheet_text(tab: BrowserTab) -> Text { tab.texts(css(".loading-sheet")).join("") }
 
 pub fn reload(tab: BrowserTab) {
   tab.reload()
@@ -262,6 +262,8 @@ test "the longest sheets fit a phone with all their figures, and print alone on 
   set_time_limit(480s)
   (has_most_layers, layers, flavors) = each((true, 16, 4), (false, 14, 6))
   tab = open_long_sheet(has_most_layers)
+  tab.type("Batch weight", each("", "20000"))
+  tab.press("enter")
   for (width, height) in [(320, 640), (844, 390)] {
     tab.resize(width, height)
     (panel, table) = (tab.bounding_box(css("#stripes")), tab.bounding_box(css("canvas")))

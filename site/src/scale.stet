@@ -3,6 +3,7 @@
 // Figures that were each rounded alone wouldn't add up. So the dough goes on the scale in one pile,
 // a flavor at a time, and each figure is how far its pieces move the reading.
 import ./dough { Flavor }
+import ./sheet { Course, Layer }
 import ./verdict { Tally }
 
 pub const lightest = 500
@@ -41,4 +42,26 @@ pub fn Scale.tallies_in_grams(self) -> List<Tally> {
     trimmed: @weigh(tally.flavor, tally.trimmed, after: tally.good),
     in_press: @weigh(tally.flavor, tally.in_press, after: tally.good + tally.trimmed),
   })
+}
+
+// A flavor's layers go on in the order that she loads them.
+pub fn Scale.courses_in_grams(self, courses: [Course]) -> List<Course> {
+  var weighed = List<Course>(), loaded = [0; Flavor.all.size]
+  for course in courses {
+    weighed.push(Course { ..course, layers: @layers_in_grams(course.layers, edit loaded) })
+  }
+
+  weighed
+}
+
+// `loaded` has the pieces of each flavor that have gone on so far.
+fn Scale.layers_in_grams(self, layers: [Layer], edit loaded: [Int]) -> List<Layer> {
+  var weighed = List<Layer>()
+  for layer in layers {
+    grams = @weigh(layer.flavor, layer.amount, after: loaded[Int(layer.flavor)])
+    weighed.push(Layer { ..layer, amount: grams })
+    loaded[Int(layer.flavor)] += layer.amount
+  }
+
+  weighed
 }

@@ -1,4 +1,8 @@
 import random
+import ./grid
+import ./helpers
+import ./recipes { Recipe }
+import ./sheet { Sheet }
 
 test "a weight is a whole number from 500 to 20,000, with or without its comma" {
   expect parse_weight("500") == 500 and parse_weight("20000") == 20_000
@@ -49,5 +53,31 @@ test "each figure is less than a gram out, and they add up" (weight: Weight, see
   piece = F64(weight) / F64(tallies.sum(it => it.packed()))
   for k, grams in figures(weighed) {
     expect (F64(grams) - F64(figures(tallies)[k]) * piece).abs() < 0.99999
+  }
+}
+
+fn layers_of(courses: [Course]) -> List<Layer> { courses.flat_map(course => course.layers) }
+
+test "a sheet's layers are each less than a gram out, and add up to their flavor's total" {
+  set_time_limit(120s)
+  (die, list) = each(
+    (Recipe.tagliatelle.setup().die, [Flavor.saffron, :beet, :saffron, :egg]),
+    (helpers.comb(4), [Flavor.ink, :tomato, :spinach, :egg]),
+  )
+  sheet = Sheet.work_out(helpers.striped(list.map(flavor => (flavor, 1))), die)
+  (courses, counted) = (sheet.courses(), layers_of(sheet.courses()))
+  clear_cells = grid.cell_count - 4 * die.metal.count(is_metal => is_metal)
+  for weight in 500..=20_000 by 39 {
+    scale = Scale { weight, tallies: sheet.tallies }
+    weighed = layers_of(scale.courses_in_grams(courses))
+    expect weighed.size == counted.size
+    for k, layer in weighed {
+      expect Layer { ..layer, amount: counted[k].amount } == counted[k]
+      expect (layer.amount * clear_cells - counted[k].amount * weight).abs() < clear_cells
+    }
+
+    for total in scale.tallies_in_grams() {
+      expect weighed.filter(it => it.flavor == total.flavor).sum(it => it.amount) == total.packed()
+    }
   }
 }

@@ -58,8 +58,9 @@ pub fn Sheet.setup(self) -> Setup { Setup { packing: @loading.packing(), die: @d
 
 // ## What it lists
 
-// Rows and columns are counted from 1, as they are for a traced piece.
-pub data Layer { flavor: Flavor, first_row: Int, last_row: Int, pieces: Int }
+// Rows and columns are counted from 1, as they are for a traced piece. `amount` is in pieces, until
+// `scale.stet` puts it in grams.
+pub data Layer { flavor: Flavor, first_row: Int, last_row: Int, amount: Int }
 Layer is fields.Fields
 
 pub data Course { first_column: Int, last_column: Int, layers: List<Layer> }
@@ -73,8 +74,8 @@ fn Sheet.course(self, course: Size) -> Course {
   (left, right) = (@loading.columns[course], @loading.columns[course + 1])
   layers = List.filled_by(@loading.flavors.size, layer => {
     (top, bottom) = (@loading.rows[course][layer], @loading.rows[course][layer + 1])
-    pieces = clear_cells(@die, left, right, top, bottom)
-    Layer { flavor: @loading.flavors[layer], first_row: top + 1, last_row: bottom, pieces }
+    amount = clear_cells(@die, left, right, top, bottom)
+    Layer { flavor: @loading.flavors[layer], first_row: top + 1, last_row: bottom, amount }
   })
 
   Course { first_column: left + 1, last_column: right, layers }

@@ -1,6 +1,6 @@
 import test_tabs { BrowserTab, css, wait }
-import ./app { hue_at, open, pack, press_to_the_end, redraw }
-import ./panel { good_length, order, reload, rows_in }
+import ./app { amounts, hue_at, open, pack, press_to_the_end, redraw, touch }
+import ./panel { good_length, order, reload, rows_in, sheet_text, work, work_out }
 
 with test_tabs
 
@@ -115,4 +115,74 @@ test "a refusal doesn't move the button below it" {
     give(tab, "499")
     expect refusal(tab) != "" and tab.bounding_box(css(".weight")).height == before
   }
+}
+
+// ## The sheet
+
+fn open_beet_and_saffron() -> BrowserTab {
+  tab = open()
+  pack(tab, "Tagliatelle")
+  order(tab, [("Beet", 1), ("Saffron", 3)])
+  tab
+}
+
+fn cells(row: Str) -> List<Text> { row.split_text(" | ").list().map(it => Text(it)) }
+
+// Each course's columns, and each layer's flavor and rows.
+fn loading(tab: BrowserTab) -> List<Text> {
+  tab.texts(css(".courses h3")) + rows_in(tab, ".courses").map(row => cells(row)[..2].join(" "))
+}
+
+fn layer_amounts(tab: BrowserTab) -> List<Text> {
+  rows_in(tab, ".courses").map(row => cells(row)[2])
+}
+
+test "a weight puts the sheet in grams, and stays through a reload, a dab and Undo" {
+  set_time_limit(480s)
+  tab = open_beet_and_saffron()
+  work_out(tab)
+  (in_pieces, listed, packed) = (sheet_text(tab), loading(tab), amounts(tab))
+  give(tab, "15,200")
+  in_grams = sheet_text(tab)
+  expect loading(tab) == listed and in_grams.contains("It takes 15,200 g of medium dough.")
+  expect in_pieces.contains("Pieces") and not in_grams.lower_ascii().contains("piece")
+  expect layer_amounts(tab)[..6] == ["200 g", "336 g", "136 g", "216 g", "136 g", "400 g"]
+  expect rows_in(tab, ".promise")
+    == ["Saffron | 8,532 g | 0 g | 2,282 g | 10,814 g", "Beet | 2,732 g | 0 g | 1,654 g | 4,386 g"]
+
+  reload(tab)
+  expect tab.value(field) == "15,200" and sheet_text(tab) == in_grams
+  tab.click("Pack")
+  tab.click("Tomato")
+  touch(tab, 60, 32)
+  expect sheet_text(tab) == "" and amounts(tab) != packed
+  give(tab, "7,600")
+  tab.click("Undo")
+  wait(250ms)
+  expect amounts(tab) == packed and tab.value(field) == "7,600"
+  expect layer_amounts(tab)[0] == "100 g"
+
+  give(tab, "")
+  expect sheet_text(tab) == in_pieces
+}
+
+test "a weight doesn't abandon the work or restart the batch, and the sheet's grams come true" {
+  set_time_limit(480s)
+  tab = open_beet_and_saffron()
+  tab.click("Work it out")
+  expect test_tabs.becomes_true(300ms, () => work(tab) == "Working it out…")
+  tab.type(field, "1234")
+  tab.press("enter")
+  expect work(tab) == "Working it out…" and tab.value(field) == "1,234"
+  wait(750ms)
+  expect sheet_text(tab).contains("It takes 1,234 g of medium dough.")
+  expect layer_amounts(tab).sum(it => it.replace(" g", "").to_int() else 0) == 1234
+  (listed, promised) = (loading(tab), rows_in(tab, ".promise"))
+
+  press_to_the_end(tab)
+  expect rows_in(tab, ".verdict") == promised.map(row => cells(row)[..4].join(" | "))
+  give(tab, "")
+  expect tab.texts(css(".accounts b")) == ["5,632", "5,632"]
+  work_out(tab)
+  expect tab.texts(css(".accounts b")) == ["0", "0"] and loading(tab) == listed
 }
