@@ -20,6 +20,10 @@ const commands: List<Command<Action>> = [
 
 var listener = Listener()
 
+pub fn is_undo_or_redo(event: KeyEvent) -> Bool {
+  shortcuts.keys_of(event) is some("mod+z" | "mod+shift+z")
+}
+
 pub fn press(event: KeyEvent) {
   chosen = @listener.press(event, commands) else return
   match chosen {

@@ -20,7 +20,7 @@ pub fn order(tab: BrowserTab, list: [(Str, Int)]) {
   wait(250ms)
 }
 
-fn listed(tab: BrowserTab) -> Text {
+pub fn listed(tab: BrowserTab) -> Text {
   var rows = List<Text>()
   for k in 1..=tab.count(css(".order li")) {
     rows.push(tab.value("Flavor of stripe {k}") + " " + tab.value("Width of stripe {k}"))

@@ -1,6 +1,6 @@
 import test_tabs { BrowserTab, css, wait }
 import ./app { amounts, hue_at, open, pack, press_to_the_end, redraw, touch }
-import ./panel { good_length, order, reload, rows_in, sheet_text, work, work_out }
+import ./panel { good_length, listed, order, reload, rows_in, sheet_text, work, work_out }
 
 with test_tabs
 
@@ -89,6 +89,31 @@ test "a weight outlasts a recipe with another die, clearing the order, Undo and 
   expect tab.value(field) == ""
 }
 
+test "a weight can be given by the keys, and Undo in its field takes back the order instead" {
+  set_time_limit(480s)
+  tab = open()
+  order(tab, [("Spinach", 1), ("Egg", 3)])
+  give(tab, "900")
+  tab.press_in("Clear the order", "tab")
+  for key in ["2", "5", "0"] { tab.press(key) }
+  wait(1s)
+  for key in ["0", "enter"] { tab.press(key) }
+  expect tab.value(field) == "2,500" and tab.attribute("Trace", "aria-pressed") == "true"
+
+  give(tab, "800")
+  tab.press("ctrl+z")
+  wait(250ms)
+  expect listed(tab) == "spinach 1, egg 1" and tab.value(field) == "800"
+  tab.press("ctrl+shift+z")
+  wait(250ms)
+  expect listed(tab) == "spinach 1, egg 3" and tab.value(field) == "800"
+
+  // While an entry is half typed, Undo only drops that.
+  for key in ["0", "ctrl+z", "tab"] { tab.press(key) }
+  wait(250ms)
+  expect listed(tab) == "spinach 1, egg 3" and tab.value(field) == "800"
+}
+
 test "a weight is taken from another tab, and stands even if it can't be saved" {
   set_time_limit(480s)
   tab = open()
@@ -141,10 +166,10 @@ test "a weight puts the sheet in grams, and stays through a reload, a dab and Un
   set_time_limit(480s)
   tab = open_beet_and_saffron()
   work_out(tab)
-  (in_pieces, listed, packed) = (sheet_text(tab), loading(tab), amounts(tab))
+  (in_pieces, layers, packed) = (sheet_text(tab), loading(tab), amounts(tab))
   give(tab, "15,200")
   in_grams = sheet_text(tab)
-  expect loading(tab) == listed and in_grams.contains("It takes 15,200 g of medium dough.")
+  expect loading(tab) == layers and in_grams.contains("It takes 15,200 g of medium dough.")
   expect in_pieces.contains("Pieces") and not in_grams.lower_ascii().contains("piece")
   expect layer_amounts(tab)[..6] == ["200 g", "336 g", "136 g", "216 g", "136 g", "400 g"]
   expect rows_in(tab, ".promise")
@@ -177,12 +202,12 @@ test "a weight doesn't abandon the work or restart the batch, and the sheet's gr
   wait(750ms)
   expect sheet_text(tab).contains("It takes 1,234 g of medium dough.")
   expect layer_amounts(tab).sum(it => it.replace(" g", "").to_int() else 0) == 1234
-  (listed, promised) = (loading(tab), rows_in(tab, ".promise"))
+  (layers, promised) = (loading(tab), rows_in(tab, ".promise"))
 
   press_to_the_end(tab)
   expect rows_in(tab, ".verdict") == promised.map(row => cells(row)[..4].join(" | "))
   give(tab, "")
   expect tab.texts(css(".accounts b")) == ["5,632", "5,632"]
   work_out(tab)
-  expect tab.texts(css(".accounts b")) == ["0", "0"] and loading(tab) == listed
+  expect tab.texts(css(".accounts b")) == ["0", "0"] and loading(tab) == layers
 }
