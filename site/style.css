@@ -74,7 +74,7 @@ progress::-moz-progress-bar { background: var(--flavor); }
 .order ol { display: grid; gap: 0.3rem; }
 .order li { display: grid; grid-template-columns: auto 3fr 2fr auto; gap: 0.4rem; align-items: center; margin: 0; }
 .weight { display: grid; grid-template-columns: auto minmax(0, 1fr); gap: 0.3rem 0.8rem; align-items: center; }
-/* A refusal takes the same room as the hint, so the button below doesn't move as it's clicked. */
+/* A refusal takes the same room as the hint, so a button below doesn't move as it's clicked. */
 .weight p { grid-column: 1 / -1; min-height: 2lh; }
 .work:not(.danger) { color: var(--muted-foreground); }
 .courses { display: grid; grid-template-columns: repeat(auto-fill, minmax(13.5rem, 1fr)); gap: 0.8rem 1rem; }
@@ -118,6 +118,10 @@ progress::-moz-progress-bar { background: var(--flavor); }
   .plunger { order: 2; flex: 0 0 100%; }
   .plunger .primary { flex: 1; }
   .figures :is(th, td) { padding-inline: 0.2rem; font-size: 0.8rem; }
+}
+
+@media (max-width: 350px) {
+  .promise .figures :is(th, td) { font-size: 0.74rem; }
 }
 
 @media (orientation: portrait) {

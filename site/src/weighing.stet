@@ -41,6 +41,16 @@ pub view WeightField() {
   range = "whole grams from {scale.lightest.with_commas()} to {scale.heaviest.with_commas()}"
 
   <div class="weight">
+    if not @is_refused {
+      <p id="weight-note" class="muted">
+        "To weigh it out, give all of the dough in the press, in {range}."
+      </p>
+    } else {
+      <p id="weight-note" role="alert" class="danger">
+        "Give {range}. Until you do, "
+        if @weight is none { "the figures count pieces." } else { "{@standing} g stands." }
+      </p>
+    }
     <label for="weight">"Batch weight"</label>
     <div class="input">
       <input
@@ -55,13 +65,5 @@ pub view WeightField() {
       />
       <span>"g"</span>
     </div>
-    if not @is_refused {
-      <p id="weight-note" class="muted">"All of the dough in the press, in {range}."</p>
-    } else {
-      <p id="weight-note" role="alert" class="danger">
-        "Give {range}. Until you do, "
-        if @weight is none { "the figures count pieces." } else { "{@standing} g stands." }
-      </p>
-    }
   </div>
 }

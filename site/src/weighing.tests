@@ -129,16 +129,19 @@ test "a weight is taken from another tab, and stands even if it can't be saved" 
   expect tab.value(field) == "9,000" and rows_in(tab, ".verdict") == ["Egg | 0 g | 0 g | 9,000 g"]
 }
 
-test "a refusal doesn't move the button below it" {
+test "a refusal is in sight on a phone, and doesn't move the button below it" {
   set_time_limit(480s)
   tab = open()
-  tab.resize(each(320, 700, 1280), 1000)
+  (width, height) = each((320, 640), (700, 1000), (1280, 820))
+  tab.resize(width, height)
   order(tab, [])
   for standing in ["", "20000"] {
     give(tab, standing)
     before = tab.bounding_box(css(".weight")).height
     give(tab, "499")
     expect refusal(tab) != "" and tab.bounding_box(css(".weight")).height == before
+    (note, panel) = (tab.bounding_box(css("#weight-note")), tab.bounding_box(css("#stripes")))
+    expect panel.y <= note.y and note.y + note.height <= panel.y + panel.height
   }
 }
 
@@ -210,4 +213,20 @@ test "a weight doesn't abandon the work or restart the batch, and the sheet's gr
   expect tab.texts(css(".accounts b")) == ["5,632", "5,632"]
   work_out(tab)
   expect tab.texts(css(".accounts b")) == ["0", "0"] and loading(tab) == layers
+}
+
+test "the widest figures fit a phone, each on one line" {
+  set_time_limit(480s)
+  tab = open()
+  pack(tab, "Tricolore")
+  tab.resize(320, 640)
+  order(tab, [("Squid ink", 9), ("Egg", 1), ("Squid ink", 9)])
+  work_out(tab)
+  heights = tab.bounding_boxes(css("td")).map(cell => cell.height)
+  give(tab, "20000")
+  ink = cells(rows_in(tab, ".promise")[1])
+  expect ink[0] == "Squid ink" and ink[1].size == 8 and ink[4].size == 8
+  expect tab.bounding_boxes(css("td")).map(cell => cell.height) == heights
+  expect not tab.overflows_horizontally(css(".promise .figures"))
+  expect tab.bounding_boxes(css("td")).all(cell => cell.x + cell.width <= 312.0)
 }
