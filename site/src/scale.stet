@@ -23,31 +23,152 @@ pub data Scale { weight: Weight, tallies: List<Tally> }
 
 fn Scale.pieces(self) -> Int { @tallies.sum(tally => tally.packed()) }
 
-// The nearest gram to what this many pieces weigh.
+spec fn whole_of(tally: Tally) -> Int { tally.good + tally.trimmed + tally.in_press }
+
+// The pieces of the flavors that go on before this one.
+spec fn Scale.pieces_under(self, flavor: Flavor) -> Int {
+  @tallies.sum(tally => if Int(tally.flavor) < Int(flavor) { whole_of(tally) } else { 0 })
+}
+
+// Every piece weighs the same, and `grams` is less than a gram from what this many weigh.
+spec fn Scale.is_near(self, grams: Int, pieces: Int) -> Bool {
+  -@pieces() < grams * @pieces() - pieces * @weight < @pieces()
+}
+
+spec fn Scale.nearest_gram(self, pieces: Int) -> Int {
+  (2 * pieces * @weight + @pieces()).floor_div(2 * @pieces())
+}
+
+// What this many pieces of a flavor come to, however they're split into figures.
+spec fn Scale.total(self, flavor: Flavor, pieces: Int) -> Int {
+  @nearest_gram(@pieces_under(flavor) + pieces) - @nearest_gram(@pieces_under(flavor))
+}
+
 fn Scale.reading(self, pieces: Int) -> Int {
+  require @pieces() > 0
+  claim result == @nearest_gram(pieces)
+
   (2 * pieces * @weight + @pieces()).floor_div(2 * @pieces())
 }
 
 // The grams for some pieces of a flavor, which go on `after` that many others of it.
-pub fn Scale.weigh(self, flavor: Flavor, pieces: Int, after: Int = 0) -> Int {
-  below = after + @tallies.sum(it => if Int(it.flavor) < Int(flavor) { it.packed() } else { 0 })
-  @reading(below + pieces) - @reading(below)
+fn Scale.weigh(self, flavor: Flavor, pieces: Int, after: Int = 0) -> Int {
+  require @pieces() > 0
+  claim @is_near(result, pieces)
+  claim result == @total(flavor, after + pieces) - @total(flavor, after)
+
+  // She's never told to weigh out less than nothing, or any dough for a layer that's all metal.
+  claim if pieces >= 0 { result >= 0 }
+  claim if pieces == 0 { result == 0 }
+
+  under = after + @tallies.sum(it => if Int(it.flavor) < Int(flavor) { it.packed() } else { 0 })
+  @reading(under + pieces) - @reading(under)
+}
+
+// ## Each flavor's figures
+
+// No flavor is listed twice or out of turn.
+spec fn is_by_flavor(tallies: [Tally]) -> Bool {
+  every later in 0..tallies.size {
+    every earlier in 0..later { Int(tallies[earlier].flavor) < Int(tallies[later].flavor) }
+  }
 }
 
 // The good dough goes on first, so its figure holds still while trimmings come out.
 pub fn Scale.tallies_in_grams(self) -> List<Tally> {
-  @tallies.map(tally => Tally {
+  require @pieces() > 0
+  claim result.size == @tallies.size and every k, counted in @tallies {
+    result[k].flavor == counted.flavor
+      and @is_near(result[k].good, counted.good)
+      and @is_near(result[k].trimmed, counted.trimmed)
+      and @is_near(result[k].in_press, counted.in_press)
+      and @is_near(result[k].packed(), counted.packed())
+  }
+
+  // A flavor's figures make its total, and the totals make the batch's weight.
+  claim every k, counted in @tallies {
+    result[k].packed() == @total(counted.flavor, counted.packed())
+  }
+
+  claim if is_by_flavor(@tallies) { result.sum(whole_of) == @weight }
+
+  weighed = @tallies.map(tally => Tally {
     flavor: tally.flavor,
     good: @weigh(tally.flavor, tally.good),
     trimmed: @weigh(tally.flavor, tally.trimmed, after: tally.good),
     in_press: @weigh(tally.flavor, tally.in_press, after: tally.good + tally.trimmed),
   })
+
+  prove every k, counted in @tallies { @is_near(weighed[k].packed(), counted.packed()) } by {
+    prove weighed[k].packed() == @total(counted.flavor, counted.packed())
+    total_is_near(self, counted.flavor, counted.packed())
+  }
+
+  prove @tallies.sum(whole_of) == @pieces()
+  prove @nearest_gram(@pieces()) == @weight
+  proof if is_by_flavor(@tallies) { totals_add_up(self, weighed, weighed.size) }
+  weighed
+}
+
+// Both readings are within half a gram, and a half always rounds up.
+proof fn total_is_near(scale: Scale, flavor: Flavor, pieces: Int) {
+  require scale.pieces() > 0
+  claim scale.is_near(scale.total(flavor, pieces), pieces)
+}
+
+// Each flavor starts at the reading where the one before it ended.
+proof fn totals_add_up(scale: Scale, weighed: [Tally], count: Int) {
+  require scale.pieces() > 0 and is_by_flavor(scale.tallies)
+  require 0 <= count <= weighed.size and weighed.size == scale.tallies.size
+  require every k, counted in scale.tallies {
+    whole_of(weighed[k]) == scale.total(counted.flavor, whole_of(counted))
+  }
+
+  claim weighed[..count].sum(whole_of) == scale.nearest_gram(scale.tallies[..count].sum(whole_of))
+
+  if count > 0 {
+    totals_add_up(scale, weighed, count - 1)
+    prove scale.pieces_under(scale.tallies[count - 1].flavor)
+      == scale.tallies[..count - 1].sum(whole_of)
+  }
+}
+
+// ## A sheet's layers
+
+// These are the `counted` layers, with nothing changed but that each amount is in grams.
+spec fn Scale.are_weighed(self, weighed: [Layer], counted: [Layer]) -> Bool {
+  weighed.size == counted.size and every k, layer in weighed {
+    layer == Layer { ..counted[k], amount: layer.amount }
+      and @is_near(layer.amount, counted[k].amount)
+  }
+}
+
+spec fn amount_of(flavor: Flavor, layers: [Layer]) -> Int {
+  layers.sum(layer => if layer.flavor == flavor { layer.amount } else { 0 })
 }
 
 // A flavor's layers go on in the order that she loads them.
 pub fn Scale.courses_in_grams(self, courses: [Course]) -> List<Course> {
+  require @pieces() > 0
+  claim result.size == courses.size and every k, course in result {
+    course.first_column == courses[k].first_column
+      and course.last_column == courses[k].last_column
+      and @are_weighed(course.layers, courses[k].layers)
+  }
+
+  // A flavor's layers make the same total as a tally of as many pieces.
+  claim every flavor: Flavor {
+    result.sum(course => amount_of(flavor, course.layers))
+      == @total(flavor, courses.sum(course => amount_of(flavor, course.layers)))
+  }
+
   var weighed = List<Course>(), loaded = [0; Flavor.all.size]
-  for course in courses {
+  for k, course in courses {
+    invariant every flavor: Flavor {
+      loaded[Int(flavor)] == courses[..k].sum(it => amount_of(flavor, it.layers))
+        and weighed.sum(it => amount_of(flavor, it.layers)) == @total(flavor, loaded[Int(flavor)])
+    }
+
     weighed.push(Course { ..course, layers: @layers_in_grams(course.layers, edit loaded) })
   }
 
@@ -56,8 +177,22 @@ pub fn Scale.courses_in_grams(self, courses: [Course]) -> List<Course> {
 
 // `loaded` has the pieces of each flavor that have gone on so far.
 fn Scale.layers_in_grams(self, layers: [Layer], edit loaded: [Int]) -> List<Layer> {
+  require @pieces() > 0 and loaded.size == Flavor.all.size
+  claim @are_weighed(result, layers)
+  claim every flavor: Flavor {
+    (before, after) = ((old loaded)[Int(flavor)], loaded[Int(flavor)])
+    after == before + amount_of(flavor, layers)
+      and amount_of(flavor, result) == @total(flavor, after) - @total(flavor, before)
+  }
+
   var weighed = List<Layer>()
-  for layer in layers {
+  for k, layer in layers {
+    invariant every flavor: Flavor {
+      (before, after) = ((old loaded)[Int(flavor)], loaded[Int(flavor)])
+      after == before + amount_of(flavor, layers[..k])
+        and amount_of(flavor, weighed) == @total(flavor, after) - @total(flavor, before)
+    }
+
     grams = @weigh(layer.flavor, layer.amount, after: loaded[Int(layer.flavor)])
     weighed.push(Layer { ..layer, amount: grams })
     loaded[Int(layer.flavor)] += layer.amount

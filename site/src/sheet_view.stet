@@ -30,7 +30,9 @@ pub view LoadingSheet(sheet: Sheet, weight: Weight?) {
       "Metal takes no dough."
     </p>
     <div class="courses">
-      for k, course in courses key k { <Layers number={k + 1} course={course} weight={weight}/> }
+      for k, course in courses key k {
+        <Layers number={k + 1} course={course} weight={weight}/>
+      }
     </div>
   </section>
 }
