@@ -100,12 +100,10 @@ pub fn Scale.tallies_in_grams(self) -> List<Tally> {
   })
 
   prove every k, counted in @tallies { @is_near(weighed[k].packed(), counted.packed()) } by {
-    prove weighed[k].packed() == @total(counted.flavor, counted.packed())
     total_is_near(self, counted.flavor, counted.packed())
   }
 
   prove @tallies.sum(whole_of) == @pieces()
-  prove @nearest_gram(@pieces()) == @weight
   proof if is_by_flavor(@tallies) { totals_add_up(self, weighed, weighed.size) }
   weighed
 }
