@@ -15,6 +15,7 @@ across the table. Left alone on a first visit, it works through its recipes.
 - **Dye** the ribbon by hand or with a stencil, and the card shows how to pack for that pattern.
   Dye changes the flavor of a piece's starting cell, so it rewrites what was packed.
 - Order **stripes**, to see where to cut the ribbon and get a sheet that says how to load the press.
+- Give the batch's **weight**, and the sheet is in grams.
 
 The keys are P to push or stop, R to repack, 1 to 5 for the tools, Ctrl+Z to undo and Ctrl+Shift+Z
 to redo. While the table has the focus, the arrows move a cursor, and Space touches or draws.
@@ -70,6 +71,7 @@ field is under the order, and is there without one too. It counts at Enter, or o
   reload, and is the same in every tab.
 - It never changes the loading, the ribbon or the good length. Changing it isn't a step of Undo, and
   doesn't restart the batch, abandon the work, take the sheet away or end the tour.
+- In its field, Ctrl+Z drops an entry that hasn't counted. If there's none, it's the page's Undo.
 
 **The figures.** Every piece weighs the same. While a weight stands, the sheet and "The ribbon so
 far" give whole grams in place of pieces. Rows, columns, strokes and the counts under the table stay.
@@ -109,6 +111,10 @@ and `thread.stet` follow a piece back, and `draw/` has the shaders. All of these
 so `sheet.stet` presses one batch of medium dough, in a worker, to see where each cell's piece comes
 out. `search.stet` then nudges the edges of a `loading.stet` from a fixed seed, and the promise is the
 verdict on that batch with the best loading's flavors. It takes a few seconds in all.
+
+`weighing.stet` keeps the weight apart from the world, and only the figures' views read it.
+`scale.stet` piles the dough up a flavor at a time, rounds the running total, and gives each figure
+as the difference between two readings.
 
 ## The rules
 
@@ -157,6 +163,12 @@ These hold for any die, packing and routes. They don't say that a call always en
 - **The page is given a sheet only while its order, packing and die are those on the table**
   (`world.stet`, `ledger.stet`). When one is worked out, the figures that it promises for a flavor
   add up to what it packs of that flavor (`sheet.stet`). That they come true is only tested.
+- **Each weight is less than a gram from its pieces' share of the batch,** for every layer, figure
+  and total, and weighing changes no flavor, row or column (`scale.stet`). Reading the field, and
+  that the page weighs the right counts and prints the answers, are only tested.
+- **The grams add up** (`scale.stet`). A flavor's figures make its total, and so do its layers, if
+  they have as many pieces. The totals make the batch's weight, if each flavor is listed once and in
+  turn, as a verdict lists them. That a sheet's layers do have as many pieces is only tested.
 
 Those proofs rest on which cells are neighbors and which a block of metal covers, and both are
 proved too (`grid.stet`, `die.stet`).
@@ -186,8 +198,9 @@ opening and its routes failed, the page would panic, and wouldn't say that the d
   compare, for the ticket's cases and for random orders on recipes' dies, slits and mazes.
 - Which strokes are good, against a plain model. How long a good length the search finds, that it
   finds the same one again, its refusals, and abandoning it.
-- The order and the sheet outlast a reload, and an older saved design opens. The longest sheets fit
-  a phone 320 pixels wide, and one page of A4 or Letter.
+- The weight leaves the loading, the ribbon, the good length, the work and Undo as they were.
+- The order, the sheet and the weight outlast a reload, and an older saved design opens. The longest
+  sheets fit a phone 320 pixels wide, and one page of A4 or Letter, in pieces or in grams.
 - All that's drawn and written on the page, and that the GPU's copies are up to date.
 
 ### The picture
