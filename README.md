@@ -120,55 +120,66 @@ as the difference between two readings.
 
 ### Proved
 
-These hold for any die, packing and routes. They don't say that a call always ends, or never panics.
+These hold for any die and packing. Three things are left out of all of them:
 
-- **As much leaves as is displaced.** Exactly as many pieces have left as the plunger has displaced
-  cells. Ahead of the plunger, every clear cell is full (`press.stet`).
-- **No color is lost.** Every piece that was packed is in exactly one place, a cell or the ribbon.
-  For each flavor, the pieces in the press and in the ribbon add up to those in the packing
-  (`account.stet`).
-- **Each piece traces back to its starting cell.** It's named for that cell. After a stroke, each
-  cell and each new place in the ribbon has the piece that the routes brought there, one cell along
-  for each route that it lay on. The press's only other move is a trade between two neighbors, and
-  a piece that's in the ribbon keeps its place (`press.stet`). No claim limits how many trades are
-  made. Here the ribbon is the list of pieces that have left. Laying those on the table is only
+- The proofs are about what's worked out. That your touches and keys do what they should, and that
+  the page draws and prints the answers, is only tested.
+- Dough moves along *routes*, which are chains of cells from the plunger to an opening. The rules
+  hold for any routes. Finding them, and that they flow as dough would, is only tested.
+- They don't say that the page never hangs or stops with an error.
+
+**The press**
+
+- **As much leaves as is displaced.** One piece has left for each cell that the plunger has swept,
+  and there are no gaps in the dough ahead of it (`press.stet`).
+- **No color is lost.** Every piece is in exactly one place, the press or the ribbon, and each
+  flavor's pieces add up to what was packed (`press.stet`, `account.stet`).
+- **Each piece traces back to its starting cell.** It keeps that cell as its name, and moves only
+  along the routes or by trading places with a neighbor, with no limit on the trades. Once it has
+  left, it keeps its turn in the ribbon (`press.stet`). Where it lies on the table is only tested.
+- **With no clear opening, the plunger refuses,** and nothing moves. It makes a stroke just when it
+  has travel left and a clear route from every row (`press.stet`, `batch.stet`).
+- **The counts under the table are true** for each flavor that was packed, whatever you do, dye, Undo
+  and repacking included (`ledger.stet`).
+
+**Tracing and dye**
+
+- **A traced piece is reported truly:** its starting column and row, its dough, and the stroke that
+  it left at (`report.stet`). Finding the piece under a touch on the ribbon or in the press is only
   tested.
-- **With no clear opening, the plunger refuses.** The press makes a stroke just when it has travel
-  left and is given a clear route from every cell of the plunger's face. Otherwise nothing changes.
-  If metal walls the plunger off from every opening, it refuses all routes, the batch is blocked
-  from the start, and a blocked batch stands still (`batch.stet`). Finding routes is only tested.
-- **The figures are those of the batch on the table,** after any orders and any time, dye, undo and
-  repacking included. There's a line for each flavor that was packed, and each figure is a true
-  count (`ledger.stet`). That each order does what it should, and that the page prints the figures,
-  is only tested.
-- **The report on a traced piece** has its own column, row and dough, and the stroke that it left
-  at (`report.stet`). Finding the piece under a touch on the ribbon or in the press is only tested,
-  and so is putting the report into words.
-- **A thread keeps out of the metal.** Inside the press it starts in the piece's own cell, and each
-  step goes at most five columns and rows in all, with no metal in the box between its two cells
-  (`thread.stet`). That it gets as far as the piece, the points that it takes within those cells,
-  and its part on the table are only tested.
-- **A stencil is only worked out for a finished batch** (`dye.stet`), and **the view doesn't zoom
-  while a brush is down** (`world.stet`). That's proved of how far the view has to reach, and not of
-  the page's use of that.
-- **An order keeps its rules,** and a piece's place across a strand is given to the stripe under its
-  middle, or on a border to the later one (`stripes.stet`).
-- **Good, trimmed and in-press pieces add up to what was packed,** for each flavor, after any orders
-  and any time. The good ones are those that left in the good length, and the trimmed ones are the
-  rest that have left. The good length is the longest run of the strokes that were found good, and
-  the earliest on a tie (`verdict.stet`, `ledger.stet`). Finding which are good is only tested.
+- **A thread starts in the piece's own cell, and keeps out of the metal** inside the press, in steps
+  of at most five cells (`thread.stet`). That's proved of the cells that it joins. The line drawn
+  through them, its part on the table, and that it reaches the piece are only tested.
+- **A stencil is only laid on a finished batch** (`dye.stet`).
+- **A growing ribbon doesn't zoom the view while a brush is down** (`world.stet`).
+
+**Stripes and the sheet**
+
+- **An order has two to seven stripes of 1 to 9 parts, and neighbors differ.** A place across a strand
+  belongs to the stripe under it, or on a border to the later one (`stripes.stet`).
+- **The good length is the longest run of good strokes,** and the earliest on a tie (`verdict.stet`).
+  Judging which strokes are good, and placing the cuts, are only tested.
+- **Each flavor's good, trimmed and in-press pieces add up to what was packed,** whatever you do. The
+  good ones left within the good length, and the trimmed ones outside it (`verdict.stet`,
+  `ledger.stet`).
 - **A loading keeps to the limits on courses and layers,** and packs each cell with its layer's
-  flavor, in medium dough (`loading.stet`). Listing the order's flavors for each opening, and
-  finding the openings, are only tested.
-- **The page is given a sheet only while its order, packing and die are those on the table**
-  (`world.stet`, `ledger.stet`). When one is worked out, the figures that it promises for a flavor
-  add up to what it packs of that flavor (`sheet.stet`). That they come true is only tested.
-- **Each weight is less than a gram from its pieces' share of the batch,** for every layer, figure
-  and total, and weighing changes no flavor, row or column (`scale.stet`). Reading the field, and
-  that the page weighs the right counts and prints the answers, are only tested.
-- **The grams add up** (`scale.stet`). A flavor's figures make its total, and so do its layers, if
-  they have as many pieces. The totals make the batch's weight, if each flavor is listed once and in
-  turn, as a verdict lists them. That a sheet's layers do have as many pieces is only tested.
+  flavor, in medium dough (`loading.stet`). That the layers follow the order, once for each opening,
+  is only tested.
+- **A sheet never shows for another order, packing or die** (`world.stet`, `ledger.stet`). That it
+  does show for its own is only tested.
+- **A new sheet's figures for a flavor add up to what it packs of that flavor** (`sheet.stet`). The
+  rest of the sheet is only tested: that it leaves out no flavor, that it lists the right columns,
+  rows and pieces for each layer, and that its promise comes true.
+
+**Grams**
+
+These take the batch's weight and the counts of pieces as given. Reading the weight that you type is
+only tested, as are a sheet's list of flavors and its layers' counts.
+
+- **Each weight is less than a gram from what its pieces weigh,** for every layer, figure and total.
+  Weighing changes no flavor, row or column (`scale.stet`).
+- **The grams add up as the pieces do.** A flavor's figures make its total, and so do its layers. The
+  totals make the batch's weight, given each flavor once and in the usual order (`scale.stet`).
 
 Those proofs rest on which cells are neighbors and which a block of metal covers, and both are
 proved too (`grid.stet`, `die.stet`).
