@@ -86,7 +86,7 @@ pub fn drag(tab: BrowserTab, from: (F32, F32), to: (F32, F32)) {
 
 pub fn touch(tab: BrowserTab, x: F32, y: F32) { drag(tab, (x, y), (x, y)) }
 
-fn status(tab: BrowserTab) -> Text { tab.texts(css("[role=status]")).join("") }
+pub fn status(tab: BrowserTab) -> Text { tab.texts(css("[role=status]")).join("") }
 
 test "the first screen has the press at work on the table, with a ribbon already coming out" {
   set_time_limit(480s)

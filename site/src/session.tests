@@ -1,0 +1,62 @@
+import test_tabs { BrowserTab, wait }
+import ./app { amounts, drag, open, pack, status, touch }
+import ./panel { listed, order, reload, sheet_text, work_out }
+
+with test_tabs
+
+const flag: List<(Str, Int)> = [("Spinach", 1), ("Egg", 1), ("Tomato", 1)]
+
+fn click(tab: BrowserTab, button: Str) {
+  tab.click(button)
+  wait(250ms)
+}
+
+// Returns how much of each flavor the drawing has.
+fn draw_line_of_ink(tab: BrowserTab) -> List<Text> {
+  pack(tab, "Plain dough")
+  tab.click("Squid ink")
+  drag(tab, (20, 10), (60, 10))
+  expect amounts(tab).size == 2
+  amounts(tab)
+}
+
+test "Undo of a dab on a recipe puts back the saved design and its sheet, and Redo saves the dab" {
+  set_time_limit(480s)
+  tab = open()
+  pack(tab, "Tricolore")
+  order(tab, flag)
+  work_out(tab)
+  promised = sheet_text(tab)
+  pack(tab, "Harlequin")
+  tab.click("Beet")
+  touch(tab, 60, 20)
+  dabbed = amounts(tab)
+  expect dabbed.any(amount => amount.starts_with("Beet"))
+
+  click(tab, "Undo")
+  if each(false, true) {
+    click(tab, "Redo")
+    reload(tab)
+    expect amounts(tab) == dabbed and sheet_text(tab) == ""
+  } else {
+    reload(tab)
+    expect amounts(tab) == ["Egg 2198", "Tomato 2545", "Spinach 2569"]
+    expect promised != "" and sheet_text(tab) == promised
+  }
+}
+
+test "Undo of working it out on a recipe puts back the saved design, and the order stands" {
+  set_time_limit(480s)
+  tab = open()
+  line = draw_line_of_ink(tab)
+  pack(tab, "Tricolore")
+  order(tab, flag)
+  work_out(tab)
+  expect sheet_text(tab) != ""
+  click(tab, "Undo")
+  expect status(tab) == "Layers packed along the barrel come out as stripes."
+
+  reload(tab)
+  expect amounts(tab) == line and sheet_text(tab) == ""
+  expect listed(tab) == "spinach 1, egg 1, tomato 1"
+}
