@@ -60,3 +60,26 @@ test "Undo of working it out on a recipe puts back the saved design, and the ord
   expect amounts(tab) == line and sheet_text(tab) == ""
   expect listed(tab) == "spinach 1, egg 1, tomato 1"
 }
+
+// The tour has laid its Candy twist just before.
+fn tour_at_feathers() -> BrowserTab {
+  tab = open()
+  wait(130s)
+  expect test_tabs.becomes_true(20s, () => status(tab).starts_with("Round pellets"))
+  tab
+}
+
+test "Undo and Redo in the tour save nothing, so the tour runs again and her drawing is safe" {
+  set_time_limit(480s)
+  first = tour_at_feathers()
+  click(first, "Undo")
+  expect status(first).starts_with("Candy twist")
+
+  second = open()
+  expect status(second).starts_with("Flat slabs go in.")
+  line = draw_line_of_ink(second)
+  for button in ["Redo", "Undo", "Undo", "Redo"] { click(first, button) }
+  expect status(first).starts_with("Candy twist")
+  reload(second)
+  expect amounts(second) == line
+}
