@@ -311,3 +311,105 @@ test "the tour runs on a later visit only if she left no order" {
   expect world.stripes == wanted
   expect world.source == :recipe(if wanted is none { :tricolore } else { :chevrons })
 }
+
+// ## What's saved
+
+// A step of Undo, as the ticket tells it. `before` is the saved design that the tab had.
+type Memory = other | her_change(before: Design?, after: Design)
+
+// A tab's world, beside a plain record of what has been done in it.
+type Tab { world: World, had: Design? = none, done: List<Memory> = [], undone: List<Memory> = [] }
+
+// What the worlds have saved, and what they should have.
+type Browser { saved: Design? = none, expected: Design? = none }
+
+fn Tab.send(edit self, orders: [Order], edit browser: Browser) {
+  before = copy @world.made
+  for order in orders { @world.obey(order) }
+  if @world.made != before { browser.saved = @world.made }
+}
+
+fn Tab.expect_saved(edit self, design: Design, edit browser: Browser) {
+  (@had, browser.expected) = (design, design)
+}
+
+fn Tab.remember(edit self, memory: Memory) {
+  @done.push(memory)
+  @undone.clear()
+}
+
+fn Tab.change(edit self, orders: [Order], edit browser: Browser) {
+  before = @world.design()
+  @send(orders, edit browser)
+  after = @world.design()
+  if after == before { return }
+  @remember(:her_change(@had, after))
+  @expect_saved(after, edit browser)
+}
+
+fn Tab.act_at_random(edit self, edit rng: random.Rng, sheet: Sheet, edit browser: Browser) {
+  match rng.below(14) {
+    0 | 1 => {
+      @send([:cook([Recipe.blank, :tricolore, :harlequin][rng.below(3)])], edit browser)
+      @remember(:other)
+    }
+    2 => {
+      @send([:want(if @world.stripes is none { sheet.stripes } else { none })], edit browser)
+      @remember(:other)
+    }
+    3 | 4 => {
+      brush = Brush { tool: Tool.all[1 + rng.below(4)] }
+      row = F32(rng.below(3) * 8)
+      moves = [Order.down(vec2(80, row)), :move(vec2(96, row)), :move(vec2(110, row)), :up]
+      @change([Order.take_up(brush)] + moves, edit browser)
+    }
+    5 | 6 => if @world.stripes == sheet.stripes and @world.batch.press.die == sheet.die {
+      @send([:work_out], edit browser)
+      :busy(job) = @world.work else panic("there's an order to work out")
+      @change([:answer(job, :sheet(sheet))], edit browser)
+    }
+    7..=10 => {
+      @send([:undo], edit browser)
+      memory = @done.pop() else return
+      if memory is :her_change(some(before), _) { @expect_saved(before, edit browser) }
+      @undone.push(memory)
+    }
+    else => {
+      @send([:redo], edit browser)
+      memory = @undone.pop() else return
+      if memory is :her_change(_, after) { @expect_saved(after, edit browser) }
+      @done.push(memory)
+    }
+  }
+}
+
+// The tour has picked Tricolore, laid a stencil, and picked Feathers.
+fn toured() -> Tab {
+  var world = World.new()
+  for seconds in [F32(30), 1, 50, 8, 1, 50] { world.step(seconds) }
+  expect world.source == :recipe(:feathers) and world.made is none
+  Tab { world, done: [:other, :other, :other] }
+}
+
+test "in any two tabs, only her own changes replace the saved design, and Undo brings it back" {
+  set_time_limit(480s)
+  sheet = Sheet.work_out(helpers.striped([(:egg, 1), (:ink, 1)]), Recipe.blank.setup().die)
+  start = toured()
+  var rng = random.new(1), saves = 0
+  for _ in 0..20 {
+    var tabs = [start, start], browser = Browser {}
+    for _ in 0..40 {
+      (which, before) = (rng.below(2), copy browser.expected)
+      if rng.chance(0.04) {
+        tabs[which] = Tab { world: World.resumed(browser.saved, none), had: browser.expected }
+      }
+
+      tabs[which].act_at_random(edit rng, sheet, edit browser)
+      is_right = browser.saved == browser.expected
+      expect is_right
+      if browser.expected != before { saves += 1 }
+    }
+  }
+
+  expect saves > 150
+}
