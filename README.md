@@ -21,8 +21,12 @@ The keys are P to push or stop, R to repack, 1 to 5 for the tools, Ctrl+Z to und
 to redo. While the table has the focus, the arrows move a cursor, and Space touches or draws.
 
 The browser keeps the last packing and die that you made, and the page opens with those. Picking a
-recipe doesn't replace them, but drawing on it or working out a loading does. Undo goes back 50
-steps, within one visit.
+recipe doesn't replace them, but drawing on it or working out a loading does. Nothing that the tour
+made is saved until you change it, even if Undo or Redo brings it back.
+
+Undo goes back 50 steps, within one visit. Undoing a change that was saved puts back the design that
+this tab had before, with its sheet. That's the one that it opened with or last saved. If it had
+none, what's saved is left alone. Redo saves the change again.
 
 ## Ordering stripes
 
@@ -87,7 +91,7 @@ far" give whole grams in place of pieces. Rows, columns, strokes and the counts 
 - **Many layers or very thin stripes can get only a short good length.** That's often so from about
   12 layers up.
 - **There's one saved design.** A newer one replaces it, even from another tab, and once there is
-  one the tour no longer runs.
+  one the tour no longer runs. Undo doesn't bring back what another tab saved after this one opened.
 - **Colors are blended,** so at the edge of a stripe a touch can name the color beside the one
   that's seen. That's about one spot in seven on Chevrons, and one in twenty on Tagliatelle.
 - **The figures count the stroke that's under way,** so they're up to 64 pieces ahead of the
@@ -203,6 +207,8 @@ opening and its routes failed, the page would panic, and wouldn't say that the d
   there. On the ribbon, dye always takes on the piece under the brush.
 - One Undo takes back any change, and Redo restores it. What was made last outlasts a reload, and
   each tool does the same by the keys as by the pointer.
+- Only your own changes replace the saved design, and Undo brings it back. That's tried on two tabs
+  that start from the tour and act at random, against a plain record.
 - The same packing and die give the same ribbon at any frame rate, and after any dye or undo. So a
   stencil's packing gives its pattern.
 - The sheet tells the truth. Tests pack just what it lists, count each layer, push to the end and

@@ -70,8 +70,8 @@ task answer {
 
 // Steps the world and draws it on every frame, for as long as the caller waits.
 pub fn play(canvas: HTMLCanvasElement) {
-  var kept = @saved_setup.value.map(setup => Design { setup, sheet: @saved_sheet.value })
-  var kept_stripes = @saved_stripes.value, scene = Scene.new()
+  kept = @saved_setup.value.map(setup => Design { setup, sheet: @saved_sheet.value })
+  var kept_stripes = @saved_stripes.value, saves = 0, scene = Scene.new()
   var counted = CountedWorld.new(World.resumed(kept, kept_stripes))
   var last_frame = await Window.next_frame(), scene_gpu = @gpus_lost
   loop {
@@ -82,11 +82,11 @@ pub fn play(canvas: HTMLCanvasElement) {
     (@wanted, @work, @sheet) = (counted.world.stripes, counted.world.work, counted.sheet)
 
     // Saving is too slow for every frame of a sweep, so it waits for the end.
-    is_new_design = not counted.world.hand.is_painting() and counted.world.made != kept
+    is_new_design = not counted.world.hand.is_painting() and counted.world.saves != saves
     if is_new_design {
-      kept = counted.world.made
-      @saved_setup.set(copy kept?.setup)
-      @saved_sheet.set(copy kept?.sheet)
+      saves = counted.world.saves
+      @saved_setup.set(copy counted.world.made?.setup)
+      @saved_sheet.set(copy counted.world.made?.sheet)
     }
 
     // A design brings its order along, in case another tab has saved a different one.

@@ -60,8 +60,12 @@ pub type Source = recipe(Recipe) | stencil(Stencil) | own
 // A setup, with the last sheet that was worked out before it.
 pub data Design { setup: Setup, sheet: Sheet? }
 
-// What Undo and Redo go back to.
-data Draft { setup: Setup, source: Source, stripes: Stripes?, sheet: Sheet? }
+// A step of Undo is either a change that she made to the design, which was saved in place of the
+// one that this tab had, or else a recipe, an order or a part of the tour, which wasn't.
+type Step = saved(replaced: Design?) | unsaved
+
+// What Undo and Redo go back to, and the step that led to it.
+data Draft { setup: Setup, source: Source, stripes: Stripes?, sheet: Sheet?, last_step: Step }
 
 // The ribbon of a batch that has been replaced, which is sliding off the table.
 pub data Leftover { ribbon: Ribbon, packing: Packing, seconds: F32 = 0 }
@@ -69,8 +73,8 @@ pub data Leftover { ribbon: Ribbon, packing: Packing, seconds: F32 = 0 }
 // What's drawn trails the batch by up to one tick, and `phase` is how much of that tick has been
 // shown. `face` and `reach` are as they're drawn: they ease back when a batch is replaced.
 // `edition` goes up whenever it is, or is dyed, or other `stripes` are wanted of it. `made` is the
-// last design that she made herself, and `sheet` the last that was worked out, which may not hold
-// now.
+// saved design as this tab knows it, and is to be saved whenever `saves` goes up. `sheet` is the
+// last that was worked out, which may not hold now.
 pub type World {
   pub readonly source: Source,
   pub readonly batch: Batch,
@@ -78,6 +82,7 @@ pub type World {
   pub readonly work: Work = :idle,
   pub readonly edition: Int = 0,
   pub readonly made: Design? = none,
+  pub readonly saves: Int = 0,
   pub readonly leftover: Leftover? = none,
   pub readonly phase: F32 = 1,
   pub readonly face: F32 = 0,
@@ -87,6 +92,7 @@ pub type World {
   pub readonly seconds: F32 = 0,
   pub readonly hand: Hand = Hand {},
   history: undo.History<Draft> = undo.History<Draft>.new(max_steps: 50),
+  last_step: Step = :unsaved,
   sheet: Sheet? = none,
   jobs: Int = 0,
   has_drawn: Bool = false,
@@ -135,8 +141,14 @@ pub fn World.obey(edit self, order: Order) {
   @act(order)
   after = @design()
   if after.setup != before.setup or @stripes != stripes_before { @work = :idle }
-  if @source is not :recipe(_) and after != before { @made = after }
+  if order is :cook(_) | :undo | :redo or after == before { return }
+
+  // A sweep makes many changes in one step, which replaces what was saved before the first.
+  if @last_step is :unsaved { @last_step = :saved(@made) }
+  @save(after)
 }
+
+fn World.save(edit self, design: Design) { (@made, @saves) = (design, @saves + 1) }
 
 fn World.act(edit self, order: Order) {
   // Any other order ends a step of Undo, even if the pointer stays down.
@@ -196,14 +208,14 @@ fn World.dye(edit self, from: Vec2, to: Vec2) {
 fn World.lay(edit self, stencil: Stencil) {
   if not @batch.is_finished() { return }
   packing = dye.stenciled(@batch, stencil, @hand.brush.dough.flavor)
-  @history.record(@draft())
+  @begin_step()
   @adopt(Setup { ..@setup(), packing })
   @source = :stencil(stencil)
 }
 
 fn World.want(edit self, stripes: Stripes?) {
   if stripes == @stripes { return }
-  @history.record(@draft())
+  @begin_step()
   @stripes = stripes
   @edition += 1
 }
@@ -219,7 +231,7 @@ fn World.accept(edit self, answer: Answer) {
   match answer {
     :refusal(refusal) => @work = :refused(refusal)
     :sheet(sheet) => {
-      if @shown_sheet() != sheet { @history.record(@draft()) }
+      if @shown_sheet() != sheet { @begin_step() }
       @start(sheet.setup())
       (@sheet, @source, @is_pushing, @work) = (sheet, :own, false, :idle)
     }
@@ -243,9 +255,14 @@ pub spec fn World.suits(self, sheet: Sheet) -> Bool {
 // Returns false if this is no change. All that's drawn in one sweep is one step to undo.
 fn World.note_change(edit self, changed: Setup) -> Bool {
   if changed == @setup() { return false }
-  if not replace(edit @has_drawn, true) { @history.record(@draft()) }
+  if not replace(edit @has_drawn, true) { @begin_step() }
   @source = :own
   true
+}
+
+fn World.begin_step(edit self) {
+  @history.record(@draft())
+  @last_step = :unsaved
 }
 
 fn World.revisit(edit self, is_back: Bool) {
@@ -254,6 +271,9 @@ fn World.revisit(edit self, is_back: Bool) {
   if not has_moved { return }
   @adopt(draft.setup)
   (@source, @stripes, @sheet) = (draft.source, draft.stripes, draft.sheet)
+  undone = replace(edit @last_step, draft.last_step)
+  if is_back and undone is :saved(some(replaced)) { @save(replaced) }
+  if not is_back and @last_step is :saved(_) { @save(@design()) }
 }
 
 // The batch goes on if only its flavors have changed.
@@ -277,11 +297,17 @@ fn World.setup(self) -> Setup { Setup { packing: @batch.packing, die: @batch.pre
 fn World.design(self) -> Design { Design { setup: @setup(), sheet: @sheet } }
 
 fn World.draft(self) -> Draft {
-  Draft { setup: @setup(), source: @source, stripes: @stripes, sheet: @sheet }
+  Draft {
+    setup: @setup(),
+    source: @source,
+    stripes: @stripes,
+    sheet: @sheet,
+    last_step: @last_step,
+  }
 }
 
 fn World.cook(edit self, recipe: Recipe) {
-  @history.record(@draft())
+  @begin_step()
   @start(recipe.setup())
   (@source, @is_pushing) = (:recipe(recipe), true)
 }

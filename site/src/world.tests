@@ -314,7 +314,7 @@ test "the tour runs on a later visit only if she left no order" {
 
 // ## What's saved
 
-// A step of Undo, as the ticket tells it. `before` is the saved design that the tab had.
+// A step of Undo, as README.md tells it. `before` is the saved design that the tab had.
 type Memory = other | her_change(before: Design?, after: Design)
 
 // A tab's world, beside a plain record of what has been done in it.
@@ -324,9 +324,9 @@ type Tab { world: World, had: Design? = none, done: List<Memory> = [], undone: L
 type Browser { saved: Design? = none, expected: Design? = none }
 
 fn Tab.send(edit self, orders: [Order], edit browser: Browser) {
-  before = copy @world.made
+  before = copy @world.saves
   for order in orders { @world.obey(order) }
-  if @world.made != before { browser.saved = @world.made }
+  if @world.saves != before { browser.saved = @world.made }
 }
 
 fn Tab.expect_saved(edit self, design: Design, edit browser: Browser) {
