@@ -4,6 +4,7 @@ import shading
 import ./batch { Batch }
 import ./die { Die }
 import ./dough { Flavor, Packing }
+import ./recipes { Recipe }
 import ./stripes { Stripe, Stripes }
 
 pub fn pressed(die: Die, packing: Packing, strokes: Int) -> Batch {
@@ -44,4 +45,21 @@ pub fn random_stripes(edit rng: random.Rng) -> Stripes {
 // Thin dividers part the whole height of the press into this many openings.
 pub fn comb(openings: F32) -> Die {
   Die.shaped(at => at.x > 124 and at.y.floor_mod(64 / openings) < 2)
+}
+
+// Tricolore's die, with a divider that gives each of two strands 32 pieces of medium dough a
+// stroke.
+pub fn divided() -> Die {
+  var divided = Recipe.tricolore.setup().die
+  for block in 0..die.block_count {
+    at = die.center_of(block)
+    if at.x > 120 and 30 < at.y < 34 { divided.put(block, true) }
+  }
+
+  divided
+}
+
+// Across a strand of 32 pieces, no piece's middle is in the ink.
+pub fn thin_ink() -> Stripes {
+  striped([(:spinach, 9), (:egg, 9), (:ink, 1), (:egg, 9), (:tomato, 9)])
 }

@@ -245,6 +245,41 @@ test "an old design still opens, and outlasts an order that's given on a recipe"
   expect listed(tab) == "beet 9, saffron 3"
 }
 
+// As the page saved it while a stroke could be good without any ink.
+fn old_sheet() -> Text {
+  [
+    `{"stripes":` + json.encode(helpers.thin_ink()),
+    `"die":` + json.encode(helpers.divided()),
+    `"loading":{"flavors":["spinach","egg","ink","egg","tomato","spinach","egg","ink","egg","tomato"]`,
+    `"columns":[0,18,43,67,75,112,128]`,
+    `"rows":[[0,2,9,11,20,32,43,56,60,62,64],[0,2,6,9,25,32,38,53,55,57,64]`,
+    `[0,13,24,26,28,32,38,43,45,51,64],[0,12,18,22,24,33,39,45,47,49,64]`,
+    `[0,16,21,23,27,31,36,41,43,46,64],[0,2,4,6,8,20,22,44,50,55,64]]}`,
+    `"good_length":{"first":50,"last":78}`,
+    `"tallies":[{"flavor":"egg","good":925,"trimmed":1775,"in_press":416}`,
+    `{"flavor":"tomato","good":475,"trimmed":829,"in_press":612}`,
+    `{"flavor":"spinach","good":441,"trimmed":776,"in_press":494}`,
+    `{"flavor":"ink","good":15,"trimmed":396,"in_press":126}]}`,
+  ].join(",")
+}
+
+test "an older sheet's packing and order open without its promise, and its stripe is too thin" {
+  set_time_limit(480s)
+  older = json.try_decode<Sheet>(old_sheet()) else panic("an older sheet can be read")
+  tab = open()
+  tab.store(:local, "setup", json.encode(older.setup()))
+  tab.store(:local, "stripes", json.encode(older.stripes))
+  tab.store(:local, "sheet", old_sheet())
+  reload(tab)
+  packed: List<Text> = ["Egg 3116", "Tomato 1916", "Spinach 1711", "Squid ink 537"]
+  expect listed(tab) == "spinach 9, egg 9, ink 1, egg 9, tomato 9"
+  expect amounts(tab) == packed and sheet_text(tab) == ""
+
+  work_out(tab)
+  expect work(tab) == "A stripe is too thin for this die. Nothing has changed."
+  expect amounts(tab) == packed and sheet_text(tab) == "" and tab.is_disabled("Undo")
+}
+
 // One of the two longest sheets: that with the most layers, or that with every flavor.
 fn open_long_sheet(has_most_layers: Bool) -> BrowserTab {
   tab = open()

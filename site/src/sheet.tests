@@ -120,3 +120,10 @@ test "an order is refused if no loading with a good stroke is found" {
   channel_along_the_wall = Die.shaped(at => at.y > 2)
   expect Sheet.work_out(alternating(7), channel_along_the_wall) fails Refusal.no_good_stroke
 }
+
+test "an order is refused if a stripe is too thin for every stroke, and not if it's a bit wider" {
+  set_time_limit(120s)
+  sheet = Sheet.work_out(striped([(:egg, 9), (:ink, 1), (:egg, 9)]), helpers.divided())
+  expect sheet.good_length == Run { first: 11, last: 65 }
+  expect Sheet.work_out(helpers.thin_ink(), helpers.divided()) fails _
+}

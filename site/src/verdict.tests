@@ -36,6 +36,16 @@ test "60 pieces right aren't enough if a whole stripe is missing" {
   }
 }
 
+// In stroke 5, no piece of any strand falls in the ink's stripe.
+test "a stroke isn't good if a stripe is too thin to have a piece in it" {
+  set_time_limit(120s)
+  batch = helpers.pressed(helpers.comb(4), Recipe.blank.setup().packing, 88)
+  expect Verdict.of(batch, striped([(:egg, 9), (:ink, 1), (:egg, 9)])) == Verdict {
+    good_length: none,
+    tallies: [Tally { flavor: :egg, good: 0, trimmed: 5632, in_press: 2528 }],
+  }
+}
+
 // The ink stripe has the four pieces from 30 on.
 fn is_good_without(wrong: [Int]) -> Bool {
   order = striped([(:egg, 9), (:ink, 1), (:egg, 9)])
