@@ -45,6 +45,12 @@ fn expect_truth(sheet: Sheet) {
   pushed = helpers.pressed(sheet.die, packed_by_hand(sheet), 88)
   expect Verdict.of(pushed, sheet.stripes)
     == Verdict { good_length: sheet.good_length, tallies: sheet.tallies }
+
+  run = sheet.good_length
+  for stroke in pushed.press.ribbon[(run.first - 1) * 64..run.last * 64].chunks(64) {
+    flavors = stroke.map(piece => pushed.packing.at(piece).flavor)
+    expect sheet.stripes.list.all(stripe => flavors.has(stripe.flavor))
+  }
 }
 
 test "on Tricolore's die, a sheet for three stripes has 7,312 pieces and 60 good strokes" {
@@ -98,6 +104,23 @@ test "a sheet tells the truth and keeps to the limits, for any die and order" {
   }
 
   expect sheets >= 4
+}
+
+// Strands that are uneven grow and shrink, so a thin stripe has a piece in only some strokes.
+test "a sheet's good length has some of a thin stripe all along, however the strands are divided" {
+  set_time_limit(240s)
+  var rng = random.new(each(1..=3)), sheets = 0
+  for _ in 0..4 {
+    divider = F32(21 + rng.below(12) * 2)
+    die = Die.shaped(at => at.x > 120 and (at.y == divider or (at.y - 32).abs() > 16))
+    (top, bottom) = (7 + rng.below(3), 7 + rng.below(3))
+    order = striped([(:spinach, top), (:egg, 9), (:ink, 1), (:egg, 9), (:tomato, bottom)])
+    sheet = Sheet.work_out(order, die) catch _ { continue }
+    expect_truth(sheet)
+    sheets += 1
+  }
+
+  expect sheets >= 2
 }
 
 fn alternating(count: Size) -> Stripes {

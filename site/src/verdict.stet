@@ -31,6 +31,13 @@ Verdict is Json
 pub fn Verdict.of(batch: Batch, stripes: Stripes) -> Verdict {
   claim result.is_true_of(batch, stripes)
 
+  // She's never told to keep a stroke that lacks one of her stripes.
+  claim if result.good_length is some(run) {
+    every stroke in run.first..=run.last {
+      shows_every_stripe(placings(batch.ribbon.slices(), stroke, stripes), stripes, batch.packing)
+    }
+  }
+
   (press, packing) = (batch.press, batch.packing)
   good_length = longest_run(good_strokes(batch.ribbon.slices(), press.travel, stripes, packing))
   tallies = Flavor.all.map(flavor => Tally.of(flavor, good_length, press, packing))
@@ -65,6 +72,13 @@ pub fn placings(slices: [List<Slice>], stroke: Int, stripes: Stripes) -> List<Pl
   }
 
   placed
+}
+
+// Each stripe has a piece of its own flavor, in its own place.
+spec fn shows_every_stripe(placed: [Placing], stripes: Stripes, packing: Packing) -> Bool {
+  every position, stripe in stripes.list {
+    placed.any(it => it.stripe == position and packing.at(it.piece).flavor == stripe.flavor)
+  }
 }
 
 fn is_good(placed: [Placing], stripes: Stripes, packing: Packing) -> Bool {
