@@ -39,9 +39,9 @@ counts at once. While two neighbors are alike, the form says so, and the last or
 
 - The pieces that a stroke adds to a strand count as evenly spaced across it. Each belongs to the
   stripe under its middle, or on a border to the later one, and is right if it has that flavor.
-- A stroke is good if at least 58 of its 64 pieces are right, and at least half of each stripe's,
-  counting all strands together. So one strand may miss a stripe in a good stroke, and a stripe
-  that's too thin to have any piece in a stroke doesn't count against it.
+- A stroke is good if at least 58 of its 64 pieces are right, every stripe has at least one piece,
+  and at least half of each stripe's are right. That counts all strands together, so one strand may
+  miss a stripe in a good stroke.
 - The good length is the longest unbroken run of good strokes so far, and the earliest on a tie. A
   cut is marked across each strand at both ends. One that hasn't slid out yet is at the opening.
 - Each flavor's pieces are good, trimmed (out, but not in the good length) or still in the press.
@@ -53,8 +53,9 @@ same order and die always give the same loading. Its good length is long, but ne
 - A course fills all 64 rows with flat layers, each at least 2 rows thick: one for each stripe, in
   order, repeated for each opening. Metal stays metal.
 - Any change to the order, packing or die abandons the work.
-- It's refused, and nothing changes, if no opening is clear, a course would need over 16 layers, or
-  no loading with a good stroke is found.
+- It's refused, and nothing changes, if no opening is clear, a course would need over 16 layers, no
+  stroke has a piece for every stripe (one is too thin for the die), or no loading with a good stroke
+  is found.
 
 **The sheet** lists the courses, die end first, and promises the good length and each flavor's
 figures. It prints by itself on one page. It shows only while the order, packing and die are those
@@ -62,7 +63,9 @@ that it was worked out for.
 
 Changing the order is a step of Undo, and so is working it out, unless that sheet is already showing.
 The order and the sheet outlast a reload. The sheet is saved with its design, and its promise is
-read back as it was saved. An order by itself doesn't replace the saved design, but does end the tour.
+read back as it was saved. One that was saved under an earlier rule for a good stroke isn't shown,
+though its packing, die and order open, and can be worked out again. An order by itself doesn't
+replace the saved design, but does end the tour.
 
 ## Weighing in grams
 
@@ -163,14 +166,16 @@ These hold for any die and packing. Three things are left out of all of them:
   belongs to the stripe under it, or on a border to the later one (`stripes.stet`).
 - **The good length is the longest run of good strokes,** and the earliest on a tie (`verdict.stet`).
   Judging which strokes are good, and placing the cuts, are only tested.
+- **Every stroke of a good length has some of every ordered stripe:** a piece of its flavor, among
+  those that belong to it (`verdict.stet`). Finding a stroke's pieces on the strands is only tested.
 - **Each flavor's good, trimmed and in-press pieces add up to what was packed,** whatever you do. The
   good ones left within the good length, and the trimmed ones outside it (`verdict.stet`,
   `ledger.stet`).
 - **A loading keeps to the limits on courses and layers,** and packs each cell with its layer's
   flavor, in medium dough (`loading.stet`). That the layers follow the order, once for each opening,
   is only tested.
-- **A sheet never shows for another order, packing or die** (`world.stet`, `ledger.stet`). That it
-  does show for its own is only tested.
+- **A sheet never shows for another order, packing or die,** or if it's marked with an earlier rule
+  (`world.stet`, `ledger.stet`). That it does show for its own is only tested.
 - **A new sheet's figures for a flavor add up to what it packs of that flavor** (`sheet.stet`). The
   rest of the sheet is only tested: that it leaves out no flavor, that it lists the right columns,
   rows and pieces for each layer, and that its promise comes true.

@@ -131,6 +131,7 @@ fn reason(refusal: Refusal) -> Text {
     :no_opening => "No opening is clear."
     :too_many_layers(needed) =>
       "A course would need {needed} layers, and hands can pack {loading.most_layers}."
+    :too_thin => "A stripe is too thin for this die."
     :no_good_stroke => "No loading with a good stroke was found."
     :no_worker => "The part of the page that works it out couldn't be loaded."
   }

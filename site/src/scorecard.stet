@@ -31,7 +31,8 @@ pub fn Scorecard.new(slices: [List<Slice>], stripes: Stripes) -> Scorecard {
       counts[stripe] += 1
     }
 
-    halves = counts.map(count => count.ceil_div(2))
+    // A stripe with no pieces stays short, however the press is packed.
+    halves = counts.map(count => max(count.ceil_div(2), 1))
     lacks.push(Lack { all: verdict.fewest_right, short: halves.sum(), by_stripe: halves })
   }
 

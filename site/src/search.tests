@@ -38,3 +38,13 @@ test "after any nudges, the scorecard is that of the loading, and agrees with th
 
   expect lengths.size > 2
 }
+
+test "the search makes for the few strokes in which a thin stripe has a piece" {
+  set_time_limit(120s)
+  batch = pressed(Die.shaped(at => at.x > 120 and (at.y == 31 or (at.y - 32).abs() > 16)))
+  order = helpers.thin_ink()
+  found = best_loading(batch.ribbon, order, order.layers(2))
+  length = good_strokes(batch, found, order)
+  card = Trial.new(found, Scorecard.new(batch.ribbon.slices(), order)).card
+  expect length > 0 and card.length() == length
+}

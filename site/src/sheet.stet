@@ -12,24 +12,28 @@ import ./search
 import ./stripes { Stripes }
 import ./verdict { Run, Tally, Verdict }
 
-// `good_length` and `tallies` are what's promised at the end of the plunger's travel.
+// `good_length` and `tallies` are what's promised at the end of the plunger's travel, by the `rule`
+// for a good stroke that held when the sheet was worked out.
 pub type Sheet {
   pub readonly stripes: Stripes,
   pub readonly die: Die,
   pub readonly loading: Loading,
   pub readonly good_length: Run,
   pub readonly tallies: List<Tally>,
+  pub readonly rule: Int = 1,
 }
   // A course has a layer for each stripe, in order, repeated for each opening.
   claim @loading.flavors == @stripes.layers(@die.openings().size)
 
 pub Sheet is Json
 
-pub type Refusal = no_opening | too_many_layers(needed: Int) | no_good_stroke | no_worker
+pub type Refusal = no_opening | too_many_layers(needed: Int) | too_thin | no_good_stroke | no_worker
 
 // This takes seconds, so the page calls it in a worker.
 pub fn Sheet.work_out(stripes: Stripes, die: Die) -> Sheet {
-  claim if succeeds { result.stripes == stripes and result.die == die }
+  claim if succeeds {
+    result.stripes == stripes and result.die == die and result.rule == verdict.rule
+  }
 
   // What's promised of a flavor is just what's packed of it.
   claim if succeeds {
@@ -45,13 +49,19 @@ pub fn Sheet.work_out(stripes: Stripes, die: Die) -> Sheet {
 
   var trial = Batch.new(die, Packing.by_cell(_ => Dough { flavor: :egg, firmness: :medium }))
   for _ in 0..grid.stroke_count * batch.ticks_per_stroke { trial.tick() }
+  slices = trial.ribbon.slices()
+  has_room = any stroke in 1..=grid.stroke_count {
+    verdict.has_room(verdict.placings(slices, stroke, stripes), stripes)
+  }
+
+  if not has_room { fail Refusal.too_thin }
   found = search.best_loading(trial.ribbon, stripes, flavors)
 
   // The promise is the same verdict that she'll get, on this batch with the loading's flavors.
   if not trial.redye(found.packing()) { panic("a loading is all medium dough") }
   Verdict { good_length, tallies } = Verdict.of(trial, stripes)
   run = good_length else fail Refusal.no_good_stroke
-  Sheet { stripes, die, loading: found, good_length: run, tallies }
+  Sheet { stripes, die, loading: found, good_length: run, tallies, rule: verdict.rule }
 }
 
 pub fn Sheet.setup(self) -> Setup { Setup { packing: @loading.packing(), die: @die } }

@@ -148,5 +148,5 @@ test "an order is refused if a stripe is too thin for every stroke, and not if i
   set_time_limit(120s)
   sheet = Sheet.work_out(striped([(:egg, 9), (:ink, 1), (:egg, 9)]), helpers.divided())
   expect sheet.good_length == Run { first: 11, last: 65 }
-  expect Sheet.work_out(helpers.thin_ink(), helpers.divided()) fails _
+  expect Sheet.work_out(helpers.thin_ink(), helpers.divided()) fails Refusal.too_thin
 }

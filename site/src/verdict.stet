@@ -14,6 +14,9 @@ import ./stripes { Stripes }
 // A good stroke has at least this many of its pieces right.
 pub const fewest_right = 58
 
+// This goes up whenever the rule for a good stroke changes, since sheets are saved with a promise.
+pub const rule = 2
+
 // The strokes from `first` to `last`, which are counted from 1.
 pub data Run { first: Int, last: Int } where 1 <= first <= last
 Run is Json
@@ -81,7 +84,14 @@ spec fn shows_every_stripe(placed: [Placing], stripes: Stripes, packing: Packing
   }
 }
 
+// Whether each stripe has a piece, of any flavor. A thin one may fall between the pieces.
+pub fn has_room(placed: [Placing], stripes: Stripes) -> Bool {
+  every stripe in 0..stripes.list.size { placed.any(it => it.stripe == stripe) }
+}
+
 fn is_good(placed: [Placing], stripes: Stripes, packing: Packing) -> Bool {
+  claim if result { shows_every_stripe(placed, stripes, packing) }
+
   right = placed.filter(it => packing.at(it.piece).flavor == stripes.list[it.stripe].flavor)
   for stripe in 0..stripes.list.size {
     if right.count(it => it.stripe == stripe) * 2 < placed.count(it => it.stripe == stripe) {
@@ -89,7 +99,7 @@ fn is_good(placed: [Placing], stripes: Stripes, packing: Packing) -> Bool {
     }
   }
 
-  right.size >= fewest_right
+  right.size >= fewest_right and has_room(placed, stripes)
 }
 
 fn good_strokes(

@@ -83,7 +83,8 @@ fn judged_by_hand(batch: Batch, order: Stripes) -> Verdict {
       }
     }
 
-    are_good.push(right.sum() >= 58 and List.filled_by(7, k => right[k] >= wrong[k]).all(it => it))
+    are_met = List.filled_by(order.list.size, k => right[k] + wrong[k] > 0 and right[k] >= wrong[k])
+    are_good.push(right.sum() >= 58 and not are_met.has(false))
   }
 
   var best: Run? = none

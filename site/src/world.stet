@@ -12,6 +12,7 @@ import ./ribbon { Ribbon }
 import ./sheet { Sheet }
 import ./stripes { Stripes }
 import ./tracing
+import ./verdict
 import ./work { Answer, Job, Work }
 
 const strokes_per_second: F32 = 2.2
@@ -242,14 +243,16 @@ pub fn World.shown_sheet(self) -> Sheet? {
   claim if result is some(shown) { @suits(shown) }
 
   sheet = try @sheet
+  if sheet.rule != verdict.rule { return none }
   if @stripes == sheet.stripes and @setup() == sheet.setup() { sheet } else { none }
 }
 
-// The order, the packing and the die are those that the sheet was worked out for.
+// The order, the packing, the die and the rule are those that the sheet was worked out for.
 pub spec fn World.suits(self, sheet: Sheet) -> Bool {
   @stripes == sheet.stripes
     and @batch.packing == sheet.loading.packing()
     and @batch.press.die == sheet.die
+    and sheet.rule == verdict.rule
 }
 
 // Returns false if this is no change. All that's drawn in one sweep is one step to undo.
