@@ -1,6 +1,6 @@
 import test_tabs { BrowserTab, wait }
-import ./app { amounts, drag, open, pack, status, touch }
-import ./panel { listed, order, reload, sheet_text, work_out }
+import ./app { amounts, drag, open, pack, press_to_the_end, status, touch }
+import ./panel { good_length, listed, order, reload, sheet_text, work_out }
 
 with test_tabs
 
@@ -82,4 +82,39 @@ test "Undo and Redo in the tour save nothing, so the tour runs again and her dra
   expect status(first).starts_with("Candy twist")
   reload(second)
   expect amounts(second) == line
+}
+
+test "Pack or Dye on metal leaves the ribbon, the sheet and Undo, until the sweep reaches dough" {
+  set_time_limit(480s)
+  tab = open()
+  pack(tab, "Tricolore")
+  order(tab, flag)
+  work_out(tab)
+  press_to_the_end(tab)
+  (promised, packed) = (sheet_text(tab), amounts(tab))
+  tab.click("Pack")
+  touch(tab, 121.5, 4.5)
+  tab.click("Dye")
+  touch(tab, 121.5, 83 + 4.5)
+  expect good_length(tab) == "The good length is strokes 1 to 88." and sheet_text(tab) == promised
+
+  click(tab, "Undo")
+  expect status(tab).starts_with("Layers packed") and sheet_text(tab) == ""
+  click(tab, "Redo")
+  tab.click("Pack")
+  drag(tab, (121.5, 4.5), (60, 4.5))
+  expect amounts(tab) != packed and sheet_text(tab) == ""
+  click(tab, "Undo")
+  expect amounts(tab) == packed and sheet_text(tab) == promised
+}
+
+test "Pack on a recipe's metal doesn't replace the saved design" {
+  set_time_limit(480s)
+  tab = open()
+  line = draw_line_of_ink(tab)
+  pack(tab, "Tricolore")
+  touch(tab, 121.5, 4.5)
+  expect status(tab) == "Layers packed along the barrel come out as stripes."
+  reload(tab)
+  expect amounts(tab) == line
 }
