@@ -17,6 +17,9 @@ across the table. Left alone on a first visit, it works through its recipes.
 - Order **stripes**, to see where to cut the ribbon and get a sheet that says how to load the press.
 - Give the batch's **weight**, and the sheet is in grams.
 
+Until a sweep of Pack or Dye changes a piece of dough, it's no change at all, so a dab on solid metal
+does nothing. A sweep that does change one also goes under any metal on its way, and carving shows it.
+
 The keys are P to push or stop, R to repack, 1 to 5 for the tools, Ctrl+Z to undo and Ctrl+Shift+Z
 to redo. While the table has the focus, the arrows move a cursor, and Space touches or draws.
 
@@ -157,6 +160,9 @@ These hold for any die and packing. Three things are left out of all of them:
 - **A thread starts in the piece's own cell, and keeps out of the metal** inside the press, in steps
   of at most five cells (`thread.stet`). That's proved of the cells that it joins. The line drawn
   through them, its part on the table, and that it reaches the piece are only tested.
+- **Until a sweep changes a piece or the die, moving the brush changes nothing** but the hand and
+  what it has sketched under metal (`world.stet`). Telling whether a piece has changed is only
+  tested, as is that the work and the saved design then stay.
 - **A stencil is only laid on a finished batch** (`dye.stet`).
 - **A growing ribbon doesn't zoom the view while a brush is down** (`world.stet`).
 

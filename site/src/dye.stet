@@ -18,9 +18,10 @@ pub table Stencil | label: Str {
   wave            | "Wave"
 }
 
-// The packing that dyes whatever a round brush passes over, on the ribbon, in the press or on the
-// card.
+// The packing, with dye on whatever a round brush passes over, on the ribbon, in the press or on
+// the card.
 pub fn swept(
+  take packing: Packing,
   batch: Batch,
   flavor: Flavor,
   from: Vec2,
@@ -28,7 +29,6 @@ pub fn swept(
   radius: F32,
   phase: F32,
 ) -> Packing {
-  var packing = batch.packing
   for piece in batch.moving() {
     place = batch.drift.place_of(piece, phase)
     if place.x < grid.size.x and geometry.line(place, from, to) < radius {

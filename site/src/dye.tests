@@ -34,13 +34,13 @@ test "dye goes where the brush passes, on the ribbon, in the press or on the car
   plain = pressed(setup.die, setup.packing)
   for start in [vec2(132, 26), vec2(70, 26), vec2(70, 83 + 26)] {
     var dyed = copy plain
-    expect dyed.redye(swept(plain, :ink, start, start + vec2(0, 6), 3, 1))
+    expect dyed.redye(swept(plain.packing, plain, :ink, start, start + vec2(0, 6), 3, 1))
     expect flavor_at(dyed, start) == :ink and flavor_at(dyed, start + vec2(0, 8)) == :ink
     expect flavor_at(dyed, start + vec2(0, 11)) == :egg
     expect flavor_at(dyed, start + vec2(8, 4)) == :egg
   }
 
-  expect swept(plain, :ink, vec2(280, 0), vec2(290, 0), 3, 1) == plain.packing
+  expect swept(plain.packing, plain, :ink, vec2(280, 0), vec2(290, 0), 3, 1) == plain.packing
 }
 
 test "a packing of a different firmness isn't a dye" {
@@ -58,6 +58,6 @@ test "the fine brush dyes the edge of a strand that only trickles out" {
   section = pressing.ribbon.section(strand, strand.shown * 0.8)
   edge = section.center + section.across * 0.95
   expect flavor_at(pressing, edge) == :egg
-  expect pressing.redye(swept(pressing, :ink, edge, edge, Width.fine.radius, 1))
+  expect pressing.redye(swept(pressing.packing, pressing, :ink, edge, edge, Width.fine.radius, 1))
   expect flavor_at(pressing, edge) == :ink
 }

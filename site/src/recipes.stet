@@ -9,6 +9,13 @@ import ./grid
 pub data Setup { packing: Packing, die: Die }
 Setup is Json
 
+// They differ at most in the dough that's under metal, where there are no pieces.
+pub fn Setup.has_same_pieces(self, other: Setup) -> Bool {
+  @die == other.die and every cell in 0..grid.cell_count {
+    @die.is_metal(cell) or @packing.at(cell) == other.packing.at(cell)
+  }
+}
+
 pub table Recipe | label: Str       | note: Str {
   tricolore      | "Tricolore"      | "Layers packed along the barrel come out as stripes."
   chevrons       | "Chevrons"       | "Flat slabs go in. The middle runs ahead, and they come out as arrows."

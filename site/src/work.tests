@@ -148,7 +148,7 @@ test "until any sweep of Pack or Dye changes a piece, it costs nothing, and then
   // There's a step to redo, and work under way.
   counted.obey([:want(none), :undo, :work_out])
   var rng = random.new(1), idle_moves = 0, changes = 0
-  for _ in 0..40 {
+  for _ in 0..80 {
     var world = copy counted.world, has_changed = false
     world.obey(:take_up(Brush {
       tool: [Tool.pack, :dye][rng.below(2)],

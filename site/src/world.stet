@@ -97,6 +97,7 @@ pub type World {
   sheet: Sheet? = none,
   jobs: Int = 0,
   has_drawn: Bool = false,
+  sketch: Setup? = none,
   is_hurrying: Bool = false,
   tour_step: Int? = 0,
   seconds_finished: F32 = 0,
@@ -153,7 +154,7 @@ fn World.save(edit self, design: Design) { (@made, @saves) = (design, @saves + 1
 
 fn World.act(edit self, order: Order) {
   // Any other order ends a step of Undo, even if the pointer stays down.
-  if order is not :move(_) { @has_drawn = false }
+  if order is not :move(_) { (@has_drawn, @sketch) = (false, none) }
   match order {
     :cook(recipe) => @cook(recipe)
     :push(is_pushing) => {
@@ -182,6 +183,11 @@ fn World.act(edit self, order: Order) {
 }
 
 fn World.move_hand(edit self, to: Vec2) {
+  // Until a sweep changes a piece of dough or the die, it costs her nothing.
+  claim if not old @has_drawn and @setup().has_same_pieces(old @setup()) {
+    identical(self, World { ..old self, hand: @hand, sketch: @sketch })
+  }
+
   from = replace(edit @hand.at, to) else to
   match @hand.grip {
     :tracing => @hand.pinned = tracing.piece_at(@batch, to, @phase)
@@ -193,7 +199,7 @@ fn World.move_hand(edit self, to: Vec2) {
 
 // Dough can't be repacked or metal moved under pressure, so any change starts the batch again.
 fn World.draw(edit self, from: Vec2, to: Vec2) {
-  var setup = @setup()
+  var setup = @sketch.take() else @setup()
   @hand.brush.sweep(edit setup, from, to)
   if not @note_change(setup) { return }
   @start(setup)
@@ -202,7 +208,8 @@ fn World.draw(edit self, from: Vec2, to: Vec2) {
 
 fn World.dye(edit self, from: Vec2, to: Vec2) {
   (flavor, radius) = (@hand.brush.dough.flavor, @hand.brush.width.radius)
-  setup = Setup { ..@setup(), packing: dye.swept(@batch, flavor, from, to, radius, @phase) }
+  var setup = @sketch.take() else @setup()
+  setup.packing = dye.swept(setup.packing, @batch, flavor, from, to, radius, @phase)
   if @note_change(setup) { @adopt(setup) }
 }
 
@@ -258,6 +265,13 @@ pub spec fn World.suits(self, sheet: Sheet) -> Bool {
 // Returns false if this is no change. All that's drawn in one sweep is one step to undo.
 fn World.note_change(edit self, changed: Setup) -> Bool {
   if changed == @setup() { return false }
+
+  // What's drawn under metal waits in `sketch`, and only counts if the sweep goes on to a piece.
+  if not @has_drawn and changed.has_same_pieces(@setup()) {
+    @sketch = changed
+    return false
+  }
+
   if not replace(edit @has_drawn, true) { @begin_step() }
   @source = :own
   true
