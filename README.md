@@ -186,6 +186,13 @@ These hold for any die and packing. Three things are left out of all of them:
   rest of the sheet is only tested: that it leaves out no flavor, that it lists the right columns,
   rows and pieces for each layer, and that its promise comes true.
 
+**The saved design**
+
+- **The tour, the passing of time and picking a recipe never save anything.** Apart from Undo and
+  Redo, nothing is saved but the design on the table, just after you've changed it (`world.stet`).
+  That your changes are saved, what Undo and Redo put back, and writing it to the browser are only
+  tested.
+
 **Grams**
 
 These take the batch's weight and the counts of pieces as given. Reading the weight that you type is

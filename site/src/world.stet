@@ -138,6 +138,17 @@ pub fn World.resumed(made: Design?, stripes: Stripes?) -> World {
 }
 
 pub fn World.obey(edit self, order: Order) {
+  // Only a change to the design is saved, and Undo and Redo save only across such a change.
+  claim if @saves == old @saves {
+    @made == old @made
+  } else {
+    match order {
+      :undo => old @last_step == :saved(@made)
+      :redo => @last_step is :saved(_) and @made == @design()
+      else => order is not :cook(_) and @made == @design() and @design() != old @design()
+    }
+  }
+
   if order is not :move(_) | :leave { @tour_step = none }
   (before, stripes_before) = (@design(), @stripes)
   @act(order)
@@ -343,6 +354,9 @@ fn World.start(edit self, setup: Setup) {
 // ## Time
 
 pub fn World.step(edit self, seconds: F32) {
+  // Nothing is saved while she's away, whatever the tour does.
+  claim @saves == old @saves and @made == old @made
+
   @seconds += seconds
   is_drawing_back = @face > @batch.face() + 0.01
   if (@is_under_pressure() or @batch.is_finished()) and not is_drawing_back {
