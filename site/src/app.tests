@@ -4,8 +4,9 @@ import ./stage { Stage }
 
 with test_tabs
 
-pub fn open() -> BrowserTab {
+pub fn open(has_touch_screen: Bool = false) -> BrowserTab {
   tab = open_blank_tab()
+  if has_touch_screen { tab.add_touch_screen() }
   tab.add_gpu()
   tab.resize(1280, 820)
   tab.set_frame_rate(4)
