@@ -31,6 +31,11 @@ Undo goes back 50 steps, within one visit. Undoing a change that was saved puts 
 this tab had before, with its sheet. That's the one that it opened with or last saved. If it had
 none, what's saved is left alone. Redo saves the change again.
 
+In any window of at least 320 by 210, the table is at least 200 pixels high while the Stripes panel is
+closed, and so is the panel when it's open. Where the controls would leave less, they scroll: in a
+column beside the table on a phone that's held sideways, and otherwise below it. On the narrowest
+phones a tool's options scroll sideways, and a very small table has no title.
+
 ## Ordering stripes
 
 **The order** has two to seven stripes, from the top of the opening down, each with a flavor and a
@@ -236,6 +241,8 @@ opening and its routes failed, the page would panic, and wouldn't say that the d
 - The weight leaves the loading, the ribbon, the good length, the work and Undo as they were.
 - The order, the sheet and the weight outlast a reload, and an older saved design opens. The longest
   sheets fit a phone 320 pixels wide, and one page of A4 or Letter, in pieces or in grams.
+- The table and the panel have their room, the controls are in reach, and no words lie across one.
+  That's tried in 25 sizes of window, with a mouse and with a touch screen.
 - All that's drawn and written on the page, and that the GPU's copies are up to date.
 
 ### The picture

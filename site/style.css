@@ -5,7 +5,8 @@
 :root { --font-size: 14px; --font-heading: Georgia, "Times New Roman", serif; --cream: #fbeed2; }
 html, body { height: 100%; overflow: hidden; }
 
-main { position: fixed; inset: 0; display: grid; grid-template: minmax(0, 1fr) auto auto / minmax(0, 1fr) auto; }
+/* The table and the panel are at least `--room` high, and the page scrolls if that leaves too little. */
+main { --room: 200px; position: fixed; inset: 0; display: grid; grid-template: minmax(var(--room), 1fr) auto auto / minmax(0, 1fr) auto; overflow: hidden auto; scrollbar-width: thin; }
 .table { position: relative; container-type: size; overflow: hidden; background: #62422a; }
 canvas { position: absolute; inset: 0; width: 100%; height: 100%; touch-action: none; cursor: crosshair; }
 canvas.over-plunger { cursor: e-resize; }
@@ -19,7 +20,7 @@ canvas:focus-visible ~ :is(.cursor, #keys) { display: block; }
 .cursor { width: 12px; height: 12px; translate: -50% -50%; border: 2px solid #fff; border-radius: 50%; box-shadow: 0 0 0 2px #1c120b; }
 #keys { right: 0.5rem; bottom: 0.5rem; margin: 0 0 0 0.5rem; padding: 0.2rem 0.6rem; border-radius: 0.4rem; color: var(--cream); background: #1f1611; }
 
-main > header { position: absolute; top: 0.9rem; left: 1.25rem; pointer-events: none; }
+.table > header { position: absolute; top: 0.9rem; left: 1.25rem; right: 7.25rem; pointer-events: none; }
 h1 { font-size: clamp(1.1rem, 2.1vw, 2rem); font-style: italic; font-weight: 400; color: var(--cream); text-shadow: 0 2px 8px #0009; }
 
 main > footer { grid-area: 3 / 1 / auto / -1; display: grid; grid-template-columns: minmax(0, 1fr); gap: 0.6rem; padding: 0.7rem 1.25rem; background: #1f1611; border-top: 1px solid #0008; }
@@ -66,7 +67,7 @@ progress::-moz-progress-bar { background: var(--flavor); }
 
 .opens-panel { position: absolute; top: 0.5rem; right: 0.5rem; color: var(--cream); background: #1f1611; }
 .opens-panel[aria-expanded=true] { color: var(--primary-text); }
-#stripes { grid-area: 1 / 2; position: relative; width: 25rem; overflow-y: auto; outline-offset: -2px; background: #1f1611; border-bottom: 1px solid #fff2; }
+#stripes { grid-area: 1 / 2; position: relative; width: min(25rem, 100vw - 7rem); overflow-y: auto; outline-offset: -2px; background: #1f1611; border-bottom: 1px solid #fff2; }
 #stripes > section { display: grid; grid-template-columns: minmax(0, 1fr); gap: 0.5rem; padding: 0.8rem 1rem; outline: none; }
 #stripes > section + section { border-top: 1px solid #fff2; }
 #stripes :is(h2, p, ol) { margin: 0; padding: 0; }
@@ -101,7 +102,7 @@ progress::-moz-progress-bar { background: var(--flavor); }
   .options { order: 1; flex: 0 0 100%; height: 2.3rem; gap: 0.4rem; }
 }
 
-@media (max-width: 700px) {
+@media (max-width: 700px), (max-width: 1060px) and (height < 387px) {
   main > footer { gap: 0.4rem; padding: 0.5rem 0.6rem; }
   .readouts { height: 5.6rem; }
   [role=status] { font-size: 0.88rem; line-height: 1.15; }
@@ -120,21 +121,60 @@ progress::-moz-progress-bar { background: var(--flavor); }
   .figures :is(th, td) { padding-inline: 0.2rem; font-size: 0.8rem; }
 }
 
+/* Pack's options are wider than the narrowest phones, so they scroll sideways. */
+@media (max-width: 400px) {
+  .options { box-sizing: content-box; flex-basis: calc(100% + 0.6rem); margin: -4px -0.6rem -4px -4px; padding: 4px 0 4px 4px; overflow: auto hidden; scrollbar-width: thin; }
+  .options > * { flex: none; }
+  .plunger .primary { min-width: 0; }
+}
+
 @media (max-width: 350px) {
   .promise .figures :is(th, td) { font-size: 0.74rem; }
 }
 
 @media (orientation: portrait) {
-  main > header { top: 0.5rem; left: auto; right: 0.8rem; }
+  .table > header { top: 0.5rem; left: auto; right: 0.8rem; }
   .opens-panel { top: auto; bottom: 0.3rem; padding-inline: 0.5rem; }
   @container (orientation: portrait) { .opens-panel { inset: 0.3rem auto auto 0.3rem; } }
-  #stripes { grid-area: 2 / 1; width: auto; height: 38dvh; }
+  @container (orientation: landscape) { #keys { right: 7.25rem; } }
+  @container (width < 27rem) and (height < 13rem) { .table .alert { inset: auto 7.25rem 0 0.5rem; translate: none; } }
+}
+
+/* A small table has no room for words beside the Stripes button. */
+@media (orientation: landscape) {
+  @container (width < 15rem) { .table > header { display: none; } }
+  @container (width < 10rem) { canvas:focus-visible ~ #keys { display: none; } }
+  @container (orientation: portrait) and (height < 17rem) { .caption, .table > header { display: none; } }
+}
+
+/* The panel goes under the table, which gives up some of its room if all then fits. */
+@media (orientation: portrait), (width < 550px) and (height < 439px) {
+  #stripes { grid-area: 2 / 1; width: auto; height: max(38dvh, var(--room)); }
+  @media (height >= 527px) { main:has(#stripes) { grid-template-rows: minmax(5.4rem, 1fr) auto auto; } }
+}
+
+/* At these heights the controls would crowd the table, as on a phone that's held sideways. So they
+   scroll in a column beside it, under the panel if that's open. */
+@media (550px <= width <= 700px) and (height < 439px), (700px < width <= 1060px) and (height < 387px) {
+  main { grid-template: auto 1fr / minmax(0, 1fr) 15.5rem; }
+  main:has(#stripes) { grid-template-columns: minmax(0, 1fr) clamp(21rem, 100vw - 27rem, 25rem); }
+  .table { grid-area: 1 / 1 / -1; position: sticky; top: 0; height: 100dvh; }
+  #stripes { width: auto; height: max(100dvh - 3.5rem, var(--room)); }
+  .promise .figures :is(th, td) { font-size: 0.74rem; }
+  main > footer { grid-area: 2 / 2; align-content: start; }
+  .readouts { order: 1; height: auto; gap: 0.5rem; }
+  .accounts { flex-wrap: wrap; }
+  .accounts ul { flex-basis: 100%; display: grid; grid-template-columns: repeat(3, 1fr); }
+  .controls > .segmented { flex: 1 1 0; min-width: 0; }
+  .controls > .segmented button { flex: 1; min-width: 0; padding-inline: 0; }
+  .options { flex-wrap: wrap; height: auto; min-height: 4rem; }
+  .plunger { flex-wrap: wrap; justify-content: space-between; }
 }
 
 /* The sheet is printed by itself. Six courses of 16 layers fit on a page of A4 or Letter. */
 @media print {
   :is(html, body):has(.loading-sheet) { height: auto; overflow: visible; }
-  main:has(.loading-sheet) { position: static; display: block; }
+  main:has(.loading-sheet) { position: static; display: block; overflow: visible; }
   :is(main, #stripes):has(.loading-sheet) > :not(#stripes, .loading-sheet), .loading-sheet button { display: none; }
   main #stripes:has(.loading-sheet) { width: auto; height: auto; overflow: visible; background: none; border: 0; outline: none; }
   #stripes > section.loading-sheet { padding: 0; border: 0; }

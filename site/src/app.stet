@@ -39,8 +39,8 @@ view Page() {
       <PanelButton/>
       if session.has_gpu == true { <Caption/> }
       if session.has_gpu == false { <p class="alert">"This page needs WebGPU."</p> }
+      <header><h1>"Through the Pasta Die"</h1></header>
     </div>
-    <header><h1>"Through the Pasta Die"</h1></header>
     <Panel/>
     <footer>
       <div class="readouts"><Status/><Accounts/></div>

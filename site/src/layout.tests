@@ -34,10 +34,12 @@ test "in a small window she can pack, undo, order, read the sheet, push and trac
   wait(250ms)
   expect amounts(tab) == plain
 
-  order(tab, [])
-  work_out(tab)
+  tab.scroll_by(css("canvas"), 0, 9999)
+  tab.click("Stripes")
   panel = box(tab, "#stripes")
-  expect panel.height >= 200.0
+  expect panel.height >= 200.0 and is_inside(panel, window(width, height))
+  tab.click("Start an order")
+  work_out(tab)
   tab.scroll_by(css("#stripes"), 0, 9999)
   last_layer = box(tab, ".courses > :last-child tbody tr:last-child")
   expect is_inside(last_layer, window(width, height))
@@ -70,14 +72,27 @@ fn faults_in(tab: BrowserTab, whole: BoundingBox, is_open: Bool) -> List<Text> {
   tab.scroll_by(css("canvas"), 0, 9999)
   footer = box(tab, "footer")
   reach = BoundingBox { ..footer, x: 0, width: whole.width, height: whole.height - footer.y }
-  parts = tab.bounding_boxes(css("footer :is(button, select, [role=status], .accounts li)"))
-  if not parts.all(part => is_inside(part, reach)) { faults.push("something is out of reach") }
+  parts = css("footer :is(button, select, [role=status], .accounts li)")
+  at_left = tab.bounding_boxes(parts)
+
+  // In a narrow window, the tool's options scroll sideways.
+  if not at_left.all(part => is_inside(part, reach)) {
+    tab.scroll_by(css(".options"), 9999, 0)
+    for k, part in tab.bounding_boxes(parts) {
+      if not is_inside(part, reach) and not is_inside(at_left[k], reach) {
+        faults.push("something is out of reach")
+      }
+    }
+
+    tab.scroll_by(css(".options"), -9999, 0)
+  }
+
   faults
 }
 
 // Things are tightest on either side of a size at which the styles change.
 const edges: List<(Int, Int)> = [
-  (320, 210), (320, 438), (320, 526), (320, 527), (440, 439), (539, 210), (540, 210), (540, 438),
+  (320, 210), (320, 438), (320, 526), (320, 527), (440, 439), (549, 210), (550, 210), (550, 438),
   (640, 480), (700, 438), (701, 386), (701, 387), (1060, 210), (1061, 210), (1280, 335),
 ]
 

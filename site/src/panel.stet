@@ -11,7 +11,9 @@ var is_open = session.wanted is not none
 
 fn toggle() {
   @is_open = not @is_open
-  if @is_open { Window.focus("stripes") }
+  if not @is_open { return }
+  Window.focus("stripes")
+  Window.scroll_into_view("stripes")
 }
 
 pub view PanelButton() {
