@@ -17,8 +17,9 @@ across the table. Left alone on a first visit, it works through its recipes.
 - Order **stripes**, to see where to cut the ribbon and get a sheet that says how to load the press.
 - Give the batch's **weight**, and the sheet is in grams.
 
-Until a sweep of Pack or Dye changes a piece of dough, it's no change at all, so a dab on solid metal
-does nothing. A sweep that does change one also goes under any metal on its way, and carving shows it.
+Until a sweep of Pack or Dye changes a piece of dough, it's no change at all, so a dab on solid
+metal does nothing. A sweep that does change one also goes under any metal on its way, where carving
+shows it.
 
 The keys are P to push or stop, R to repack, 1 to 5 for the tools, Ctrl+Z to undo and Ctrl+Shift+Z
 to redo. While the table has the focus, the arrows move a cursor, and Space touches or draws.
@@ -31,8 +32,8 @@ Undo goes back 50 steps, within one visit. Undoing a change that was saved puts 
 this tab had before, with its sheet. That's the one that it opened with or last saved. If it had
 none, what's saved is left alone. Redo saves the change again.
 
-In any window of at least 320 by 210, the table is at least 200 pixels high while the Stripes panel is
-closed, and so is the panel when it's open. Where the controls would leave less, they scroll: in a
+In any window of at least 320 by 210, the table is at least 200 pixels high while the Stripes panel
+is closed, and so is the panel when it's open. Where the controls would leave less, they scroll: in a
 column beside the table on a phone that's held sideways, and otherwise below it. On the narrowest
 phones a tool's options scroll sideways, and a very small table has no title.
 
@@ -62,8 +63,8 @@ same order and die always give the same loading. Its good length is long, but ne
   order, repeated for each opening. Metal stays metal.
 - Any change to the order, packing or die abandons the work.
 - It's refused, and nothing changes, if no opening is clear, a course would need over 16 layers, no
-  stroke has a piece for every stripe (one is too thin for the die), or no loading with a good stroke
-  is found.
+  stroke has a piece for every stripe (one is too thin for the die), or no loading with a good
+  stroke is found.
 
 **The sheet** lists the courses, die end first, and promises the good length and each flavor's
 figures. It prints by itself on one page. It shows only while the order, packing and die are those
@@ -126,6 +127,9 @@ and `thread.stet` follow a piece back, and `draw/` has the shaders. All of these
 so `sheet.stet` presses one batch of medium dough, in a worker, to see where each cell's piece comes
 out. `search.stet` then nudges the edges of a `loading.stet` from a fixed seed, and the promise is the
 verdict on that batch with the best loading's flavors. It takes a few seconds in all.
+
+`world.stet` also decides what's saved, since each step of Undo remembers the saved design that it
+replaced. `session.stet` writes that to the browser.
 
 `weighing.stet` keeps the weight apart from the world, and only the figures' views read it.
 `scale.stet` piles the dough up a flavor at a time, rounds the running total, and gives each figure
