@@ -1,93 +1,10 @@
-import shading { Vec2, vec2 }
-import test_tabs { BrowserTab, css, open_blank_tab, wait }
-import ./stage { Stage }
+import test_tabs { BrowserTab, css, wait }
+import ./page_helpers {
+  amounts, click, color_at, drag, draw_line_of_ink, hue_at, open, pack, pixel_of, point_at,
+  press_to_the_end, redraw, reload, status, touch,
+}
 
 with test_tabs
-
-pub fn open(has_touch_screen: Bool = false) -> BrowserTab {
-  tab = open_blank_tab()
-  if has_touch_screen { tab.add_touch_screen() }
-  tab.add_gpu()
-  tab.resize(1280, 820)
-  tab.set_frame_rate(4)
-  tab.set_gpu_drawing(false)
-  tab.visit("/")
-  tab
-}
-
-// Drawing is slow without a real GPU, so it's only turned on for a moment, before a look.
-pub fn redraw(tab: BrowserTab) {
-  tab.set_gpu_drawing(true)
-  wait(500ms)
-  tab.set_gpu_drawing(false)
-}
-
-// The pixel of the canvas that shows this place on the table.
-fn pixel_of(tab: BrowserTab, x: F32, y: F32) -> (F64, F64) {
-  canvas = tab.bounding_box(css("canvas"))
-  view = Stage.fit(vec2(F32(canvas.width), F32(canvas.height)))
-  at = view.to_window(vec2(x, y))
-  (F64(at.x) * canvas.width, F64(at.y) * canvas.height)
-}
-
-pub table Hue | r: Int | g: Int | b: Int {
-  egg         | 246    | 223    | 164
-  saffron     | 244    | 171    | 42
-  tomato      | 217    | 72     | 43
-  beet        | 163    | 36     | 95
-  spinach     | 92     | 148    | 64
-  ink         | 43     | 42     | 56
-  wood        | 98     | 66     | 40
-  bronze      | 165    | 115    | 58
-  steel       | 200    | 208    | 212
-  chalk       | 255    | 255    | 255
-  enamel      | 40     | 88     | 94
-}
-
-fn color_at(tab: BrowserTab, x: F32, y: F32) -> test_tabs.TestColor {
-  (left, top) = pixel_of(tab, x, y)
-  tab.color_at(css("canvas"), left, top)
-}
-
-// Whichever of those hues the picture is most like at this place.
-pub fn hue_at(tab: BrowserTab, x: F32, y: F32) -> Hue {
-  seen = color_at(tab, x, y)
-  nearest =
-    Hue.all.min_by(hue => (hue.r - seen.r).abs() + (hue.g - seen.g).abs() + (hue.b - seen.b).abs())
-  nearest else panic("there are hues")
-}
-
-// Starts a recipe, and stops the plunger before it has moved.
-pub fn pack(tab: BrowserTab, recipe: Str) {
-  tab.click("Recipes")
-  tab.click(recipe)
-  tab.click("Repack")
-  wait(2s)
-}
-
-pub fn press_to_the_end(tab: BrowserTab) {
-  tab.click("Hurry")
-  tab.click("Push")
-  wait(15s)
-  tab.click("Hurry")
-}
-
-fn point_at(tab: BrowserTab, x: F32, y: F32) {
-  (left, top) = pixel_of(tab, x, y)
-  tab.point_at(css("canvas"), left, top)
-}
-
-pub fn drag(tab: BrowserTab, from: (F32, F32), to: (F32, F32)) {
-  point_at(tab, from.0, from.1)
-  tab.pointer_down()
-  point_at(tab, to.0, to.1)
-  tab.pointer_up()
-  wait(250ms)
-}
-
-pub fn touch(tab: BrowserTab, x: F32, y: F32) { drag(tab, (x, y), (x, y)) }
-
-pub fn status(tab: BrowserTab) -> Text { tab.texts(css("[role=status]")).join("") }
 
 test "the first screen has the press at work on the table, with a ribbon already coming out" {
   set_time_limit(480s)
@@ -193,8 +110,7 @@ test "dough that's drawn in the barrel shows there and on the card, until it's u
   expect status(tab)
     == "This soft squid ink dough began in column 41, row 11, and is still in the press."
 
-  tab.click("Undo")
-  wait(250ms)
+  click(tab, "Undo")
   expect tab.texts(css(".accounts li span")) == ["Egg"]
 }
 
@@ -245,8 +161,7 @@ test "dye on the ribbon shows on the card, and a stencil waits for a finished ri
   expect hue_at(tab, 160, 73) == :egg
 
   tab.click("Stencils")
-  tab.click("Bars")
-  wait(250ms)
+  click(tab, "Bars")
   expect status(tab).starts_with("Bars, worked backward")
   expect tab.texts(css(".flavor-spinach small"))[0].starts_with("0 in, 2")
 }
@@ -357,22 +272,10 @@ test "holding the wheel pushes until it's let go, whatever a second finger does"
 test "what she has packed is still there after a reload" {
   set_time_limit(480s)
   tab = open()
-  pack(tab, "Plain dough")
-  tab.click("Squid ink")
-  drag(tab, (20, 10), (60, 10))
-  tab.reload()
-  wait(500ms)
+  _ = draw_line_of_ink(tab)
+  reload(tab)
   expect tab.texts(css(".accounts li span")) == ["Egg", "Squid ink"]
   expect status(tab) == "A recipe of your own."
-}
-
-// Each flavor, and how much of it was packed.
-pub fn amounts(tab: BrowserTab) -> List<Text> {
-  tab.texts(css(".accounts li span")).map(flavor => {
-    bar = css("[aria-label='{flavor} that has come out']")
-    packed = tab.attribute(bar, "max") else panic("each bar has a length")
-    "{flavor} {packed}"
-  })
 }
 
 test "whatever she made last outlasts a look at a recipe and a reload" {
@@ -404,8 +307,7 @@ test "whatever she made last outlasts a look at a recipe and a reload" {
     wait(500ms)
     made = amounts(tab)
     pack(tab, "Harlequin")
-    tab.reload()
-    wait(500ms)
+    reload(tab)
     expect made != before and amounts(tab) == made
   }
 }
@@ -413,12 +315,9 @@ test "whatever she made last outlasts a look at a recipe and a reload" {
 test "one Undo too many can be taken back, by the keys or the button" {
   set_time_limit(480s)
   tab = open()
-  pack(tab, "Plain dough")
-  tab.click("Squid ink")
-  drag(tab, (20, 10), (60, 10))
+  _ = draw_line_of_ink(tab)
   for is_by_keys in [true, false] {
-    tab.click("Undo")
-    wait(250ms)
+    click(tab, "Undo")
     expect tab.texts(css(".accounts li span")) == ["Egg"]
     if is_by_keys { tab.press("ctrl+shift+z") } else { tab.click("Redo") }
     wait(250ms)

@@ -1,7 +1,6 @@
 import random
 import test_tabs { BoundingBox, BrowserTab, css, wait }
-import ./app { amounts, drag, open, pack, status, touch }
-import ./panel { order, work_out }
+import ./page_helpers { amounts, click, drag, open, order, pack, status, touch, work_out }
 
 with test_tabs
 
@@ -30,8 +29,7 @@ test "in a small window she can pack, undo, order, read the sheet, push and trac
   tab.click("Beet")
   drag(tab, (20, 10), (60, 10))
   expect amounts(tab).size == plain.size + 1
-  tab.click("Undo")
-  wait(250ms)
+  click(tab, "Undo")
   expect amounts(tab) == plain
 
   tab.scroll_by(css("canvas"), 0, 9999)

@@ -1,41 +1,14 @@
 import json
 import test_tabs { BrowserTab, css, wait }
-import ./app { amounts, drag, hue_at, open, pack, press_to_the_end, redraw, touch }
 import ./helpers
+import ./page_helpers {
+  amounts, cells, click, drag, good_length, hue_at, listed, open, order, pack, press_to_the_end,
+  redraw, reload, rows_in, sheet_text, touch, weight_field, work, work_out,
+}
 import ./recipes { Recipe, Setup }
 import ./sheet { Sheet }
 
 with test_tabs
-
-// Opens the panel, and lists these stripes.
-pub fn order(tab: BrowserTab, list: [(Str, Int)]) {
-  tab.click("Stripes")
-  tab.click("Start an order")
-  for position, (flavor, parts) in list {
-    if position >= 2 { tab.click("Add a stripe") }
-    tab.type("Flavor of stripe {position + 1}", flavor)
-    tab.type("Width of stripe {position + 1}", parts.with_noun("part", "parts"))
-  }
-
-  wait(250ms)
-}
-
-pub fn listed(tab: BrowserTab) -> Text {
-  var rows = List<Text>()
-  for k in 1..=tab.count(css(".order li")) {
-    rows.push(tab.value("Flavor of stripe {k}") + " " + tab.value("Width of stripe {k}"))
-  }
-
-  rows.join(", ")
-}
-
-// Each row of the tables in this part of the page.
-pub fn rows_in(tab: BrowserTab, part: Str) -> List<Text> {
-  width = tab.count(css("{part} th")) / tab.count(css("{part} table"))
-  tab.texts(css("{part} td")).chunks(width).map(cells => cells.join(" | "))
-}
-
-pub fn good_length(tab: BrowserTab) -> Text { tab.texts(css(".verdict > p")).join("") }
 
 test "a finished ribbon is judged against each order that she gives it" {
   set_time_limit(480s)
@@ -64,8 +37,7 @@ test "a finished ribbon is judged against each order that she gives it" {
   expect listed(tab) == "spinach 1, egg 2, tomato 2, egg 2, spinach 1"
   expect rows_in(tab, ".verdict") == expected
 
-  tab.click("Clear the order")
-  wait(250ms)
+  click(tab, "Clear the order")
   expect listed(tab) == "" and good_length(tab) == "" and tab.is_visible("Push again")
 }
 
@@ -77,14 +49,12 @@ test "the form keeps an order to two to seven stripes whose neighbors differ" {
   for _ in 0..5 { tab.click("Add a stripe") }
   expect tab.is_disabled("Add a stripe") and tab.is_focused("Flavor of stripe 7")
 
-  tab.click("Remove stripe 3")
-  wait(250ms)
+  click(tab, "Remove stripe 3")
   expect tab.texts(css(".order [role=alert]"))
     == ["Stripes 2 and 3 must differ. Until they do, the last order stands."]
 
   // That list was never an order, so Undo takes back the seventh stripe.
-  tab.click("Undo")
-  wait(250ms)
+  click(tab, "Undo")
   expect listed(tab) == "spinach 1, egg 1, tomato 1, egg 1, tomato 1, egg 1"
   expect tab.count(css(".order [role=alert]")) == 0
 
@@ -100,13 +70,6 @@ test "an order can be given by the keys alone, and a width's digit doesn't choos
   for key in ["tab", "enter", "b", "tab", "3"] { tab.press(key) }
   wait(250ms)
   expect listed(tab) == "beet 3, egg 1" and tab.attribute("Trace", "aria-pressed") == "true"
-}
-
-pub fn work(tab: BrowserTab) -> Text { tab.texts(css(".work")).join("") }
-
-pub fn work_out(tab: BrowserTab) {
-  tab.click("Work it out")
-  wait(750ms)
 }
 
 test "the page lists the sheet that's worked out, and pushing gives what it promised" {
@@ -135,11 +98,11 @@ test "the page lists the sheet that's worked out, and pushing gives what it prom
     .flat_map(course => course.layers)
     .map(it => "{it.flavor.label} | {it.first_row} to {it.last_row} | {it.amount.with_commas()}")
 
-  promised = rows_in(tab, ".promise").map(row => row.split_text(" | ").list().map(it => Text(it)))
-  expect promised.map(cells => cells[0] + " " + cells[4].replace(",", "")) == amounts(tab)
+  promised = rows_in(tab, ".promise").map(cells)
+  expect promised.map(row => row[0] + " " + row[4].replace(",", "")) == amounts(tab)
   press_to_the_end(tab)
   expect good_length(tab) == "The good length is strokes {run.first} to {run.last}."
-  expect rows_in(tab, ".verdict") == promised.map(cells => cells[..4].join(" | "))
+  expect rows_in(tab, ".verdict") == promised.map(row => row[..4].join(" | "))
 }
 
 test "a change abandons the work, and the keys can ask for it again and reach the sheet" {
@@ -179,16 +142,8 @@ test "a refusal says why, and leaves the packing and Undo as they were" {
   work_out(tab)
   expect work(tab) == "No opening is clear. Nothing has changed."
   expect amounts(tab) == sealed and tab.count(css(".loading-sheet")) == 0
-  tab.click("Undo")
-  wait(250ms)
+  click(tab, "Undo")
   expect sealed != before and amounts(tab) == before
-}
-
-pub fn sheet_text(tab: BrowserTab) -> Text { tab.texts(css(".loading-sheet")).join("") }
-
-pub fn reload(tab: BrowserTab) {
-  tab.reload()
-  wait(500ms)
 }
 
 test "a sheet outlasts a reload, goes at one dab, and is back after Undo" {
@@ -213,12 +168,10 @@ test "a sheet outlasts a reload, goes at one dab, and is back after Undo" {
   expect good_length(tab) == "The good length is strokes 1 to 5."
   expect rows_in(tab, ".verdict")[1] == "Beet | 0 | 0 | 32"
 
-  tab.click("Undo")
-  wait(250ms)
+  click(tab, "Undo")
   expect sheet_text(tab) == sheet
 
-  tab.click("Clear the order")
-  wait(250ms)
+  click(tab, "Clear the order")
   reload(tab)
   tab.click("Stripes")
   expect tab.is_visible("Start an order") and sheet_text(tab) == "" and amounts(tab) == packed
@@ -297,7 +250,7 @@ test "the longest sheets fit a phone with all their figures, and print alone on 
   set_time_limit(480s)
   (has_most_layers, layers, flavors) = each((true, 16, 4), (false, 14, 6))
   tab = open_long_sheet(has_most_layers)
-  tab.type("Batch weight", each("", "20000"))
+  tab.type(weight_field, each("", "20000"))
   tab.press("enter")
   for (width, height) in [(320, 640), (844, 390)] {
     tab.resize(width, height)

@@ -1,24 +1,10 @@
 import test_tabs { BrowserTab, wait }
-import ./app { amounts, drag, open, pack, press_to_the_end, status, touch }
-import ./panel { good_length, listed, order, reload, sheet_text, work_out }
+import ./page_helpers {
+  amounts, click, drag, draw_line_of_ink, flag, good_length, listed, open, order, pack,
+  press_to_the_end, reload, sheet_text, status, touch, work_out,
+}
 
 with test_tabs
-
-const flag: List<(Str, Int)> = [("Spinach", 1), ("Egg", 1), ("Tomato", 1)]
-
-fn click(tab: BrowserTab, button: Str) {
-  tab.click(button)
-  wait(250ms)
-}
-
-// Returns how much of each flavor the drawing has.
-fn draw_line_of_ink(tab: BrowserTab) -> List<Text> {
-  pack(tab, "Plain dough")
-  tab.click("Squid ink")
-  drag(tab, (20, 10), (60, 10))
-  expect amounts(tab).size == 2
-  amounts(tab)
-}
 
 test "Undo of a dab on a recipe puts back the saved design and its sheet, and Redo saves the dab" {
   set_time_limit(480s)

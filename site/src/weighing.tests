@@ -1,16 +1,10 @@
 import test_tabs { BrowserTab, css, wait }
-import ./app { amounts, hue_at, open, pack, press_to_the_end, redraw, touch }
-import ./panel { good_length, listed, order, reload, rows_in, sheet_text, work, work_out }
+import ./page_helpers {
+  amounts, cells, click, give_weight, good_length, hue_at, layer_amounts, listed, open, order, pack,
+  press_to_the_end, redraw, reload, rows_in, sheet_text, touch, weight_field, work, work_out,
+}
 
 with test_tabs
-
-const field = "Batch weight"
-
-fn give(tab: BrowserTab, entry: Str) {
-  tab.type(field, entry)
-  tab.press("enter")
-  wait(250ms)
-}
 
 fn refusal(tab: BrowserTab) -> Text { tab.texts(css(".weight [role=alert]")).join("") }
 
@@ -19,7 +13,7 @@ test "the ribbon's figures are in grams while a weight stands, and in pieces onc
   tab = open()
   pack(tab, "Tricolore")
   order(tab, [("Spinach", 1), ("Egg", 2), ("Tomato", 2), ("Egg", 2), ("Spinach", 1)])
-  give(tab, "14,624")
+  give_weight(tab, "14,624")
   press_to_the_end(tab)
   expect good_length(tab) == "The good length is strokes 31 to 67."
   expect rows_in(tab, ".verdict") == [
@@ -30,7 +24,7 @@ test "the ribbon's figures are in grams while a weight stands, and in pieces onc
   expect tab.texts(css(".accounts b")) == ["5,632", "5,632"]
   expect tab.texts(css(".accounts .flavor-egg small")) == ["179 in, 2905 out"]
 
-  give(tab, "")
+  give_weight(tab, "")
   expect rows_in(tab, ".verdict")[0] == "Egg | 1,220 | 1,685 | 179" and refusal(tab) == ""
   expect good_length(tab) == "The good length is strokes 31 to 67."
   redraw(tab)
@@ -42,26 +36,28 @@ test "a weight counts at Enter or on leaving the field, and anything else is ref
   tab = open()
   pack(tab, "Plain dough")
   order(tab, [("Egg", 9), ("Squid ink", 1), ("Egg", 9)])
-  give(tab, "a lot")
+  give_weight(tab, "a lot")
   expect refusal(tab)
     == "Give whole grams from 500 to 20,000. Until you do, the figures count pieces."
-  give(tab, " 914 ")
+  give_weight(tab, " 914 ")
   press_to_the_end(tab)
-  tab.type(field, "1000")
+  tab.type(weight_field, "1000")
   wait(500ms)
   expect rows_in(tab, ".verdict") == ["Egg | 0 g | 704 g | 210 g"] and refusal(tab) == ""
   tab.press("tab")
-  expect rows_in(tab, ".verdict") == ["Egg | 0 g | 770 g | 230 g"] and tab.value(field) == "1,000"
+  expect rows_in(tab, ".verdict") == ["Egg | 0 g | 770 g | 230 g"]
+    and tab.value(weight_field) == "1,000"
 
   for entry in ["499", "20001", "750.5", "-800"] {
-    give(tab, entry)
+    give_weight(tab, entry)
     expect refusal(tab) == "Give whole grams from 500 to 20,000. Until you do, 1,000 g stands."
-    expect rows_in(tab, ".verdict") == ["Egg | 0 g | 770 g | 230 g"] and tab.value(field) == entry
+    expect rows_in(tab, ".verdict") == ["Egg | 0 g | 770 g | 230 g"]
+      and tab.value(weight_field) == entry
   }
 
-  give(tab, "500")
+  give_weight(tab, "500")
   expect rows_in(tab, ".verdict") == ["Egg | 0 g | 385 g | 115 g"] and refusal(tab) == ""
-  give(tab, "20000")
+  give_weight(tab, "20000")
   expect rows_in(tab, ".verdict") == ["Egg | 0 g | 15,405 g | 4,595 g"] and refusal(tab) == ""
 }
 
@@ -69,49 +65,47 @@ test "a weight outlasts a recipe with another die, clearing the order, Undo and 
   set_time_limit(480s)
   tab = open()
   order(tab, [("Egg", 1), ("Beet", 1)])
-  give(tab, "1000")
+  give_weight(tab, "1000")
   pack(tab, "Tagliatelle")
   pack(tab, "Plain dough")
   expect rows_in(tab, ".verdict") == ["Egg | 0 g | 0 g | 1,000 g"]
-  tab.click("Clear the order")
-  wait(250ms)
-  expect tab.value(field) == "1,000"
+  click(tab, "Clear the order")
+  expect tab.value(weight_field) == "1,000"
 
-  give(tab, "2000")
-  tab.click("Undo")
-  wait(250ms)
+  give_weight(tab, "2000")
+  click(tab, "Undo")
   expect rows_in(tab, ".verdict") == ["Egg | 0 g | 0 g | 2,000 g"]
-  give(tab, "499")
+  give_weight(tab, "499")
   reload(tab)
-  expect tab.value(field) == "2,000" and refusal(tab) == ""
-  give(tab, "")
+  expect tab.value(weight_field) == "2,000" and refusal(tab) == ""
+  give_weight(tab, "")
   reload(tab)
-  expect tab.value(field) == ""
+  expect tab.value(weight_field) == ""
 }
 
 test "a weight can be given by the keys, and Undo in its field takes back the order instead" {
   set_time_limit(480s)
   tab = open()
   order(tab, [("Spinach", 1), ("Egg", 3)])
-  give(tab, "900")
+  give_weight(tab, "900")
   tab.press_in("Clear the order", "tab")
   for key in ["2", "5", "0"] { tab.press(key) }
   wait(1s)
   for key in ["0", "enter"] { tab.press(key) }
-  expect tab.value(field) == "2,500" and tab.attribute("Trace", "aria-pressed") == "true"
+  expect tab.value(weight_field) == "2,500" and tab.attribute("Trace", "aria-pressed") == "true"
 
-  give(tab, "800")
+  give_weight(tab, "800")
   tab.press("ctrl+z")
   wait(250ms)
-  expect listed(tab) == "spinach 1, egg 1" and tab.value(field) == "800"
+  expect listed(tab) == "spinach 1, egg 1" and tab.value(weight_field) == "800"
   tab.press("ctrl+shift+z")
   wait(250ms)
-  expect listed(tab) == "spinach 1, egg 3" and tab.value(field) == "800"
+  expect listed(tab) == "spinach 1, egg 3" and tab.value(weight_field) == "800"
 
   // While an entry is half typed, Undo only drops that.
   for key in ["0", "ctrl+z", "tab"] { tab.press(key) }
   wait(250ms)
-  expect listed(tab) == "spinach 1, egg 3" and tab.value(field) == "800"
+  expect listed(tab) == "spinach 1, egg 3" and tab.value(weight_field) == "800"
 }
 
 test "a weight is taken from another tab, and stands even if it can't be saved" {
@@ -119,14 +113,16 @@ test "a weight is taken from another tab, and stands even if it can't be saved" 
   tab = open()
   pack(tab, "Plain dough")
   order(tab, [("Egg", 1), ("Beet", 1)])
-  give(tab, "499")
+  give_weight(tab, "499")
   tab.store(:local, "weight", "800")
   wait(250ms)
-  expect tab.value(field) == "800" and rows_in(tab, ".verdict") == ["Egg | 0 g | 0 g | 800 g"]
+  expect tab.value(weight_field) == "800"
+    and rows_in(tab, ".verdict") == ["Egg | 0 g | 0 g | 800 g"]
 
   tab.set_storage_full(true)
-  give(tab, "9000")
-  expect tab.value(field) == "9,000" and rows_in(tab, ".verdict") == ["Egg | 0 g | 0 g | 9,000 g"]
+  give_weight(tab, "9000")
+  expect tab.value(weight_field) == "9,000"
+    and rows_in(tab, ".verdict") == ["Egg | 0 g | 0 g | 9,000 g"]
 }
 
 test "a refusal is in sight on a phone, and doesn't move the button below it" {
@@ -136,9 +132,9 @@ test "a refusal is in sight on a phone, and doesn't move the button below it" {
   tab.resize(width, height)
   order(tab, [])
   for standing in ["", "20000"] {
-    give(tab, standing)
+    give_weight(tab, standing)
     before = tab.bounding_box(css(".weight")).height
-    give(tab, "499")
+    give_weight(tab, "499")
     expect refusal(tab) != "" and tab.bounding_box(css(".weight")).height == before
     (note, panel) = (tab.bounding_box(css("#weight-note")), tab.bounding_box(css("#stripes")))
     expect panel.y <= note.y and note.y + note.height <= panel.y + panel.height
@@ -154,15 +150,9 @@ fn open_beet_and_saffron() -> BrowserTab {
   tab
 }
 
-fn cells(row: Str) -> List<Text> { row.split_text(" | ").list().map(it => Text(it)) }
-
 // Each course's columns, and each layer's flavor and rows.
 fn loading(tab: BrowserTab) -> List<Text> {
   tab.texts(css(".courses h3")) + rows_in(tab, ".courses").map(row => cells(row)[..2].join(" "))
-}
-
-fn layer_amounts(tab: BrowserTab) -> List<Text> {
-  rows_in(tab, ".courses").map(row => cells(row)[2])
 }
 
 test "a weight puts the sheet in grams, and stays through a reload, a dab and Undo" {
@@ -170,7 +160,7 @@ test "a weight puts the sheet in grams, and stays through a reload, a dab and Un
   tab = open_beet_and_saffron()
   work_out(tab)
   (in_pieces, layers, packed) = (sheet_text(tab), loading(tab), amounts(tab))
-  give(tab, "15,200")
+  give_weight(tab, "15,200")
   in_grams = sheet_text(tab)
   expect loading(tab) == layers and in_grams.contains("It takes 15,200 g of medium dough.")
   expect in_pieces.contains("Pieces") and not in_grams.lower_ascii().contains("piece")
@@ -179,18 +169,17 @@ test "a weight puts the sheet in grams, and stays through a reload, a dab and Un
     == ["Saffron | 8,532 g | 0 g | 2,282 g | 10,814 g", "Beet | 2,732 g | 0 g | 1,654 g | 4,386 g"]
 
   reload(tab)
-  expect tab.value(field) == "15,200" and sheet_text(tab) == in_grams
+  expect tab.value(weight_field) == "15,200" and sheet_text(tab) == in_grams
   tab.click("Pack")
   tab.click("Tomato")
   touch(tab, 60, 32)
   expect sheet_text(tab) == "" and amounts(tab) != packed
-  give(tab, "7,600")
-  tab.click("Undo")
-  wait(250ms)
-  expect amounts(tab) == packed and tab.value(field) == "7,600"
+  give_weight(tab, "7,600")
+  click(tab, "Undo")
+  expect amounts(tab) == packed and tab.value(weight_field) == "7,600"
   expect layer_amounts(tab)[0] == "100 g"
 
-  give(tab, "")
+  give_weight(tab, "")
   expect sheet_text(tab) == in_pieces
 }
 
@@ -199,9 +188,9 @@ test "a weight doesn't abandon the work or restart the batch, and the sheet's gr
   tab = open_beet_and_saffron()
   tab.click("Work it out")
   expect test_tabs.becomes_true(300ms, () => work(tab) == "Working it out…")
-  tab.type(field, "1234")
+  tab.type(weight_field, "1234")
   tab.press("enter")
-  expect work(tab) == "Working it out…" and tab.value(field) == "1,234"
+  expect work(tab) == "Working it out…" and tab.value(weight_field) == "1,234"
   wait(750ms)
   expect sheet_text(tab).contains("It takes 1,234 g of medium dough.")
   expect layer_amounts(tab).sum(it => it.replace(" g", "").to_int() else 0) == 1234
@@ -209,7 +198,7 @@ test "a weight doesn't abandon the work or restart the batch, and the sheet's gr
 
   press_to_the_end(tab)
   expect rows_in(tab, ".verdict") == promised.map(row => cells(row)[..4].join(" | "))
-  give(tab, "")
+  give_weight(tab, "")
   expect tab.texts(css(".accounts b")) == ["5,632", "5,632"]
   work_out(tab)
   expect tab.texts(css(".accounts b")) == ["0", "0"] and loading(tab) == layers
@@ -223,7 +212,7 @@ test "the widest figures fit a phone, each on one line" {
   order(tab, [("Squid ink", 9), ("Egg", 1), ("Squid ink", 9)])
   work_out(tab)
   heights = tab.bounding_boxes(css("td")).map(cell => cell.height)
-  give(tab, "20000")
+  give_weight(tab, "20000")
   ink = cells(rows_in(tab, ".promise")[1])
   expect ink[0] == "Squid ink" and ink[1].size == 8 and ink[4].size == 8
   expect tab.bounding_boxes(css("td")).map(cell => cell.height) == heights
