@@ -1,11 +1,4 @@
-import ./dough { Dough }
-import ./helpers { pressed }
-
-fn plate(opening: F32) -> Die {
-  Die.shaped(at => at.x > 110 and (at.y - 32).abs() > opening / 2)
-}
-
-fn plain() -> Packing { Packing.shaped(_ => Dough { flavor: :egg }) }
+import ./helpers { plain, plate, pressed, soft_over_stiff }
 
 test "a whole batch leaves the corners behind, and ends by itself" {
   set_time_limit(120s)
@@ -36,9 +29,7 @@ test "each piece is drawn near the cell that holds it, and nearly all without be
 }
 
 test "soft dough leaves before the stiff dough that was packed beside it" {
-  packing =
-    Packing.shaped(at => Dough { flavor: :egg, firmness: if at.y < 32 { :soft } else { :stiff } })
-  ribbon = pressed(plate(16), packing, 20).press.ribbon
+  ribbon = pressed(plate(16), soft_over_stiff(), 20).press.ribbon
   soft = ribbon.count(piece => grid.row_of(piece) < 32)
   expect soft > ribbon.size * 6 / 10
 }

@@ -1,11 +1,9 @@
 import shading { vec2 }
 import ./brush { Width }
 import ./die { Die }
-import ./helpers
+import ./helpers { pressed, pressed_recipe }
 import ./recipes { Recipe }
 import ./tracing
-
-fn pressed(die: Die, packing: Packing) -> Batch { helpers.pressed(die, packing, 30) }
 
 fn flavor_at(pressing: Batch, place: Vec2) -> Flavor? {
   pressing.packing.at(try tracing.piece_at(pressing, place, 1)).flavor
@@ -14,8 +12,8 @@ fn flavor_at(pressing: Batch, place: Vec2) -> Flavor? {
 test "a press that's packed as a stencil says gives that pattern, even with soft and stiff doughs" {
   set_time_limit(120s)
   setup = Recipe.race.setup()
-  first = helpers.pressed(setup.die, setup.packing, grid.stroke_count)
-  second = helpers.pressed(setup.die, stenciled(first, :bars, :beet), grid.stroke_count)
+  first = pressed(setup.die, setup.packing)
+  second = pressed(setup.die, stenciled(first, :bars, :beet))
   expect second.press == first.press
 
   var bars = List<Flavor>()
@@ -30,8 +28,7 @@ test "a press that's packed as a stencil says gives that pattern, even with soft
 }
 
 test "dye goes where the brush passes, on the ribbon, in the press or on the card" {
-  setup = Recipe.blank.setup()
-  plain = pressed(setup.die, setup.packing)
+  plain = pressed_recipe(:blank, 30)
   for start in [vec2(132, 26), vec2(70, 26), vec2(70, 83 + 26)] {
     var dyed = copy plain
     expect dyed.redye(swept(plain.packing, plain, :ink, start, start + vec2(0, 6), 3, 1))
@@ -53,7 +50,7 @@ test "a packing of a different firmness isn't a dye" {
 // So little leaves by the slit that its strand is only a piece or two across.
 test "the fine brush dyes the edge of a strand that only trickles out" {
   die = Die.shaped(at => at.x > 100 and not (4 < at.y < 34 or 56 < at.y < 60))
-  var pressing = pressed(die, Recipe.blank.setup().packing)
+  var pressing = pressed(die, helpers.plain(), 30)
   strand = copy pressing.ribbon.strands[1]
   section = pressing.ribbon.section(strand, strand.shown * 0.8)
   edge = section.center + section.across * 0.95

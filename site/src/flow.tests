@@ -1,12 +1,5 @@
 import shading { Vec2, vec2 }
-import ./dough { Dough, Firmness }
-
-fn plain(firmness: Firmness) -> Packing { Packing.shaped(_ => Dough { flavor: :egg, firmness }) }
-
-// A flat plate with an opening in its middle.
-fn plate(opening: F32) -> Die {
-  Die.shaped(at => at.x > 110 and (at.y - 32).abs() > opening / 2)
-}
+import ./helpers { plain, plate, soft_over_stiff }
 
 fn flow_of(die: Die, packing: Packing) -> Flow {
   solve(Press.new(die), packing) else panic("the die is open")
@@ -27,9 +20,7 @@ test "dough races through the opening, and lingers in the corners" {
 }
 
 test "soft dough overtakes stiff" {
-  packing =
-    Packing.shaped(at => Dough { flavor: :egg, firmness: if at.y < 32 { :soft } else { :stiff } })
-  flow = flow_of(plate(16), packing)
+  flow = flow_of(plate(16), soft_over_stiff())
   expect speed(flow, 50, 16) > 2 * speed(flow, 50, 48)
 }
 

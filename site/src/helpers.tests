@@ -1,17 +1,19 @@
-// What several modules' tests share.
+// The dies, packings, orders and batches that several modules' tests share. The helpers for tests
+// of the page are in page_helpers.tests.
 import random
 import shading
 import ./batch { Batch }
 import ./die { Die }
-import ./dough { Flavor, Packing }
+import ./dough { Dough, Firmness, Flavor, Packing }
+import ./grid
 import ./recipes { Recipe }
 import ./stripes { Stripe, Stripes }
 
-pub fn pressed(die: Die, packing: Packing, strokes: Int) -> Batch {
-  var pressing = Batch.new(die, packing)
-  for _ in 0..strokes * batch.ticks_per_stroke { pressing.tick() }
-  pressing.show_ribbon(pressing.face())
-  pressing
+// ## Dies
+
+// A flat plate with an opening in its middle.
+pub fn plate(opening: F32) -> Die {
+  Die.shaped(at => at.x > 110 and (at.y - 32).abs() > opening / 2)
 }
 
 // A flat plate from column 110 on, which is clear from row `top` to the row before `bottom`.
@@ -24,22 +26,6 @@ pub fn maze(seed: Int, density: F32) -> Die {
   Die.shaped(
     at => shading.random((at.x * 64 + at.y).to_int_clamped(0, 9999) + seed * 10_000) < density
   )
-}
-
-// An order, from each stripe's flavor and width.
-pub fn striped(list: [(Flavor, Int)]) -> Stripes {
-  Stripes.from_list(list.map(((flavor, parts)) => Stripe { flavor, parts }))
-    else panic("a test's order keeps the rules")
-}
-
-pub fn random_stripes(edit rng: random.Rng) -> Stripes {
-  var list = List<(Flavor, Int)>(), flavor = rng.below(6)
-  for _ in 0..2 + rng.below(6) {
-    flavor = (flavor + 1 + rng.below(5)) % 6
-    list.push((Flavor.all[flavor], 1 + rng.below(9)))
-  }
-
-  striped(list)
 }
 
 // Thin dividers part the whole height of the press into this many openings.
@@ -59,7 +45,50 @@ pub fn divided() -> Die {
   divided
 }
 
+// ## Packings
+
+pub fn plain(firmness: Firmness = :medium) -> Packing {
+  Packing.shaped(_ => Dough { flavor: :egg, firmness })
+}
+
+pub fn soft_over_stiff() -> Packing {
+  Packing.shaped(at => Dough { flavor: :egg, firmness: if at.y < 32 { :soft } else { :stiff } })
+}
+
+// ## Orders
+
+// An order, from each stripe's flavor and width.
+pub fn striped(list: [(Flavor, Int)]) -> Stripes {
+  Stripes.from_list(list.map(((flavor, parts)) => Stripe { flavor, parts }))
+    else panic("a test's order keeps the rules")
+}
+
+pub fn random_stripes(edit rng: random.Rng) -> Stripes {
+  var list = List<(Flavor, Int)>(), flavor = rng.below(6)
+  for _ in 0..2 + rng.below(6) {
+    flavor = (flavor + 1 + rng.below(5)) % 6
+    list.push((Flavor.all[flavor], 1 + rng.below(9)))
+  }
+
+  striped(list)
+}
+
 // Across a strand of 32 pieces, no piece's middle is in the ink.
 pub fn thin_ink() -> Stripes {
   striped([(:spinach, 9), (:egg, 9), (:ink, 1), (:egg, 9), (:tomato, 9)])
+}
+
+// ## Batches
+
+// The plunger goes to the end of its travel, unless it's given a number of strokes.
+pub fn pressed(die: Die, packing: Packing, strokes: Int = grid.stroke_count) -> Batch {
+  var pressing = Batch.new(die, packing)
+  for _ in 0..strokes * batch.ticks_per_stroke { pressing.tick() }
+  pressing.show_ribbon(pressing.face())
+  pressing
+}
+
+pub fn pressed_recipe(recipe: Recipe, strokes: Int = grid.stroke_count) -> Batch {
+  setup = recipe.setup()
+  pressed(setup.die, setup.packing, strokes)
 }

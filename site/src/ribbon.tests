@@ -1,16 +1,10 @@
 import random
-import ./batch { Batch }
 import ./brush { Width }
-import ./helpers
+import ./helpers { plain, pressed, pressed_recipe }
 import ./recipes { Recipe }
 
-fn pressed(recipe: Recipe, strokes: Int) -> Batch {
-  setup = recipe.setup()
-  helpers.pressed(setup.die, setup.packing, strokes)
-}
-
 test "the strands hold just the pieces that have left the press" {
-  pressing = pressed(:tagliatelle, 12)
+  pressing = pressed_recipe(:tagliatelle, 12)
   strands = pressing.ribbon.strands
   laid = strands.flat_map(strand => strand.slices.flat_map(slice => slice.pieces))
   expect laid.sorted() == pressing.press.ribbon.sorted()
@@ -21,7 +15,7 @@ test "the strands hold just the pieces that have left the press" {
 }
 
 test "touching the middle of any piece finds that piece" {
-  ribbon = pressed(:tagliatelle, 30).ribbon
+  ribbon = pressed_recipe(:tagliatelle, 30).ribbon
   for strand in ribbon.strands {
     for slice in strand.slices {
       for index, piece in slice.pieces {
@@ -107,7 +101,7 @@ test "the finest brush takes in the piece that it's on, whatever the openings" (
 }
 
 test "touching the bare table, the press or the space past the tip finds nothing" {
-  ribbon = pressed(:tricolore, 2).ribbon
+  ribbon = pressed_recipe(:tricolore, 2).ribbon
   expect ribbon.piece_at(vec2(132, 32)) is not none
   for place in [vec2(132, 50), vec2(120, 32), vec2(145, 32), vec2(250, 100)] {
     expect ribbon.piece_at(place) is none
@@ -117,7 +111,7 @@ test "touching the bare table, the press or the space past the tip finds nothing
 }
 
 test "layers keep their order across the ribbon" {
-  pressing = pressed(:tricolore, 60)
+  pressing = pressed_recipe(:tricolore, 60)
 
   // The outer layers take this long to reach the opening. Even then, the very edges have scraps of
   // the egg dough that first lined the funnel.
@@ -130,7 +124,7 @@ test "layers keep their order across the ribbon" {
 
 test "even the widest ribbon is all within its reach" {
   comb = Die.shaped(at => at.x > 126 and at.y.floor_mod(4) < 2)
-  pressing = helpers.pressed(comb, Recipe.tricolore.setup().packing, grid.stroke_count)
+  pressing = pressed(comb, Recipe.tricolore.setup().packing)
   expect pressing.is_finished()
 
   (ribbon, reach) = (pressing.ribbon, pressing.ribbon.reach())
@@ -143,7 +137,7 @@ test "even the widest ribbon is all within its reach" {
 }
 
 test "pieces come onto the table about where they were in the opening" {
-  pressing = pressed(:tricolore, 30)
+  pressing = pressed_recipe(:tricolore, 30)
   (ribbon, strand) = (pressing.ribbon, pressing.ribbon.strands[0])
   slice = strand.slices[29]
   for index in 8..56 {
@@ -155,7 +149,7 @@ test "pieces come onto the table about where they were in the opening" {
 test "a maze that lets the first stroke through lets them all, and every piece lands on the table" {
   set_time_limit(240s)
   for seed in 0..3 {
-    pressing = helpers.pressed(helpers.maze(seed, 0.3), Recipe.race.setup().packing, 88)
+    pressing = pressed(helpers.maze(seed, 0.3), Recipe.race.setup().packing)
     expect pressing.is_finished()
 
     laid = pressing.ribbon.strands.flat_map(strand => strand.slices.flat_map(slice => slice.pieces))
@@ -165,7 +159,7 @@ test "a maze that lets the first stroke through lets them all, and every piece l
 }
 
 test "the line between soft and stiff dough doesn't jump at the opening" {
-  pressing = pressed(:race, 22)
+  pressing = pressed_recipe(:race, 22)
   (ribbon, strand) = (pressing.ribbon, pressing.ribbon.strands[0])
   slice = strand.slices[21]
   index = slice.pieces.count(piece => pressing.packing.at(piece).firmness == :soft)
@@ -177,7 +171,7 @@ test "the line between soft and stiff dough doesn't jump at the opening" {
 test "between a strand's two cuts lie just the pieces of those strokes" {
   set_time_limit(120s)
   die = [Recipe.tagliatelle.setup().die, helpers.maze(0, 0.3)][each(0, 1)]
-  pressing = helpers.pressed(die, Recipe.blank.setup().packing, 30)
+  pressing = pressed(die, plain(), 30)
   ribbon = pressing.ribbon
   strands = ribbon.strands.filter(strand => strand.shown > 0)
   for (first, last) in [(1, 30), (7, 7), (12, 25)] {
@@ -193,7 +187,7 @@ test "between a strand's two cuts lie just the pieces of those strokes" {
 }
 
 test "a cut behind the stroke that's under way waits at the opening" {
-  var ribbon = pressed(:tricolore, 3).ribbon
+  var ribbon = pressed_recipe(:tricolore, 3).ribbon
   ribbon.show(0.5)
   expect ribbon.cuts(1, 3)[1].center == vec2(128, 32)
 }

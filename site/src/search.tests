@@ -1,10 +1,8 @@
 import ./batch { Batch }
 import ./die { Die }
-import ./helpers { striped }
+import ./helpers { plain, pressed, striped }
 import ./recipes { Recipe }
 import ./verdict { Verdict }
-
-fn pressed(die: Die) -> Batch { helpers.pressed(die, Recipe.blank.setup().packing, 88) }
 
 fn good_strokes(take batch: Batch, loading: Loading, order: Stripes) -> Int {
   expect batch.redye(loading.packing())
@@ -13,7 +11,7 @@ fn good_strokes(take batch: Batch, loading: Loading, order: Stripes) -> Int {
 
 test "through Tricolore's die, three even stripes are good for 60 strokes, and five for 45" {
   set_time_limit(240s)
-  batch = pressed(Recipe.tricolore.setup().die)
+  batch = pressed(Recipe.tricolore.setup().die, plain())
   three = striped([(:spinach, 1), (:egg, 1), (:tomato, 1)])
   five = striped([(:spinach, 1), (:egg, 1), (:tomato, 1), (:egg, 1), (:spinach, 1)])
   expect good_strokes(batch, best_loading(batch.ribbon, three, three.layers(1)), three) >= 60
@@ -23,7 +21,7 @@ test "through Tricolore's die, three even stripes are good for 60 strokes, and f
 test "after any nudges, the scorecard is that of the loading, and agrees with the verdict" {
   set_time_limit(240s)
   die = [Recipe.blank.setup().die, Recipe.tagliatelle.setup().die][each(0, 1)]
-  (batch, order) = (pressed(die), striped([(:egg, 3), (:ink, 2), (:egg, 4)]))
+  (batch, order) = (pressed(die, plain()), striped([(:egg, 3), (:ink, 2), (:egg, 4)]))
   blank = Scorecard.new(batch.ribbon.slices(), order)
   flat = Loading.flat(order.layers(die.openings().size), shares(batch.ribbon, order))
   var trial = Trial.new(flat, blank), rng = random.new(2)
@@ -41,7 +39,8 @@ test "after any nudges, the scorecard is that of the loading, and agrees with th
 
 test "the search makes for the few strokes in which a thin stripe has a piece" {
   set_time_limit(120s)
-  batch = pressed(Die.shaped(at => at.x > 120 and (at.y == 31 or (at.y - 32).abs() > 16)))
+  die = Die.shaped(at => at.x > 120 and (at.y == 31 or (at.y - 32).abs() > 16))
+  batch = pressed(die, plain())
   order = helpers.thin_ink()
   found = best_loading(batch.ribbon, order, order.layers(2))
   length = good_strokes(batch, found, order)

@@ -1,5 +1,5 @@
 import random
-import ./helpers { striped }
+import ./helpers { pressed, striped }
 import ./recipes { Recipe }
 
 // Packs just what the sheet lists, and holds that to the limits on the way.
@@ -42,7 +42,7 @@ fn packed_by_hand(sheet: Sheet) -> Packing {
 }
 
 fn expect_truth(sheet: Sheet) {
-  pushed = helpers.pressed(sheet.die, packed_by_hand(sheet), 88)
+  pushed = pressed(sheet.die, packed_by_hand(sheet))
   expect Verdict.of(pushed, sheet.stripes)
     == Verdict { good_length: sheet.good_length, tallies: sheet.tallies }
 
@@ -71,7 +71,7 @@ test "on Tagliatelle's die, all three strands get both stripes for 80 strokes" {
   expect_truth(sheet)
 
   (packing, run) = (sheet.setup().packing, sheet.good_length)
-  ribbon = helpers.pressed(sheet.die, packing, 88).ribbon
+  ribbon = pressed(sheet.die, packing).ribbon
   expect ribbon.strands.size == 3 and ribbon.cuts(run.first, run.last).size == 6
   for strand in ribbon.strands {
     var lead = [0, 0]

@@ -1,16 +1,10 @@
 import ./die { Die }
 import ./drift
-import ./helpers
+import ./helpers { plain, pressed, pressed_recipe }
 import ./recipes { Recipe }
 
-fn pressed(die: Die, strokes: Int) -> Batch {
-  helpers.pressed(die, Recipe.chevrons.setup().packing, strokes)
-}
-
-fn funnel() -> Die { Recipe.chevrons.setup().die }
-
 test "the ribbon's tip began at the opening, and its middle on the barrel's axis" {
-  pressing = pressed(funnel(), 40)
+  pressing = pressed_recipe(:chevrons, 40)
   strand = pressing.ribbon.strands[0]
   for piece in strand.slices[0].pieces { expect grid.column_of(piece) >= 121 }
 
@@ -48,7 +42,7 @@ fn is_in_metal(at: Vec2, die: Die) -> Bool {
 
 test "every journey runs unbroken from the starting cell to the piece, and keeps out of the metal" {
   set_time_limit(120s)
-  pressing = pressed(Recipe.tagliatelle.setup().die, 40)
+  pressing = pressed_recipe(:tagliatelle, 40)
   for piece in pressing.press.ribbon {
     expect piece_at(pressing, end_of_sound_thread(pressing, piece, 1), 1) == piece
   }
@@ -57,7 +51,7 @@ test "every journey runs unbroken from the starting cell to the piece, and keeps
 // Presses a whole batch, touches the middle of each piece on the table, and follows the thread of
 // every piece, there or in the press.
 fn expect_all_traced(die: Die) {
-  pressing = pressed(die, grid.stroke_count)
+  pressing = pressed(die, plain())
   var found = List<Piece>()
   for strand in pressing.ribbon.strands {
     for slice in strand.slices {
@@ -106,7 +100,7 @@ test "a whole batch is traced through a maze" {
 // The press has made the whole stroke by then, so its cells are far ahead of what's drawn.
 test "in the middle of a stroke, a thread ends at the piece as it's drawn" {
   set_time_limit(120s)
-  var pressing = pressed(helpers.slit(30, 32), 20)
+  var pressing = pressed(helpers.slit(30, 32), plain(), 20)
   for _ in 0..2 {
     pressing.tick()
     pressing.tick()
@@ -124,7 +118,7 @@ test "in the middle of a stroke, a thread ends at the piece as it's drawn" {
 }
 
 test "the card and the bare floor give the piece that started there, and the dough the one that's there now" {
-  pressing = pressed(funnel(), 20)
+  pressing = pressed_recipe(:chevrons, 20)
   piece = grid.cell_at(10, 32)
   expect piece_at(pressing, stage.plan_corner + vec2(10.5, 32.5), 1) == piece
   expect piece_at(pressing, vec2(10.5, 32.5), 1) == piece

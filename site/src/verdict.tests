@@ -1,14 +1,10 @@
 import random
-import ./helpers { striped }
+import ./helpers { plain, pressed, pressed_recipe, striped }
 import ./recipes { Recipe }
-
-fn pressed(recipe: Recipe, strokes: Int = 88) -> Batch {
-  helpers.pressed(recipe.setup().die, recipe.setup().packing, strokes)
-}
 
 test "Tricolore is good from stroke 31 to 67 for its own stripes, and never for even ones" {
   set_time_limit(120s)
-  batch = pressed(:tricolore)
+  batch = pressed_recipe(:tricolore)
   own = striped([(:spinach, 1), (:egg, 2), (:tomato, 2), (:egg, 2), (:spinach, 1)])
   expect Verdict.of(batch, own) == Verdict {
     good_length: Run { first: 31, last: 67 },
@@ -30,7 +26,7 @@ test "Tricolore is good from stroke 31 to 67 for its own stripes, and never for 
 
 test "60 pieces right aren't enough if a whole stripe is missing" {
   set_time_limit(120s)
-  expect Verdict.of(pressed(:blank), striped([(:egg, 9), (:ink, 1), (:egg, 9)])) == Verdict {
+  expect Verdict.of(pressed_recipe(:blank), striped([(:egg, 9), (:ink, 1), (:egg, 9)])) == Verdict {
     good_length: none,
     tallies: [Tally { flavor: :egg, good: 0, trimmed: 5632, in_press: 1680 }],
   }
@@ -39,7 +35,7 @@ test "60 pieces right aren't enough if a whole stripe is missing" {
 // In stroke 5, no piece of any strand falls in the ink's stripe.
 test "a stroke isn't good if a stripe is too thin to have a piece in it" {
   set_time_limit(120s)
-  batch = helpers.pressed(helpers.comb(4), Recipe.blank.setup().packing, 88)
+  batch = pressed(helpers.comb(4), plain())
   expect Verdict.of(batch, striped([(:egg, 9), (:ink, 1), (:egg, 9)])) == Verdict {
     good_length: none,
     tallies: [Tally { flavor: :egg, good: 0, trimmed: 5632, in_press: 2528 }],
@@ -117,7 +113,7 @@ fn judged_by_hand(batch: Batch, order: Stripes) -> Verdict {
 test "a ribbon that's nearly right is judged as it is by hand, whatever its openings" {
   set_time_limit(120s)
   die = [Recipe.blank.setup().die, Recipe.tagliatelle.setup().die, helpers.maze(0, 0.3)][each(0..3)]
-  var batch = helpers.pressed(die, Recipe.race.setup().packing, 30)
+  var batch = pressed(die, Recipe.race.setup().packing, 30)
   var rng = random.new(1), lengths = Set<Int>()
   for _ in 0..20 {
     order = helpers.random_stripes(edit rng)
