@@ -1,7 +1,7 @@
 import test_tabs { BrowserTab, css, wait }
 import ./page_helpers {
-  amounts, click, color_at, drag, draw_line_of_ink, hue_at, open, pack, pixel_of, point_at,
-  press_to_the_end, redraw, reload, status, touch,
+  amounts, click, color_at, drag, draw_line_of_ink, flag, good_length, hue_at, open, order, pack,
+  point_at, press_to_the_end, redraw, sheet_text, status, touch, work_out,
 }
 
 with test_tabs
@@ -166,26 +166,6 @@ test "dye on the ribbon shows on the card, and a stencil waits for a finished ri
   expect tab.texts(css(".flavor-spinach small"))[0].starts_with("0 in, 2")
 }
 
-test "on a phone the press points down, the controls fit, and a touch still finds its piece" {
-  set_time_limit(480s)
-  tab = open()
-  tab.resize(390, 800)
-  tab.click("Stop")
-  redraw(tab)
-  expect pixel_of(tab, 120, 8).1 > pixel_of(tab, 0, 8).1 + 150.0
-  expect hue_at(tab, 120, 8) == :bronze and hue_at(tab, 160, 73) == :tomato
-  touch(tab, 160, 73)
-  expect status(tab).starts_with("This medium tomato dough began")
-
-  table_height = tab.bounding_box(css("canvas")).height
-  for tool in ["Pack", "Metal", "Dye"] {
-    tab.click(tool)
-    last_option = tab.bounding_box(css(".options > :last-child"))
-    expect last_option.x + last_option.width <= 390.0
-    expect tab.bounding_box(css("canvas")).height == table_height
-  }
-}
-
 test "keys stop the plunger, repack the press and choose a tool" {
   set_time_limit(480s)
   tab = open()
@@ -252,6 +232,30 @@ test "a die is drawn the right way up, and an old ribbon slides off the table" {
   expect hue_at(tab, 103, 27) == :bronze and hue_at(tab, 103, 37) == :beet
 }
 
+test "Pack or Dye on metal leaves the ribbon, the sheet and Undo, until the sweep reaches dough" {
+  set_time_limit(480s)
+  tab = open()
+  pack(tab, "Tricolore")
+  order(tab, flag)
+  work_out(tab)
+  press_to_the_end(tab)
+  (promised, packed) = (sheet_text(tab), amounts(tab))
+  tab.click("Pack")
+  touch(tab, 121.5, 4.5)
+  tab.click("Dye")
+  touch(tab, 121.5, 83 + 4.5)
+  expect good_length(tab) == "The good length is strokes 1 to 88." and sheet_text(tab) == promised
+
+  click(tab, "Undo")
+  expect status(tab).starts_with("Layers packed") and sheet_text(tab) == ""
+  click(tab, "Redo")
+  tab.click("Pack")
+  drag(tab, (121.5, 4.5), (60, 4.5))
+  expect amounts(tab) != packed and sheet_text(tab) == ""
+  click(tab, "Undo")
+  expect amounts(tab) == packed and sheet_text(tab) == promised
+}
+
 test "holding the wheel pushes until it's let go, whatever a second finger does" {
   set_time_limit(480s)
   tab = open()
@@ -267,49 +271,6 @@ test "holding the wheel pushes until it's let go, whatever a second finger does"
 
   // In two seconds, the plunger has begun its fifth stroke.
   expect tab.texts(css(".accounts b")) == ["320", "320"]
-}
-
-test "what she has packed is still there after a reload" {
-  set_time_limit(480s)
-  tab = open()
-  _ = draw_line_of_ink(tab)
-  reload(tab)
-  expect tab.texts(css(".accounts li span")) == ["Egg", "Squid ink"]
-  expect status(tab) == "A recipe of your own."
-}
-
-test "whatever she made last outlasts a look at a recipe and a reload" {
-  set_time_limit(480s)
-  tab = open()
-  for k, way in ["Pack", "Metal", "Carve", "Dye", "Stencils", "Undo"] {
-    wait(500ms)
-    before = amounts(tab)
-    match way {
-      "Stencils" => {
-        tab.click("Repack")
-        press_to_the_end(tab)
-        tab.click("Dye")
-        tab.click("Stencils")
-        tab.click("Bars")
-      }
-      "Undo" => {
-        tab.click("Tomato")
-        drag(tab, (10, 10), (30, 10))
-        drag(tab, (10, 20), (30, 20))
-        tab.click("Undo")
-      }
-      else => {
-        tab.click(way)
-        drag(tab, (96, 83 + 28 - F32(k) * 8), (114, 83 + 28 - F32(k) * 8))
-      }
-    }
-
-    wait(500ms)
-    made = amounts(tab)
-    pack(tab, "Harlequin")
-    reload(tab)
-    expect made != before and amounts(tab) == made
-  }
 }
 
 test "one Undo too many can be taken back, by the keys or the button" {
@@ -386,48 +347,4 @@ test "the keys' brush lifts when the table loses the focus, and the pointer then
 
   touch(tab, 20, 10)
   expect amounts(tab) != dabbed
-}
-
-// How far the words under the table run over it, or over the controls.
-fn spill(tab: BrowserTab) -> F64 {
-  (above, words) = (tab.bounding_box(css("canvas")), tab.bounding_box(css(".words")))
-  below = tab.bounding_box(css(".controls"))
-  max(above.y + above.height - words.y, words.y + words.height - below.y)
-}
-
-test "on a tablet, the words keep off the table and the controls" {
-  set_time_limit(480s)
-  tab = open()
-  tab.resize(768, 1024)
-  tab.click("Dye")
-  expect spill(tab) <= 0.0
-}
-
-// Things are tightest just above a width at which the styles change.
-const widths = [320, 390, 701, 844, 961, 1061, 1181, 1280, 1381, 1501]
-
-test "at any width, the longest words fit, and choosing a tool doesn't resize the table" {
-  set_time_limit(480s)
-  tab = open()
-  tab.click("Squid ink")
-  drag(tab, (20, 10), (60, 10))
-  tab.click("Trace")
-  touch(tab, 40.5, 10.5)
-  expect tab.count(css(".accounts li")) == 6 and status(tab).size > 75
-
-  var heights = Map<Int, F64>(), faults = List<Text>()
-  for tool in ["Dye", "Pack", "Metal", "Trace"] {
-    tab.click(tool)
-    for width in widths {
-      tab.resize(width, 820)
-      wait(250ms)
-      point_at(tab, 40.5, 10.5)
-      wait(250ms)
-      height = tab.bounding_box(css("canvas")).height
-      if spill(tab) > 0.0 { faults.push("{tool} spills at {width}") }
-      if heights.get_or_insert(width, height) != height { faults.push("{tool} resizes at {width}") }
-    }
-  }
-
-  expect faults.join(", ") == ""
 }

@@ -1,6 +1,13 @@
+// What fits where, in windows of every size and on paper.
+import json
 import random
 import test_tabs { BoundingBox, BrowserTab, css, wait }
-import ./page_helpers { amounts, click, drag, open, order, pack, status, touch, work_out }
+import ./helpers
+import ./page_helpers {
+  amounts, cells, click, drag, give_weight, hue_at, open, order, pack, pixel_of, point_at, redraw,
+  reload, rows_in, status, touch, weight_field, weight_refusal, work_out,
+}
+import ./recipes { Recipe, Setup }
 
 with test_tabs
 
@@ -17,6 +24,8 @@ fn is_inside(inner: BoundingBox, outer: BoundingBox) -> Bool {
 fn window(width: Int, height: Int) -> BoundingBox {
   BoundingBox { x: 0, y: 0, width: F64(width), height: F64(height) }
 }
+
+// ## The table and the panel
 
 test "in a small window she can pack, undo, order, read the sheet, push and trace" {
   set_time_limit(480s)
@@ -117,4 +126,146 @@ test "any window has room for the table and the panel, with all in reach and no 
   }
 
   expect faults.join("; ") == ""
+}
+
+// ## The footer
+
+test "on a phone the press points down, the controls fit, and a touch still finds its piece" {
+  set_time_limit(480s)
+  tab = open()
+  tab.resize(390, 800)
+  tab.click("Stop")
+  redraw(tab)
+  expect pixel_of(tab, 120, 8).1 > pixel_of(tab, 0, 8).1 + 150.0
+  expect hue_at(tab, 120, 8) == :bronze and hue_at(tab, 160, 73) == :tomato
+  touch(tab, 160, 73)
+  expect status(tab).starts_with("This medium tomato dough began")
+
+  table_height = tab.bounding_box(css("canvas")).height
+  for tool in ["Pack", "Metal", "Dye"] {
+    tab.click(tool)
+    last_option = tab.bounding_box(css(".options > :last-child"))
+    expect last_option.x + last_option.width <= 390.0
+    expect tab.bounding_box(css("canvas")).height == table_height
+  }
+}
+
+// How far the words under the table run over it, or over the controls.
+fn spill(tab: BrowserTab) -> F64 {
+  (above, words) = (tab.bounding_box(css("canvas")), tab.bounding_box(css(".words")))
+  below = tab.bounding_box(css(".controls"))
+  max(above.y + above.height - words.y, words.y + words.height - below.y)
+}
+
+test "on a tablet, the words keep off the table and the controls" {
+  set_time_limit(480s)
+  tab = open()
+  tab.resize(768, 1024)
+  tab.click("Dye")
+  expect spill(tab) <= 0.0
+}
+
+// Things are tightest just above a width at which the styles change.
+const widths = [320, 390, 701, 844, 961, 1061, 1181, 1280, 1381, 1501]
+
+test "at any width, the longest words fit, and choosing a tool doesn't resize the table" {
+  set_time_limit(480s)
+  tab = open()
+  tab.click("Squid ink")
+  drag(tab, (20, 10), (60, 10))
+  tab.click("Trace")
+  touch(tab, 40.5, 10.5)
+  expect tab.count(css(".accounts li")) == 6 and status(tab).size > 75
+
+  var heights = Map<Int, F64>(), faults = List<Text>()
+  for tool in ["Dye", "Pack", "Metal", "Trace"] {
+    tab.click(tool)
+    for width in widths {
+      tab.resize(width, 820)
+      wait(250ms)
+      point_at(tab, 40.5, 10.5)
+      wait(250ms)
+      height = tab.bounding_box(css("canvas")).height
+      if spill(tab) > 0.0 { faults.push("{tool} spills at {width}") }
+      if heights.get_or_insert(width, height) != height { faults.push("{tool} resizes at {width}") }
+    }
+  }
+
+  expect faults.join(", ") == ""
+}
+
+// ## In the panel
+
+test "a refusal is in sight on a phone, and doesn't move the button below it" {
+  set_time_limit(480s)
+  tab = open()
+  (width, height) = each((320, 640), (700, 1000), (1280, 820))
+  tab.resize(width, height)
+  order(tab, [])
+  for standing in ["", "20000"] {
+    give_weight(tab, standing)
+    before = tab.bounding_box(css(".weight")).height
+    give_weight(tab, "499")
+    expect weight_refusal(tab) != "" and tab.bounding_box(css(".weight")).height == before
+    (note, panel) = (tab.bounding_box(css("#weight-note")), tab.bounding_box(css("#stripes")))
+    expect panel.y <= note.y and note.y + note.height <= panel.y + panel.height
+  }
+}
+
+test "the widest figures fit a phone, each on one line" {
+  set_time_limit(480s)
+  tab = open()
+  pack(tab, "Tricolore")
+  tab.resize(320, 640)
+  order(tab, [("Squid ink", 9), ("Egg", 1), ("Squid ink", 9)])
+  work_out(tab)
+  heights = tab.bounding_boxes(css("td")).map(cell => cell.height)
+  give_weight(tab, "20000")
+  ink = cells(rows_in(tab, ".promise")[1])
+  expect ink[0] == "Squid ink" and ink[1].size == 8 and ink[4].size == 8
+  expect tab.bounding_boxes(css("td")).map(cell => cell.height) == heights
+  expect not tab.overflows_horizontally(css(".promise .figures"))
+  expect tab.bounding_boxes(css("td")).all(cell => cell.x + cell.width <= 312.0)
+}
+
+// One of the two longest sheets: that with the most layers, or that with every flavor.
+fn open_long_sheet(has_most_layers: Bool) -> BrowserTab {
+  tab = open()
+  die = helpers.comb(if has_most_layers { 4 } else { 2 })
+  tab.store(:local, "setup", json.encode(Setup { ..Recipe.blank.setup(), die }))
+  reload(tab)
+  tab.resize(320, 640)
+  flavors = ["Squid ink", "Saffron", "Spinach", "Tomato", "Beet", "Egg", "Squid ink"]
+  order(tab, flavors[..if has_most_layers { 4 } else { 7 }].map(flavor => (flavor, 1)))
+  work_out(tab)
+  tab
+}
+
+test "the longest sheets fit a phone with all their figures, and print alone on one page" {
+  set_time_limit(480s)
+  (has_most_layers, layers, flavors) = each((true, 16, 4), (false, 14, 6))
+  tab = open_long_sheet(has_most_layers)
+  tab.type(weight_field, each("", "20000"))
+  tab.press("enter")
+  for (width, height) in [(320, 640), (844, 390)] {
+    tab.resize(width, height)
+    (panel, table) = (tab.bounding_box(css("#stripes")), tab.bounding_box(css("canvas")))
+    expect panel.x + panel.width <= F64(width) and panel.height > 150.0 and table.height > 150.0
+    expect not panel.overlaps(table) and not tab.overflows_horizontally(css("#stripes"))
+    expect tab.bounding_boxes(css("td")).all(cell => cell.x + cell.width <= F64(width) - 8.0)
+    expect rows_in(tab, ".verdict").size == flavors
+  }
+
+  // Both A4 and Letter have this much room, within margins of 15 mm.
+  tab.resize(680, 940)
+  tab.set_printing(true)
+  for other in ["canvas", "h1", "footer", ".order", ".verdict", "button"] {
+    expect not tab.is_visible(css(other))
+  }
+
+  expect rows_in(tab, ".courses").size == 6 * layers and rows_in(tab, ".promise").size == flavors
+  page = tab.bounding_box(css("html"))
+  expect page.height <= 940.0
+  expect tab.bounding_boxes(css(".loading-sheet td"))
+    .all(cell => cell.x + cell.width <= 680.0 and cell.y + cell.height <= page.height)
 }

@@ -165,6 +165,8 @@ pub fn listed(tab: BrowserTab) -> Text {
   rows.join(", ")
 }
 
+pub fn weight_refusal(tab: BrowserTab) -> Text { tab.texts(css(".weight [role=alert]")).join("") }
+
 pub fn work(tab: BrowserTab) -> Text { tab.texts(css(".work")).join("") }
 
 pub fn good_length(tab: BrowserTab) -> Text { tab.texts(css(".verdict > p")).join("") }

@@ -1,7 +1,6 @@
 import ./die { Die }
 import ./drift
 import ./helpers { plain, pressed, pressed_recipe }
-import ./recipes { Recipe }
 
 test "the ribbon's tip began at the opening, and its middle on the barrel's axis" {
   pressing = pressed_recipe(:chevrons, 40)

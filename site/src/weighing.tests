@@ -1,12 +1,11 @@
 import test_tabs { BrowserTab, css, wait }
 import ./page_helpers {
   amounts, cells, click, give_weight, good_length, hue_at, layer_amounts, listed, open, order, pack,
-  press_to_the_end, redraw, reload, rows_in, sheet_text, touch, weight_field, work, work_out,
+  press_to_the_end, redraw, reload, rows_in, sheet_text, touch, weight_field, weight_refusal, work,
+  work_out,
 }
 
 with test_tabs
-
-fn refusal(tab: BrowserTab) -> Text { tab.texts(css(".weight [role=alert]")).join("") }
 
 test "the ribbon's figures are in grams while a weight stands, and in pieces once it's cleared" {
   set_time_limit(480s)
@@ -25,7 +24,7 @@ test "the ribbon's figures are in grams while a weight stands, and in pieces onc
   expect tab.texts(css(".accounts .flavor-egg small")) == ["179 in, 2905 out"]
 
   give_weight(tab, "")
-  expect rows_in(tab, ".verdict")[0] == "Egg | 1,220 | 1,685 | 179" and refusal(tab) == ""
+  expect rows_in(tab, ".verdict")[0] == "Egg | 1,220 | 1,685 | 179" and weight_refusal(tab) == ""
   expect good_length(tab) == "The good length is strokes 31 to 67."
   redraw(tab)
   expect hue_at(tab, 237.8, 17.9) == :chalk and hue_at(tab, 169.4, 118.1) == :chalk
@@ -37,28 +36,30 @@ test "a weight counts at Enter or on leaving the field, and anything else is ref
   pack(tab, "Plain dough")
   order(tab, [("Egg", 9), ("Squid ink", 1), ("Egg", 9)])
   give_weight(tab, "a lot")
-  expect refusal(tab)
+  expect weight_refusal(tab)
     == "Give whole grams from 500 to 20,000. Until you do, the figures count pieces."
   give_weight(tab, " 914 ")
   press_to_the_end(tab)
   tab.type(weight_field, "1000")
   wait(500ms)
-  expect rows_in(tab, ".verdict") == ["Egg | 0 g | 704 g | 210 g"] and refusal(tab) == ""
+  expect rows_in(tab, ".verdict") == ["Egg | 0 g | 704 g | 210 g"] and weight_refusal(tab) == ""
   tab.press("tab")
   expect rows_in(tab, ".verdict") == ["Egg | 0 g | 770 g | 230 g"]
     and tab.value(weight_field) == "1,000"
 
   for entry in ["499", "20001", "750.5", "-800"] {
     give_weight(tab, entry)
-    expect refusal(tab) == "Give whole grams from 500 to 20,000. Until you do, 1,000 g stands."
+    expect weight_refusal(tab)
+      == "Give whole grams from 500 to 20,000. Until you do, 1,000 g stands."
     expect rows_in(tab, ".verdict") == ["Egg | 0 g | 770 g | 230 g"]
       and tab.value(weight_field) == entry
   }
 
   give_weight(tab, "500")
-  expect rows_in(tab, ".verdict") == ["Egg | 0 g | 385 g | 115 g"] and refusal(tab) == ""
+  expect rows_in(tab, ".verdict") == ["Egg | 0 g | 385 g | 115 g"] and weight_refusal(tab) == ""
   give_weight(tab, "20000")
-  expect rows_in(tab, ".verdict") == ["Egg | 0 g | 15,405 g | 4,595 g"] and refusal(tab) == ""
+  expect rows_in(tab, ".verdict") == ["Egg | 0 g | 15,405 g | 4,595 g"]
+    and weight_refusal(tab) == ""
 }
 
 test "a weight outlasts a recipe with another die, clearing the order, Undo and a reload" {
@@ -77,7 +78,7 @@ test "a weight outlasts a recipe with another die, clearing the order, Undo and 
   expect rows_in(tab, ".verdict") == ["Egg | 0 g | 0 g | 2,000 g"]
   give_weight(tab, "499")
   reload(tab)
-  expect tab.value(weight_field) == "2,000" and refusal(tab) == ""
+  expect tab.value(weight_field) == "2,000" and weight_refusal(tab) == ""
   give_weight(tab, "")
   reload(tab)
   expect tab.value(weight_field) == ""
@@ -123,22 +124,6 @@ test "a weight is taken from another tab, and stands even if it can't be saved" 
   give_weight(tab, "9000")
   expect tab.value(weight_field) == "9,000"
     and rows_in(tab, ".verdict") == ["Egg | 0 g | 0 g | 9,000 g"]
-}
-
-test "a refusal is in sight on a phone, and doesn't move the button below it" {
-  set_time_limit(480s)
-  tab = open()
-  (width, height) = each((320, 640), (700, 1000), (1280, 820))
-  tab.resize(width, height)
-  order(tab, [])
-  for standing in ["", "20000"] {
-    give_weight(tab, standing)
-    before = tab.bounding_box(css(".weight")).height
-    give_weight(tab, "499")
-    expect refusal(tab) != "" and tab.bounding_box(css(".weight")).height == before
-    (note, panel) = (tab.bounding_box(css("#weight-note")), tab.bounding_box(css("#stripes")))
-    expect panel.y <= note.y and note.y + note.height <= panel.y + panel.height
-  }
 }
 
 // ## The sheet
@@ -202,20 +187,4 @@ test "a weight doesn't abandon the work or restart the batch, and the sheet's gr
   expect tab.texts(css(".accounts b")) == ["5,632", "5,632"]
   work_out(tab)
   expect tab.texts(css(".accounts b")) == ["0", "0"] and loading(tab) == layers
-}
-
-test "the widest figures fit a phone, each on one line" {
-  set_time_limit(480s)
-  tab = open()
-  pack(tab, "Tricolore")
-  tab.resize(320, 640)
-  order(tab, [("Squid ink", 9), ("Egg", 1), ("Squid ink", 9)])
-  work_out(tab)
-  heights = tab.bounding_boxes(css("td")).map(cell => cell.height)
-  give_weight(tab, "20000")
-  ink = cells(rows_in(tab, ".promise")[1])
-  expect ink[0] == "Squid ink" and ink[1].size == 8 and ink[4].size == 8
-  expect tab.bounding_boxes(css("td")).map(cell => cell.height) == heights
-  expect not tab.overflows_horizontally(css(".promise .figures"))
-  expect tab.bounding_boxes(css("td")).all(cell => cell.x + cell.width <= 312.0)
 }

@@ -1,0 +1,74 @@
+import random
+import shading { vec2 }
+import ./brush { Tool, Width }
+import ./dough { Dough, Firmness, Flavor }
+import ./recipes { Recipe }
+import ./world { Order, World }
+import ./world_helpers { ordered, push, work_out }
+
+// What she could find in the press, cell by cell.
+fn pieces_in(world: World) -> List<Dough?> {
+  List.filled_by(grid.cell_count, cell => {
+    if world.batch.press.die.is_metal(cell) { none } else { some(world.batch.packing.at(cell)) }
+  })
+}
+
+// All that a change could cost her.
+fn is_untouched(now: World, was: World) -> Bool {
+  (now.batch.press, now.batch.packing) == (was.batch.press, was.batch.packing)
+    and (now.is_pushing, now.source, now.work) == (was.is_pushing, was.source, was.work)
+    and (now.shown_sheet(), now.made, now.saves) == (was.shown_sheet(), was.made, was.saves)
+    and (now.can_undo(), now.can_redo()) == (was.can_undo(), was.can_redo())
+}
+
+test "until any sweep of Pack or Dye changes a piece, it costs nothing, and then it's one step" {
+  set_time_limit(240s)
+  var counted = ordered(each(Recipe.tricolore, Recipe.harlequin))
+  if each(false, true) { work_out(edit counted) }
+  push(edit counted, 2)
+
+  // There's a step to redo, and work under way.
+  counted.obey([:want(none), :undo, :work_out])
+  var rng = random.new(1), idle_moves = 0, changes = 0
+  for _ in 0..80 {
+    var world = copy counted.world, has_changed = false
+    world.obey(:take_up(Brush {
+      tool: [Tool.pack, :dye][rng.below(2)],
+      dough: Dough { flavor: Flavor.all[rng.below(6)], firmness: Firmness.all[rng.below(3)] },
+      width: Width.all[rng.below(3)],
+    }))
+
+    card = F32(83 * rng.below(2))
+    for move in 0..4 {
+      at = vec2(F32(112 + rng.below(16)), F32(rng.below(16)) + card)
+      world.obey(if move == 0 { :down(at) } else { :move(at) })
+      if pieces_in(world) != pieces_in(counted.world) { has_changed = true }
+      expect is_untouched(world, counted.world) != has_changed
+      if not has_changed { idle_moves += 1 }
+    }
+
+    if not has_changed { continue }
+    world.obey(:undo)
+    is_back = world.batch.packing == counted.world.batch.packing
+    expect is_back and world.source == counted.world.source
+    changes += 1
+  }
+
+  expect idle_moves > 30 and changes > 10
+}
+
+test "a sweep that changes a piece goes under the metal too, whichever end it starts from" {
+  tool = each(Tool.pack, Tool.dye)
+  places = [vec2(124, 88), vec2(118, 88), vec2(60, 88), vec2(112, 88), vec2(124, 88)]
+  var world = ordered(:tricolore).world
+  world.obey(:take_up(Brush { tool }))
+  for order in [Order.down(vec2(126, 100)), :up] { world.obey(order) }
+  for k, at in each(places[..3], places[2..]) {
+    world.obey(if k == 0 { :down(at) } else { :move(at) })
+  }
+
+  expect world.batch.packing.at(grid.cell_at(124, 5)).flavor == :beet
+
+  // The dab before it changed no piece, and left nothing behind.
+  expect world.batch.packing.at(grid.cell_at(126, 17)).flavor == :egg
+}

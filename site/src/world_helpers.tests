@@ -1,0 +1,33 @@
+// What the tests that command a world share.
+import ./helpers { striped }
+import ./ledger { CountedWorld }
+import ./recipes { Recipe }
+import ./stripes { Stripes }
+import ./work { Job }
+import ./world { World }
+
+pub fn flag() -> Stripes { striped([(:spinach, 1), (:egg, 1), (:tomato, 1)]) }
+
+pub fn ordered(recipe: Recipe) -> CountedWorld {
+  var counted = CountedWorld.new(World.new())
+  counted.obey([:cook(recipe), :want(flag())])
+  counted
+}
+
+pub fn ask(edit counted: CountedWorld) -> Job {
+  counted.obey([:work_out])
+  :busy(job) = counted.world.work else panic("there's an order to work out")
+  job
+}
+
+pub fn work_out(edit counted: CountedWorld) {
+  job = ask(edit counted)
+  counted.obey([:answer(job, job.answer())])
+}
+
+// The plunger takes the first second to draw back.
+pub fn push(edit counted: CountedWorld, seconds: F32) {
+  counted.obey([:push(true)])
+  counted.step(1)
+  counted.step(seconds)
+}
