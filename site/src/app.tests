@@ -1,7 +1,7 @@
 import test_tabs { BrowserTab, css, wait }
 import ./page_helpers {
-  amounts, click, color_at, drag, draw_line_of_ink, flag, good_length, hue_at, open, order, pack,
-  point_at, press_to_the_end, redraw, sheet_text, status, touch, work_out,
+  amounts, click, color_at, drag, draw_line_of_ink, good_length, hue_at, lay_stencil, open,
+  open_flag_sheet, pack, point_at, press_to_the_end, redraw, reload, sheet_text, status, touch,
 }
 
 with test_tabs
@@ -160,10 +160,28 @@ test "dye on the ribbon shows on the card, and a stencil waits for a finished ri
   expect hue_at(tab, 200, 61.3) == :spinach and hue_at(tab, x, y + 83) == :spinach
   expect hue_at(tab, 160, 73) == :egg
 
-  tab.click("Stencils")
-  click(tab, "Bars")
+  lay_stencil(tab, "Bars")
   expect status(tab).starts_with("Bars, worked backward")
   expect tab.texts(css(".flavor-spinach small"))[0].starts_with("0 in, 2")
+}
+
+test "each stencil dyes its own share of plain dough, and one in egg is laid on spinach" {
+  set_time_limit(480s)
+  tab = open()
+  pack(tab, "Plain dough")
+  press_to_the_end(tab)
+  tab.click("Dye")
+  tab.click("Beet")
+  for (stencil, beet) in [("Bars", 2880), ("Candy twist", 2802), ("Checks", 2836), ("Wave", 1688)] {
+    lay_stencil(tab, stencil)
+    expect amounts(tab) == ["Egg {7312 - beet}", "Beet {beet}"]
+  }
+
+  tab.click("Egg")
+  lay_stencil(tab, "Wave")
+  expect amounts(tab) == ["Egg 1688", "Spinach 5624"]
+  reload(tab)
+  expect amounts(tab) == ["Egg 1688", "Spinach 5624"]
 }
 
 test "keys stop the plunger, repack the press and choose a tool" {
@@ -234,10 +252,7 @@ test "a die is drawn the right way up, and an old ribbon slides off the table" {
 
 test "Pack or Dye on metal leaves the ribbon, the sheet and Undo, until the sweep reaches dough" {
   set_time_limit(480s)
-  tab = open()
-  pack(tab, "Tricolore")
-  order(tab, flag)
-  work_out(tab)
+  tab = open_flag_sheet()
   press_to_the_end(tab)
   (promised, packed) = (sheet_text(tab), amounts(tab))
   tab.click("Pack")

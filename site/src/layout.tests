@@ -59,6 +59,40 @@ test "in a small window she can pack, undo, order, read the sheet, push and trac
   expect status(tab).starts_with("This medium egg dough") and status(tab).contains("left at stroke")
 }
 
+// The width and the height, to the nearest pixel.
+fn size_of(tab: BrowserTab, selector: Str) -> (Int, Int) {
+  found = box(tab, selector)
+  (found.width.round().to_int_clamped(), found.height.round().to_int_clamped())
+}
+
+// A window, its table while the panel is closed and while it's open, and its panel.
+data Sizes { window: (Int, Int), closed: (Int, Int), open: (Int, Int), panel: (Int, Int) }
+
+const sizes_by_window: List<Sizes> = [
+  Sizes { window: (1600, 900), closed: (1600, 782), open: (1200, 782), panel: (400, 782) },
+  Sizes { window: (1280, 820), closed: (1280, 685), open: (880, 685), panel: (400, 685) },
+  Sizes { window: (768, 1024), closed: (768, 837), open: (768, 448), panel: (768, 389) },
+  Sizes { window: (390, 800), closed: (390, 561), open: (390, 257), panel: (390, 304) },
+  Sizes { window: (844, 390), closed: (844, 203), open: (444, 203), panel: (400, 203) },
+  Sizes { window: (640, 280), closed: (392, 280), open: (304, 280), panel: (336, 224) },
+  Sizes { window: (455, 217), closed: (455, 200), open: (455, 200), panel: (455, 200) },
+  Sizes { window: (320, 480), closed: (320, 241), open: (320, 200), panel: (320, 200) },
+]
+
+test "each layout gives the table and the panel their sizes" {
+  set_time_limit(480s)
+  tab = open()
+  pack(tab, "Tricolore")
+  tab.click("Pack")
+  for sizes in sizes_by_window {
+    tab.resize(sizes.window.0, sizes.window.1)
+    expect size_of(tab, "canvas") == sizes.closed
+    tab.click("Stripes")
+    expect size_of(tab, "canvas") == sizes.open and size_of(tab, "#stripes") == sizes.panel
+    tab.click("Stripes")
+  }
+}
+
 // What's wrong with the page in this window, if it's only moved by the wheel.
 fn faults_in(tab: BrowserTab, whole: BoundingBox, is_open: Bool) -> List<Text> {
   var faults = List<Text>()

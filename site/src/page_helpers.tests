@@ -103,6 +103,11 @@ pub fn drag(tab: BrowserTab, from: (F32, F32), to: (F32, F32)) {
 
 pub fn touch(tab: BrowserTab, x: F32, y: F32) { drag(tab, (x, y), (x, y)) }
 
+pub fn lay_stencil(tab: BrowserTab, stencil: Str) {
+  tab.click("Stencils")
+  click(tab, stencil)
+}
+
 // Returns how much of each flavor the drawing has.
 pub fn draw_line_of_ink(tab: BrowserTab) -> List<Text> {
   pack(tab, "Plain dough")
@@ -145,6 +150,15 @@ pub fn order(tab: BrowserTab, list: [(Str, Int)]) {
 pub fn work_out(tab: BrowserTab) {
   tab.click("Work it out")
   wait(750ms)
+}
+
+// A tab in which the flag has been worked out for Tricolore's die.
+pub fn open_flag_sheet() -> BrowserTab {
+  tab = open()
+  pack(tab, "Tricolore")
+  order(tab, flag)
+  work_out(tab)
+  tab
 }
 
 pub const weight_field = "Batch weight"

@@ -62,6 +62,21 @@ test "the form keeps an order to two to seven stripes whose neighbors differ" {
   expect listed(tab) == "" and tab.is_focused("Start an order")
 }
 
+test "Undo goes back just 50 steps" {
+  set_time_limit(480s)
+  tab = open()
+  order(tab, [])
+  for change in 0..52 { tab.type("Width of stripe 1", "{2 + change % 8} parts") }
+  wait(250ms)
+  expect listed(tab) == "spinach 5, egg 1"
+
+  for _ in 0..49 { tab.press("ctrl+z") }
+  wait(250ms)
+  expect listed(tab) == "spinach 4, egg 1"
+  click(tab, "Undo")
+  expect listed(tab) == "spinach 3, egg 1" and tab.is_disabled("Undo")
+}
+
 test "an order can be given by the keys alone, and a width's digit doesn't choose a tool" {
   set_time_limit(480s)
   tab = open()

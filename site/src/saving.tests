@@ -2,12 +2,16 @@ import json
 import test_tabs { BrowserTab, css, wait }
 import ./helpers
 import ./page_helpers {
-  amounts, click, drag, draw_line_of_ink, flag, good_length, listed, open, order, pack,
-  press_to_the_end, reload, rows_in, sheet_text, status, touch, work, work_out,
+  amounts, click, drag, draw_line_of_ink, flag, give_weight, good_length, listed, open,
+  open_flag_sheet, order, pack, press_to_the_end, reload, rows_in, sheet_text, status, touch,
+  weight_field, work, work_out,
 }
 import ./sheet { Sheet }
 
 with test_tabs
+
+// What the flag's sheet packs on Tricolore's die.
+const flag_packing: List<Text> = ["Egg 2198", "Tomato 2545", "Spinach 2569"]
 
 // ## After a reload
 
@@ -96,14 +100,55 @@ test "Pack on a recipe's metal doesn't replace the saved design" {
   expect amounts(tab) == line
 }
 
+// ## Two tabs
+
+fn set_first_width(tab: BrowserTab, width: Str) {
+  tab.type("Width of stripe 1", width)
+  wait(250ms)
+}
+
+test "another tab's order takes a sheet away at the next reload, until its own order is back" {
+  set_time_limit(480s)
+  first = open_flag_sheet()
+  promised = sheet_text(first)
+  set_first_width(open(), "2 parts")
+  expect promised != "" and sheet_text(first) == promised
+
+  reload(first)
+  expect listed(first) == "spinach 2, egg 1, tomato 1"
+  expect amounts(first) == flag_packing and sheet_text(first) == ""
+  set_first_width(first, "1 part")
+  expect sheet_text(first) == promised
+}
+
+test "a design is saved with its order, though another tab has saved a different one" {
+  set_time_limit(480s)
+  first = open()
+  pack(first, "Tricolore")
+  order(first, flag)
+  second = open()
+  set_first_width(second, "2 parts")
+  work_out(first)
+  reload(second)
+  expect listed(second) == "spinach 1, egg 1, tomato 1" and amounts(second) == flag_packing
+  expect sheet_text(second) != "" and sheet_text(second) == sheet_text(first)
+}
+
 // ## Undo and Redo
+
+test "Undo of the first design that she makes leaves it saved" {
+  set_time_limit(480s)
+  tab = open()
+  line = draw_line_of_ink(tab)
+  click(tab, "Undo")
+  expect amounts(tab) == ["Egg 7312"]
+  reload(tab)
+  expect amounts(tab) == line and tab.is_disabled("Undo")
+}
 
 test "Undo of a dab on a recipe puts back the saved design and its sheet, and Redo saves the dab" {
   set_time_limit(480s)
-  tab = open()
-  pack(tab, "Tricolore")
-  order(tab, flag)
-  work_out(tab)
+  tab = open_flag_sheet()
   promised = sheet_text(tab)
   pack(tab, "Harlequin")
   tab.click("Beet")
@@ -118,7 +163,7 @@ test "Undo of a dab on a recipe puts back the saved design and its sheet, and Re
     expect amounts(tab) == dabbed and sheet_text(tab) == ""
   } else {
     reload(tab)
-    expect amounts(tab) == ["Egg 2198", "Tomato 2545", "Spinach 2569"]
+    expect amounts(tab) == flag_packing
     expect promised != "" and sheet_text(tab) == promised
   }
 }
@@ -162,7 +207,26 @@ test "Undo and Redo in the tour save nothing, so the tour runs again and her dra
   expect amounts(second) == line
 }
 
-// ## What an earlier page saved
+// ## Saved data that's damaged or old
+
+test "a sheet or a design that can't be read is left out, and the rest opens" {
+  set_time_limit(480s)
+  chevrons = open()
+  wait(500ms)
+  chevrons_packing = amounts(chevrons)
+  chevrons.close()
+
+  tab = open_flag_sheet()
+  give_weight(tab, "1,000")
+  for (key, packing) in [("sheet", flag_packing), ("setup", chevrons_packing)] {
+    tab.store(:local, key, "oops")
+    reload(tab)
+    expect amounts(tab) == packing and sheet_text(tab) == ""
+    expect listed(tab) == "spinach 1, egg 1, tomato 1" and tab.value(weight_field) == "1,000"
+  }
+
+  expect status(tab).starts_with("Flat slabs go in.")
+}
 
 // As the page saved a design before there were orders: soft ink, and no metal.
 fn old_design() -> Text {

@@ -168,6 +168,19 @@ test "a weight puts the sheet in grams, and stays through a reload, a dab and Un
   expect sheet_text(tab) == in_pieces
 }
 
+test "layers of under a gram read 0 g, and the sheet still makes the batch's weight" {
+  set_time_limit(480s)
+  tab = open()
+  pack(tab, "Tagliatelle")
+  order(tab, [("Egg", 1), ("Spinach", 9)])
+  work_out(tab)
+  expect layer_amounts(tab)[..6] == ["2", "6", "50", "162", "186", "202"]
+  give_weight(tab, "500")
+  expect layer_amounts(tab)[..6] == ["0 g", "0 g", "3 g", "11 g", "13 g", "13 g"]
+  expect rows_in(tab, ".promise")
+    == ["Egg | 34 g | 16 g | 41 g | 91 g", "Spinach | 282 g | 38 g | 89 g | 409 g"]
+}
+
 test "a weight doesn't abandon the work or restart the batch, and the sheet's grams come true" {
   set_time_limit(480s)
   tab = open_beet_and_saffron()
