@@ -74,7 +74,7 @@ pub fn Batch.is_finished(self) -> Bool { @stroke is none and @press.travel == gr
 
 pub fn Batch.is_blocked(self) -> Bool { @stroke is none and @press.travel < grid.stroke_count }
 
-// The work that a stroke takes now, if one can be made.
+// The effort that a stroke takes now, if one can be made.
 pub fn Batch.effort(self) -> F64? { @stroke?.flow.effort }
 
 // How far in the plunger's face is, in cells.

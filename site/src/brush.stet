@@ -4,7 +4,7 @@ import ./die
 import ./dough { Dough }
 import ./geometry
 import ./grid
-import ./recipes { Setup }
+import ./setup { Setup }
 import ./stage
 
 pub table Tool | label: Str | hint: Str {

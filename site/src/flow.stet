@@ -1,5 +1,5 @@
 // Works out how the dough flows in the next stroke. Dough is far too thick to swirl or coast, so of
-// all the flows that the plunger and the walls allow, it takes the one that needs the least work.
+// all the flows that the plunger and the walls allow, it takes the one that needs the least effort.
 // Sticking at the walls, lingering in corners and soft dough overtaking stiff all follow from that.
 import ./die { Block, Die, block_rows, block_size }
 import ./dough { Packing }
@@ -14,7 +14,7 @@ const face_drag = 0.02
 // Metal is treated as dough that's nearly impossible to move.
 const metal_drag = 1e7
 
-// `effort` is the work that one stroke takes.
+// `effort` is what one stroke takes.
 pub data Flow { stream: Stream, effort: F64 }
 
 // There's no flow if metal reaches all the way from the top wall to the bottom one.
@@ -24,16 +24,16 @@ pub fn solve(press: Press, packing: Packing) -> Flow? {
     return none
   }
 
-  var work = Work.new(press.travel)
+  var effort = Effort.new(press.travel)
   stiffness = Stiffness.of(press, packing)
-  for x in work.first_free - 1..=last_x {
+  for x in effort.first_free - 1..=last_x {
     for y in 0..=last_y {
-      if x < last_x and y < last_y { work.add_block(x, y, stiffness.of_block(x, y)) }
-      work.add_shear(x, y, stiffness.around_node(x, y))
+      if x < last_x and y < last_y { effort.add_block(x, y, stiffness.of_block(x, y)) }
+      effort.add_shear(x, y, stiffness.around_node(x, y))
     }
   }
 
-  var flow = work.least()
+  var flow = effort.least()
   for solid in solids { flatten(edit flow.stream, solid) }
   flow
 }
@@ -93,27 +93,27 @@ fn Stiffness.around_node(self, x: Int, y: Int) -> F64 {
   if count == 0.0 { 0.0 } else { count / softness }
 }
 
-// ## Work
+// ## Effort
 
-// The work of a stroke, as a sum of squares of the unknown levels. Those are the levels from the
+// The effort of a stroke, as a sum of squares of the unknown levels. Those are the levels from the
 // column `first_free` on, apart from the walls'. The rest move with the plunger.
-type Work { first_free: Int, problem: Problem }
+type Effort { first_free: Int, problem: Problem }
 
 const free_per_column = last_y - 1
 
-fn Work.new(travel: Int) -> Work {
+fn Effort.new(travel: Int) -> Effort {
   first_free = travel / block_size + 2
   unknown_count = (last_x + 1 - first_free) * free_per_column
-  Work { first_free, problem: Problem.new(unknown_count, 2 * free_per_column) }
+  Effort { first_free, problem: Problem.new(unknown_count, 2 * free_per_column) }
 }
 
-fn Work.unknown_at(self, x: Int, y: Int) -> Int? {
+fn Effort.unknown_at(self, x: Int, y: Int) -> Int? {
   if x < @first_free or y <= 0 or y >= last_y { return none }
   (min(x, last_x) - @first_free) * free_per_column + y - 1
 }
 
 // Adds the square of a sum of levels. Each part is a node's x and y, and its level's coefficient.
-fn Work.add(edit self, weight: F64, parts: [(Int, Int, F64)]) {
+fn Effort.add(edit self, weight: F64, parts: [(Int, Int, F64)]) {
   var offset = 0.0, terms = List<Term>()
   for (x, y, coefficient) in parts {
     match @unknown_at(x, y) {
@@ -125,8 +125,8 @@ fn Work.add(edit self, weight: F64, parts: [(Int, Int, F64)]) {
   @problem.add_square(weight, offset, terms)
 }
 
-// The work of stretching a block, and of dragging dough across each of its sides.
-fn Work.add_block(edit self, x: Int, y: Int, stiffness: F64?) {
+// The effort of stretching a block, and of dragging dough across each of its sides.
+fn Effort.add_block(edit self, x: Int, y: Int, stiffness: F64?) {
   stretch = [(x, y, 1.0), (x + 1, y, -1.0), (x, y + 1, -1.0), (x + 1, y + 1, 1.0)]
   @add(4.0 * (stiffness else 0.0), stretch)
 
@@ -137,13 +137,13 @@ fn Work.add_block(edit self, x: Int, y: Int, stiffness: F64?) {
   }
 }
 
-// The work of sliding layers past each other. Nothing moves inside a wall, so this makes dough
+// The effort of sliding layers past each other. Nothing moves inside a wall, so this makes dough
 // stick.
-fn Work.add_shear(edit self, x: Int, y: Int, stiffness: F64) {
+fn Effort.add_shear(edit self, x: Int, y: Int, stiffness: F64) {
   @add(stiffness, [(x, y - 1, 1.0), (x, y + 1, 1.0), (x - 1, y, -1.0), (x + 1, y, -1.0)])
 }
 
-fn Work.least(edit self) -> Flow {
+fn Effort.least(edit self) -> Flow {
   solution = @problem.solve()
   var stream = Stream.rigid()
   for x in @first_free..=last_x {

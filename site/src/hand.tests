@@ -3,7 +3,7 @@ import shading { vec2 }
 import ./brush { Tool, Width }
 import ./dough { Dough, Firmness, Flavor }
 import ./recipes { Recipe }
-import ./world { Order, World }
+import ./world { Command, World }
 import ./world_helpers { ordered, push, work_out }
 
 // What she could find in the press, cell by cell.
@@ -62,7 +62,7 @@ test "a sweep that changes a piece goes under the metal too, whichever end it st
   places = [vec2(124, 88), vec2(118, 88), vec2(60, 88), vec2(112, 88), vec2(124, 88)]
   var world = ordered(:tricolore).world
   world.obey(:take_up(Brush { tool }))
-  for order in [Order.down(vec2(126, 100)), :up] { world.obey(order) }
+  for command in [Command.down(vec2(126, 100)), :up] { world.obey(command) }
   for k, at in each(places[..3], places[2..]) {
     world.obey(if k == 0 { :down(at) } else { :move(at) })
   }

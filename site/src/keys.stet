@@ -1,18 +1,18 @@
 // The keyboard's shortcuts.
-import widgets/shortcuts { Command, Listener }
+import widgets/shortcuts { Listener }
 import ./brush { Tool }
 import ./session
 import ./toolbox
 
 type Action = toggle_push | repack | undo | redo | choose(Tool)
 
-const commands: List<Command<Action>> = [
-  Command { id: Action.toggle_push, label: "Push or stop", keys: "p" },
-  Command { id: Action.repack, label: "Repack", keys: "r" },
-  Command { id: Action.undo, label: "Undo", keys: "mod+z" },
-  Command { id: Action.redo, label: "Redo", keys: "mod+shift+z" },
+const bindings: List<shortcuts.Command<Action>> = [
+  shortcuts.Command { id: Action.toggle_push, label: "Push or stop", keys: "p" },
+  shortcuts.Command { id: Action.repack, label: "Repack", keys: "r" },
+  shortcuts.Command { id: Action.undo, label: "Undo", keys: "mod+z" },
+  shortcuts.Command { id: Action.redo, label: "Redo", keys: "mod+shift+z" },
 ]
-  + Tool.all.map(tool => Command {
+  + Tool.all.map(tool => shortcuts.Command {
     id: Action.choose(tool),
     label: tool.label,
     keys: "{Int(tool) + 1}",
@@ -25,7 +25,7 @@ pub fn is_undo_or_redo(event: KeyEvent) -> Bool {
 }
 
 pub fn press(event: KeyEvent) {
-  chosen = @listener.press(event, commands) else return
+  chosen = @listener.press(event, bindings) else return
   match chosen {
     :toggle_push => session.send(:push(not session.latest.is_pushing))
     :repack => session.send(:repack)

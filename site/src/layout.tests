@@ -7,7 +7,8 @@ import ./page_helpers {
   amounts, cells, click, drag, give_weight, hue_at, open, order, pack, pixel_of, point_at, redraw,
   reload, rows_in, status, touch, weight_field, weight_refusal, work_out,
 }
-import ./recipes { Recipe, Setup }
+import ./recipes { Recipe }
+import ./setup { Setup }
 
 with test_tabs
 

@@ -1,12 +1,12 @@
 // The figures under the table. Counting is too slow for every frame, so they're kept with the
-// world, and are proved to be those of its batch after any orders.
+// world, and are proved to be those of its batch after any commands.
 import ./account { Account }
 import ./batch { Batch }
 import ./dough { Flavor }
 import ./grid
 import ./sheet { Sheet }
 import ./verdict { Verdict }
-import ./world { Order, World }
+import ./world { Command, World }
 
 pub data Line { key flavor: Flavor, account: Account }
 
@@ -69,10 +69,10 @@ pub fn CountedWorld.new(take world: World) -> CountedWorld {
   }
 }
 
-pub fn CountedWorld.obey(edit self, orders: [Order]) {
+pub fn CountedWorld.obey(edit self, commands: [Command]) {
   spec was = @world
   counted = version(@world)
-  for order in orders { @world.obey(order) }
+  for command in commands { @world.obey(command) }
   if version(@world) != counted {
     (@ledger, @verdict, @sheet) = (Ledger.of(@world.batch), judge(@world), @world.shown_sheet())
   }

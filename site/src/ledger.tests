@@ -53,7 +53,7 @@ fn random_deed(edit rng: random.Rng) -> Deed {
   }
 }
 
-fn orders_for(deed: Deed) -> List<Order> {
+fn commands_for(deed: Deed) -> List<Command> {
   match deed {
     :sweep(tool, site, dough) => [
       :take_up(Brush { tool, dough }),
@@ -78,7 +78,7 @@ fn expect_true_figures(deeds: [Deed]) {
       counted.step(41)
     }
 
-    counted.obey(orders_for(deed))
+    counted.obey(commands_for(deed))
     expect counted.ledger == counted_by_hand(counted.world.batch)
 
     // A plunger that's drawing back takes the first of these to get there.
@@ -96,7 +96,7 @@ fn expect_true_figures(deeds: [Deed]) {
 }
 
 // A run takes seconds, so these are a few long ones in place of hundreds of generated inputs.
-test "the figures are those of the batch on the table, after orders at random" {
+test "the figures are those of the batch on the table, after commands at random" {
   set_time_limit(240s)
   var rng = random.new(each([1, 2, 3, 4, 5, 6])), deeds = List<Deed>()
   for _ in 0..30 { deeds.push(random_deed(edit rng)) }
@@ -123,7 +123,7 @@ test "the figures follow dye, undo, repacking and a closed die" {
   ])
 }
 
-test "orders and time reach the world that's counted" {
+test "commands and time reach the world that's counted" {
   var counted = CountedWorld.new(World.new())
   counted.obey([:cook(:race), :cook(:blank)])
   expect counted.ledger.extruded == 0 and counted.ledger.lines.map(line => line.flavor) == [:egg]

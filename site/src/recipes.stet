@@ -1,20 +1,9 @@
 // Packings and dies to start from.
-import json { Json }
 import shading { Vec2, vec2 }
 import ./die { Die }
 import ./dough { Dough, Flavor, Packing }
 import ./grid
-
-// All that the pasta maker decides before she pushes.
-pub data Setup { packing: Packing, die: Die }
-Setup is Json
-
-// They differ at most in the dough that's under metal, where there are no pieces.
-pub fn Setup.has_same_pieces(self, other: Setup) -> Bool {
-  @die == other.die and every cell in 0..grid.cell_count {
-    @die.is_metal(cell) or @packing.at(cell) == other.packing.at(cell)
-  }
-}
+import ./setup { Setup }
 
 pub table Recipe | label: Str       | note: Str {
   tricolore      | "Tricolore"      | "Layers packed along the barrel come out as stripes."

@@ -1,5 +1,5 @@
 // Runs the world. It's large and changes on every frame, so it's kept out of the page's vars: views
-// send it orders, and read its reports.
+// send it commands, and read its reports.
 import browser
 import gpu
 import graphics
@@ -8,14 +8,14 @@ import storage
 import worker
 import ./draw/scene { Scene }
 import ./ledger { CountedWorld, Ledger }
-import ./recipes { Setup }
 import ./report { Report }
+import ./setup { Setup }
 import ./sheet { Sheet }
 import ./stage { Stage }
 import ./stripes { Stripes }
 import ./verdict { Verdict }
-import ./work { Work }
-import ./world { Design, Order, World }
+import ./work { JobState }
+import ./world { Command, Design, World }
 
 // A hidden tab gets no frames, so the world never moves on by more than this many seconds at once.
 const longest_frame = 0.25
@@ -30,13 +30,13 @@ pub var ledger = Ledger {}
 pub var wanted = @saved_stripes.value
 pub var verdict: Verdict? = none
 pub var sheet: Sheet? = none
-pub var work = Work.idle
+pub var work = JobState.idle
 pub var view = Stage.fit(vec2(1, 1))
 
 var gpus_lost = 0
-var orders: List<Order> = []
+var commands: List<Command> = []
 
-pub fn send(order: Order) { @orders.push(order) }
+pub fn send(command: Command) { @commands.push(command) }
 
 // The page has these stripes at once, so that a second change before the next frame builds on them.
 pub fn want(stripes: Stripes?) {
@@ -78,7 +78,7 @@ pub fn play(canvas: HTMLCanvasElement) {
     now = await Window.next_frame()
     seconds = min((now - last_frame) / 1000.0, longest_frame)
     last_frame = now
-    counted.obey(replace(edit @orders, []))
+    counted.obey(replace(edit @commands, []))
     (@wanted, @work, @sheet) = (counted.world.stripes, counted.world.work, counted.sheet)
 
     // Saving is too slow for every frame of a sweep, so it waits for the end.

@@ -7,13 +7,14 @@ import ./die { Die }
 import ./dough { Dough, Flavor, Packing }
 import ./grid
 import ./loading { Loading }
-import ./recipes { Setup }
 import ./search
+import ./setup { Setup }
 import ./stripes { Stripes }
 import ./verdict { Run, Tally, Verdict }
 
 // `good_length` and `tallies` are what's promised at the end of the plunger's travel, by the `rule`
-// for a good stroke that held when the sheet was worked out.
+// for a good stroke that held when the sheet was worked out. The oldest saved sheets have no
+// `rule`, so they're read as having rule 1, which is out of date and keeps them from being shown.
 pub type Sheet {
   pub readonly stripes: Stripes,
   pub readonly die: Die,

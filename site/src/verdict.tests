@@ -63,7 +63,7 @@ test "the good length is the longest run, and the earliest on a tie" {
   expect longest_run([true, false, true, true]) == Run { first: 3, last: 4 }
 }
 
-// This goes by the ticket's words, a piece at a time, and shares nothing with the code.
+// This goes by README.md's words, a piece at a time, and shares nothing with the code.
 fn judged_by_hand(batch: Batch, order: Stripes) -> Verdict {
   var ruler = List<Int>(), are_good = List<Bool>()
   for position, stripe in order.list { ruler.grow_by(stripe.parts, position) }

@@ -6,7 +6,7 @@ import ./stripes { Stripes }
 // No two jobs have the same number, so a late answer to one that was abandoned can be told apart.
 pub data Job { number: Int, stripes: Stripes, die: Die }
 
-pub type Work = idle | busy(Job) | refused(Refusal)
+pub type JobState = idle | busy(Job) | refused(Refusal)
 
 pub type Answer = sheet(Sheet) | refusal(Refusal)
 

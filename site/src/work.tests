@@ -3,10 +3,10 @@ import ./brush { Brush, Tool }
 import ./helpers { striped }
 import ./recipes { Recipe }
 import ./verdict { Verdict }
-import ./world { Order }
+import ./world { Command }
 import ./world_helpers { ask, flag, ordered, push, work_out }
 
-fn dab(tool: Tool) -> List<Order> { [:take_up(Brush { tool }), :down(vec2(110, 13)), :up] }
+fn dab(tool: Tool) -> List<Command> { [:take_up(Brush { tool }), :down(vec2(110, 13)), :up] }
 
 test "working it out repacks in medium dough, gives what it promised, and is one step of Undo" {
   set_time_limit(120s)
@@ -32,7 +32,7 @@ test "working it out repacks in medium dough, gives what it promised, and is one
   expect counted.sheet == promised
 }
 
-fn changes() -> List<List<Order>> {
+fn changes() -> List<List<Command>> {
   [
     dab(:pack),
     dab(:dye),

@@ -7,13 +7,14 @@ import ./dough { Packing }
 import ./dye { Stencil }
 import ./hand { Hand }
 import ./press { Piece }
-import ./recipes { Recipe, Setup }
+import ./recipes { Recipe }
 import ./ribbon { Ribbon }
+import ./setup { Setup }
 import ./sheet { Sheet }
 import ./stripes { Stripes }
 import ./tracing
 import ./verdict
-import ./work { Answer, Job, Work }
+import ./work { Answer, Job, JobState }
 
 const strokes_per_second: F32 = 2.2
 const hurry: F32 = 3
@@ -22,7 +23,7 @@ const hurry: F32 = 3
 const head_start_strokes = 34
 
 // Until someone takes over, the next of these is done whenever a finished ribbon has lain a while.
-const tour: List<Order> = [
+const tour: List<Command> = [
   :cook(:tricolore),
   :stencil(:twist),
   :push(true),
@@ -38,7 +39,7 @@ const tour: List<Order> = [
 const tour_pause_seconds: F32 = 7
 
 // The pointer goes `down` and `up`, and `move`s in between or while it hovers.
-pub type Order =
+pub type Command =
   | cook(Recipe)
   | push(Bool)
   | repack
@@ -80,7 +81,7 @@ pub type World {
   pub readonly source: Source,
   pub readonly batch: Batch,
   pub readonly stripes: Stripes? = none,
-  pub readonly work: Work = :idle,
+  pub readonly work: JobState = :idle,
   pub readonly edition: Int = 0,
   pub readonly made: Design? = none,
   pub readonly saves: Int = 0,
@@ -137,24 +138,24 @@ pub fn World.resumed(made: Design?, stripes: Stripes?) -> World {
   World { source: :own, batch, stripes, made, sheet, tour_step: none }
 }
 
-pub fn World.obey(edit self, order: Order) {
+pub fn World.obey(edit self, command: Command) {
   // Only a change to the design is saved, and Undo and Redo save only across such a change.
   claim if @saves == old @saves {
     @made == old @made
   } else {
-    match order {
+    match command {
       :undo => old @last_step == :saved(@made)
       :redo => @last_step is :saved(_) and @made == @design()
-      else => order is not :cook(_) and @made == @design() and @design() != old @design()
+      else => command is not :cook(_) and @made == @design() and @design() != old @design()
     }
   }
 
-  if order is not :move(_) | :leave { @tour_step = none }
+  if command is not :move(_) | :leave { @tour_step = none }
   (before, stripes_before) = (@design(), @stripes)
-  @act(order)
+  @act(command)
   after = @design()
   if after.setup != before.setup or @stripes != stripes_before { @work = :idle }
-  if order is :cook(_) | :undo | :redo or after == before { return }
+  if command is :cook(_) | :undo | :redo or after == before { return }
 
   // A sweep makes many changes in one step, which replaces what was saved before the first.
   if @last_step is :unsaved { @last_step = :saved(@made) }
@@ -163,10 +164,10 @@ pub fn World.obey(edit self, order: Order) {
 
 fn World.save(edit self, design: Design) { (@made, @saves) = (design, @saves + 1) }
 
-fn World.act(edit self, order: Order) {
-  // Any other order ends a step of Undo, even if the pointer stays down.
-  if order is not :move(_) { (@has_drawn, @sketch) = (false, none) }
-  match order {
+fn World.act(edit self, command: Command) {
+  // Any other command ends a step of Undo, even if the pointer stays down.
+  if command is not :move(_) { (@has_drawn, @sketch) = (false, none) }
+  match command {
     :cook(recipe) => @cook(recipe)
     :push(is_pushing) => {
       if is_pushing and @batch.is_finished() { @start(@setup()) }
@@ -182,7 +183,7 @@ fn World.act(edit self, order: Order) {
     :want(stripes) => @want(stripes)
     :work_out => @ask()
     :answer(job, answer) => if @work == :busy(job) { @accept(answer) }
-    :undo | :redo => @revisit(order == :undo)
+    :undo | :redo => @revisit(command == :undo)
     :down(at) => {
       (@hand.at, @hand.grip) = (at, @hand.grip_at(at, @face))
       @move_hand(at)

@@ -85,7 +85,9 @@ test "a touch pins a piece, which hovering doesn't, and a touch on the bare tabl
 }
 
 fn sweep(edit world: World, from: Vec2, to: Vec2) {
-  for order in [Order.down(from), :move(from.mix(to, 0.5)), :move(to), :up] { world.obey(order) }
+  for command in [Command.down(from), :move(from.mix(to, 0.5)), :move(to), :up] {
+    world.obey(command)
+  }
 }
 
 test "drawing on the card repacks the press, and one undo takes back the whole sweep" {
@@ -146,8 +148,8 @@ test "an Undo in the middle of a sweep doesn't cost her the sweep before" {
   world.obey(:take_up(Brush { tool: :pack, dough: Dough { flavor: :ink } }))
   sweep(edit world, vec2(10, 10), vec2(60, 10))
   first = world.setup()
-  for order in [Order.down(vec2(10, 20)), :undo, :move(vec2(60, 20)), :up, :undo] {
-    world.obey(order)
+  for command in [Command.down(vec2(10, 20)), :undo, :move(vec2(60, 20)), :up, :undo] {
+    world.obey(command)
   }
 
   is_back = world.setup() == first
@@ -161,7 +163,7 @@ test "Undo brings a recipe back under its own name" {
   expect world.source == :recipe(:chevrons)
 }
 
-fn random_order(edit rng: random.Rng) -> Order {
+fn random_command(edit rng: random.Rng) -> Command {
   at = vec2(F32(60 + rng.below(68)), F32(rng.below(64) + 83 * rng.below(2)))
   match rng.below(14) {
     0 => :cook(Recipe.all[rng.below(7)])
@@ -169,7 +171,7 @@ fn random_order(edit rng: random.Rng) -> Order {
       tool: Tool.all[1 + rng.below(4)],
       dough: Dough { flavor: Flavor.all[rng.below(6)] },
     })
-    2 => [Order.repack, :push(true), :stencil(:bars), :leave][rng.below(4)]
+    2 => [Command.repack, :push(true), :stencil(:bars), :leave][rng.below(4)]
     3 | 4 => :undo
     5 => :up
     6 | 7 => :down(at)
@@ -177,17 +179,18 @@ fn random_order(edit rng: random.Rng) -> Order {
   }
 }
 
-// Keys and buttons work while the pointer is down, so any order can come in the middle of a sweep.
-test "one Undo takes back any change, and no more than an unbroken sweep, after orders at random" {
+// Keys and buttons work while the pointer is down, so any command can come in the middle of a
+// sweep.
+test "one Undo takes back any change, and no more than an unbroken sweep, after commands at random" {
   set_time_limit(240s)
   var rng = random.new(each([1, 2, 3, 4])), world = World.new(), changes = 0
   var settled = (world.setup(), world.source)
   for _ in 0..120 {
-    order = random_order(edit rng)
+    command = random_command(edit rng)
     before = (world.setup(), world.source)
-    if order is not :move(_) { settled = before }
-    world.obey(order)
-    if order != :undo and world.setup() != before.0 {
+    if command is not :move(_) { settled = before }
+    world.obey(command)
+    if command != :undo and world.setup() != before.0 {
       var undone = copy world
       undone.obey(:undo)
       is_back = undone.setup() == settled.0
@@ -199,7 +202,7 @@ test "one Undo takes back any change, and no more than an unbroken sweep, after 
       changes += 1
     }
 
-    if order is not :move(_) | :down(_) { settled = (world.setup(), world.source) }
+    if command is not :move(_) | :down(_) { settled = (world.setup(), world.source) }
   }
 
   expect changes > 15
@@ -277,7 +280,7 @@ test "a recipe, the tour or pushing again never takes the place of what she made
   world.obey(:take_up(Brush { tool: :pack }))
   sweep(edit world, vec2(10, 10), vec2(60, 10))
   own = world.design()
-  for order in [Order.cook(:race), :cook(:blank), :undo, :repack] { world.obey(order) }
+  for command in [Command.cook(:race), :cook(:blank), :undo, :repack] { world.obey(command) }
   is_kept = world.made == own
   expect is_kept
 
@@ -291,7 +294,10 @@ test "an order stands through a recipe, and each change to it is one step of Und
   (first, second) =
     (helpers.striped([(:egg, 1), (:ink, 1)]), helpers.striped([(:egg, 2), (:ink, 1)]))
   var world = World.new()
-  for order in [Order.want(first), :want(first), :want(second), :want(none)] { world.obey(order) }
+  for command in [Command.want(first), :want(first), :want(second), :want(none)] {
+    world.obey(command)
+  }
+
   for expected in [some(second), some(first), none] {
     world.obey(:undo)
     expect world.stripes == expected
@@ -323,9 +329,9 @@ type Tab { world: World, had: Design? = none, done: List<Memory> = [], undone: L
 // What the worlds have saved, and what they should have.
 type Browser { saved: Design? = none, expected: Design? = none }
 
-fn Tab.send(edit self, orders: [Order], edit browser: Browser) {
+fn Tab.send(edit self, commands: [Command], edit browser: Browser) {
   before = copy @world.saves
-  for order in orders { @world.obey(order) }
+  for command in commands { @world.obey(command) }
   if @world.saves != before { browser.saved = @world.made }
 }
 
@@ -338,9 +344,9 @@ fn Tab.remember(edit self, memory: Memory) {
   @undone.clear()
 }
 
-fn Tab.change(edit self, orders: [Order], edit browser: Browser) {
+fn Tab.change(edit self, commands: [Command], edit browser: Browser) {
   before = @world.design()
-  @send(orders, edit browser)
+  @send(commands, edit browser)
   after = @world.design()
   if after == before { return }
   @remember(:her_change(@had, after))
@@ -360,8 +366,8 @@ fn Tab.act_at_random(edit self, edit rng: random.Rng, sheet: Sheet, edit browser
     3 | 4 => {
       brush = Brush { tool: Tool.all[1 + rng.below(4)] }
       row = F32(rng.below(3) * 8)
-      moves = [Order.down(vec2(80, row)), :move(vec2(96, row)), :move(vec2(110, row)), :up]
-      @change([Order.take_up(brush)] + moves, edit browser)
+      moves = [Command.down(vec2(80, row)), :move(vec2(96, row)), :move(vec2(110, row)), :up]
+      @change([Command.take_up(brush)] + moves, edit browser)
     }
     5 | 6 => if @world.stripes == sheet.stripes and @world.batch.press.die == sheet.die {
       @send([:work_out], edit browser)

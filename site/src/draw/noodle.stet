@@ -1,4 +1,4 @@
-// The ribbon. Its pieces are first blended on a flat sheet, with a column for each slice, and that
+// The ribbon. Its pieces are first blended on a flat strip, with a column for each slice, and that
 // is then wrapped along the track.
 import gpu
 import graphics { Frame, RenderPass }
@@ -18,12 +18,12 @@ const segment_length: F32 = 1.5
 // A segment is drawn this much wider than its strand on each side, for its ruffles and its shadow.
 const margin: F32 = 2.6
 
-// One end of a segment. `sheet` is the strand's middle there on the flat sheet, and `band` is half
-// of the strand's width on that.
+// One end of a segment. `on_strip` is the strand's middle there on the flat strip, and `band` is
+// half of the strand's width on that.
 data Joint {
   section: Section,
   profile: Profile,
-  sheet: Vec2,
+  on_strip: Vec2,
   band: F32,
   from_tip: F32,
   from_die: F32,
@@ -34,16 +34,16 @@ data Segment { from: Joint, to: Joint }
 // What a pixel is told. `offset` is its distance from the strand's middle, to its right.
 data Point { joint: Joint, offset: F32 }
 
-pub data Noodle { sheet: Paste, segments: gpu.Buffer<Segment> }
+pub data Noodle { strip: Paste, segments: gpu.Buffer<Segment> }
 
-// Lays the ribbon's pieces out on the flat sheet.
+// Lays the ribbon's pieces out on the flat strip.
 pub fn blobs(ribbon: Ribbon, packing: Packing) -> Blobs {
   var items = List<Blob>()
   for index, strand in ribbon.strands {
-    add_blobs(edit items, strand, middle_on_sheet(strand, index), packing)
+    add_blobs(edit items, strand, middle_on_strip(strand, index), packing)
   }
 
-  height = ribbon.width + 2 + sheet_gap * F32(max(ribbon.strands.size - 1, 0))
+  height = ribbon.width + 2 + strip_gap * F32(max(ribbon.strands.size - 1, 0))
   Blobs {
     items: gpu.Buffer.of(items),
     camera: Camera2d {
@@ -58,22 +58,22 @@ pub fn blobs(ribbon: Ribbon, packing: Packing) -> Blobs {
 pub fn Noodle.of(edit frame: Frame, ribbon: Ribbon, pieces: Blobs) -> Noodle {
   var segments = List<Segment>()
   for index, strand in ribbon.strands {
-    add_segments(edit segments, ribbon, strand, middle_on_sheet(strand, index))
+    add_segments(edit segments, ribbon, strand, middle_on_strip(strand, index))
   }
 
-  Noodle { sheet: pieces.blend(edit frame), segments: gpu.Buffer.of(segments) }
+  Noodle { strip: pieces.blend(edit frame), segments: gpu.Buffer.of(segments) }
 }
 
-// Strands lie farther apart on the sheet than on the table, so that their colors don't run
+// Strands lie farther apart on the strip than on the table, so that their colors don't run
 // together.
-const sheet_gap: F32 = 3
+const strip_gap: F32 = 3
 
-fn middle_on_sheet(strand: Strand, index: Int) -> F32 { strand.offset + sheet_gap * F32(index) }
+fn middle_on_strip(strand: Strand, index: Int) -> F32 { strand.offset + strip_gap * F32(index) }
 
 fn add_blobs(edit items: List<Blob>, strand: Strand, middle: F32, packing: Packing) {
   for column, slice in strand.slices {
     spacing = strand.width() / F32(slice.pieces.size)
-    size = vec2(paste.reach * 0.9, min(spacing * paste.reach, spacing / 2 + sheet_gap)) * 2
+    size = vec2(paste.reach * 0.9, min(spacing * paste.reach, spacing / 2 + strip_gap)) * 2
     for index, piece in slice.pieces {
       center = vec2(F32(column) + 0.5, middle + (slice.spot(index).across - 0.5) * strand.width())
       items.push(Blob.of(piece, packing.at(piece), Quad.rectangle(center, size, 0)))
@@ -89,7 +89,7 @@ fn add_segments(edit segments: List<Segment>, ribbon: Ribbon, strand: Strand, mi
     Joint {
       section: ribbon.section(strand, from_die),
       profile: strand.profile,
-      sheet: vec2(strand.slices_before(from_tip), middle),
+      on_strip: vec2(strand.slices_before(from_tip), middle),
       band: strand.width() / 2,
       from_tip,
       from_die,
@@ -117,7 +117,7 @@ pub fn Noodle.draw(self, edit pass: RenderPass, stage: Stage) {
     count,
     :premultiplied,
     (corner, index) => @segments.items()[index].corner(corner, stage, Vec2.zero()),
-    (_, point, _) => point.color(@sheet, stage),
+    (_, point, _) => point.color(@strip, stage),
   )
 }
 
@@ -134,7 +134,7 @@ fn Point.half_width(self) -> F32 { @joint.section.across.length() }
 // angle.
 fn Point.ruffle(self) -> F32 {
   @joint.from_tip * 0.85
-    + noise(vec2(@joint.from_tip * 0.09, @joint.sheet.y + @offset.sign() * 7)) * 4
+    + noise(vec2(@joint.from_tip * 0.09, @joint.on_strip.y + @offset.sign() * 7)) * 4
 }
 
 fn Point.looseness(self) -> F32 {
@@ -152,15 +152,15 @@ fn Point.outside(self) -> F32 {
   )
 }
 
-fn Point.color(self, sheet: Paste, stage: Stage) -> Rgba {
+fn Point.color(self, strip: Paste, stage: Stage) -> Rgba {
   across = (@offset / @half_width()).clamp(-1, 1)
-  on_sheet = (@joint.profile.share_before(across, @joint.from_die) * 2 - 1) * @joint.band
-  dough = sheet.at(@joint.sheet + vec2(0, on_sheet))
+  from_middle = (@joint.profile.share_before(across, @joint.from_die) * 2 - 1) * @joint.band
+  dough = strip.at(@joint.on_strip + vec2(0, from_middle))
   right = @joint.section.across.normalize_or_zero()
 
   // The surface is rounded at its edges, ruffled near them, and scored along its length by the die.
   rim = smoothstep(-1.3, 0, @outside()) * across.sign() * 0.9
-  scores = (noise(vec2(@joint.from_tip * 0.03, on_sheet * 1.5)) - 0.5) * 0.2
+  scores = (noise(vec2(@joint.from_tip * 0.03, from_middle * 1.5)) - 0.5) * 0.2
   ruffles = @ruffle().cos() * smoothstep(-5.5, 0, @outside()).powi(2) * @looseness() * 0.6
   swells = sin(@joint.from_tip * 0.13 + across * 0.7) * 0.13
   lean = right * (rim + scores + across * 0.12) + right.perpendicular() * (ruffles + swells)

@@ -1,5 +1,5 @@
-import json
 import ./helpers
+import ./recipes { Recipe }
 
 test "a setup is read back as it was saved, firmness and metal included" {
   setup = Setup { packing: Recipe.all[each(0..7)].setup().packing, die: helpers.maze(1, 0.3) }
