@@ -28,7 +28,7 @@ test "until any sweep of Pack or Dye changes a piece, it costs nothing, and then
   push(edit counted, 2)
 
   // There's a step to redo, and work under way.
-  counted.obey([:want(none), :undo, :work_out])
+  counted.obey([:set_order(none), :undo, :work_out])
   var rng = random.new(1), idle_moves = 0, changes = 0
   for _ in 0..80 {
     var world = copy counted.world, has_changed = false

@@ -6,8 +6,8 @@ import ./batch { Batch }
 import ./die { Die }
 import ./dough { Dough, Firmness, Flavor, Packing }
 import ./grid
+import ./order { Order, Stripe }
 import ./recipes { Recipe }
-import ./stripes { Stripe, Stripes }
 
 // ## Dies
 
@@ -58,12 +58,12 @@ pub fn soft_over_stiff() -> Packing {
 // ## Orders
 
 // An order, from each stripe's flavor and width.
-pub fn striped(list: [(Flavor, Int)]) -> Stripes {
-  Stripes.from_list(list.map(((flavor, parts)) => Stripe { flavor, parts }))
+pub fn striped(list: [(Flavor, Int)]) -> Order {
+  Order.from_list(list.map(((flavor, parts)) => Stripe { flavor, parts }))
     else panic("a test's order keeps the rules")
 }
 
-pub fn random_stripes(edit rng: random.Rng) -> Stripes {
+pub fn random_order(edit rng: random.Rng) -> Order {
   var list = List<(Flavor, Int)>(), flavor = rng.below(6)
   for _ in 0..2 + rng.below(6) {
     flavor = (flavor + 1 + rng.below(5)) % 6
@@ -74,7 +74,7 @@ pub fn random_stripes(edit rng: random.Rng) -> Stripes {
 }
 
 // Across a strand of 32 pieces, no piece's middle is in the ink.
-pub fn thin_ink() -> Stripes {
+pub fn thin_ink() -> Order {
   striped([(:spinach, 9), (:egg, 9), (:ink, 1), (:egg, 9), (:tomato, 9)])
 }
 

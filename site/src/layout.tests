@@ -4,8 +4,8 @@ import random
 import test_tabs { BoundingBox, BrowserTab, css, wait }
 import ./helpers
 import ./page_helpers {
-  amounts, cells, click, drag, give_weight, hue_at, open, order, pack, pixel_of, point_at, redraw,
-  reload, rows_in, status, touch, weight_field, weight_refusal, work_out,
+  amounts, cells, click, drag, give_order, give_weight, hue_at, open, pack, pixel_of, point_at,
+  redraw, reload, rows_in, status, touch, weight_field, weight_refusal, work_out,
 }
 import ./recipes { Recipe }
 import ./setup { Setup }
@@ -149,7 +149,7 @@ test "any window has room for the table and the panel, with all in reach and no 
   for _ in 0..10 { sizes.push((320 + rng.below(600), 210 + rng.below(350))) }
   for is_open in [false, true] {
     tab.resize(1280, 820)
-    if is_open { order(tab, []) }
+    if is_open { give_order(tab, []) }
     tab.press_in(css("canvas"), "right")
     for (width, height) in sizes {
       tab.resize(width, height)
@@ -236,7 +236,7 @@ test "a refusal is in sight on a phone, and doesn't move the button below it" {
   tab = open()
   (width, height) = each((320, 640), (700, 1000), (1280, 820))
   tab.resize(width, height)
-  order(tab, [])
+  give_order(tab, [])
   for standing in ["", "20000"] {
     give_weight(tab, standing)
     before = tab.bounding_box(css(".weight")).height
@@ -252,7 +252,7 @@ test "the widest figures fit a phone, each on one line" {
   tab = open()
   pack(tab, "Tricolore")
   tab.resize(320, 640)
-  order(tab, [("Squid ink", 9), ("Egg", 1), ("Squid ink", 9)])
+  give_order(tab, [("Squid ink", 9), ("Egg", 1), ("Squid ink", 9)])
   work_out(tab)
   heights = tab.bounding_boxes(css("td")).map(cell => cell.height)
   give_weight(tab, "20000")
@@ -271,7 +271,7 @@ fn open_long_sheet(has_most_layers: Bool) -> BrowserTab {
   reload(tab)
   tab.resize(320, 640)
   flavors = ["Squid ink", "Saffron", "Spinach", "Tomato", "Beet", "Egg", "Squid ink"]
-  order(tab, flavors[..if has_most_layers { 4 } else { 7 }].map(flavor => (flavor, 1)))
+  give_order(tab, flavors[..if has_most_layers { 4 } else { 7 }].map(flavor => (flavor, 1)))
   work_out(tab)
   tab
 }

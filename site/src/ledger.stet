@@ -36,8 +36,8 @@ fn Ledger.of(batch: Batch) -> Ledger {
 
 // There's a verdict just while an order stands.
 spec fn is_verdict_on(world: World, judged: Verdict?) -> Bool {
-  match world.stripes {
-    some(stripes) => judged is some(found) and found.is_true_of(world.batch, stripes)
+  match world.order {
+    some(order) => judged is some(found) and found.is_true_of(world.batch, order)
     none => judged is none
   }
 }
@@ -45,7 +45,7 @@ spec fn is_verdict_on(world: World, judged: Verdict?) -> Bool {
 fn judge(world: World) -> Verdict? {
   claim is_verdict_on(world, result)
 
-  Verdict.of(world.batch, try world.stripes)
+  Verdict.of(world.batch, try world.order)
 }
 
 // Other modules can change this world only through the methods here.

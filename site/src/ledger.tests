@@ -137,7 +137,7 @@ test "the verdict follows the order, the plunger, dye and Undo" {
   set_time_limit(120s)
   order = helpers.striped([(:spinach, 1), (:egg, 2), (:tomato, 2), (:egg, 2), (:spinach, 1)])
   var counted = CountedWorld.new(World.new())
-  counted.obey([:cook(:tricolore), :want(order)])
+  counted.obey([:cook(:tricolore), :set_order(order)])
   expect counted.verdict is some(Verdict { good_length: none, .. })
 
   // The plunger draws back, and then gets to its 40th stroke.
@@ -149,6 +149,6 @@ test "the verdict follows the order, the plunger, dye and Undo" {
   expect counted.verdict?.good_length == verdict.Run { first: 31, last: 38 }
   counted.obey([:undo])
   expect counted.verdict?.good_length == verdict.Run { first: 31, last: 40 }
-  counted.obey([:want(none)])
+  counted.obey([:set_order(none)])
   expect counted.verdict is none
 }

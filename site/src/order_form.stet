@@ -2,12 +2,12 @@
 import icons { Icon }
 import ./dough { Flavor }
 import ./loading
+import ./order { Order, Stripe }
 import ./session
 import ./sheet { Refusal }
-import ./stripes { Stripe, Stripes }
 import ./weighing { WeightField }
 
-const first_order: List<Stripe> = [
+const first_stripes: List<Stripe> = [
   Stripe { flavor: :spinach, parts: 1 },
   Stripe { flavor: :egg, parts: 1 },
 ]
@@ -15,10 +15,10 @@ const first_order: List<Stripe> = [
 // On her way from one order to another, two neighbors may be alike. Such a list waits here.
 var unfinished: List<Stripe>? = none
 
-live rows: List<Stripe> = @unfinished else session.wanted?.list else []
+live rows: List<Stripe> = @unfinished else session.order?.list else []
 
 task follow_undo {
-  restart on session.wanted
+  restart on session.order
 
   @unfinished = none
 }
@@ -26,9 +26,9 @@ task follow_undo {
 fn change(adjust: fn(edit List<Stripe>)) {
   var list = @rows
   adjust(edit list)
-  if Stripes.from_list(list) is some(order) {
+  if Order.from_list(list) is some(changed) {
     @unfinished = none
-    session.want(order)
+    session.set_order(changed)
   } else {
     @unfinished = list
   }
@@ -43,13 +43,13 @@ fn add_stripe() {
 }
 
 fn start() {
-  session.want(Stripes.from_list(first_order))
+  session.set_order(Order.from_list(first_stripes))
   Window.focus("flavor-1")
 }
 
 fn clear() {
   @unfinished = none
-  session.want(none)
+  session.set_order(none)
   Window.focus("start-order")
 }
 
@@ -64,13 +64,13 @@ pub view OrderForm() {
       <ol>
         for position, stripe in @rows key position { <Row position={position} stripe={stripe}/> }
       </ol>
-      if stripes.first_repeat(@rows) is some(position) {
+      if order.first_repeat(@rows) is some(position) {
         <p role="alert" class="danger">
           "Stripes {position} and {position + 1} must differ. Until they do, the last order stands."
         </p>
       }
       <div class="row">
-        <button disabled={@rows.size == stripes.most} on.click={add_stripe()}>
+        <button disabled={@rows.size == order.most_stripes} on.click={add_stripe()}>
           <Icon name={icons.plus}/>"Add a stripe"
         </button>
         <button class="ghost" on.click={clear()}>"Clear the order"</button>
@@ -97,14 +97,14 @@ view Row(position: Int, stripe: Stripe) {
       value={stripe.parts}
       on.change={change((edit list) => { list[position].parts = value })}
     >
-      for parts in 1..=stripes.most_parts {
+      for parts in 1..=order.most_parts {
         <option value="{parts}">{parts.with_noun("part", "parts")}</option>
       }
     </select>
     <button
       class="ghost icon"
       aria-label="Remove stripe {position + 1}"
-      disabled={@rows.size == stripes.fewest}
+      disabled={@rows.size == order.fewest_stripes}
       on.click={change((edit list) => { _ = list.remove(position) })}
     >
       <Icon name={icons.x}/>

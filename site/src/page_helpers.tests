@@ -135,7 +135,7 @@ pub fn amounts(tab: BrowserTab) -> List<Text> {
 pub const flag: List<(Str, Int)> = [("Spinach", 1), ("Egg", 1), ("Tomato", 1)]
 
 // Opens the panel, and lists these stripes.
-pub fn order(tab: BrowserTab, list: [(Str, Int)]) {
+pub fn give_order(tab: BrowserTab, list: [(Str, Int)]) {
   tab.click("Stripes")
   tab.click("Start an order")
   for position, (flavor, parts) in list {
@@ -156,7 +156,7 @@ pub fn work_out(tab: BrowserTab) {
 pub fn open_flag_sheet() -> BrowserTab {
   tab = open()
   pack(tab, "Tricolore")
-  order(tab, flag)
+  give_order(tab, flag)
   work_out(tab)
   tab
 }

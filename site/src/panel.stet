@@ -7,7 +7,7 @@ import ./sheet_view { LoadingSheet }
 import ./verdict { Verdict }
 import ./weighing
 
-var is_open = session.wanted is not none
+var is_open = session.order is not none
 
 fn toggle() {
   @is_open = not @is_open

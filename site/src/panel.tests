@@ -1,8 +1,8 @@
 import test_tabs { BrowserTab, css, wait }
 import ./helpers
 import ./page_helpers {
-  amounts, cells, click, drag, good_length, hue_at, listed, open, order, pack, press_to_the_end,
-  redraw, rows_in, sheet_text, work, work_out,
+  amounts, cells, click, drag, give_order, good_length, hue_at, listed, open, pack,
+  press_to_the_end, redraw, rows_in, sheet_text, work, work_out,
 }
 import ./recipes { Recipe }
 import ./sheet { Sheet }
@@ -13,7 +13,7 @@ test "a finished ribbon is judged against each order that she gives it" {
   set_time_limit(480s)
   tab = open()
   pack(tab, "Tricolore")
-  order(tab, [("Spinach", 1), ("Egg", 2), ("Tomato", 2), ("Egg", 2), ("Spinach", 1)])
+  give_order(tab, [("Spinach", 1), ("Egg", 2), ("Tomato", 2), ("Egg", 2), ("Spinach", 1)])
   press_to_the_end(tab)
   expected: List<Text> = [
     "Egg | 1,220 | 1,685 | 179",
@@ -43,7 +43,7 @@ test "a finished ribbon is judged against each order that she gives it" {
 test "the form keeps an order to two to seven stripes whose neighbors differ" {
   set_time_limit(480s)
   tab = open()
-  order(tab, [("Spinach", 1), ("Egg", 1)])
+  give_order(tab, [("Spinach", 1), ("Egg", 1)])
   expect tab.is_disabled("Remove stripe 1")
   for _ in 0..5 { tab.click("Add a stripe") }
   expect tab.is_disabled("Add a stripe") and tab.is_focused("Flavor of stripe 7")
@@ -65,7 +65,7 @@ test "the form keeps an order to two to seven stripes whose neighbors differ" {
 test "Undo goes back just 50 steps" {
   set_time_limit(480s)
   tab = open()
-  order(tab, [])
+  give_order(tab, [])
   for change in 0..52 { tab.type("Width of stripe 1", "{2 + change % 8} parts") }
   wait(250ms)
   expect listed(tab) == "spinach 5, egg 1"
@@ -90,7 +90,7 @@ test "the page lists the sheet that's worked out, and pushing gives what it prom
   set_time_limit(480s)
   tab = open()
   pack(tab, "Tricolore")
-  order(tab, [("Spinach", 1), ("Egg", 1), ("Tomato", 1), ("Egg", 1), ("Spinach", 1)])
+  give_order(tab, [("Spinach", 1), ("Egg", 1), ("Tomato", 1), ("Egg", 1), ("Spinach", 1)])
   tab.click("Work it out")
   expect test_tabs.becomes_true(300ms, () => work(tab) == "Working it out…")
   wait(500ms)
@@ -122,7 +122,7 @@ test "the page lists the sheet that's worked out, and pushing gives what it prom
 test "a change abandons the work, and the keys can ask for it again and reach the sheet" {
   set_time_limit(480s)
   tab = open()
-  order(tab, [("Spinach", 1), ("Egg", 1)])
+  give_order(tab, [("Spinach", 1), ("Egg", 1)])
   before = amounts(tab)
   tab.click("Work it out")
   expect test_tabs.becomes_true(300ms, () => work(tab) == "Working it out…")
@@ -143,7 +143,7 @@ test "a refusal says why, and leaves the packing and Undo as they were" {
   set_time_limit(480s)
   tab = open()
   pack(tab, "Tagliatelle")
-  order(tab, [])
+  give_order(tab, [])
   for _ in 0..5 { tab.click("Add a stripe") }
   before = amounts(tab)
   work_out(tab)

@@ -2,9 +2,9 @@ import json
 import test_tabs { BrowserTab, css, wait }
 import ./helpers
 import ./page_helpers {
-  amounts, click, drag, draw_line_of_ink, flag, give_weight, good_length, listed, open,
-  open_flag_sheet, order, pack, press_to_the_end, reload, rows_in, sheet_text, status, touch,
-  weight_field, work, work_out,
+  amounts, click, drag, draw_line_of_ink, flag, give_order, give_weight, good_length, listed, open,
+  open_flag_sheet, pack, press_to_the_end, reload, rows_in, sheet_text, status, touch, weight_field,
+  work, work_out,
 }
 import ./sheet { Sheet }
 
@@ -61,7 +61,7 @@ test "whatever she made last outlasts a look at a recipe and a reload" {
 test "a sheet outlasts a reload, goes at one dab, and is back after Undo" {
   set_time_limit(480s)
   tab = open()
-  order(tab, [("Spinach", 2), ("Egg", 2)])
+  give_order(tab, [("Spinach", 2), ("Egg", 2)])
   work_out(tab)
 
   // This order has the same packing as the last, but its own sheet.
@@ -125,7 +125,7 @@ test "a design is saved with its order, though another tab has saved a different
   set_time_limit(480s)
   first = open()
   pack(first, "Tricolore")
-  order(first, flag)
+  give_order(first, flag)
   second = open()
   set_first_width(second, "2 parts")
   work_out(first)
@@ -173,7 +173,7 @@ test "Undo of working it out on a recipe puts back the saved design, and the ord
   tab = open()
   line = draw_line_of_ink(tab)
   pack(tab, "Tricolore")
-  order(tab, flag)
+  give_order(tab, flag)
   work_out(tab)
   expect sheet_text(tab) != ""
   click(tab, "Undo")
@@ -243,7 +243,7 @@ test "an old design still opens, and outlasts an order that's given on a recipe"
   expect amounts(tab) == ["Squid ink 8192"] and not tab.is_visible("The order")
 
   pack(tab, "Tricolore")
-  order(tab, [("Beet", 9), ("Saffron", 3)])
+  give_order(tab, [("Beet", 9), ("Saffron", 3)])
   reload(tab)
   expect amounts(tab) == ["Squid ink 8192"] and tab.is_visible("The order")
   expect listed(tab) == "beet 9, saffron 3"
@@ -272,7 +272,7 @@ test "an older sheet's packing and order open without its promise, and its strip
   older = json.try_decode<Sheet>(old_sheet()) else panic("an older sheet can be read")
   tab = open()
   tab.store(:local, "setup", json.encode(older.setup()))
-  tab.store(:local, "stripes", json.encode(older.stripes))
+  tab.store(:local, "stripes", json.encode(older.order()))
   tab.store(:local, "sheet", old_sheet())
   reload(tab)
   packed: List<Text> = ["Egg 3116", "Tomato 1916", "Spinach 1711", "Squid ink 537"]

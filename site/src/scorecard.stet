@@ -2,8 +2,8 @@
 // It only guides the search. What a loading is promised to give comes from `verdict.stet`.
 import ./dough { Flavor }
 import ./grid { Cell }
+import ./order { Order }
 import ./strand { Slice }
-import ./stripes { Stripes }
 import ./verdict
 
 // What a stroke in the good length is worth, where a wrong piece anywhere costs 1.
@@ -21,13 +21,13 @@ fn Lack.faults(self) -> Int { max(@all, 0) + @short }
 pub type Scorecard { goals: List<Goal?>, lacks: List<Lack>, pub readonly right: Int = 0 }
 
 // For a whole batch that has come out in these slices. No piece is right until it's packed.
-pub fn Scorecard.new(slices: [List<Slice>], stripes: Stripes) -> Scorecard {
+pub fn Scorecard.new(slices: [List<Slice>], order: Order) -> Scorecard {
   var goals = List<Goal?>.filled(grid.cell_count, none), lacks = List<Lack>()
   for stroke in 0..grid.stroke_count {
-    var counts = List.filled(stripes.list.size, 0)
-    for placing in verdict.placings(slices, stroke + 1, stripes) {
+    var counts = List.filled(order.list.size, 0)
+    for placing in verdict.placings(slices, stroke + 1, order) {
       stripe = placing.stripe
-      goals[placing.piece] = Goal { stroke, stripe, flavor: stripes.list[stripe].flavor }
+      goals[placing.piece] = Goal { stroke, stripe, flavor: order.list[stripe].flavor }
       counts[stripe] += 1
     }
 

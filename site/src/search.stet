@@ -5,9 +5,9 @@ import random
 import ./dough { Flavor }
 import ./grid
 import ./loading { Loading }
+import ./order { Order }
 import ./ribbon { Ribbon }
 import ./scorecard { Scorecard }
-import ./stripes { Stripes }
 
 const attempts = 6
 const nudges_per_fine = 2000
@@ -20,11 +20,11 @@ const fines = [10, 15, 22, 33, 50, 70, 100, 150, 220, 330, 500, 1000]
 const most_loss = scorecard.stroke_worth * 4 / 5
 
 // `ribbon` is that of a whole batch of medium dough, and `flavors` are those of a course's layers.
-pub fn best_loading(ribbon: Ribbon, stripes: Stripes, flavors: [Flavor]) -> Loading {
+pub fn best_loading(ribbon: Ribbon, order: Order, flavors: [Flavor]) -> Loading {
   claim result.flavors == flavors
 
-  flat = Loading.flat(flavors, shares(ribbon, stripes))
-  start = Trial.new(flat, Scorecard.new(ribbon.slices(), stripes))
+  flat = Loading.flat(flavors, shares(ribbon, order))
+  start = Trial.new(flat, Scorecard.new(ribbon.slices(), order))
 
   // The seed is fixed, so the same order and die always give the same loading.
   var rng = random.new(1), best = start.loading, best_rank = start.rank()
@@ -45,10 +45,10 @@ pub fn best_loading(ribbon: Ribbon, stripes: Stripes, flavors: [Flavor]) -> Load
 }
 
 // The share of the whole ribbon that each stripe of each strand is to have.
-fn shares(ribbon: Ribbon, stripes: Stripes) -> List<Size> {
+fn shares(ribbon: Ribbon, order: Order) -> List<Size> {
   ribbon.strands.flat_map(strand => {
     pieces = strand.slices.sum(slice => slice.pieces.size)
-    stripes.list.map(stripe => Size(pieces * stripe.parts))
+    order.list.map(stripe => Size(pieces * stripe.parts))
   })
 }
 

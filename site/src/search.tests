@@ -4,7 +4,7 @@ import ./helpers { plain, pressed, striped }
 import ./recipes { Recipe }
 import ./verdict { Verdict }
 
-fn good_strokes(take batch: Batch, loading: Loading, order: Stripes) -> Int {
+fn good_strokes(take batch: Batch, loading: Loading, order: Order) -> Int {
   expect batch.redye(loading.packing())
   Verdict.of(batch, order).good_length?.length() else 0
 }

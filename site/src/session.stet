@@ -8,11 +8,11 @@ import storage
 import worker
 import ./draw/scene { Scene }
 import ./ledger { CountedWorld, Ledger }
+import ./order { Order }
 import ./report { Report }
 import ./setup { Setup }
 import ./sheet { Sheet }
 import ./stage { Stage }
-import ./stripes { Stripes }
 import ./verdict { Verdict }
 import ./work { JobState }
 import ./world { Command, Design, World }
@@ -22,12 +22,12 @@ const longest_frame = 0.25
 
 live saved_setup = storage.slot<Setup?>("setup", none)
 live saved_sheet = storage.slot<Sheet?>("sheet", none)
-live saved_stripes = storage.slot<Stripes?>("stripes", none)
+live saved_order = storage.slot<Order?>("stripes", none)
 
 pub var has_gpu: Bool? = none
 pub var latest = Report {}
 pub var ledger = Ledger {}
-pub var wanted = @saved_stripes.value
+pub var order = @saved_order.value
 pub var verdict: Verdict? = none
 pub var sheet: Sheet? = none
 pub var work = JobState.idle
@@ -38,10 +38,10 @@ var commands: List<Command> = []
 
 pub fn send(command: Command) { @commands.push(command) }
 
-// The page has these stripes at once, so that a second change before the next frame builds on them.
-pub fn want(stripes: Stripes?) {
-  @wanted = stripes
-  send(:want(stripes))
+// The page has this order at once, so that a second change before the next frame builds on it.
+pub fn set_order(changed: Order?) {
+  @order = changed
+  send(:set_order(changed))
 }
 
 // A browser may take its GPU away, as after a long sleep, and then have none for a while.
@@ -71,15 +71,15 @@ task answer {
 // Steps the world and draws it on every frame, for as long as the caller waits.
 pub fn play(canvas: HTMLCanvasElement) {
   kept = @saved_setup.value.map(setup => Design { setup, sheet: @saved_sheet.value })
-  var kept_stripes = @saved_stripes.value, saves = 0, scene = Scene.new()
-  var counted = CountedWorld.new(World.resumed(kept, kept_stripes))
+  var kept_order = @saved_order.value, saves = 0, scene = Scene.new()
+  var counted = CountedWorld.new(World.resumed(kept, kept_order))
   var last_frame = await Window.next_frame(), scene_gpu = @gpus_lost
   loop {
     now = await Window.next_frame()
     seconds = min((now - last_frame) / 1000.0, longest_frame)
     last_frame = now
     counted.obey(replace(edit @commands, []))
-    (@wanted, @work, @sheet) = (counted.world.stripes, counted.world.work, counted.sheet)
+    (@order, @work, @sheet) = (counted.world.order, counted.world.work, counted.sheet)
 
     // Saving is too slow for every frame of a sweep, so it waits for the end.
     is_new_design = not counted.world.hand.is_painting() and counted.world.saves != saves
@@ -90,9 +90,9 @@ pub fn play(canvas: HTMLCanvasElement) {
     }
 
     // A design brings its order along, in case another tab has saved a different one.
-    if is_new_design or @wanted != kept_stripes {
-      kept_stripes = @wanted
-      @saved_stripes.set(kept_stripes)
+    if is_new_design or @order != kept_order {
+      kept_order = @order
+      @saved_order.set(kept_order)
     }
 
     if @has_gpu != true { continue }

@@ -7,16 +7,16 @@ import ./die { Die }
 import ./dough { Dough, Flavor, Packing }
 import ./grid
 import ./loading { Loading }
+import ./order { Order }
 import ./search
 import ./setup { Setup }
-import ./stripes { Stripes }
 import ./verdict { Run, Tally, Verdict }
 
 // `good_length` and `tallies` are what's promised at the end of the plunger's travel, by the `rule`
 // for a good stroke that held when the sheet was worked out. The oldest saved sheets have no
 // `rule`, so they're read as having rule 1, which is out of date and keeps them from being shown.
 pub type Sheet {
-  pub readonly stripes: Stripes,
+  stripes: Order,
   pub readonly die: Die,
   pub readonly loading: Loading,
   pub readonly good_length: Run,
@@ -28,12 +28,15 @@ pub type Sheet {
 
 pub Sheet is Json
 
+// The field keeps the name that it's saved under.
+pub fn Sheet.order(self) -> read Order { @stripes }
+
 pub type Refusal = no_opening | too_many_layers(needed: Int) | too_thin | no_good_stroke | no_worker
 
 // This takes seconds, so the page calls it in a worker.
-pub fn Sheet.work_out(stripes: Stripes, die: Die) -> Sheet {
+pub fn Sheet.work_out(order: Order, die: Die) -> Sheet {
   claim if succeeds {
-    result.stripes == stripes and result.die == die and result.rule == verdict.rule
+    result.order() == order and result.die == die and result.rule == verdict.rule
   }
 
   // What's promised of a flavor is just what's packed of it.
@@ -44,7 +47,7 @@ pub fn Sheet.work_out(stripes: Stripes, die: Die) -> Sheet {
     )
   }
 
-  flavors = stripes.layers(die.openings().size)
+  flavors = order.layers(die.openings().size)
   if flavors.is_empty() { fail Refusal.no_opening }
   if flavors.size > loading.most_layers { fail Refusal.too_many_layers(flavors.size) }
 
@@ -52,17 +55,17 @@ pub fn Sheet.work_out(stripes: Stripes, die: Die) -> Sheet {
   for _ in 0..grid.stroke_count * batch.ticks_per_stroke { trial.tick() }
   slices = trial.ribbon.slices()
   has_room = any stroke in 1..=grid.stroke_count {
-    verdict.has_room(verdict.placings(slices, stroke, stripes), stripes)
+    verdict.has_room(verdict.placings(slices, stroke, order), order)
   }
 
   if not has_room { fail Refusal.too_thin }
-  found = search.best_loading(trial.ribbon, stripes, flavors)
+  found = search.best_loading(trial.ribbon, order, flavors)
 
   // The promise is the same verdict that she'll get, on this batch with the loading's flavors.
   if not trial.redye(found.packing()) { panic("a loading is all medium dough") }
-  Verdict { good_length, tallies } = Verdict.of(trial, stripes)
+  Verdict { good_length, tallies } = Verdict.of(trial, order)
   run = good_length else fail Refusal.no_good_stroke
-  Sheet { stripes, die, loading: found, good_length: run, tallies, rule: verdict.rule }
+  Sheet { stripes: order, die, loading: found, good_length: run, tallies, rule: verdict.rule }
 }
 
 pub fn Sheet.setup(self) -> Setup { Setup { packing: @loading.packing(), die: @die } }

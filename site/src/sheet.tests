@@ -6,17 +6,17 @@ import ./recipes { Recipe }
 fn packed_by_hand(sheet: Sheet) -> Packing {
   var packing = Packing.by_cell(_ => Dough { flavor: :egg, firmness: :stiff }), last_column = 128
   var totals = [0; 6]
-  order = sheet.stripes.list
+  stripes = sheet.order().list
   expect sheet.courses().size <= 6
   for course in sheet.courses() {
     expect course.last_column == last_column and course.first_column <= last_column - 7
-    expect course.layers.size == order.size * sheet.die.openings().size
+    expect course.layers.size == stripes.size * sheet.die.openings().size
     last_column = course.first_column - 1
 
     var first_row = 1
     for k, layer in course.layers {
       expect layer.first_row == first_row and layer.last_row > first_row
-      expect layer.flavor == order[k % order.size].flavor
+      expect layer.flavor == stripes[k % stripes.size].flavor
       first_row = layer.last_row + 1
 
       var left = layer.amount
@@ -43,13 +43,13 @@ fn packed_by_hand(sheet: Sheet) -> Packing {
 
 fn expect_truth(sheet: Sheet) {
   pushed = pressed(sheet.die, packed_by_hand(sheet))
-  expect Verdict.of(pushed, sheet.stripes)
+  expect Verdict.of(pushed, sheet.order())
     == Verdict { good_length: sheet.good_length, tallies: sheet.tallies }
 
   run = sheet.good_length
   for stroke in pushed.press.ribbon[(run.first - 1) * 64..run.last * 64].chunks(64) {
     flavors = stroke.map(piece => pushed.packing.at(piece).flavor)
-    expect sheet.stripes.list.all(stripe => flavors.has(stripe.flavor))
+    expect sheet.order().list.all(stripe => flavors.has(stripe.flavor))
   }
 }
 
@@ -76,8 +76,8 @@ test "on Tagliatelle's die, all three strands get both stripes for 80 strokes" {
   for strand in ribbon.strands {
     var lead = [0, 0]
     for stroke in run.first..=run.last {
-      for it in verdict.placings([strand.slices], stroke, sheet.stripes) {
-        is_right = packing.at(it.piece).flavor == sheet.stripes.list[it.stripe].flavor
+      for it in verdict.placings([strand.slices], stroke, sheet.order()) {
+        is_right = packing.at(it.piece).flavor == sheet.order().list[it.stripe].flavor
         lead[it.stripe] += if is_right { 1 } else { -2 }
       }
     }
@@ -98,7 +98,7 @@ test "a sheet tells the truth and keeps to the limits, for any die and order" {
       else => helpers.maze(rng.below(99), 0.08)
     }
 
-    sheet = Sheet.work_out(helpers.random_stripes(edit rng), die) catch _ { continue }
+    sheet = Sheet.work_out(helpers.random_order(edit rng), die) catch _ { continue }
     expect_truth(sheet)
     sheets += 1
   }
@@ -123,9 +123,7 @@ test "a sheet's good length has some of a thin stripe all along, however the str
   expect sheets >= 2
 }
 
-fn alternating(count: Size) -> Stripes {
-  striped(List.filled_by(count, k => (Flavor.all[k % 2], 1)))
-}
+fn alternating(count: Size) -> Order { striped(List.filled_by(count, k => (Flavor.all[k % 2], 1))) }
 
 test "a sealed die is refused, and so are more layers than 16" {
   set_time_limit(120s)

@@ -6,7 +6,7 @@ import ./scale { Scale, Weight }
 import ./sheet { Course, Sheet }
 
 pub view LoadingSheet(sheet: Sheet, weight: Weight?) {
-  order = sheet.stripes.list.map(stripe => "{stripe.flavor.label} {stripe.parts}".lower_ascii())
+  stripes = sheet.order().list.map(stripe => "{stripe.flavor.label} {stripe.parts}".lower_ascii())
   openings = sheet.die.openings().size.with_noun("opening", "openings")
   length = sheet.good_length.length().with_noun("stroke", "strokes")
   (whole, courses) = match weight {
@@ -22,7 +22,7 @@ pub view LoadingSheet(sheet: Sheet, weight: Weight?) {
       <h2>"Loading sheet"</h2>
       <button class="end" on.click={Window.print()}><Icon name={icons.printer}/>"Print"</button>
     </div>
-    <p>"For {order.join(", ")}, through {openings}. It takes {whole} of medium dough."</p>
+    <p>"For {stripes.join(", ")}, through {openings}. It takes {whole} of medium dough."</p>
     <p>"Push to the end for a good length of {length}: {figures.strokes_in(sheet.good_length)}."</p>
     <div class="promise"><Tallies tallies={sheet.tallies} weight={weight} is_promise={true}/></div>
     <p class="muted">

@@ -7,9 +7,9 @@ import ./batch { Batch }
 import ./die { Die }
 import ./dough { Flavor, Packing }
 import ./grid
+import ./order { Order }
 import ./press { Piece, Press }
 import ./strand { Slice }
-import ./stripes { Stripes }
 
 // A good stroke has at least this many of its pieces right.
 pub const fewest_right = 58
@@ -31,18 +31,18 @@ Tally is fields.Fields
 pub data Verdict { good_length: Run?, tallies: List<Tally> }
 Verdict is Json
 
-pub fn Verdict.of(batch: Batch, stripes: Stripes) -> Verdict {
-  claim result.is_true_of(batch, stripes)
+pub fn Verdict.of(batch: Batch, order: Order) -> Verdict {
+  claim result.is_true_of(batch, order)
 
   // She's never told to keep a stroke that lacks one of her stripes.
   claim if result.good_length is some(run) {
     every stroke in run.first..=run.last {
-      shows_every_stripe(placings(batch.ribbon.slices(), stroke, stripes), stripes, batch.packing)
+      shows_every_stripe(placings(batch.ribbon.slices(), stroke, order), order, batch.packing)
     }
   }
 
   (press, packing) = (batch.press, batch.packing)
-  good_length = longest_run(good_strokes(batch.ribbon.slices(), press.travel, stripes, packing))
+  good_length = longest_run(good_strokes(batch.ribbon.slices(), press.travel, order, packing))
   tallies = Flavor.all.map(flavor => Tally.of(flavor, good_length, press, packing))
   Verdict {
     good_length,
@@ -51,9 +51,9 @@ pub fn Verdict.of(batch: Batch, stripes: Stripes) -> Verdict {
 }
 
 // The good length is this ribbon's, and each flavor that was packed has a true tally.
-pub spec fn Verdict.is_true_of(self, batch: Batch, stripes: Stripes) -> Bool {
+pub spec fn Verdict.is_true_of(self, batch: Batch, order: Order) -> Bool {
   (press, packing) = (batch.press, batch.packing)
-  @good_length == longest_run(good_strokes(batch.ribbon.slices(), press.travel, stripes, packing))
+  @good_length == longest_run(good_strokes(batch.ribbon.slices(), press.travel, order, packing))
     and @tallies.all(tally => tally.is_true(@good_length, press.ribbon, press.die, packing))
     and @tallies.map(tally => tally.flavor)
       == Flavor.all.filter(flavor => account.packed_count(flavor, press.die, packing) > 0)
@@ -65,12 +65,12 @@ pub spec fn Verdict.is_true_of(self, batch: Batch, stripes: Stripes) -> Bool {
 pub data Placing { piece: Piece, stripe: Size }
 
 // The pieces that one stroke added to all of the strands.
-pub fn placings(slices: [List<Slice>], stroke: Int, stripes: Stripes) -> List<Placing> {
+pub fn placings(slices: [List<Slice>], stroke: Int, order: Order) -> List<Placing> {
   var placed = List<Placing>()
   for of_strand in slices {
     slice = of_strand.first_where(it => it.stroke == stroke) else continue
     for index, piece in slice.pieces {
-      placed.push(Placing { piece, stripe: stripes.under(index, slice.pieces.size) })
+      placed.push(Placing { piece, stripe: order.under(index, slice.pieces.size) })
     }
   }
 
@@ -78,39 +78,34 @@ pub fn placings(slices: [List<Slice>], stroke: Int, stripes: Stripes) -> List<Pl
 }
 
 // Each stripe has a piece of its own flavor, in its own place.
-spec fn shows_every_stripe(placed: [Placing], stripes: Stripes, packing: Packing) -> Bool {
-  every position, stripe in stripes.list {
+spec fn shows_every_stripe(placed: [Placing], order: Order, packing: Packing) -> Bool {
+  every position, stripe in order.list {
     placed.any(it => it.stripe == position and packing.at(it.piece).flavor == stripe.flavor)
   }
 }
 
 // Whether each stripe has a piece, of any flavor. A thin one may fall between the pieces.
-pub fn has_room(placed: [Placing], stripes: Stripes) -> Bool {
-  every stripe in 0..stripes.list.size { placed.any(it => it.stripe == stripe) }
+pub fn has_room(placed: [Placing], order: Order) -> Bool {
+  every stripe in 0..order.list.size { placed.any(it => it.stripe == stripe) }
 }
 
-fn is_good(placed: [Placing], stripes: Stripes, packing: Packing) -> Bool {
-  claim if result { shows_every_stripe(placed, stripes, packing) }
+fn is_good(placed: [Placing], order: Order, packing: Packing) -> Bool {
+  claim if result { shows_every_stripe(placed, order, packing) }
 
-  right = placed.filter(it => packing.at(it.piece).flavor == stripes.list[it.stripe].flavor)
-  for stripe in 0..stripes.list.size {
+  right = placed.filter(it => packing.at(it.piece).flavor == order.list[it.stripe].flavor)
+  for stripe in 0..order.list.size {
     if right.count(it => it.stripe == stripe) * 2 < placed.count(it => it.stripe == stripe) {
       return false
     }
   }
 
-  right.size >= fewest_right and has_room(placed, stripes)
+  right.size >= fewest_right and has_room(placed, order)
 }
 
-fn good_strokes(
-  slices: [List<Slice>],
-  count: Size,
-  stripes: Stripes,
-  packing: Packing,
-) -> List<Bool> {
+fn good_strokes(slices: [List<Slice>], count: Size, order: Order, packing: Packing) -> List<Bool> {
   claim result.size == count
 
-  List.filled_by(count, k => is_good(placings(slices, k + 1, stripes), stripes, packing))
+  List.filled_by(count, k => is_good(placings(slices, k + 1, order), order, packing))
 }
 
 // ## The good length

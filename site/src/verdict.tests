@@ -64,7 +64,7 @@ test "the good length is the longest run, and the earliest on a tie" {
 }
 
 // This goes by README.md's words, a piece at a time, and shares nothing with the code.
-fn judged_by_hand(batch: Batch, order: Stripes) -> Verdict {
+fn judged_by_hand(batch: Batch, order: Order) -> Verdict {
   var ruler = List<Int>(), are_good = List<Bool>()
   for position, stripe in order.list { ruler.grow_by(stripe.parts, position) }
   for pieces in batch.press.ribbon.chunks(64) {
@@ -116,7 +116,7 @@ test "a ribbon that's nearly right is judged as it is by hand, whatever its open
   var batch = pressed(die, Recipe.race.setup().packing, 30)
   var rng = random.new(1), lengths = Set<Int>()
   for _ in 0..20 {
-    order = helpers.random_stripes(edit rng)
+    order = helpers.random_order(edit rng)
     var packing = copy batch.packing
     for stroke in 1..=30 {
       for it in placings(batch.ribbon.slices(), stroke, order) {

@@ -1,8 +1,8 @@
 import test_tabs { BrowserTab, css, wait }
 import ./page_helpers {
-  amounts, cells, click, give_weight, good_length, hue_at, layer_amounts, listed, open, order, pack,
-  press_to_the_end, redraw, reload, rows_in, sheet_text, touch, weight_field, weight_refusal, work,
-  work_out,
+  amounts, cells, click, give_order, give_weight, good_length, hue_at, layer_amounts, listed, open,
+  pack, press_to_the_end, redraw, reload, rows_in, sheet_text, touch, weight_field, weight_refusal,
+  work, work_out,
 }
 
 with test_tabs
@@ -11,7 +11,7 @@ test "the ribbon's figures are in grams while a weight stands, and in pieces onc
   set_time_limit(480s)
   tab = open()
   pack(tab, "Tricolore")
-  order(tab, [("Spinach", 1), ("Egg", 2), ("Tomato", 2), ("Egg", 2), ("Spinach", 1)])
+  give_order(tab, [("Spinach", 1), ("Egg", 2), ("Tomato", 2), ("Egg", 2), ("Spinach", 1)])
   give_weight(tab, "14,624")
   press_to_the_end(tab)
   expect good_length(tab) == "The good length is strokes 31 to 67."
@@ -34,7 +34,7 @@ test "a weight counts at Enter or on leaving the field, and anything else is ref
   set_time_limit(480s)
   tab = open()
   pack(tab, "Plain dough")
-  order(tab, [("Egg", 9), ("Squid ink", 1), ("Egg", 9)])
+  give_order(tab, [("Egg", 9), ("Squid ink", 1), ("Egg", 9)])
   give_weight(tab, "a lot")
   expect weight_refusal(tab)
     == "Give whole grams from 500 to 20,000. Until you do, the figures count pieces."
@@ -65,7 +65,7 @@ test "a weight counts at Enter or on leaving the field, and anything else is ref
 test "a weight outlasts a recipe with another die, clearing the order, Undo and a reload" {
   set_time_limit(480s)
   tab = open()
-  order(tab, [("Egg", 1), ("Beet", 1)])
+  give_order(tab, [("Egg", 1), ("Beet", 1)])
   give_weight(tab, "1000")
   pack(tab, "Tagliatelle")
   pack(tab, "Plain dough")
@@ -87,7 +87,7 @@ test "a weight outlasts a recipe with another die, clearing the order, Undo and 
 test "a weight can be given by the keys, and Undo in its field takes back the order instead" {
   set_time_limit(480s)
   tab = open()
-  order(tab, [("Spinach", 1), ("Egg", 3)])
+  give_order(tab, [("Spinach", 1), ("Egg", 3)])
   give_weight(tab, "900")
   tab.press_in("Clear the order", "tab")
   for key in ["2", "5", "0"] { tab.press(key) }
@@ -113,7 +113,7 @@ test "a weight is taken from another tab, and stands even if it can't be saved" 
   set_time_limit(480s)
   tab = open()
   pack(tab, "Plain dough")
-  order(tab, [("Egg", 1), ("Beet", 1)])
+  give_order(tab, [("Egg", 1), ("Beet", 1)])
   give_weight(tab, "499")
   tab.store(:local, "weight", "800")
   wait(250ms)
@@ -131,7 +131,7 @@ test "a weight is taken from another tab, and stands even if it can't be saved" 
 fn open_beet_and_saffron() -> BrowserTab {
   tab = open()
   pack(tab, "Tagliatelle")
-  order(tab, [("Beet", 1), ("Saffron", 3)])
+  give_order(tab, [("Beet", 1), ("Saffron", 3)])
   tab
 }
 
@@ -172,7 +172,7 @@ test "layers of under a gram read 0 g, and the sheet still makes the batch's wei
   set_time_limit(480s)
   tab = open()
   pack(tab, "Tagliatelle")
-  order(tab, [("Egg", 1), ("Spinach", 9)])
+  give_order(tab, [("Egg", 1), ("Spinach", 9)])
   work_out(tab)
   expect layer_amounts(tab)[..6] == ["2", "6", "50", "162", "186", "202"]
   give_weight(tab, "500")

@@ -27,7 +27,7 @@ test "working it out repacks in medium dough, gives what it promised, and is one
   expect counted.ledger.extruded == 0
   counted.obey([:undo])
   is_back = counted.world.batch.packing == recipe.setup().packing
-  expect is_back and counted.sheet is none and counted.world.stripes == flag()
+  expect is_back and counted.sheet is none and counted.world.order == flag()
   counted.obey([:redo])
   expect counted.sheet == promised
 }
@@ -39,8 +39,8 @@ fn changes() -> List<List<Command>> {
     dab(:metal),
     dab(:carve),
     [:cook(:blank)],
-    [:want(none)],
-    [:want(striped([(:spinach, 2), (:egg, 2), (:tomato, 2)]))],
+    [:set_order(none)],
+    [:set_order(striped([(:spinach, 2), (:egg, 2), (:tomato, 2)]))],
   ]
 }
 
@@ -68,7 +68,7 @@ test "any such change abandons the work, even if it's undone, and nothing else d
   }
 
   job = ask(edit counted)
-  counted.obey(dab(:trace) + [:repack, :want(flag()), :work_out])
+  counted.obey(dab(:trace) + [:repack, :set_order(flag()), :work_out])
   push(edit counted, 3)
   counted.obey([:answer(job, answer)])
   expect counted.sheet is not none

@@ -6,12 +6,12 @@ import ./brush { Brush }
 import ./dough { Packing }
 import ./dye { Stencil }
 import ./hand { Hand }
+import ./order { Order }
 import ./press { Piece }
 import ./recipes { Recipe }
 import ./ribbon { Ribbon }
 import ./setup { Setup }
 import ./sheet { Sheet }
-import ./stripes { Stripes }
 import ./tracing
 import ./verdict
 import ./work { Answer, Job, JobState }
@@ -46,7 +46,7 @@ pub type Command =
   | hurry(Bool)
   | take_up(Brush)
   | stencil(Stencil)
-  | want(Stripes?)
+  | set_order(Order?)
   | work_out
   | answer(Job, Answer)
   | undo
@@ -67,20 +67,20 @@ pub data Design { setup: Setup, sheet: Sheet? }
 type Step = saved(replaced: Design?) | unsaved
 
 // What Undo and Redo go back to, and the step that led to it.
-data Draft { setup: Setup, source: Source, stripes: Stripes?, sheet: Sheet?, last_step: Step }
+data Draft { setup: Setup, source: Source, order: Order?, sheet: Sheet?, last_step: Step }
 
 // The ribbon of a batch that has been replaced, which is sliding off the table.
 pub data Leftover { ribbon: Ribbon, packing: Packing, seconds: F32 = 0 }
 
 // What's drawn trails the batch by up to one tick, and `phase` is how much of that tick has been
 // shown. `face` and `reach` are as they're drawn: they ease back when a batch is replaced.
-// `edition` goes up whenever it is, or is dyed, or other `stripes` are wanted of it. `made` is the
+// `edition` goes up whenever it is, or is dyed, or is judged by another `order`. `made` is the
 // saved design as this tab knows it, and is to be saved whenever `saves` goes up. `sheet` is the
 // last that was worked out, which may not hold now.
 pub type World {
   pub readonly source: Source,
   pub readonly batch: Batch,
-  pub readonly stripes: Stripes? = none,
+  pub readonly order: Order? = none,
   pub readonly work: JobState = :idle,
   pub readonly edition: Int = 0,
   pub readonly made: Design? = none,
@@ -110,12 +110,12 @@ pub type World {
   }
 
 // An edition is never used again, and within one the batch only goes on. So the edition and the
-// plunger's travel tell whether the die, the packing, the stripes, the sheet or the pieces that
+// plunger's travel tell whether the die, the packing, the order, the sheet or the pieces that
 // have left are out of date.
 pub spec fn World.follows(self, was: World) -> Bool {
   @edition > was.edition
     or (@edition == was.edition
-      and @stripes == was.stripes
+      and @order == was.order
       and @sheet == was.sheet
       and @batch.goes_on_from(was.batch))
 }
@@ -130,12 +130,12 @@ pub fn World.new() -> World {
 
 // Starts with what she made and ordered on an earlier visit. If there's either, she has taken over,
 // and there's no tour.
-pub fn World.resumed(made: Design?, stripes: Stripes?) -> World {
+pub fn World.resumed(made: Design?, order: Order?) -> World {
   Design { setup, sheet } = made
-    else return World { ..World.new(), stripes, tour_step: if stripes is none { 0 } else { none } }
+    else return World { ..World.new(), order, tour_step: if order is none { 0 } else { none } }
 
   batch = Batch.new(setup.die, setup.packing)
-  World { source: :own, batch, stripes, made, sheet, tour_step: none }
+  World { source: :own, batch, order, made, sheet, tour_step: none }
 }
 
 pub fn World.obey(edit self, command: Command) {
@@ -151,10 +151,10 @@ pub fn World.obey(edit self, command: Command) {
   }
 
   if command is not :move(_) | :leave { @tour_step = none }
-  (before, stripes_before) = (@design(), @stripes)
+  (before, order_before) = (@design(), @order)
   @act(command)
   after = @design()
-  if after.setup != before.setup or @stripes != stripes_before { @work = :idle }
+  if after.setup != before.setup or @order != order_before { @work = :idle }
   if command is :cook(_) | :undo | :redo or after == before { return }
 
   // A sweep makes many changes in one step, which replaces what was saved before the first.
@@ -180,7 +180,7 @@ fn World.act(edit self, command: Command) {
     :hurry(is_hurrying) => @is_hurrying = is_hurrying
     :take_up(brush) => (@hand.brush, @hand.pinned) = (brush, none)
     :stencil(stencil) => @lay(stencil)
-    :want(stripes) => @want(stripes)
+    :set_order(order) => @set_order(order)
     :work_out => @ask()
     :answer(job, answer) => if @work == :busy(job) { @accept(answer) }
     :undo | :redo => @revisit(command == :undo)
@@ -233,18 +233,18 @@ fn World.lay(edit self, stencil: Stencil) {
   @source = :stencil(stencil)
 }
 
-fn World.want(edit self, stripes: Stripes?) {
-  if stripes == @stripes { return }
+fn World.set_order(edit self, order: Order?) {
+  if order == @order { return }
   @begin_step()
-  @stripes = stripes
+  @order = order
   @edition += 1
 }
 
 fn World.ask(edit self) {
-  stripes = @stripes else return
+  order = @order else return
   if @work is :busy(_) { return }
   @jobs += 1
-  @work = :busy(Job { number: @jobs, stripes, die: @batch.press.die })
+  @work = :busy(Job { number: @jobs, order, die: @batch.press.die })
 }
 
 fn World.accept(edit self, answer: Answer) {
@@ -263,12 +263,12 @@ pub fn World.shown_sheet(self) -> Sheet? {
 
   sheet = try @sheet
   if sheet.rule != verdict.rule { return none }
-  if @stripes == sheet.stripes and @setup() == sheet.setup() { sheet } else { none }
+  if @order == sheet.order() and @setup() == sheet.setup() { sheet } else { none }
 }
 
 // The order, the packing, the die and the rule are those that the sheet was worked out for.
 pub spec fn World.suits(self, sheet: Sheet) -> Bool {
-  @stripes == sheet.stripes
+  @order == sheet.order()
     and @batch.packing == sheet.loading.packing()
     and @batch.press.die == sheet.die
     and sheet.rule == verdict.rule
@@ -299,7 +299,7 @@ fn World.revisit(edit self, is_back: Bool) {
   has_moved = if is_back { @history.undo(edit draft) } else { @history.redo(edit draft) }
   if not has_moved { return }
   @adopt(draft.setup)
-  (@source, @stripes, @sheet) = (draft.source, draft.stripes, draft.sheet)
+  (@source, @order, @sheet) = (draft.source, draft.order, draft.sheet)
   undone = replace(edit @last_step, draft.last_step)
   if is_back and undone is :saved(some(replaced)) { @save(replaced) }
   if not is_back and @last_step is :saved(_) { @save(@design()) }
@@ -326,13 +326,7 @@ fn World.setup(self) -> Setup { Setup { packing: @batch.packing, die: @batch.pre
 fn World.design(self) -> Design { Design { setup: @setup(), sheet: @sheet } }
 
 fn World.draft(self) -> Draft {
-  Draft {
-    setup: @setup(),
-    source: @source,
-    stripes: @stripes,
-    sheet: @sheet,
-    last_step: @last_step,
-  }
+  Draft { setup: @setup(), source: @source, order: @order, sheet: @sheet, last_step: @last_step }
 }
 
 fn World.cook(edit self, recipe: Recipe) {

@@ -294,28 +294,33 @@ test "an order stands through a recipe, and each change to it is one step of Und
   (first, second) =
     (helpers.striped([(:egg, 1), (:ink, 1)]), helpers.striped([(:egg, 2), (:ink, 1)]))
   var world = World.new()
-  for command in [Command.want(first), :want(first), :want(second), :want(none)] {
+  for command in [
+    Command.set_order(first),
+    :set_order(first),
+    :set_order(second),
+    :set_order(none),
+  ] {
     world.obey(command)
   }
 
   for expected in [some(second), some(first), none] {
     world.obey(:undo)
-    expect world.stripes == expected
+    expect world.order == expected
   }
 
   expect not world.can_undo() and world.batch.press.travel > 30 and world.is_pushing
   world.obey(:redo)
   world.obey(:cook(:race))
-  expect world.stripes == first and world.made is none
+  expect world.order == first and world.made is none
 }
 
 test "the tour runs on a later visit only if she left no order" {
   set_time_limit(120s)
-  wanted = each(none, some(helpers.striped([(:egg, 1), (:ink, 1)])))
-  var world = World.resumed(none, wanted)
+  order = each(none, some(helpers.striped([(:egg, 1), (:ink, 1)])))
+  var world = World.resumed(none, order)
   world.step(40)
-  expect world.stripes == wanted
-  expect world.source == :recipe(if wanted is none { :tricolore } else { :chevrons })
+  expect world.order == order
+  expect world.source == :recipe(if order is none { :tricolore } else { :chevrons })
 }
 
 // ## What's saved
@@ -360,7 +365,7 @@ fn Tab.act_at_random(edit self, edit rng: random.Rng, sheet: Sheet, edit browser
       @remember(:other)
     }
     2 => {
-      @send([:want(if @world.stripes is none { sheet.stripes } else { none })], edit browser)
+      @send([:set_order(if @world.order is none { sheet.order() } else { none })], edit browser)
       @remember(:other)
     }
     3 | 4 => {
@@ -369,7 +374,7 @@ fn Tab.act_at_random(edit self, edit rng: random.Rng, sheet: Sheet, edit browser
       moves = [Command.down(vec2(80, row)), :move(vec2(96, row)), :move(vec2(110, row)), :up]
       @change([Command.take_up(brush)] + moves, edit browser)
     }
-    5 | 6 => if @world.stripes == sheet.stripes and @world.batch.press.die == sheet.die {
+    5 | 6 => if @world.order == sheet.order() and @world.batch.press.die == sheet.die {
       @send([:work_out], edit browser)
       :busy(job) = @world.work else panic("there's an order to work out")
       @change([:answer(job, :sheet(sheet))], edit browser)

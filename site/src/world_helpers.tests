@@ -1,16 +1,16 @@
 // What the tests that command a world share.
 import ./helpers { striped }
 import ./ledger { CountedWorld }
+import ./order { Order }
 import ./recipes { Recipe }
-import ./stripes { Stripes }
 import ./work { Job }
 import ./world { World }
 
-pub fn flag() -> Stripes { striped([(:spinach, 1), (:egg, 1), (:tomato, 1)]) }
+pub fn flag() -> Order { striped([(:spinach, 1), (:egg, 1), (:tomato, 1)]) }
 
 pub fn ordered(recipe: Recipe) -> CountedWorld {
   var counted = CountedWorld.new(World.new())
-  counted.obey([:cook(recipe), :want(flag())])
+  counted.obey([:cook(recipe), :set_order(flag())])
   counted
 }
 

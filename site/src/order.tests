@@ -1,7 +1,7 @@
 import ./helpers { striped }
 
 fn is_allowed(flavors: [Flavor]) -> Bool {
-  Stripes.from_list(flavors.map(flavor => Stripe { flavor, parts: 1 })) is not none
+  Order.from_list(flavors.map(flavor => Stripe { flavor, parts: 1 })) is not none
 }
 
 test "an order has two to seven stripes, and neighbors differ" {
@@ -24,7 +24,7 @@ test "a piece belongs to the stripe under its middle, or on a border to the late
 test "a saved order is read back, unless it breaks the rules" {
   order = striped([(:egg, 9), (:ink, 1)])
   saved = json.encode(order)
-  expect json.try_decode<Stripes>(saved) == order
-  expect json.try_decode<Stripes>(saved.replace("ink", "egg")) is none
-  expect json.try_decode<Stripes>(saved.replace("9", each("0", "10"))) is none
+  expect json.try_decode<Order>(saved) == order
+  expect json.try_decode<Order>(saved.replace("ink", "egg")) is none
+  expect json.try_decode<Order>(saved.replace("9", each("0", "10"))) is none
 }
