@@ -1,9 +1,10 @@
 import random
 import shading { vec2 }
 import ./brush { Tool, Width }
+import ./command { Command }
 import ./dough { Dough, Firmness, Flavor }
 import ./recipes { Recipe }
-import ./world { Command, World }
+import ./world { World }
 import ./world_helpers { ordered, push, work_out }
 
 // What she could find in the press, cell by cell.
@@ -16,7 +17,7 @@ fn pieces_in(world: World) -> List<Dough?> {
 // All that a change could cost her.
 fn is_untouched(now: World, was: World) -> Bool {
   (now.batch.press, now.batch.packing) == (was.batch.press, was.batch.packing)
-    and (now.is_pushing, now.source, now.work) == (was.is_pushing, was.source, was.work)
+    and (now.is_pushing, now.source, now.jobs.state) == (was.is_pushing, was.source, was.jobs.state)
     and (now.shown_sheet(), now.made, now.saves) == (was.shown_sheet(), was.made, was.saves)
     and (now.can_undo(), now.can_redo()) == (was.can_undo(), was.can_redo())
 }

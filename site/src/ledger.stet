@@ -2,11 +2,12 @@
 // world, and are proved to be those of its batch after any commands.
 import ./account { Account }
 import ./batch { Batch }
+import ./command { Command }
 import ./dough { Flavor }
 import ./grid
 import ./sheet { Sheet }
 import ./verdict { Verdict }
-import ./world { Command, World }
+import ./world { World }
 
 pub data Line { key flavor: Flavor, account: Account }
 

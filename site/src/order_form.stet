@@ -116,8 +116,8 @@ view WorkItOut() {
   <button disabled={@unfinished is not none} on.click={session.send(:work_out)}>
     <Icon name={icons.calculator}/>"Work it out"
   </button>
-  <p class="work" aria-live="polite" class.danger={session.work is :refused(_)}>
-    match session.work {
+  <p class="work" aria-live="polite" class.danger={session.job_state is :refused(_)}>
+    match session.job_state {
       :busy(_) => <span class="row"><span class="spinner"></span>"Working it out…"</span>
       :refused(refusal) => "{reason(refusal)} Nothing has changed."
       :idle if session.sheet is not none => "The press is packed by the sheet below."

@@ -6,7 +6,9 @@ import graphics
 import shading { vec2 }
 import storage
 import worker
+import ./command { Command }
 import ./draw/scene { Scene }
+import ./jobs { JobState }
 import ./ledger { CountedWorld, Ledger }
 import ./order { Order }
 import ./report { Report }
@@ -14,8 +16,7 @@ import ./setup { Setup }
 import ./sheet { Sheet }
 import ./stage { Stage }
 import ./verdict { Verdict }
-import ./work { JobState }
-import ./world { Command, Design, World }
+import ./world { Design, World }
 
 // A hidden tab gets no frames, so the world never moves on by more than this many seconds at once.
 const longest_frame = 0.25
@@ -30,7 +31,7 @@ pub var ledger = Ledger {}
 pub var order = @saved_order.value
 pub var verdict: Verdict? = none
 pub var sheet: Sheet? = none
-pub var work = JobState.idle
+pub var job_state = JobState.idle
 pub var view = Stage.fit(vec2(1, 1))
 
 var gpus_lost = 0
@@ -60,8 +61,8 @@ task find_gpu {
 
 // Stopping this task ends its worker.
 task answer {
-  run while @work is :busy(job)
-  restart on @work
+  run while @job_state is :busy(job)
+  restart on @job_state
 
   asked = copy job
   found = await worker.run(() => asked.answer())
@@ -79,7 +80,7 @@ pub fn play(canvas: HTMLCanvasElement) {
     seconds = min((now - last_frame) / 1000.0, longest_frame)
     last_frame = now
     counted.obey(replace(edit @commands, []))
-    (@order, @work, @sheet) = (counted.world.order, counted.world.work, counted.sheet)
+    (@order, @job_state, @sheet) = (counted.world.order, counted.world.jobs.state, counted.sheet)
 
     // Saving is too slow for every frame of a sweep, so it waits for the end.
     is_new_design = not counted.world.hand.is_painting() and counted.world.saves != saves

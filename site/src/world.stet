@@ -2,59 +2,26 @@
 import shading { Vec2 }
 import extra/undo
 import ./batch { Batch, ticks_per_stroke }
-import ./brush { Brush }
+import ./command { Command }
 import ./dough { Packing }
 import ./dye { Stencil }
 import ./hand { Hand }
+import ./jobs { Answer, Jobs }
 import ./order { Order }
 import ./press { Piece }
 import ./recipes { Recipe }
 import ./ribbon { Ribbon }
 import ./setup { Setup }
 import ./sheet { Sheet }
+import ./tour { Tour }
 import ./tracing
 import ./verdict
-import ./work { Answer, Job, JobState }
 
 const strokes_per_second: F32 = 2.2
 const hurry: F32 = 3
 
 // The first batch is already this far along, so that there's a ribbon to see at once.
 const head_start_strokes = 34
-
-// Until someone takes over, the next of these is done whenever a finished ribbon has lain a while.
-const tour: List<Command> = [
-  :cook(:tricolore),
-  :stencil(:twist),
-  :push(true),
-  :cook(:feathers),
-  :cook(:race),
-  :cook(:tagliatelle),
-  :cook(:harlequin),
-  :stencil(:checks),
-  :push(true),
-  :cook(:chevrons),
-]
-
-const tour_pause_seconds: F32 = 7
-
-// The pointer goes `down` and `up`, and `move`s in between or while it hovers.
-pub type Command =
-  | cook(Recipe)
-  | push(Bool)
-  | repack
-  | hurry(Bool)
-  | take_up(Brush)
-  | stencil(Stencil)
-  | set_order(Order?)
-  | work_out
-  | answer(Job, Answer)
-  | undo
-  | redo
-  | down(Vec2)
-  | move(Vec2)
-  | up
-  | leave
 
 // Where the packing and the die came from.
 pub type Source = recipe(Recipe) | stencil(Stencil) | own
@@ -81,7 +48,7 @@ pub type World {
   pub readonly source: Source,
   pub readonly batch: Batch,
   pub readonly order: Order? = none,
-  pub readonly work: JobState = :idle,
+  pub readonly jobs: Jobs = Jobs.new(),
   pub readonly edition: Int = 0,
   pub readonly made: Design? = none,
   pub readonly saves: Int = 0,
@@ -96,12 +63,10 @@ pub type World {
   history: undo.History<Draft> = undo.History<Draft>.new(max_steps: 50),
   last_step: Step = :unsaved,
   sheet: Sheet? = none,
-  jobs: Int = 0,
   has_drawn: Bool = false,
   sketch: Setup? = none,
   is_hurrying: Bool = false,
-  tour_step: Int? = 0,
-  seconds_finished: F32 = 0,
+  tour: Tour? = Tour.new(),
 }
   claim every method { @follows(old self) }
   // The view goes by `reach`, and never moves under a brush that's down.
@@ -132,10 +97,10 @@ pub fn World.new() -> World {
 // and there's no tour.
 pub fn World.resumed(made: Design?, order: Order?) -> World {
   Design { setup, sheet } = made
-    else return World { ..World.new(), order, tour_step: if order is none { 0 } else { none } }
+    else return World { ..World.new(), order, tour: if order is none { Tour.new() } else { none } }
 
   batch = Batch.new(setup.die, setup.packing)
-  World { source: :own, batch, order, made, sheet, tour_step: none }
+  World { source: :own, batch, order, made, sheet, tour: none }
 }
 
 pub fn World.obey(edit self, command: Command) {
@@ -150,11 +115,11 @@ pub fn World.obey(edit self, command: Command) {
     }
   }
 
-  if command is not :move(_) | :leave { @tour_step = none }
+  if command is not :move(_) | :leave { @tour = none }
   (before, order_before) = (@design(), @order)
   @act(command)
   after = @design()
-  if after.setup != before.setup or @order != order_before { @work = :idle }
+  if after.setup != before.setup or @order != order_before { @jobs.clear() }
   if command is :cook(_) | :undo | :redo or after == before { return }
 
   // A sweep makes many changes in one step, which replaces what was saved before the first.
@@ -169,10 +134,7 @@ fn World.act(edit self, command: Command) {
   if command is not :move(_) { (@has_drawn, @sketch) = (false, none) }
   match command {
     :cook(recipe) => @cook(recipe)
-    :push(is_pushing) => {
-      if is_pushing and @batch.is_finished() { @start(@setup()) }
-      @is_pushing = is_pushing
-    }
+    :push(is_pushing) => @push(is_pushing)
     :repack => {
       @start(@setup())
       @is_pushing = false
@@ -181,8 +143,8 @@ fn World.act(edit self, command: Command) {
     :take_up(brush) => (@hand.brush, @hand.pinned) = (brush, none)
     :stencil(stencil) => @lay(stencil)
     :set_order(order) => @set_order(order)
-    :work_out => @ask()
-    :answer(job, answer) => if @work == :busy(job) { @accept(answer) }
+    :work_out => if @order is some(order) { @jobs.start(order, @batch.press.die) }
+    :answer(job, answer) => if @jobs.is_waiting_for(job) { @accept(answer) }
     :undo | :redo => @revisit(command == :undo)
     :down(at) => {
       (@hand.at, @hand.grip) = (at, @hand.grip_at(at, @face))
@@ -240,20 +202,14 @@ fn World.set_order(edit self, order: Order?) {
   @edition += 1
 }
 
-fn World.ask(edit self) {
-  order = @order else return
-  if @work is :busy(_) { return }
-  @jobs += 1
-  @work = :busy(Job { number: @jobs, order, die: @batch.press.die })
-}
-
 fn World.accept(edit self, answer: Answer) {
   match answer {
-    :refusal(refusal) => @work = :refused(refusal)
+    :refusal(refusal) => @jobs.refuse(refusal)
     :sheet(sheet) => {
       if @shown_sheet() != sheet { @begin_step() }
       @start(sheet.setup())
-      (@sheet, @source, @is_pushing, @work) = (sheet, :own, false, :idle)
+      (@sheet, @source, @is_pushing) = (sheet, :own, false)
+      @jobs.clear()
     }
   }
 }
@@ -335,6 +291,11 @@ fn World.cook(edit self, recipe: Recipe) {
   (@source, @is_pushing) = (:recipe(recipe), true)
 }
 
+fn World.push(edit self, is_pushing: Bool) {
+  if is_pushing and @batch.is_finished() { @start(@setup()) }
+  @is_pushing = is_pushing
+}
+
 // Clears the table, and packs the press afresh.
 fn World.start(edit self, setup: Setup) {
   if @batch.press.travel > 0 {
@@ -343,7 +304,7 @@ fn World.start(edit self, setup: Setup) {
 
   @batch = Batch.new(setup.die, setup.packing)
   @edition += 1
-  (@phase, @seconds_finished, @hand.pinned) = (1, 0, none)
+  (@phase, @hand.pinned) = (1, none)
 }
 
 // ## Time
@@ -369,7 +330,22 @@ pub fn World.step(edit self, seconds: F32) {
 
   if edit @leftover is some(leftover) { leftover.seconds += seconds }
   if (@leftover?.seconds else 0) > 1.5 { @leftover = none }
-  if @batch.is_finished() { @rest(seconds) }
+  if @batch.is_finished() {
+    @is_pushing = false
+    @follow_tour(seconds)
+  }
+}
+
+// The tour's moves are steps of Undo, as hers are. They don't go through `obey`, so they're never
+// saved.
+fn World.follow_tour(edit self, seconds: F32) {
+  edit running = @tour else return
+  move = running.wait(seconds) else return
+  match move {
+    :cook(recipe) => @cook(recipe)
+    :stencil(stencil) => @lay(stencil)
+    :push => @push(true)
+  }
 }
 
 // What the gauge should read, from 0 to 1. Only a blocked press goes into the red, and quivers
@@ -388,13 +364,4 @@ fn World.press_on(edit self, strokes: F32) {
   }
 
   @phase = min(@phase, 1)
-}
-
-fn World.rest(edit self, seconds: F32) {
-  @is_pushing = false
-  @seconds_finished += seconds
-  if @seconds_finished > tour_pause_seconds and @tour_step is some(step) {
-    (@tour_step, @seconds_finished) = ((step + 1) % tour.size, 0)
-    @act(tour[step])
-  }
 }

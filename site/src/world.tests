@@ -1,15 +1,12 @@
 import random
 import shading { vec2 }
-import ./brush { Tool }
+import ./brush { Brush, Tool }
 import ./die { Die }
 import ./dough { Dough, Flavor }
 import ./grid
 import ./helpers
 import ./stage { Stage }
-
-fn run(edit world: World, seconds: Int) {
-  for _ in 0..seconds * 10 { world.step(0.1) }
-}
+import ./world_helpers { run, sweep }
 
 test "the plunger moves only while it's pushed, and faster in a hurry" {
   var world = World.new()
@@ -34,25 +31,6 @@ test "the ribbon is the same at any frame rate" {
   for _ in 0..16 { jerky.step(0.25) }
   expect smooth.batch.press == jerky.batch.press
   expect smooth.batch.ribbon.strands[0].slices == jerky.batch.ribbon.strands[0].slices
-}
-
-test "left alone, it goes on to the next recipe" {
-  set_time_limit(120s)
-  var world = World.new()
-  run(edit world, 35)
-  expect world.source == :recipe(:tricolore) and world.is_pushing and 0 < world.face < 10
-}
-
-test "once someone has taken over, a finished ribbon stays until she pushes again" {
-  set_time_limit(120s)
-  var world = World.new()
-  world.obey(:hurry(true))
-  run(edit world, 20)
-  expect world.source == :recipe(:chevrons) and world.batch.is_finished() and not world.is_pushing
-  expect world.batch.ribbon.strands.all(strand => strand.shown == strand.length())
-
-  world.obey(:push(true))
-  expect world.batch.press.travel == 0 and world.is_pushing
 }
 
 test "holding the plunger pushes it by hand" {
@@ -82,12 +60,6 @@ test "a touch pins a piece, which hovering doesn't, and a touch on the bare tabl
 
   world.obey(:down(vec2(280, 0)))
   expect world.traced() is none
-}
-
-fn sweep(edit world: World, from: Vec2, to: Vec2) {
-  for command in [Command.down(from), :move(from.mix(to, 0.5)), :move(to), :up] {
-    world.obey(command)
-  }
 }
 
 test "drawing on the card repacks the press, and one undo takes back the whole sweep" {
@@ -314,15 +286,6 @@ test "an order stands through a recipe, and each change to it is one step of Und
   expect world.order == first and world.made is none
 }
 
-test "the tour runs on a later visit only if she left no order" {
-  set_time_limit(120s)
-  order = each(none, some(helpers.striped([(:egg, 1), (:ink, 1)])))
-  var world = World.resumed(none, order)
-  world.step(40)
-  expect world.order == order
-  expect world.source == :recipe(if order is none { :tricolore } else { :chevrons })
-}
-
 // ## What's saved
 
 // A step of Undo, as README.md tells it. `before` is the saved design that the tab had.
@@ -376,7 +339,7 @@ fn Tab.act_at_random(edit self, edit rng: random.Rng, sheet: Sheet, edit browser
     }
     5 | 6 => if @world.order == sheet.order() and @world.batch.press.die == sheet.die {
       @send([:work_out], edit browser)
-      :busy(job) = @world.work else panic("there's an order to work out")
+      :busy(job) = @world.jobs.state else panic("there's an order to work out")
       @change([:answer(job, :sheet(sheet))], edit browser)
     }
     7..=10 => {

@@ -1,9 +1,9 @@
 import shading { vec2 }
 import ./brush { Brush, Tool }
+import ./command { Command }
 import ./helpers { striped }
 import ./recipes { Recipe }
 import ./verdict { Verdict }
-import ./world { Command }
 import ./world_helpers { ask, flag, ordered, push, work_out }
 
 fn dab(tool: Tool) -> List<Command> { [:take_up(Brush { tool }), :down(vec2(110, 13)), :up] }
@@ -64,7 +64,7 @@ test "any such change abandons the work, even if it's undone, and nothing else d
   for change in changes() {
     job = ask(edit counted)
     counted.obey(change + [:undo, :answer(job, answer)])
-    expect counted.world.work == :idle and counted.world.source == :recipe(:tricolore)
+    expect counted.world.jobs.state == :idle and counted.world.source == :recipe(:tricolore)
   }
 
   job = ask(edit counted)
@@ -80,7 +80,7 @@ test "a late answer to abandoned work isn't taken for the answer to the next" {
   counted.obey([:cook(:tagliatelle)])
   second = ask(edit counted)
   counted.obey([:answer(first, :refusal(:no_good_stroke))])
-  expect counted.world.work == :busy(second)
+  expect counted.world.jobs.state == :busy(second)
 }
 
 test "a refusal changes nothing, and adds no step to Undo" {
@@ -88,9 +88,9 @@ test "a refusal changes nothing, and adds no step to Undo" {
   counted.obey([:take_up(Brush { tool: :metal }), :down(vec2(124, 10)), :move(vec2(124, 32)), :up])
   edition = counted.world.edition
   work_out(edit counted)
-  expect counted.world.work == :refused(:no_opening)
+  expect counted.world.jobs.state == :refused(:no_opening)
   expect counted.sheet is none and counted.world.edition == edition
 
   counted.obey([:undo])
-  expect not counted.world.batch.is_blocked() and counted.world.work == :idle
+  expect not counted.world.batch.is_blocked() and counted.world.jobs.state == :idle
 }
