@@ -18,8 +18,10 @@ fn pieces_in(world: World) -> List<Dough?> {
 fn is_untouched(now: World, was: World) -> Bool {
   (now.batch.press, now.batch.packing) == (was.batch.press, was.batch.packing)
     and (now.is_pushing, now.source, now.jobs.state) == (was.is_pushing, was.source, was.jobs.state)
-    and (now.shown_sheet(), now.made, now.saves) == (was.shown_sheet(), was.made, was.saves)
-    and (now.can_undo(), now.can_redo()) == (was.can_undo(), was.can_redo())
+    and (now.shown_sheet(), now.history.saved, now.history.saves)
+      == (was.shown_sheet(), was.history.saved, was.history.saves)
+    and (now.history.can_undo(), now.history.can_redo())
+      == (was.history.can_undo(), was.history.can_redo())
 }
 
 test "until any sweep of Pack or Dye changes a piece, it costs nothing, and then it's one step" {

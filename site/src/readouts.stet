@@ -1,12 +1,12 @@
 // The words and figures on the table and under it.
 import shading { vec2 }
+import ./draft { Source }
 import ./grid
 import ./pointer
 import ./report { Report }
 import ./session
 import ./stage
 import ./toolbox
-import ./world { Source }
 
 pub view Status() {
   <div class="words">

@@ -1,10 +1,11 @@
 // What the page says about the world, in words and figures.
 import ./batch { Batch }
 import ./dough { Dough }
+import ./draft { Source }
 import ./grid
 import ./press { Piece }
 import ./tracing
-import ./world { Source, World }
+import ./world { World }
 
 pub type Progress = packed | pressing | paused | blocked | finished
 
@@ -50,8 +51,8 @@ pub fn Report.of(world: World) -> Report {
     source: world.source,
     progress: progress_of(world),
     is_pushing: world.is_pushing,
-    can_undo: world.can_undo(),
-    can_redo: world.can_redo(),
+    can_undo: world.history.can_undo(),
+    can_redo: world.history.can_redo(),
     is_over_plunger: world.hand.intent(world.face) == :plunger,
     traced: world.traced().map(piece => Origin.of(piece, world.batch)),
   }

@@ -7,6 +7,7 @@ import shading { vec2 }
 import storage
 import worker
 import ./command { Command }
+import ./draft { Design }
 import ./draw/scene { Scene }
 import ./jobs { JobState }
 import ./ledger { CountedWorld, Ledger }
@@ -16,7 +17,7 @@ import ./setup { Setup }
 import ./sheet { Sheet }
 import ./stage { Stage }
 import ./verdict { Verdict }
-import ./world { Design, World }
+import ./world { World }
 
 // A hidden tab gets no frames, so the world never moves on by more than this many seconds at once.
 const longest_frame = 0.25
@@ -83,11 +84,11 @@ pub fn play(canvas: HTMLCanvasElement) {
     (@order, @job_state, @sheet) = (counted.world.order, counted.world.jobs.state, counted.sheet)
 
     // Saving is too slow for every frame of a sweep, so it waits for the end.
-    is_new_design = not counted.world.hand.is_painting() and counted.world.saves != saves
+    is_new_design = not counted.world.hand.is_painting() and counted.world.history.saves != saves
     if is_new_design {
-      saves = counted.world.saves
-      @saved_setup.set(copy counted.world.made?.setup)
-      @saved_sheet.set(copy counted.world.made?.sheet)
+      saves = counted.world.history.saves
+      @saved_setup.set(copy counted.world.history.saved?.setup)
+      @saved_sheet.set(copy counted.world.history.saved?.sheet)
     }
 
     // A design brings its order along, in case another tab has saved a different one.

@@ -1,11 +1,12 @@
 // Everything on the table, and how it moves with time. It holds nothing that's on the GPU.
 import shading { Vec2 }
-import extra/undo
 import ./batch { Batch, ticks_per_stroke }
 import ./command { Command }
 import ./dough { Packing }
+import ./draft { Design, Draft, Source }
 import ./dye { Stencil }
 import ./hand { Hand }
+import ./history { History }
 import ./jobs { Answer, Jobs }
 import ./order { Order }
 import ./press { Piece }
@@ -23,26 +24,12 @@ const hurry: F32 = 3
 // The first batch is already this far along, so that there's a ribbon to see at once.
 const head_start_strokes = 34
 
-// Where the packing and the die came from.
-pub type Source = recipe(Recipe) | stencil(Stencil) | own
-
-// A setup, with the last sheet that was worked out before it.
-pub data Design { setup: Setup, sheet: Sheet? }
-
-// A step of Undo is either a change that she made to the design, which was saved in place of the
-// one that this tab had, or else a recipe, an order or a part of the tour, which wasn't.
-type Step = saved(replaced: Design?) | unsaved
-
-// What Undo and Redo go back to, and the step that led to it.
-data Draft { setup: Setup, source: Source, order: Order?, sheet: Sheet?, last_step: Step }
-
 // The ribbon of a batch that has been replaced, which is sliding off the table.
 pub data Leftover { ribbon: Ribbon, packing: Packing, seconds: F32 = 0 }
 
 // What's drawn trails the batch by up to one tick, and `phase` is how much of that tick has been
 // shown. `face` and `reach` are as they're drawn: they ease back when a batch is replaced.
-// `edition` goes up whenever it is, or is dyed, or is judged by another `order`. `made` is the
-// saved design as this tab knows it, and is to be saved whenever `saves` goes up. `sheet` is the
+// `edition` goes up whenever it is, or is dyed, or is judged by another `order`. `sheet` is the
 // last that was worked out, which may not hold now.
 pub type World {
   pub readonly source: Source,
@@ -50,8 +37,7 @@ pub type World {
   pub readonly order: Order? = none,
   pub readonly jobs: Jobs = Jobs.new(),
   pub readonly edition: Int = 0,
-  pub readonly made: Design? = none,
-  pub readonly saves: Int = 0,
+  pub readonly history: History = History.new(none),
   pub readonly leftover: Leftover? = none,
   pub readonly phase: F32 = 1,
   pub readonly face: F32 = 0,
@@ -60,8 +46,6 @@ pub type World {
   pub readonly is_pushing: Bool = true,
   pub readonly seconds: F32 = 0,
   pub readonly hand: Hand = Hand {},
-  history: undo.History<Draft> = undo.History<Draft>.new(max_steps: 50),
-  last_step: Step = :unsaved,
   sheet: Sheet? = none,
   has_drawn: Bool = false,
   sketch: Setup? = none,
@@ -93,25 +77,26 @@ pub fn World.new() -> World {
   world
 }
 
-// Starts with what she made and ordered on an earlier visit. If there's either, she has taken over,
-// and there's no tour.
-pub fn World.resumed(made: Design?, order: Order?) -> World {
-  Design { setup, sheet } = made
+// Starts with the design and the order from an earlier visit. If there's either, she has taken
+// over, and there's no tour.
+pub fn World.resumed(saved: Design?, order: Order?) -> World {
+  Design { setup, sheet } = saved
     else return World { ..World.new(), order, tour: if order is none { Tour.new() } else { none } }
 
   batch = Batch.new(setup.die, setup.packing)
-  World { source: :own, batch, order, made, sheet, tour: none }
+  World { source: :own, batch, order, sheet, history: History.new(saved), tour: none }
 }
 
+// Carries out one of her commands.
 pub fn World.obey(edit self, command: Command) {
   // Only a change to the design is saved, and Undo and Redo save only across such a change.
-  claim if @saves == old @saves {
-    @made == old @made
+  claim if @history.saves == old @history.saves {
+    @history.saved == old @history.saved
   } else {
     match command {
-      :undo => old @last_step == :saved(@made)
-      :redo => @last_step is :saved(_) and @made == @design()
-      else => command is not :cook(_) and @made == @design() and @design() != old @design()
+      :undo => old @history.last_step == :saved(@history.saved)
+      :redo => @history.last_step is :saved(_) and @history.saved == @design()
+      else => command is not :cook(_) and @history.saved == @design() and @design() != old @design()
     }
   }
 
@@ -120,14 +105,8 @@ pub fn World.obey(edit self, command: Command) {
   @act(command)
   after = @design()
   if after.setup != before.setup or @order != order_before { @jobs.clear() }
-  if command is :cook(_) | :undo | :redo or after == before { return }
-
-  // A sweep makes many changes in one step, which replaces what was saved before the first.
-  if @last_step is :unsaved { @last_step = :saved(@made) }
-  @save(after)
+  @history.save_her_change(command, before, after)
 }
-
-fn World.save(edit self, design: Design) { (@made, @saves) = (design, @saves + 1) }
 
 fn World.act(edit self, command: Command) {
   // Any other command ends a step of Undo, even if the pointer stays down.
@@ -145,7 +124,8 @@ fn World.act(edit self, command: Command) {
     :set_order(order) => @set_order(order)
     :work_out => if @order is some(order) { @jobs.start(order, @batch.press.die) }
     :answer(job, answer) => if @jobs.is_waiting_for(job) { @accept(answer) }
-    :undo | :redo => @revisit(command == :undo)
+    :undo => if @history.undo(@draft()) is some(earlier) { @return_to(earlier) }
+    :redo => if @history.redo(@draft()) is some(later) { @return_to(later) }
     :down(at) => {
       (@hand.at, @hand.grip) = (at, @hand.grip_at(at, @face))
       @move_hand(at)
@@ -190,14 +170,14 @@ fn World.dye(edit self, from: Vec2, to: Vec2) {
 fn World.lay(edit self, stencil: Stencil) {
   if not @batch.is_finished() { return }
   packing = dye.stenciled(@batch, stencil, @hand.brush.dough.flavor)
-  @begin_step()
+  @history.begin_step(@draft())
   @adopt(Setup { ..@setup(), packing })
   @source = :stencil(stencil)
 }
 
 fn World.set_order(edit self, order: Order?) {
   if order == @order { return }
-  @begin_step()
+  @history.begin_step(@draft())
   @order = order
   @edition += 1
 }
@@ -206,7 +186,7 @@ fn World.accept(edit self, answer: Answer) {
   match answer {
     :refusal(refusal) => @jobs.refuse(refusal)
     :sheet(sheet) => {
-      if @shown_sheet() != sheet { @begin_step() }
+      if @shown_sheet() != sheet { @history.begin_step(@draft()) }
       @start(sheet.setup())
       (@sheet, @source, @is_pushing) = (sheet, :own, false)
       @jobs.clear()
@@ -240,25 +220,14 @@ fn World.note_change(edit self, changed: Setup) -> Bool {
     return false
   }
 
-  if not replace(edit @has_drawn, true) { @begin_step() }
+  if not replace(edit @has_drawn, true) { @history.begin_step(@draft()) }
   @source = :own
   true
 }
 
-fn World.begin_step(edit self) {
-  @history.record(@draft())
-  @last_step = :unsaved
-}
-
-fn World.revisit(edit self, is_back: Bool) {
-  var draft = @draft()
-  has_moved = if is_back { @history.undo(edit draft) } else { @history.redo(edit draft) }
-  if not has_moved { return }
-  @adopt(draft.setup)
-  (@source, @order, @sheet) = (draft.source, draft.order, draft.sheet)
-  undone = replace(edit @last_step, draft.last_step)
-  if is_back and undone is :saved(some(replaced)) { @save(replaced) }
-  if not is_back and @last_step is :saved(_) { @save(@design()) }
+fn World.return_to(edit self, draft: Draft) {
+  @adopt(draft.design.setup)
+  (@source, @order, @sheet) = (draft.source, draft.order, draft.design.sheet)
 }
 
 // The batch goes on if only its flavors have changed.
@@ -269,24 +238,18 @@ fn World.adopt(edit self, setup: Setup) {
   @is_pushing = false
 }
 
-pub fn World.can_undo(self) -> Bool { @history.can_undo() }
-
-pub fn World.can_redo(self) -> Bool { @history.can_redo() }
-
 pub fn World.traced(self) -> Piece? { @hand.traced(@batch, @face, @phase) }
 
 fn World.is_under_pressure(self) -> Bool { @is_pushing or @hand.grip == :plunger }
 
-fn World.setup(self) -> Setup { Setup { packing: @batch.packing, die: @batch.press.die } }
+pub fn World.setup(self) -> Setup { Setup { packing: @batch.packing, die: @batch.press.die } }
 
-fn World.design(self) -> Design { Design { setup: @setup(), sheet: @sheet } }
+pub fn World.design(self) -> Design { Design { setup: @setup(), sheet: @sheet } }
 
-fn World.draft(self) -> Draft {
-  Draft { setup: @setup(), source: @source, order: @order, sheet: @sheet, last_step: @last_step }
-}
+pub fn World.draft(self) -> Draft { Draft { design: @design(), source: @source, order: @order } }
 
 fn World.cook(edit self, recipe: Recipe) {
-  @begin_step()
+  @history.begin_step(@draft())
   @start(recipe.setup())
   (@source, @is_pushing) = (:recipe(recipe), true)
 }
@@ -311,7 +274,7 @@ fn World.start(edit self, setup: Setup) {
 
 pub fn World.step(edit self, seconds: F32) {
   // Nothing is saved while she's away, whatever the tour does.
-  claim @saves == old @saves and @made == old @made
+  claim @history.saves == old @history.saves and @history.saved == old @history.saved
 
   @seconds += seconds
   is_drawing_back = @face > @batch.face() + 0.01
