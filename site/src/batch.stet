@@ -8,6 +8,7 @@ import ./grid
 import ./press { Piece, Press, Route }
 import ./ribbon { Departure, Ribbon }
 import ./routes
+import ./setup { Setup }
 
 // The same packing and die always give the same ribbon, at any speed or frame rate, because every
 // stroke is made in this many equal ticks.
@@ -69,6 +70,8 @@ fn plan_stroke(press: Press, packing: Packing) -> Stroke? {
   if not press.can_push(chains) { panic("a flow's routes are clear") }
   Stroke { flow: found, routes: chains }
 }
+
+pub fn Batch.setup(self) -> Setup { Setup { packing: @packing, die: @press.die } }
 
 pub fn Batch.is_finished(self) -> Bool { @stroke is none and @press.travel == grid.stroke_count }
 

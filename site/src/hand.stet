@@ -2,8 +2,10 @@
 import shading { Vec2 }
 import ./batch { Batch }
 import ./brush { Brush }
+import ./dye
 import ./grid
 import ./press { Piece }
+import ./setup { Setup }
 import ./stage
 import ./tracing
 
@@ -11,11 +13,16 @@ import ./tracing
 // `corner` is where that one's first cell is.
 pub type Grip = nothing | plunger | tracing | dyeing | drawing(corner: Vec2)
 
+// How far a sweep of the brush has got. It's `sketching` while it has drawn only under metal, which
+// doesn't count unless it goes on to change a piece of dough or the die. Then it has `drawn`.
+pub type Sweep = fresh | sketching(Setup) | drawn
+
 // A touch pins a piece, which is then followed as it moves.
 pub data Hand {
   brush: Brush = Brush {},
   at: Vec2? = none,
   grip: Grip = :nothing,
+  sweep: Sweep = :fresh,
   pinned: Piece? = none,
 }
 
@@ -36,6 +43,19 @@ fn is_on_plunger(at: Vec2, face: F32) -> Bool {
 }
 
 pub fn Hand.is_painting(self) -> Bool { @grip is :drawing(_) | :dyeing }
+
+// The setup with all of this sweep on it, once the brush has gone on `from` one place `to` another.
+pub fn Hand.painted(self, batch: Batch, phase: F32, from: Vec2, to: Vec2) -> Setup {
+  var setup = if @sweep is :sketching(sketch) { sketch } else { batch.setup() }
+  if @grip is :drawing(corner) {
+    @brush.sweep(edit setup, from - corner, to - corner)
+  } else {
+    (flavor, radius) = (@brush.dough.flavor, @brush.width.radius)
+    setup.packing = dye.swept(setup.packing, batch, flavor, from, to, radius, phase)
+  }
+
+  setup
+}
 
 // What it has hold of, or else what it's hovering over.
 pub fn Hand.intent(self, face: F32) -> Grip {

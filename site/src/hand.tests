@@ -5,7 +5,57 @@ import ./command { Command }
 import ./dough { Dough, Firmness, Flavor }
 import ./recipes { Recipe }
 import ./world { World }
-import ./world_helpers { ordered, push, work_out }
+import ./world_helpers { ordered, push, run, sweep, work_out }
+
+test "a touch pins a piece, which hovering doesn't, and a touch on the bare table lets it go" {
+  var world = World.new()
+  world.obey(:move(vec2(132, 32)))
+  hovered = world.traced()
+  run(edit world, 1)
+  expect hovered is not none and world.traced() != hovered
+
+  world.obey(:down(vec2(132, 32)))
+  world.obey(:up)
+  pinned = world.traced()
+  world.obey(:leave)
+  run(edit world, 1)
+  expect pinned is not none and world.traced() == pinned
+
+  world.obey(:down(vec2(280, 0)))
+  expect world.traced() is none
+}
+
+test "drawing on the card repacks the press, and one undo takes back the whole sweep" {
+  var world = World.new()
+  before = world.batch.setup()
+  world.obey(:take_up(Brush { tool: :pack, dough: Dough { flavor: :ink } }))
+  sweep(edit world, vec2(10, 83 + 20), vec2(60, 83 + 20))
+  expect world.batch.packing.at(grid.cell_at(55, 20)).flavor == :ink
+  expect world.batch.press.travel == 0 and not world.is_pushing
+
+  world.obey(:undo)
+  expect world.batch.setup() == before and not world.history.can_undo()
+}
+
+test "a sweep that changes nothing leaves the batch running" {
+  var world = World.new()
+  world.obey(:take_up(Brush { tool: :metal }))
+  sweep(edit world, vec2(10, 20), vec2(60, 20))
+  expect world.batch.press.travel > 0 and world.is_pushing and not world.history.can_undo()
+}
+
+test "dyeing, and undoing that, leave the batch running" {
+  var world = World.new()
+  before = world.batch.setup()
+  world.obey(:take_up(Brush { tool: :dye, dough: Dough { flavor: :ink } }))
+  sweep(edit world, vec2(132, 26), vec2(132, 38))
+  expect world.batch.setup() != before and world.batch.press.travel > 30 and world.is_pushing
+
+  world.obey(:undo)
+  expect world.batch.setup() == before and world.batch.press.travel > 30 and world.is_pushing
+}
+
+// ## Sweeps over metal
 
 // What she could find in the press, cell by cell.
 fn pieces_in(world: World) -> List<Dough?> {

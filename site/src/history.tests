@@ -12,12 +12,12 @@ test "an Undo in the middle of a sweep doesn't cost her the sweep before" {
   var world = World.new()
   world.obey(:take_up(Brush { tool: :pack, dough: Dough { flavor: :ink } }))
   sweep(edit world, vec2(10, 10), vec2(60, 10))
-  first = world.setup()
+  first = world.batch.setup()
   for command in [Command.down(vec2(10, 20)), :undo, :move(vec2(60, 20)), :up, :undo] {
     world.obey(command)
   }
 
-  is_back = world.setup() == first
+  is_back = world.batch.setup() == first
   expect is_back
 }
 
@@ -73,16 +73,16 @@ fn random_command(edit rng: random.Rng) -> Command {
 test "one Undo takes back any change, and no more than an unbroken sweep, after commands at random" {
   set_time_limit(240s)
   var rng = random.new(each([1, 2, 3, 4])), world = World.new(), changes = 0
-  var settled = (world.setup(), world.source)
+  var settled = (world.batch.setup(), world.source)
   for _ in 0..120 {
     command = random_command(edit rng)
-    before = (world.setup(), world.source)
+    before = (world.batch.setup(), world.source)
     if command is not :move(_) { settled = before }
     world.obey(command)
-    if command != :undo and world.setup() != before.0 {
+    if command != :undo and world.batch.setup() != before.0 {
       var undone = copy world
       undone.obey(:undo)
-      is_back = undone.setup() == settled.0
+      is_back = undone.batch.setup() == settled.0
       expect is_back
       expect undone.source == settled.1
       undone.obey(:redo)
@@ -92,7 +92,7 @@ test "one Undo takes back any change, and no more than an unbroken sweep, after 
       changes += 1
     }
 
-    if command is not :move(_) | :down(_) { settled = (world.setup(), world.source) }
+    if command is not :move(_) | :down(_) { settled = (world.batch.setup(), world.source) }
   }
 
   expect changes > 15

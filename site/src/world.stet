@@ -47,8 +47,6 @@ pub type World {
   pub readonly seconds: F32 = 0,
   pub readonly hand: Hand = Hand {},
   sheet: Sheet? = none,
-  has_drawn: Bool = false,
-  sketch: Setup? = none,
   is_hurrying: Bool = false,
   tour: Tour? = Tour.new(),
 }
@@ -110,14 +108,11 @@ pub fn World.obey(edit self, command: Command) {
 
 fn World.act(edit self, command: Command) {
   // Any other command ends a step of Undo, even if the pointer stays down.
-  if command is not :move(_) { (@has_drawn, @sketch) = (false, none) }
+  if command is not :move(_) { @hand.sweep = :fresh }
   match command {
     :cook(recipe) => @cook(recipe)
     :push(is_pushing) => @push(is_pushing)
-    :repack => {
-      @start(@setup())
-      @is_pushing = false
-    }
+    :repack => @repack(@batch.setup())
     :hurry(is_hurrying) => @is_hurrying = is_hurrying
     :take_up(brush) => (@hand.brush, @hand.pinned) = (brush, none)
     :stencil(stencil) => @lay(stencil)
@@ -138,40 +133,40 @@ fn World.act(edit self, command: Command) {
 
 fn World.move_hand(edit self, to: Vec2) {
   // Until a sweep changes a piece of dough or the die, it costs her nothing.
-  claim if not old @has_drawn and @setup().has_same_pieces(old @setup()) {
-    identical(self, World { ..old self, hand: @hand, sketch: @sketch })
+  claim if old @hand.sweep != :drawn and @batch.setup().has_same_pieces(old @batch.setup()) {
+    identical(self, World { ..old self, hand: @hand }) and @hand.sweep != :drawn
   }
 
   from = replace(edit @hand.at, to) else to
   match @hand.grip {
     :tracing => @hand.pinned = tracing.piece_at(@batch, to, @phase)
-    :dyeing => @dye(from, to)
-    :drawing(corner) => @draw(from - corner, to - corner)
+    :dyeing | :drawing(_) => @paint(@hand.painted(@batch, @phase, from, to))
     :plunger | :nothing => {}
   }
 }
 
-// Dough can't be repacked or metal moved under pressure, so any change starts the batch again.
-fn World.draw(edit self, from: Vec2, to: Vec2) {
-  var setup = @sketch.take() else @setup()
-  @hand.brush.sweep(edit setup, from, to)
-  if not @note_change(setup) { return }
-  @start(setup)
-  @is_pushing = false
-}
+// All that's drawn in one sweep is one step of Undo, which begins once a piece or the die changes.
+fn World.paint(edit self, take painted: Setup) {
+  if @hand.sweep is :drawn {
+    if painted == @batch.setup() { return }
+  } else if painted.has_same_pieces(@batch.setup()) {
+    @hand.sweep = :sketching(painted)
+    return
+  } else {
+    @history.begin_step(@draft())
+    @hand.sweep = :drawn
+  }
 
-fn World.dye(edit self, from: Vec2, to: Vec2) {
-  (flavor, radius) = (@hand.brush.dough.flavor, @hand.brush.width.radius)
-  var setup = @sketch.take() else @setup()
-  setup.packing = dye.swept(setup.packing, @batch, flavor, from, to, radius, @phase)
-  if @note_change(setup) { @adopt(setup) }
+  // Dough can't be repacked or metal moved under pressure, so only dye lets the batch go on.
+  if @hand.grip is :dyeing { @adopt(painted) } else { @repack(painted) }
+  @source = :own
 }
 
 fn World.lay(edit self, stencil: Stencil) {
   if not @batch.is_finished() { return }
   packing = dye.stenciled(@batch, stencil, @hand.brush.dough.flavor)
   @history.begin_step(@draft())
-  @adopt(Setup { ..@setup(), packing })
+  @adopt(Setup { ..@batch.setup(), packing })
   @source = :stencil(stencil)
 }
 
@@ -187,8 +182,8 @@ fn World.accept(edit self, answer: Answer) {
     :refusal(refusal) => @jobs.refuse(refusal)
     :sheet(sheet) => {
       if @shown_sheet() != sheet { @history.begin_step(@draft()) }
-      @start(sheet.setup())
-      (@sheet, @source, @is_pushing) = (sheet, :own, false)
+      @repack(sheet.setup())
+      (@sheet, @source) = (sheet, :own)
       @jobs.clear()
     }
   }
@@ -199,7 +194,7 @@ pub fn World.shown_sheet(self) -> Sheet? {
 
   sheet = try @sheet
   if sheet.rule != verdict.rule { return none }
-  if @order == sheet.order() and @setup() == sheet.setup() { sheet } else { none }
+  if @order == sheet.order() and @batch.setup() == sheet.setup() { sheet } else { none }
 }
 
 // The order, the packing, the die and the rule are those that the sheet was worked out for.
@@ -208,21 +203,6 @@ pub spec fn World.suits(self, sheet: Sheet) -> Bool {
     and @batch.packing == sheet.loading.packing()
     and @batch.press.die == sheet.die
     and sheet.rule == verdict.rule
-}
-
-// Returns false if this is no change. All that's drawn in one sweep is one step to undo.
-fn World.note_change(edit self, changed: Setup) -> Bool {
-  if changed == @setup() { return false }
-
-  // What's drawn under metal waits in `sketch`, and only counts if the sweep goes on to a piece.
-  if not @has_drawn and changed.has_same_pieces(@setup()) {
-    @sketch = changed
-    return false
-  }
-
-  if not replace(edit @has_drawn, true) { @history.begin_step(@draft()) }
-  @source = :own
-  true
 }
 
 fn World.return_to(edit self, draft: Draft) {
@@ -234,17 +214,14 @@ fn World.return_to(edit self, draft: Draft) {
 fn World.adopt(edit self, setup: Setup) {
   @edition += 1
   if setup.die == @batch.press.die and @batch.redye(setup.packing) { return }
-  @start(setup)
-  @is_pushing = false
+  @repack(setup)
 }
 
 pub fn World.traced(self) -> Piece? { @hand.traced(@batch, @face, @phase) }
 
 fn World.is_under_pressure(self) -> Bool { @is_pushing or @hand.grip == :plunger }
 
-pub fn World.setup(self) -> Setup { Setup { packing: @batch.packing, die: @batch.press.die } }
-
-pub fn World.design(self) -> Design { Design { setup: @setup(), sheet: @sheet } }
+pub fn World.design(self) -> Design { Design { setup: @batch.setup(), sheet: @sheet } }
 
 pub fn World.draft(self) -> Draft { Draft { design: @design(), source: @source, order: @order } }
 
@@ -255,8 +232,14 @@ fn World.cook(edit self, recipe: Recipe) {
 }
 
 fn World.push(edit self, is_pushing: Bool) {
-  if is_pushing and @batch.is_finished() { @start(@setup()) }
+  if is_pushing and @batch.is_finished() { @start(@batch.setup()) }
   @is_pushing = is_pushing
+}
+
+// Starts again, and waits for her to push.
+fn World.repack(edit self, setup: Setup) {
+  @start(setup)
+  @is_pushing = false
 }
 
 // Clears the table, and packs the press afresh.

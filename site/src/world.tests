@@ -2,7 +2,6 @@ import random
 import shading { vec2 }
 import ./brush { Brush, Tool }
 import ./die { Die }
-import ./dough { Dough, Flavor }
 import ./grid
 import ./helpers
 import ./stage { Stage }
@@ -44,54 +43,6 @@ test "holding the plunger pushes it by hand" {
   expect world.face.is_near(4.4, 0.01) and world.traced() is none
 }
 
-test "a touch pins a piece, which hovering doesn't, and a touch on the bare table lets it go" {
-  var world = World.new()
-  world.obey(:move(vec2(132, 32)))
-  hovered = world.traced()
-  run(edit world, 1)
-  expect hovered is not none and world.traced() != hovered
-
-  world.obey(:down(vec2(132, 32)))
-  world.obey(:up)
-  pinned = world.traced()
-  world.obey(:leave)
-  run(edit world, 1)
-  expect pinned is not none and world.traced() == pinned
-
-  world.obey(:down(vec2(280, 0)))
-  expect world.traced() is none
-}
-
-test "drawing on the card repacks the press, and one undo takes back the whole sweep" {
-  var world = World.new()
-  before = world.setup()
-  world.obey(:take_up(Brush { tool: :pack, dough: Dough { flavor: :ink } }))
-  sweep(edit world, vec2(10, 83 + 20), vec2(60, 83 + 20))
-  expect world.batch.packing.at(grid.cell_at(55, 20)).flavor == :ink
-  expect world.batch.press.travel == 0 and not world.is_pushing
-
-  world.obey(:undo)
-  expect world.setup() == before and not world.history.can_undo()
-}
-
-test "a sweep that changes nothing leaves the batch running" {
-  var world = World.new()
-  world.obey(:take_up(Brush { tool: :metal }))
-  sweep(edit world, vec2(10, 20), vec2(60, 20))
-  expect world.batch.press.travel > 0 and world.is_pushing and not world.history.can_undo()
-}
-
-test "dyeing, and undoing that, leave the batch running" {
-  var world = World.new()
-  before = world.setup()
-  world.obey(:take_up(Brush { tool: :dye, dough: Dough { flavor: :ink } }))
-  sweep(edit world, vec2(132, 26), vec2(132, 38))
-  expect world.setup() != before and world.batch.press.travel > 30 and world.is_pushing
-
-  world.obey(:undo)
-  expect world.setup() == before and world.batch.press.travel > 30 and world.is_pushing
-}
-
 test "the gauge rests at zero, rises with a push, and is in the red only against a closed die" {
   var world = World.new()
   expect 0.2 < world.strain < 0.6
@@ -111,7 +62,7 @@ test "a stencil leaves the packing alone if the ribbon has gone" {
   world.obey(:cook(:feathers))
   world.obey(:undo)
   world.obey(:stencil(:bars))
-  is_unchanged = world.setup() == Recipe.chevrons.setup()
+  is_unchanged = world.batch.setup() == Recipe.chevrons.setup()
   expect is_unchanged and world.source != :stencil(:bars)
 }
 
