@@ -31,7 +31,7 @@ test "drawing on the card repacks the press, and one undo takes back the whole s
   world.obey(:take_up(Brush { tool: :pack, dough: Dough { flavor: :ink } }))
   sweep(edit world, vec2(10, 83 + 20), vec2(60, 83 + 20))
   expect world.batch.packing.at(grid.cell_at(55, 20)).flavor == :ink
-  expect world.batch.press.travel == 0 and not world.is_pushing
+  expect world.batch.press.travel == 0 and not world.motion.is_pushing
 
   world.obey(:undo)
   expect world.batch.setup() == before and not world.history.can_undo()
@@ -41,7 +41,7 @@ test "a sweep that changes nothing leaves the batch running" {
   var world = World.new()
   world.obey(:take_up(Brush { tool: :metal }))
   sweep(edit world, vec2(10, 20), vec2(60, 20))
-  expect world.batch.press.travel > 0 and world.is_pushing and not world.history.can_undo()
+  expect world.batch.press.travel > 0 and world.motion.is_pushing and not world.history.can_undo()
 }
 
 test "dyeing, and undoing that, leave the batch running" {
@@ -49,10 +49,10 @@ test "dyeing, and undoing that, leave the batch running" {
   before = world.batch.setup()
   world.obey(:take_up(Brush { tool: :dye, dough: Dough { flavor: :ink } }))
   sweep(edit world, vec2(132, 26), vec2(132, 38))
-  expect world.batch.setup() != before and world.batch.press.travel > 30 and world.is_pushing
+  expect world.batch.setup() != before and world.batch.press.travel > 30 and world.motion.is_pushing
 
   world.obey(:undo)
-  expect world.batch.setup() == before and world.batch.press.travel > 30 and world.is_pushing
+  expect world.batch.setup() == before and world.batch.press.travel > 30 and world.motion.is_pushing
 }
 
 // ## Sweeps over metal
@@ -67,7 +67,8 @@ fn pieces_in(world: World) -> List<Dough?> {
 // All that a change could cost her.
 fn is_untouched(now: World, was: World) -> Bool {
   (now.batch.press, now.batch.packing) == (was.batch.press, was.batch.packing)
-    and (now.is_pushing, now.source, now.jobs.state) == (was.is_pushing, was.source, was.jobs.state)
+    and (now.motion.is_pushing, now.source, now.jobs.state)
+      == (was.motion.is_pushing, was.source, was.jobs.state)
     and (now.shown_sheet(), now.history.saved, now.history.saves)
       == (was.shown_sheet(), was.history.saved, was.history.saves)
     and (now.history.can_undo(), now.history.can_redo())

@@ -46,7 +46,7 @@ test "an order stands through a recipe, and each change to it is one step of Und
     expect world.order == expected
   }
 
-  expect not world.history.can_undo() and world.batch.press.travel > 30 and world.is_pushing
+  expect not world.history.can_undo() and world.batch.press.travel > 30 and world.motion.is_pushing
   world.obey(:redo)
   world.obey(:cook(:race))
   expect world.order == first and world.history.saved is none

@@ -16,7 +16,7 @@ test "working it out repacks in medium dough, gives what it promised, and is one
   work_out(edit counted)
   promised = counted.sheet else panic("it was worked out")
   expect counted.world.batch.packing.doughs.all(dough => dough.firmness == :medium)
-  expect counted.ledger.extruded == 0 and not counted.world.is_pushing
+  expect counted.ledger.extruded == 0 and not counted.world.motion.is_pushing
 
   push(edit counted, 41)
   expect counted.verdict == Verdict { good_length: promised.good_length, tallies: promised.tallies }

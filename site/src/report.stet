@@ -50,10 +50,10 @@ pub fn Report.of(world: World) -> Report {
   Report {
     source: world.source,
     progress: progress_of(world),
-    is_pushing: world.is_pushing,
+    is_pushing: world.motion.is_pushing,
     can_undo: world.history.can_undo(),
     can_redo: world.history.can_redo(),
-    is_over_plunger: world.hand.intent(world.face) == :plunger,
+    is_over_plunger: world.hand.intent(world.motion.face) == :plunger,
     traced: world.traced().map(piece => Origin.of(piece, world.batch)),
   }
 }
@@ -61,6 +61,6 @@ pub fn Report.of(world: World) -> Report {
 fn progress_of(world: World) -> Progress {
   if world.batch.is_blocked() { return :blocked }
   if world.batch.is_finished() { return :finished }
-  if world.is_pushing { return :pressing }
+  if world.motion.is_pushing { return :pressing }
   if world.batch.face() == 0 { :packed } else { :paused }
 }

@@ -106,7 +106,7 @@ pub fn play(canvas: HTMLCanvasElement) {
     // All that the scene kept on a GPU is lost with it.
     if replace(edit scene_gpu, @gpus_lost) != @gpus_lost { scene = Scene.new() }
     graphics.resize_to_display(canvas)
-    @view = Stage.fit(vec2(F32(canvas.width), F32(canvas.height)), reach: world.reach)
+    @view = Stage.fit(vec2(F32(canvas.width), F32(canvas.height)), reach: world.motion.reach)
     scene.draw(world, counted.verdict?.good_length, @view, canvas)
   }
 }

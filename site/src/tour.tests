@@ -6,7 +6,9 @@ test "left alone, it goes on to the next recipe" {
   set_time_limit(120s)
   var world = World.new()
   run(edit world, 35)
-  expect world.source == :recipe(:tricolore) and world.is_pushing and 0 < world.face < 10
+  expect world.source == :recipe(:tricolore)
+    and world.motion.is_pushing
+    and 0 < world.motion.face < 10
 }
 
 test "once someone has taken over, a finished ribbon stays until she pushes again" {
@@ -14,11 +16,13 @@ test "once someone has taken over, a finished ribbon stays until she pushes agai
   var world = World.new()
   world.obey(:hurry(true))
   run(edit world, 20)
-  expect world.source == :recipe(:chevrons) and world.batch.is_finished() and not world.is_pushing
+  expect world.source == :recipe(:chevrons)
+    and world.batch.is_finished()
+    and not world.motion.is_pushing
   expect world.batch.ribbon.strands.all(strand => strand.shown == strand.length())
 
   world.obey(:push(true))
-  expect world.batch.press.travel == 0 and world.is_pushing
+  expect world.batch.press.travel == 0 and world.motion.is_pushing
 }
 
 test "the tour runs on a later visit only if she left no order" {

@@ -7,55 +7,6 @@ import ./helpers
 import ./stage { Stage }
 import ./world_helpers { run, sweep }
 
-test "the plunger moves only while it's pushed, and faster in a hurry" {
-  var world = World.new()
-  world.obey(:repack)
-  run(edit world, 3)
-  expect world.face == 0 and world.batch.press.ribbon.is_empty() and world.leftover is none
-
-  world.obey(:push(true))
-  run(edit world, 2)
-  expect world.face.is_near(4.4, 0.01)
-  world.obey(:hurry(true))
-  run(edit world, 1)
-  expect world.face.is_near(11, 0.01)
-  world.obey(:push(false))
-  run(edit world, 1)
-  expect world.face.is_near(11, 0.01)
-}
-
-test "the ribbon is the same at any frame rate" {
-  var smooth = World.new(), jerky = World.new()
-  for _ in 0..240 { smooth.step(1.0 / 60.0) }
-  for _ in 0..16 { jerky.step(0.25) }
-  expect smooth.batch.press == jerky.batch.press
-  expect smooth.batch.ribbon.strands[0].slices == jerky.batch.ribbon.strands[0].slices
-}
-
-test "holding the plunger pushes it by hand" {
-  var world = World.new()
-  world.obey(:repack)
-  run(edit world, 3)
-  world.obey(:down(vec2(-20, 32)))
-  run(edit world, 2)
-  world.obey(:up)
-  run(edit world, 2)
-  expect world.face.is_near(4.4, 0.01) and world.traced() is none
-}
-
-test "the gauge rests at zero, rises with a push, and is in the red only against a closed die" {
-  var world = World.new()
-  expect 0.2 < world.strain < 0.6
-  world.obey(:take_up(Brush { tool: :metal }))
-  sweep(edit world, vec2(124, 10), vec2(124, 32))
-  run(edit world, 3)
-  expect world.strain < 0.01
-
-  world.obey(:down(vec2(-21, 12)))
-  run(edit world, 2)
-  expect world.strain > 0.85 and world.face == 0
-}
-
 // Its menu stays open if Ctrl+Z starts the batch again, so it can still be picked.
 test "a stencil leaves the packing alone if the ribbon has gone" {
   var world = World.new()
@@ -69,7 +20,7 @@ test "a stencil leaves the packing alone if the ribbon has gone" {
 // A world that has been stopped this many ticks into a batch.
 fn stopped(die: Die, ticks: F32) -> World {
   var world = World { source: :own, batch: Batch.new(die, Recipe.blank.setup().packing) }
-  world.step(ticks / F32(ticks_per_stroke) / strokes_per_second)
+  world.step(ticks / F32(batch.ticks_per_stroke) / motion.strokes_per_second)
   world.obey(:push(false))
   world
 }
@@ -78,7 +29,7 @@ test "between two ticks, a touch in a slit finds the piece that's drawn there" {
   var world = stopped(helpers.slit(30, 32), 61.1)
   place = vec2(114, 31)
   drawn = world.batch.moving()
-    .min_by(piece => (world.batch.drift.place_of(piece, world.phase) - place).length())
+    .min_by(piece => (world.batch.drift.place_of(piece, world.motion.phase) - place).length())
   world.obey(:down(place))
   expect world.traced() == drawn
 }
@@ -91,10 +42,12 @@ test "wherever the plunger stops, a touch or a dab of dye gets the piece that's 
   world.obey(:take_up(Brush { tool: :dye, width: :fine }))
   (pieces, drift) = (world.batch.moving(), copy world.batch.drift)
   for k, piece in pieces {
-    place = drift.place_of(piece, world.phase)
+    place = drift.place_of(piece, world.motion.phase)
     cell = grid.cell_under(place) else continue
     is_fast = (place - drift.places[piece]).length() > 1
-    if die.is_metal(cell) or place.x < world.face or not (is_fast or k % 97 == 0) { continue }
+    if die.is_metal(cell) or place.x < world.motion.face or not (is_fast or k % 97 == 0) {
+      continue
+    }
 
     world.obey(:move(place))
     expect world.traced() == piece
@@ -113,16 +66,16 @@ test "a brush that's held still makes one dab, however long the ribbon was" {
   set_time_limit(120s)
   var world = stopped(helpers.slit(30, 32), 88 * 6)
   window = vec2(1280, 700)
-  point = Stage.fit(window, reach: world.reach).to_window(vec2(124, 10))
+  point = Stage.fit(window, reach: world.motion.reach).to_window(vec2(124, 10))
   world.obey(:take_up(Brush { tool: :carve }))
-  world.obey(:down(Stage.fit(window, reach: world.reach).to_table(point)))
+  world.obey(:down(Stage.fit(window, reach: world.motion.reach).to_table(point)))
   dabbed = copy world.batch.press.die
   run(edit world, 1)
-  world.obey(:move(Stage.fit(window, reach: world.reach).to_table(point)))
+  world.obey(:move(Stage.fit(window, reach: world.motion.reach).to_table(point)))
   is_one_dab = world.batch.press.die == dabbed
   expect is_one_dab
 
   world.obey(:up)
   run(edit world, 2)
-  expect Stage.fit(window, reach: world.reach) == Stage.fit(window)
+  expect Stage.fit(window, reach: world.motion.reach) == Stage.fit(window)
 }

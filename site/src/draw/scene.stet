@@ -66,9 +66,9 @@ data Pictures { dough: Paste, ribbon: Noodle, leftover: Noodle?, die: Texture }
 
 fn Scene.pictures(self, edit frame: Frame, world: World) -> Pictures {
   Pictures {
-    dough: @filling.value().blend(edit frame, phase: world.phase),
+    dough: @filling.value().blend(edit frame, phase: world.motion.phase),
     ribbon: Noodle.of(edit frame, world.batch.ribbon, @ribbon.value()),
-    leftover: world.leftover.map(leftover => {
+    leftover: world.motion.leftover.map(leftover => {
       Noodle.of(edit frame, leftover.ribbon, noodle.blobs(leftover.ribbon, leftover.packing))
     }),
     die: machine.cast_die(edit frame, world.batch.press.die),
@@ -87,18 +87,18 @@ fn Scene.draw_table(
   pass.camera = view.camera
   table.draw(edit pass)
   @plan.value().draw_card(edit pass, view)
-  machine.draw_base(edit pass, view, world.face)
-  @plan.value().draw_ghost(edit pass, world.face, if traced is none { 0.04 } else { 0.15 })
+  machine.draw_base(edit pass, view, world.motion.face)
+  @plan.value().draw_ghost(edit pass, world.motion.face, if traced is none { 0.04 } else { 0.15 })
   if pictures.leftover is some(leftover) {
-    leftover.draw(edit pass, sliding(view, world.leftover?.seconds else 0))
+    leftover.draw(edit pass, sliding(view, world.motion.leftover?.seconds else 0))
   }
 
   pictures.ribbon.draw(edit pass, view)
-  filling.draw(edit pass, pictures.dough, world.face)
-  filling.draw_specks(edit pass, @filling.value(), world.phase, world.face)
-  machine.draw_parts(edit pass, view, pictures.die, world.face)
-  fittings.draw_gauge(edit pass, view, world.strain)
-  fittings.draw_wheel(edit pass, view, world.face)
+  filling.draw(edit pass, pictures.dough, world.motion.face)
+  filling.draw_specks(edit pass, @filling.value(), world.motion.phase, world.motion.face)
+  machine.draw_parts(edit pass, view, pictures.die, world.motion.face)
+  fittings.draw_gauge(edit pass, view, world.motion.strain)
+  fittings.draw_wheel(edit pass, view, world.motion.face)
   shown = cut_marks(world, good_length) + journey_marks(world, traced) + tool_marks(world)
   marks.draw(edit pass, shown, view)
 }
@@ -118,17 +118,21 @@ fn cut_marks(world: World, good_length: Run?) -> List<Mark> {
 fn journey_marks(world: World, traced: Piece?) -> List<Mark> {
   piece = traced else return []
   color = paste.color_of(Int(world.batch.packing.at(piece).flavor))
-  marks.of_journey(tracing.journey(world.batch, piece, world.phase), color, world.seconds)
+  marks.of_journey(
+    tracing.journey(world.batch, piece, world.motion.phase),
+    color,
+    world.motion.seconds,
+  )
 }
 
 fn tool_marks(world: World) -> List<Mark> {
   hand = world.hand
   var shown = if hand.brush.tool is :metal | :carve { marks.of_die_edge() } else { [] }
-  if hand.at is some(at) and hand.intent(world.face) is :drawing(corner) {
+  if hand.at is some(at) and hand.intent(world.motion.face) is :drawing(corner) {
     shown.extend(marks.of_brush(hand.brush, at, corner))
   }
 
-  if hand.at is some(at) and hand.intent(world.face) == :dyeing {
+  if hand.at is some(at) and hand.intent(world.motion.face) == :dyeing {
     shown.push(marks.ring(at, hand.brush.width.radius))
   }
 
