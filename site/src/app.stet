@@ -2,6 +2,7 @@
 import browser
 import widgets/tooltips
 import ./controls { Controls }
+import ./display
 import ./keys
 import ./panel { Panel, PanelButton }
 import ./pointer
@@ -37,8 +38,8 @@ view Page() {
       ></canvas>
       <Cursor/>
       <PanelButton/>
-      if session.has_gpu == true { <Caption/> }
-      if session.has_gpu == false { <p class="alert">"This page needs WebGPU."</p> }
+      if display.has_gpu == true { <Caption/> }
+      if display.has_gpu == false { <p class="alert">"This page needs WebGPU."</p> }
       <header><h1>"Through the Pasta Die"</h1></header>
     </div>
     <Panel/>

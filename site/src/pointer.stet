@@ -1,6 +1,7 @@
 // Passes the pointer on to the world, or a cursor that the keys move in its place. Only one finger
 // counts at a time, since a second would otherwise draw a line back to the first.
 import shading { Vec2, vec2 }
+import ./display
 import ./session
 import ./stage
 
@@ -40,7 +41,7 @@ fn is_extra(event: PointerEvent) -> Bool { @held is some(holder) and holder != :
 
 fn place_of(event: PointerEvent) -> Vec2 {
   point = vec2(F32(event.x / max(event.width, 1.0)), F32(event.y / max(event.height, 1.0)))
-  session.view.to_table(point)
+  display.view.to_table(point)
 }
 
 // ## The keys
@@ -75,7 +76,7 @@ pub fn blur() {
 
 // The cursor stays in view, and in the middle of a cell.
 fn nudge(direction: Vec2, is_far: Bool) {
-  view = session.view
+  view = display.view
   moved = @cursor + stage.turned(direction, view.is_upright) * (if is_far { stride } else { 1 })
   inside = moved.max(view.to_table(vec2(0, 0)) + 1).min(view.to_table(vec2(1, 1)) - 1)
   @cursor = inside.map(shading.floor) + 0.5

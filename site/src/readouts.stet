@@ -1,5 +1,6 @@
 // The words and figures on the table and under it.
 import shading { vec2 }
+import ./display
 import ./draft { Source }
 import ./grid
 import ./pointer
@@ -58,14 +59,14 @@ pub view Accounts() {
 
 // The title at the foot of the card.
 pub view Caption() {
-  at = session.view.to_window(stage.plan_corner + vec2(grid.size.x / 2, grid.size.y + 4.3)) * 100
+  at = display.view.to_window(stage.plan_corner + vec2(grid.size.x / 2, grid.size.y + 4.3)) * 100
 
   <p
     class="caption"
-    class.upright={session.view.is_upright}
+    class.upright={display.view.is_upright}
     style.left="{at.x}%"
     style.top="{at.y}%"
-    style.font-size="{440 / session.view.camera.size.y}cqmin"
+    style.font-size="{440 / display.view.camera.size.y}cqmin"
   >
     "The barrel as it was packed"
   </p>
@@ -73,7 +74,7 @@ pub view Caption() {
 
 // These only show while the keyboard has the table.
 pub view Cursor() {
-  at = session.view.to_window(pointer.cursor) * 100
+  at = display.view.to_window(pointer.cursor) * 100
 
   <span class="cursor" style.left="{at.x}%" style.top="{at.y}%"></span>
   <p id="keys">"The arrows move, and faster with Shift. Hold Space to touch or draw."</p>

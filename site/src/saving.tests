@@ -6,7 +6,6 @@ import ./page_helpers {
   open_flag_sheet, pack, press_to_the_end, reload, rows_in, sheet_text, status, touch, weight_field,
   work, work_out,
 }
-import ./sheet { Sheet }
 
 with test_tabs
 
