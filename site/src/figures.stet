@@ -1,54 +1,46 @@
-// A verdict in words and figures.
-import extra/data_table { Column }
-import ./dough { Flavor }
+// The figures that the panel gives for a verdict or a sheet.
+import ./amounts { Amount, CourseRows, TallyRow, in_grams, in_pieces }
 import ./scale { Scale, Weight }
+import ./sheet { Course }
 import ./verdict { Run, Tally }
+
+// `whole` is all of the dough that's packed. Only a sheet has `courses`.
+pub data Figures { whole: Amount, tallies: List<TallyRow>, courses: List<CourseRows> }
+
+// The unit is chosen here alone: grams while a weight stands, and otherwise pieces.
+pub fn Figures.of(tallies: List<Tally>, courses: [Course], weight: Weight?) -> Figures {
+  match weight {
+    some(grams) => weighed(Scale { weight: grams, tallies }, courses)
+    none => counted(tallies, courses)
+  }
+}
+
+fn weighed(scale: Scale, courses: [Course]) -> Figures {
+  Figures {
+    whole: in_grams(scale.weight),
+    tallies: scale.tallies_in_grams(),
+    courses: scale.courses_in_grams(courses),
+  }
+}
+
+fn counted(tallies: [Tally], courses: [Course]) -> Figures {
+  Figures {
+    whole: in_pieces(tallies.sum(tally => tally.packed())),
+    tallies: tallies.map(tally => TallyRow {
+      flavor: tally.flavor,
+      good: in_pieces(tally.good),
+      trimmed: in_pieces(tally.trimmed),
+      in_press: in_pieces(tally.in_press),
+      total: in_pieces(tally.packed()),
+    }),
+    courses: courses.map(course => CourseRows {
+      first_column: course.first_column,
+      last_column: course.last_column,
+      layers: course.layers.map(layer => layer.row_with(in_pieces(layer.pieces))),
+    }),
+  }
+}
 
 pub fn strokes_in(run: Run) -> Text {
   if run.length() == 1 { "stroke {run.first}" } else { "strokes {run.first} to {run.last}" }
-}
-
-// While a weight stands, dough is given in grams. Otherwise it's a count of pieces.
-pub fn amount(figure: Int, weight: Weight?) -> Text {
-  if weight is none { figure.with_commas() } else { "{figure.with_commas()} g" }
-}
-
-pub fn column(field: Str, label: Str, numeric: Bool = true) -> Column {
-  data_table.column(field, label, numeric: numeric, has_data: false)
-}
-
-pub view FlavorName(flavor: Flavor) {
-  <span class="swatch flavor-{flavor.name}"></span>{flavor.label}
-}
-
-fn tally_columns(is_promise: Bool) -> List<Column> {
-  var columns: List<Column> = [
-    column("flavor", "Flavor", numeric: false),
-    column("good", "Good"),
-    column("trimmed", "Trimmed"),
-    column("in_press", if is_promise { "Left over" } else { "In the press" }),
-  ]
-
-  if is_promise { columns.push(column("total", "Total")) }
-  columns
-}
-
-pub view Tallies(tallies: List<Tally>, weight: Weight?, is_promise: Bool = false) {
-  live columns = tally_columns(is_promise)
-  live shown = weight.map(grams => Scale { weight: grams, tallies }.tallies_in_grams()) else tallies
-  live table = data_table.table(@shown, tally => tally.flavor.name, @columns)
-
-  unit = if weight is none { "pieces" } else { "grams" }
-
-  <data_table.Table table={@table} label="Each flavor's {unit}" cards={false} class="figures">
-    view cell(tally, field) {
-      match field {
-        "flavor" => <FlavorName flavor={tally.flavor}/>
-        "good" => "{amount(tally.good, weight)}"
-        "trimmed" => "{amount(tally.trimmed, weight)}"
-        "in_press" => "{amount(tally.in_press, weight)}"
-        else => "{amount(tally.packed(), weight)}"
-      }
-    }
-  </data_table.Table>
 }

@@ -1,6 +1,7 @@
 // The panel beside the table, which has the order and what comes of it.
 import icons { Icon }
-import ./figures { Tallies }
+import ./figure_tables { Tallies }
+import ./figures { Figures, strokes_in }
 import ./order_form { OrderForm }
 import ./session
 import ./sheet_view { LoadingSheet }
@@ -33,14 +34,16 @@ pub view Panel() {
 }
 
 view GoodLength(judged: Verdict) {
+  live so_far = Figures.of(judged.tallies, [], weighing.weight)
+
   <section class="verdict" aria-label="The ribbon so far">
     <h2>"The ribbon so far"</h2>
     <p>
       match judged.good_length {
-        some(run) => "The good length is {figures.strokes_in(run)}."
+        some(run) => "The good length is {strokes_in(run)}."
         none => "There's no good length."
       }
     </p>
-    <Tallies tallies={judged.tallies} weight={weighing.weight}/>
+    <Tallies tallies={@so_far.tallies} unit={@so_far.whole.unit}/>
   </section>
 }

@@ -110,7 +110,7 @@ test "the page lists the sheet that's worked out, and pushing gives what it prom
   )
   expect rows_in(tab, ".courses") == courses
     .flat_map(course => course.layers)
-    .map(it => "{it.flavor.label} | {it.first_row} to {it.last_row} | {it.amount.with_commas()}")
+    .map(it => "{it.flavor.label} | {it.first_row} to {it.last_row} | {it.pieces.with_commas()}")
 
   promised = rows_in(tab, ".promise").map(cells)
   expect promised.map(row => row[0] + " " + row[4].replace(",", "")) == amounts(tab)

@@ -2,6 +2,7 @@
 //
 // Figures that were each rounded alone wouldn't add up. So the dough goes on the scale in one pile,
 // a flavor at a time, and each figure is how far its pieces move the reading.
+import ./amounts { Amount, CourseRows, LayerRow, TallyRow, in_grams }
 import ./dough { Flavor }
 import ./sheet { Course, Layer }
 import ./verdict { Tally }
@@ -33,6 +34,10 @@ spec fn Scale.pieces_under(self, flavor: Flavor) -> Int {
 // Every piece weighs the same, and `grams` is less than a gram from what this many weigh.
 spec fn Scale.is_near(self, grams: Int, pieces: Int) -> Bool {
   -@pieces() < grams * @pieces() - pieces * @weight < @pieces()
+}
+
+spec fn Scale.is_weight_of(self, amount: Amount, pieces: Int) -> Bool {
+  amount.unit == :grams and @is_near(amount.number, pieces)
 }
 
 spec fn Scale.nearest_gram(self, pieces: Int) -> Int {
@@ -75,54 +80,48 @@ spec fn is_by_flavor(tallies: [Tally]) -> Bool {
 }
 
 // The good dough goes on first, so its figure holds still while trimmings come out.
-pub fn Scale.tallies_in_grams(self) -> List<Tally> {
+pub fn Scale.tallies_in_grams(self) -> List<TallyRow> {
   require @pieces() > 0
   claim result.size == @tallies.size and every k, counted in @tallies {
     result[k].flavor == counted.flavor
-      and @is_near(result[k].good, counted.good)
-      and @is_near(result[k].trimmed, counted.trimmed)
-      and @is_near(result[k].in_press, counted.in_press)
-      and @is_near(result[k].packed(), counted.packed())
+      and @is_weight_of(result[k].good, counted.good)
+      and @is_weight_of(result[k].trimmed, counted.trimmed)
+      and @is_weight_of(result[k].in_press, counted.in_press)
+      and @is_weight_of(result[k].total, counted.packed())
   }
 
   // A flavor's figures make its total, and the totals make the batch's weight.
   claim every k, counted in @tallies {
-    result[k].packed() == @total(counted.flavor, counted.packed())
+    row = result[k]
+    row.good.number + row.trimmed.number + row.in_press.number == row.total.number
+      and row.total.number == @total(counted.flavor, counted.packed())
   }
 
-  claim if is_by_flavor(@tallies) { result.sum(whole_of) == @weight }
+  claim if is_by_flavor(@tallies) { result.sum(row => row.total.number) == @weight }
 
-  weighed = @tallies.map(tally => Tally {
+  weighed = @tallies.map(tally => TallyRow {
     flavor: tally.flavor,
-    good: @weigh(tally.flavor, tally.good),
-    trimmed: @weigh(tally.flavor, tally.trimmed, after: tally.good),
-    in_press: @weigh(tally.flavor, tally.in_press, after: tally.good + tally.trimmed),
+    good: in_grams(@weigh(tally.flavor, tally.good)),
+    trimmed: in_grams(@weigh(tally.flavor, tally.trimmed, after: tally.good)),
+    in_press: in_grams(@weigh(tally.flavor, tally.in_press, after: tally.good + tally.trimmed)),
+    total: in_grams(@weigh(tally.flavor, tally.packed())),
   })
-
-  prove every k, counted in @tallies { @is_near(weighed[k].packed(), counted.packed()) } by {
-    total_is_near(self, counted.flavor, counted.packed())
-  }
 
   prove @tallies.sum(whole_of) == @pieces()
   proof if is_by_flavor(@tallies) { totals_add_up(self, weighed, weighed.size) }
   weighed
 }
 
-// Both readings are within half a gram, and a half always rounds up.
-proof fn total_is_near(scale: Scale, flavor: Flavor, pieces: Int) {
-  require scale.pieces() > 0
-  claim scale.is_near(scale.total(flavor, pieces), pieces)
-}
-
 // Each flavor starts at the reading where the one before it ended.
-proof fn totals_add_up(scale: Scale, weighed: [Tally], count: Int) {
+proof fn totals_add_up(scale: Scale, weighed: [TallyRow], count: Int) {
   require scale.pieces() > 0 and is_by_flavor(scale.tallies)
   require 0 <= count <= weighed.size and weighed.size == scale.tallies.size
   require every k, counted in scale.tallies {
-    whole_of(weighed[k]) == scale.total(counted.flavor, whole_of(counted))
+    weighed[k].total.number == scale.total(counted.flavor, whole_of(counted))
   }
 
-  claim weighed[..count].sum(whole_of) == scale.nearest_gram(scale.tallies[..count].sum(whole_of))
+  claim weighed[..count].sum(row => row.total.number)
+    == scale.nearest_gram(scale.tallies[..count].sum(whole_of))
 
   if count > 0 {
     totals_add_up(scale, weighed, count - 1)
@@ -134,19 +133,25 @@ proof fn totals_add_up(scale: Scale, weighed: [Tally], count: Int) {
 // ## A sheet's layers
 
 // These are the `counted` layers, with nothing changed but that each amount is in grams.
-spec fn Scale.are_weighed(self, weighed: [Layer], counted: [Layer]) -> Bool {
-  weighed.size == counted.size and every k, layer in weighed {
-    layer == Layer { ..counted[k], amount: layer.amount }
-      and @is_near(layer.amount, counted[k].amount)
+spec fn Scale.are_weighed(self, weighed: [LayerRow], counted: [Layer]) -> Bool {
+  weighed.size == counted.size and every k, row in weighed {
+    row.flavor == counted[k].flavor
+      and row.first_row == counted[k].first_row
+      and row.last_row == counted[k].last_row
+      and @is_weight_of(row.amount, counted[k].pieces)
   }
 }
 
-spec fn amount_of(flavor: Flavor, layers: [Layer]) -> Int {
-  layers.sum(layer => if layer.flavor == flavor { layer.amount } else { 0 })
+spec fn pieces_of(flavor: Flavor, layers: [Layer]) -> Int {
+  layers.sum(layer => if layer.flavor == flavor { layer.pieces } else { 0 })
+}
+
+spec fn grams_of(flavor: Flavor, rows: [LayerRow]) -> Int {
+  rows.sum(row => if row.flavor == flavor { row.amount.number } else { 0 })
 }
 
 // A flavor's layers go on in the order that she loads them.
-pub fn Scale.courses_in_grams(self, courses: [Course]) -> List<Course> {
+pub fn Scale.courses_in_grams(self, courses: [Course]) -> List<CourseRows> {
   require @pieces() > 0
   claim result.size == courses.size and every k, course in result {
     course.first_column == courses[k].first_column
@@ -156,44 +161,48 @@ pub fn Scale.courses_in_grams(self, courses: [Course]) -> List<Course> {
 
   // A flavor's layers make the same total as a tally of as many pieces.
   claim every flavor: Flavor {
-    result.sum(course => amount_of(flavor, course.layers))
-      == @total(flavor, courses.sum(course => amount_of(flavor, course.layers)))
+    result.sum(course => grams_of(flavor, course.layers))
+      == @total(flavor, courses.sum(course => pieces_of(flavor, course.layers)))
   }
 
-  var weighed = List<Course>(), loaded = [0; Flavor.all.size]
+  var weighed = List<CourseRows>(), loaded = [0; Flavor.all.size]
   for k, course in courses {
     invariant every flavor: Flavor {
-      loaded[Int(flavor)] == courses[..k].sum(it => amount_of(flavor, it.layers))
-        and weighed.sum(it => amount_of(flavor, it.layers)) == @total(flavor, loaded[Int(flavor)])
+      loaded[Int(flavor)] == courses[..k].sum(it => pieces_of(flavor, it.layers))
+        and weighed.sum(it => grams_of(flavor, it.layers)) == @total(flavor, loaded[Int(flavor)])
     }
 
-    weighed.push(Course { ..course, layers: @layers_in_grams(course.layers, edit loaded) })
+    weighed.push(CourseRows {
+      first_column: course.first_column,
+      last_column: course.last_column,
+      layers: @layers_in_grams(course.layers, edit loaded),
+    })
   }
 
   weighed
 }
 
 // `loaded` has the pieces of each flavor that have gone on so far.
-fn Scale.layers_in_grams(self, layers: [Layer], edit loaded: [Int]) -> List<Layer> {
+fn Scale.layers_in_grams(self, layers: [Layer], edit loaded: [Int]) -> List<LayerRow> {
   require @pieces() > 0 and loaded.size == Flavor.all.size
   claim @are_weighed(result, layers)
   claim every flavor: Flavor {
     (before, after) = ((old loaded)[Int(flavor)], loaded[Int(flavor)])
-    after == before + amount_of(flavor, layers)
-      and amount_of(flavor, result) == @total(flavor, after) - @total(flavor, before)
+    after == before + pieces_of(flavor, layers)
+      and grams_of(flavor, result) == @total(flavor, after) - @total(flavor, before)
   }
 
-  var weighed = List<Layer>()
+  var weighed = List<LayerRow>()
   for k, layer in layers {
     invariant every flavor: Flavor {
       (before, after) = ((old loaded)[Int(flavor)], loaded[Int(flavor)])
-      after == before + amount_of(flavor, layers[..k])
-        and amount_of(flavor, weighed) == @total(flavor, after) - @total(flavor, before)
+      after == before + pieces_of(flavor, layers[..k])
+        and grams_of(flavor, weighed) == @total(flavor, after) - @total(flavor, before)
     }
 
-    grams = @weigh(layer.flavor, layer.amount, after: loaded[Int(layer.flavor)])
-    weighed.push(Layer { ..layer, amount: grams })
-    loaded[Int(layer.flavor)] += layer.amount
+    grams = @weigh(layer.flavor, layer.pieces, after: loaded[Int(layer.flavor)])
+    weighed.push(layer.row_with(in_grams(grams)))
+    loaded[Int(layer.flavor)] += layer.pieces
   }
 
   weighed

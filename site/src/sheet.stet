@@ -1,7 +1,7 @@
 // The loading sheet: how to pack the press for an order, and what that will give.
-import fields
 import json { Json }
 import ./account
+import ./amounts { Amount, LayerRow }
 import ./batch { Batch }
 import ./die { Die }
 import ./dough { Dough, Flavor, Packing }
@@ -72,10 +72,12 @@ pub fn Sheet.setup(self) -> Setup { Setup { packing: @loading.packing(), die: @d
 
 // ## What it lists
 
-// Rows and columns are counted from 1, as they are for a traced piece. `amount` is in pieces, until
-// `scale.stet` puts it in grams.
-pub data Layer { flavor: Flavor, first_row: Int, last_row: Int, amount: Int }
-Layer is fields.Fields
+// Rows and columns are counted from 1, as they are for a traced piece.
+pub data Layer { flavor: Flavor, first_row: Int, last_row: Int, pieces: Int }
+
+pub fn Layer.row_with(self, amount: Amount) -> LayerRow {
+  LayerRow { flavor: @flavor, first_row: @first_row, last_row: @last_row, amount }
+}
 
 pub data Course { first_column: Int, last_column: Int, layers: List<Layer> }
 
@@ -88,8 +90,8 @@ fn Sheet.course(self, course: Size) -> Course {
   (left, right) = (@loading.columns[course], @loading.columns[course + 1])
   layers = List.filled_by(@loading.flavors.size, layer => {
     (top, bottom) = (@loading.rows[course][layer], @loading.rows[course][layer + 1])
-    amount = clear_cells(@die, left, right, top, bottom)
-    Layer { flavor: @loading.flavors[layer], first_row: top + 1, last_row: bottom, amount }
+    pieces = clear_cells(@die, left, right, top, bottom)
+    Layer { flavor: @loading.flavors[layer], first_row: top + 1, last_row: bottom, pieces }
   })
 
   Course { first_column: left + 1, last_column: right, layers }

@@ -19,7 +19,7 @@ fn packed_by_hand(sheet: Sheet) -> Packing {
       expect layer.flavor == stripes[k % stripes.size].flavor
       first_row = layer.last_row + 1
 
-      var left = layer.amount
+      var left = layer.pieces
       for column in course.first_column..=course.last_column {
         for row in layer.first_row..=layer.last_row {
           cell = grid.cell_at(column - 1, row - 1)
@@ -30,7 +30,7 @@ fn packed_by_hand(sheet: Sheet) -> Packing {
       }
 
       expect left == 0
-      totals[Int(layer.flavor)] += layer.amount
+      totals[Int(layer.flavor)] += layer.pieces
     }
 
     expect first_row == 65

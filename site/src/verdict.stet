@@ -1,6 +1,5 @@
 // Judges a ribbon against an order: which strokes are good, where to cut, and what that leaves of
 // each flavor.
-import fields
 import json { Json }
 import ./account
 import ./batch { Batch }
@@ -23,9 +22,9 @@ Run is Json
 
 pub fn Run.length(self) -> Int { @last - @first + 1 }
 
+// Where a flavor's dough is, in pieces.
 pub data Tally { key flavor: Flavor, good: Int, trimmed: Int, in_press: Int }
 Tally is Json
-Tally is fields.Fields
 
 // There's a tally for each flavor that was packed.
 pub data Verdict { good_length: Run?, tallies: List<Tally> }
