@@ -165,6 +165,19 @@ test "any window has room for the table and the panel, with all in reach and no 
 
 // ## The footer
 
+test "each footer is as high as style.css reckons, from its widest window to its narrowest" {
+  set_time_limit(480s)
+  tab = open()
+  tab.click("Pack")
+  footers = [(1920, 1501, 118), (1500, 1061, 135), (1060, 701, 187), (700, 320, 239)]
+  for (widest, narrowest, height) in footers {
+    for width in [widest, narrowest] {
+      tab.resize(width, 820)
+      expect size_of(tab, "footer") == (width, height)
+    }
+  }
+}
+
 test "on a phone the press points down, the controls fit, and a touch still finds its piece" {
   set_time_limit(480s)
   tab = open()
