@@ -1,268 +1,227 @@
 # Through the Pasta Die
 
-A pasta press, seen in section and drawn by WebGPU. Colored doughs go into the barrel, the plunger
-pushes, and the fast middle and the dragging edges stretch them into a striped ribbon that winds
-across the table. Left alone on a first visit, it works through its recipes.
+This page is for a pasta maker who wants a striped ribbon, and needs to know how to load her press.
+That's hard to guess, because dough runs ahead in the middle of the barrel and drags at the walls.
+You list the stripes that you want, and the page works out a loading, in grams. It then presses the
+ribbon in front of you, and marks where to cut it.
 
-    stet run     # serves it at http://127.0.0.1:8080
-    stet test    # runs the tests, some of them in Chromium
+## Running it
 
-- **Trace.** Touch the ribbon, and a thread leads back to the cell where that piece began. A card
-  keeps the barrel's plan after the barrel is empty. Touch a cell there to see where it went.
-- **Pack** six flavors of dough, each soft, medium or stiff, in the barrel or on the card.
-- Draw **metal** in the die, or **carve** it away, for a nozzle, dividers or several openings.
-- **Push**, or hold the wheel to push by hand. Repacking or changing the die starts the batch again.
-- **Dye** the ribbon by hand or with a stencil, and the card shows how to pack for that pattern.
-  Dye changes the flavor of a piece's starting cell, so it rewrites what was packed.
-- Order **stripes**, to see where to cut the ribbon and get a sheet that says how to load the press.
-- Give the batch's **weight**, and the sheet is in grams.
+You need Stet, and a browser that has WebGPU.
 
-Until a sweep of Pack or Dye changes a piece of dough, it's no change at all, so a dab on solid
-metal does nothing. A sweep that does change one also goes under any metal on its way, where carving
-shows it.
+    stet run      # serves the page at http://127.0.0.1:8080
+    stet test     # runs the tests, some of them in Chromium
+    stet prove    # proves the claims
 
-The keys are P to push or stop, R to repack, 1 to 5 for the tools, Ctrl+Z to undo and Ctrl+Shift+Z
-to redo. While the table has the focus, the arrows move a cursor, and Space touches or draws.
+The page shows a press in section, on a table. The plunger pushes dough along the barrel and out
+through the *die*, the metal that shapes the opening. A card next to it shows how the barrel was
+packed. The press has 128 columns and 64 rows of cells, and each clear cell holds one *piece* of
+dough. A *stroke* moves the plunger by one column, and a batch takes 88 strokes.
 
-The browser keeps the last packing and die that you made, and the page opens with those. Picking a
-recipe doesn't replace them, but drawing on it or working out a loading does. Nothing that the tour
-made is saved until you change it, even if Undo or Redo brings it back.
+## An example
 
-Undo goes back 50 steps, within one visit. Undoing a change that was saved puts back the design that
-this tab had before, with its sheet. That's the one that it opened with or last saved. If it had
-none, what's saved is left alone. Redo saves the change again.
+This makes a ribbon with five even stripes from a kilogram of dough. If you've given an order
+before, clear it first.
 
-In any window of at least 320 by 210, the table is at least 200 pixels high while the Stripes panel
-is closed, and so is the panel when it's open. Where the controls would leave less, they scroll: in a
-column beside the table on a phone that's held sideways, and otherwise below it. On the narrowest
-phones a tool's options scroll sideways, and a very small table has no title.
+1. Open **Recipes** and pick **Tricolore**, whose die is a funnel with one opening.
+2. Press **Stripes**, and then **Start an order**. The order begins as spinach and egg.
+3. Press **Add a stripe** three times, and change the fifth stripe to Spinach. The order is now
+   spinach, egg, tomato, egg and spinach, each 1 part wide.
+4. Type 1000 in **Batch weight**, and press Enter.
+5. Press **Work it out**. After a few seconds the press is repacked, and a loading sheet appears at
+   the foot of the panel. It promises a good length of 78 strokes, from 11 to 88, and these weights.
 
-## Ordering stripes
+   | Flavor  | Good  | Trimmed | Left over | Total |
+   |---------|-------|---------|-----------|-------|
+   | Egg     | 284 g | 56 g    | 46 g      | 386 g |
+   | Tomato  | 121 g | 20 g    | 28 g      | 169 g |
+   | Spinach | 278 g | 11 g    | 156 g     | 445 g |
 
-**The order** has two to seven stripes, from the top of the opening down, each with a flavor and a
-width of 1 to 9 parts. Neighbors must differ. Every strand is to have the whole order. It stands
-until you clear it, even if you pick a recipe. The Stripes button opens its form, where each change
-counts at once. While two neighbors are alike, the form says so, and the last order stands.
+6. Read the sheet, or **Print** it, to load a real press. It divides the barrel into six *courses*,
+   which you load from the die end, and each course into flat layers. Course 3 is the longest, and
+   fills columns 34 to 90.
 
-**The good length.** While an order stands, any ribbon is judged against it.
+   | Flavor  | Rows     | Weight |
+   |---------|----------|--------|
+   | Spinach | 1 to 17  | 133 g  |
+   | Egg     | 18 to 28 | 86 g   |
+   | Tomato  | 29 to 36 | 62 g   |
+   | Egg     | 37 to 46 | 78 g   |
+   | Spinach | 47 to 64 | 140 g  |
 
-- The pieces that a stroke adds to a strand count as evenly spaced across it. Each belongs to the
-  stripe under its middle, or on a border to the later one, and is right if it has that flavor.
-- A stroke is good if at least 58 of its 64 pieces are right, every stripe has at least one piece,
-  and at least half of each stripe's are right. That counts all strands together, so one strand may
-  miss a stripe in a good stroke.
-- The good length is the longest unbroken run of good strokes so far, and the earliest on a tie. A
-  cut is marked across each strand at both ends. One that hasn't slid out yet is at the opening.
-- Each flavor's pieces are good, trimmed (out, but not in the good length) or still in the press.
+7. Press **Push**, and wait about 40 seconds for the plunger to stop. Two white lines now cross the
+   ribbon, one near its tip and one at the opening. Cut there, and you have 683 g of striped ribbon.
+   "The ribbon so far" gives the same weights that the sheet promised.
 
-**Work it out** repacks the press for the order and the die, in medium dough, ready to push. The
-same order and die always give the same loading. Its good length is long, but needn't be the longest.
-
-- There are at most six courses, each at least 8 columns long, which fill all 128 columns.
-- A course fills all 64 rows with flat layers, each at least 2 rows thick: one for each stripe, in
-  order, repeated for each opening. Metal stays metal.
-- Any change to the order, packing or die abandons the work.
-- It's refused, and nothing changes, if no opening is clear, a course would need over 16 layers, no
-  stroke has a piece for every stripe (one is too thin for the die), or no loading with a good
-  stroke is found.
-
-**The sheet** lists the courses, die end first, and promises the good length and each flavor's
-figures. It prints by itself on one page. It shows only while the order, packing and die are those
-that it was worked out for.
-
-Changing the order is a step of Undo, and so is working it out, unless that sheet is already showing.
-The order and the sheet outlast a reload. The sheet is saved with its design, and its promise is
-read back as it was saved. One that was saved under an earlier rule for a good stroke isn't shown,
-though its packing, die and order open, and can be worked out again. An order by itself doesn't
-replace the saved design, but does end the tour.
-
-## Weighing in grams
-
-**The batch's weight** is that of all the dough in the press, in whole grams from 500 to 20,000. Its
-field is under the order, and is there without one too. It counts at Enter, or on leaving the field.
-
-- Write it in digits, as 14624 or 14,624. Anything else is refused with the range, and stays in the
-  field to be mended, while the last weight stands. Emptying the field clears the weight.
-- It stands until you change it, whatever becomes of the order, packing or die. It outlasts a
-  reload, and is the same in every tab.
-- It never changes the loading, the ribbon or the good length. Changing it isn't a step of Undo, and
-  doesn't restart the batch, abandon the work, take the sheet away or end the tour.
-- In its field, Ctrl+Z drops an entry that hasn't counted. If there's none, it's the page's Undo.
-
-**The figures.** Every piece weighs the same. While a weight stands, the sheet and "The ribbon so
-far" give whole grams in place of pieces. Rows, columns, strokes and the counts under the table stay.
-
-- Each weight is less than a gram from what its pieces really weigh.
-- The grams add up as the pieces do. A flavor's good, trimmed and in-press dough make its total, and
-  so do its layers. The totals make the batch's weight.
-- So a figure isn't always the nearest gram, and two layers of one size may be a gram apart. A layer
-  that weighs less than a gram may be listed as 0 g.
-
-## Limits
-
-- **Many layers or very thin stripes can get only a short good length.** That's often so from about
-  12 layers up.
-- **There's one saved design.** A newer one replaces it, even from another tab, and once there is
-  one the tour no longer runs. Undo doesn't bring back what another tab saved after this one opened.
-- **Colors are blended,** so at the edge of a stripe a touch can name the color beside the one
-  that's seen. That's about one spot in seven on Chevrons, and one in twenty on Tagliatelle.
-- **The figures count the stroke that's under way,** so they're up to 64 pieces ahead of the
-  picture. A piece of that stroke can be said to have left while it's still drawn in the nozzle.
-- **A thread needn't be the very way that its piece went.** Its starting cell is the true one, but
-  past a thin divider about one thread in a thousand takes the wrong side.
-
-## How it works
-
-The press is a grid of 128 by 64 cells, and each clear cell holds one piece of dough. In a stroke,
-the plunger moves on by one column. `flow.stet` finds the flow that takes the least work, and
-`routes.stet` turns it into 64 chains of cells from the plunger to an opening. `press.stet` checks
-those, and shoves the pieces along them. `drift.stet` keeps a finer place for each piece, at which
-it's drawn, and has neighbors trade cells to match. The press makes a stroke all at once, so the
-figures on the page count the one that's under way.
-
-`world.stet` takes the page's orders and keeps time, `ledger.stet` keeps its figures, `tracing.stet`
-and `thread.stet` follow a piece back, and `draw/` has the shaders. All of these are in site/src.
-
-`verdict.stet` judges a ribbon against the order in `stripes.stet`. Flavor has no effect on the flow,
-so `sheet.stet` presses one batch of medium dough, in a worker, to see where each cell's piece comes
-out. `search.stet` then nudges the edges of a `loading.stet` from a fixed seed, and the promise is the
-verdict on that batch with the best loading's flavors. It takes a few seconds in all.
-
-`world.stet` also decides what's saved, since each step of Undo remembers the saved design that it
-replaced. `session.stet` writes that to the browser.
-
-`weighing.stet` keeps the weight apart from the world, and only the figures' views read it.
-`scale.stet` piles the dough up a flavor at a time, rounds the running total, and gives each figure
-as the difference between two readings.
+Touch the ribbon anywhere, and a thread leads back to the cell where that piece began.
 
 ## The rules
 
-### Proved
+### The press
 
-These hold for any die and packing. Three things are left out of all of them:
-
-- The proofs are about what's worked out. That your touches and keys do what they should, and that
-  the page draws and prints the answers, is only tested.
-- Dough moves along *routes*, which are chains of cells from the plunger to an opening. The rules
-  hold for any routes. Finding them, and that they flow as dough would, is only tested.
-- They don't say that the page never hangs or stops with an error.
-
-**The press**
-
-- **As much leaves as is displaced.** One piece has left for each cell that the plunger has swept,
-  and there are no gaps in the dough ahead of it (`press.stet`).
-- **No color is lost.** Every piece is in exactly one place, the press or the ribbon, and each
-  flavor's pieces add up to what was packed (`press.stet`, `account.stet`).
-- **Each piece traces back to its starting cell.** It keeps that cell as its name, and moves only
-  along the routes or by trading places with a neighbor, with no limit on the trades. Once it has
-  left, it keeps its turn in the ribbon (`press.stet`). Where it lies on the table is only tested.
-- **With no clear opening, the plunger refuses,** and nothing moves. It makes a stroke just when it
-  has travel left and a clear route from every row (`press.stet`, `batch.stet`).
-- **The counts under the table are true** for each flavor that was packed, whatever you do, dye, Undo
-  and repacking included (`ledger.stet`).
-
-**Tracing and dye**
-
-- **A traced piece is reported truly:** its starting column and row, its dough, and the stroke that
-  it left at (`report.stet`). Finding the piece under a touch on the ribbon or in the press is only
-  tested.
-- **A thread starts in the piece's own cell, and keeps out of the metal** inside the press, in steps
-  of at most five cells (`thread.stet`). That's proved of the cells that it joins. The line drawn
-  through them, its part on the table, and that it reaches the piece are only tested.
-- **Until a sweep changes a piece or the die, moving the brush changes nothing** but the hand and
-  what it has sketched under metal (`world.stet`). Telling whether a piece has changed is only
-  tested, as is that the work and the saved design then stay.
-- **A stencil is only laid on a finished batch** (`dye.stet`).
-- **A growing ribbon doesn't zoom the view while a brush is down** (`world.stet`).
-
-**Stripes and the sheet**
-
-- **An order has two to seven stripes of 1 to 9 parts, and neighbors differ.** A place across a strand
-  belongs to the stripe under it, or on a border to the later one (`stripes.stet`).
-- **The good length is the longest run of good strokes,** and the earliest on a tie (`verdict.stet`).
-  Judging which strokes are good, and placing the cuts, are only tested.
-- **Every stroke of a good length has some of every ordered stripe:** a piece of its flavor, among
-  those that belong to it (`verdict.stet`). Finding a stroke's pieces on the strands is only tested.
-- **Each flavor's good, trimmed and in-press pieces add up to what was packed,** whatever you do. The
-  good ones left within the good length, and the trimmed ones outside it (`verdict.stet`,
-  `ledger.stet`).
-- **A loading keeps to the limits on courses and layers,** and packs each cell with its layer's
-  flavor, in medium dough (`loading.stet`). That the layers follow the order, once for each opening,
-  is only tested.
-- **A sheet never shows for another order, packing or die,** or if it's marked with an earlier rule
-  (`world.stet`, `ledger.stet`). That it does show for its own is only tested.
-- **A new sheet's figures for a flavor add up to what it packs of that flavor** (`sheet.stet`). The
-  rest of the sheet is only tested: that it leaves out no flavor, that it lists the right columns,
-  rows and pieces for each layer, and that its promise comes true.
-
-**The saved design**
-
-- **The tour, the passing of time and picking a recipe never save anything.** Apart from Undo and
-  Redo, nothing is saved but the design on the table, just after you've changed it (`world.stet`).
-  That your changes are saved, what Undo and Redo put back, and writing it to the browser are only
-  tested.
-
-**Grams**
-
-These take the batch's weight and the counts of pieces as given. Reading the weight that you type is
-only tested, as are a sheet's list of flavors and its layers' counts.
-
-- **Each weight is less than a gram from what its pieces weigh,** for every layer, figure and total.
-  Weighing changes no flavor, row or column (`scale.stet`).
-- **The grams add up as the pieces do.** A flavor's figures make its total, and so do its layers. The
-  totals make the batch's weight, given each flavor once and in the usual order (`scale.stet`).
-
-Those proofs rest on which cells are neighbors and which a block of metal covers, and both are
-proved too (`grid.stet`, `die.stet`).
-
-### Checked as it runs
-
-The flow and its routes are worked out in floating point, and nothing is proved of them. The press
-checks every stroke's routes, so a bad one couldn't lose or misplace any dough. If a die had an
-opening and its routes failed, the page would panic, and wouldn't say that the die was closed.
-
-### Only tested
-
-- Routes are found whenever there is a way out, and each row that dough can leave by is in just one
-  opening. Both are tried on random mazes, against a plain flood.
+- One piece leaves for each cell that the plunger sweeps, and the dough ahead of it has no gaps.
+  Every piece is either in the press or in the ribbon, so no color is lost.
+- If no opening is clear, the plunger refuses, and nothing moves.
 - The middle runs ahead, the edges drag, corners linger, and soft dough overtakes stiff.
-- The table has just the pieces that have left, a touch finds the piece that lies there, and its
-  thread runs all the way to it in steps of under seven cells. That's tried on every piece of a
-  whole batch with no metal, a comb, two slits and a maze. Touches are also tried on generated
-  openings.
-- Wherever the plunger stops, a touch or a dab of dye in the press gets the piece that's drawn
-  there. On the ribbon, dye always takes on the piece under the brush.
-- One Undo takes back any change, and Redo restores it. What was made last outlasts a reload, and
-  each tool does the same by the keys as by the pointer.
-- Only your own changes replace the saved design, and Undo brings it back. That's tried on two tabs
-  that start from the tour and act at random, against a plain record.
-- The same packing and die give the same ribbon at any frame rate, and after any dye or undo. So a
-  stencil's packing gives its pattern.
-- The sheet tells the truth. Tests pack just what it lists, count each layer, push to the end and
-  compare, for the ticket's cases and for random orders on recipes' dies, slits and mazes.
-- Which strokes are good, against a plain model. How long a good length the search finds, that it
-  finds the same one again, its refusals, and abandoning it.
-- The weight leaves the loading, the ribbon, the good length, the work and Undo as they were.
-- The order, the sheet and the weight outlast a reload, and an older saved design opens. The longest
-  sheets fit a phone 320 pixels wide, and one page of A4 or Letter, in pieces or in grams.
-- The table and the panel have their room, the controls are in reach, and no words lie across one.
-  That's tried in 25 sizes of window, with a mouse and with a touch screen.
-- All that's drawn and written on the page, and that the GPU's copies are up to date.
+- The same packing and die always give the same ribbon, at any speed. Flavor doesn't affect the flow.
+- The counts under the table say where each flavor's pieces are.
 
-### The picture
+### The tools
 
-It's smoother than the cells. After a stroke, a piece is drawn up to two and a half cells from its
-own, and colors are blended, so a lone piece may be hidden by those around it. A thread goes by the
-places where its piece was drawn. Where those are far apart or have metal between them, as in a
-narrow slit, it takes the shortest clear way, which needn't be the cells that the piece went
-through. The tests draw on a software GPU, and the frame rate on a real one hasn't been measured.
+- **Trace** follows a piece back to its true starting cell. Touch a cell on the card to see where
+  its piece went.
+- **Pack** draws six flavors of dough, each soft, medium or stiff, in the barrel or on the card.
+  **Metal** adds to the die and **Carve** takes from it, to make a nozzle, dividers or several
+  openings. Any such change starts the batch again.
+- **Dye** paints the ribbon, by changing the flavor of each piece's starting cell. The card then
+  shows how to pack for that pattern. A stencil can only be laid on a finished batch.
+- A sweep of Pack or Dye is no change at all until it changes a piece, so a dab on solid metal does
+  nothing. Once it does, it also goes under any metal on its way, where carving shows it.
+- The view backs away to show a long ribbon, but never while a brush is down.
+- **Push** runs the plunger, or you can hold the wheel to push by hand. **Repack** starts the batch
+  again.
+- The keys are P to push or stop, R to repack, 1 to 5 for the tools, Ctrl+Z to undo and Ctrl+Shift+Z
+  to redo. While the table has the focus, the arrows move a cursor, and Space touches or draws just
+  as the pointer would.
 
-## Stet's parts
+### The order and the good length
 
-The page uses the look, icons, menus, tooltips, shortcuts, storage, worker, extra/data_table and
-extra/undo. It leaves these:
+An order has two to seven stripes, from the top of the opening down. Each has a flavor and a width of
+1 to 9 parts, and neighbors must differ. Each change in the form counts at once, but while two
+neighbors are alike, the form says so and the last order stands. An order stands until you clear it,
+even if you pick a recipe, and any ribbon is judged against it.
 
-- Tabs, since the tools have no panels.
-- Toasts, since a blocked press and a refusal are lasting states, which stay on the page.
-- Dialog, since it's modal, and the press has to stay in reach beside the order and the sheet.
-- extra/sortable, since a stripe is only a flavor and a width, which can be picked in any row.
+- Each opening makes a strand, which is to have the whole order. The pieces that a stroke adds to a
+  strand count as evenly spaced across it. Each belongs to the stripe under its middle, or on a
+  border to the later one, and is right if it has that flavor.
+- A stroke is good if at least 58 of its 64 pieces are right, every stripe has a piece, and at least
+  half of each stripe's pieces are right. That counts all strands together, so one strand may miss a
+  stripe in a good stroke.
+- The good length is the longest unbroken run of good strokes so far, and the earliest on a tie. A
+  cut is marked across each strand at both ends. A cut that hasn't slid out yet is at the opening.
+- A flavor's pieces are good, trimmed (out, but not in the good length) or still in the press.
+
+### The loading and its sheet
+
+**Work it out** repacks the press in medium dough, ready to push. The same order and die always give
+the same loading. Its good length is long, but needn't be the longest possible.
+
+- There are at most six courses, each at least 8 columns long, which fill all 128 columns.
+- A course fills all 64 rows with flat layers, each at least 2 rows thick. There's one for each
+  stripe, in order, repeated for each opening. Metal stays metal.
+- The work is refused, and nothing changes, if no opening is clear, a course would need over 16
+  layers, no stroke has a piece for every stripe (one is too thin for the die), or no loading with a
+  good stroke is found.
+- Any change to the order, packing or die abandons the work.
+- The sheet lists the courses, and promises the good length and each flavor's figures. It shows only
+  while the order, packing and die are those that it was worked out for.
+- The sheet prints by itself on one page of A4 or Letter.
+
+### Grams
+
+The batch's weight is that of all the dough in the press, in whole grams from 500 to 20,000. You can
+give it with or without an order, and it counts when you press Enter or leave the field.
+
+- Write it in digits, as 14624 or 14,624. Anything else is refused with the range, and stays in the
+  field to be mended, while the last weight stands. Emptying the field clears the weight.
+- While a weight stands, the sheet and "The ribbon so far" give whole grams in place of pieces.
+  Nothing else depends on it. Changing it doesn't restart the batch, abandon the work, take the
+  sheet away or end the tour, and it stands whatever becomes of the order, packing or die.
+- Every piece weighs the same, and each figure is less than a gram from what its pieces weigh.
+- The grams add up as the pieces do. A flavor's good, trimmed and in-press dough make its total, and
+  so do its layers. The totals make the batch's weight. So a figure isn't always the nearest gram,
+  two layers of one size may be a gram apart, and a layer of under a gram may read 0 g.
+
+### Undo and saving
+
+Your *design* is the packing and the die, with their sheet.
+
+- Undo goes back 50 steps, within one visit, and Redo restores them. A sweep, a stencil, a recipe
+  and a change of order are each one step. So is working it out, unless that sheet is already showing.
+- The weight isn't a step. In its field, Ctrl+Z drops an entry that hasn't counted, and if there's
+  none it's the page's Undo.
+- The browser keeps one design, the order and the weight, and the page opens with those. The weight
+  is the same in every tab at once.
+- Whenever you change the design or work out a loading, that replaces the saved design, even one from
+  another tab, and your order is saved with it. Picking a recipe or giving an order doesn't replace it.
+- Undoing a saved change puts back the design that this tab had before, which is the one that it
+  opened with or last saved. So Undo doesn't bring back what another tab saved in the meantime. If
+  this tab had none, what's saved is left alone. Redo saves the change again.
+- If there's no saved design and no order, the page gives a *tour* of its recipes until you take
+  over. Nothing that the tour made is saved until you change it, even if Undo or Redo brings it back.
+- A saved sheet keeps the promise that it was saved with. One that was saved under an earlier rule
+  for a good stroke isn't shown, but its packing, die and order open, and can be worked out again.
+- If something that was saved can't be read, the page opens without it.
+
+### Small windows
+
+In any window of at least 320 by 210, the table is at least 200 pixels high while the Stripes panel
+is closed, and so is the panel when it's open. Where the controls would leave less, they scroll, in a
+column beside the table on a phone that's held sideways, and otherwise below it. Every control stays
+in reach, no words lie across one, and the longest sheet fits. On the narrowest phones a tool's
+options scroll sideways, and a very small table has no title.
+
+## Limits
+
+- An order with very thin stripes, or with about 12 layers or more, often gets a short good length.
+- The picture is smoother than the cells. A piece is drawn up to two and a half cells from its own,
+  and colors are blended, which can hide a lone piece. At the edge of a stripe, a touch can name the
+  color beside the one that you see. That's about one spot in seven on Chevrons, and one in twenty on
+  Tagliatelle.
+- The figures count the stroke that's under way, so they're up to 64 pieces ahead of the picture. A
+  piece can be said to have left while it's still drawn in the nozzle.
+- A thread goes by the places where its piece was drawn, and takes the shortest clear way between
+  them. That needn't be the very way that the piece went. Past a thin divider, about one thread in a
+  thousand takes the wrong side.
+
+## What's proved, and what's only tested
+
+The proofs hold for any die and packing, but they cover only what the page works out. That your
+touches and keys do what they should, and that the answers are drawn, printed and stored, is only
+tested. No proof says that the page never hangs or stops with an error.
+
+| Subject | This is proved | This is only tested |
+|-|-|-|
+| The press | As much leaves as is displaced, no color is lost, and a closed die refuses. The counts under the table are true, whatever you do. | The dough flows as real dough would, and gives the same ribbon each time. |
+| Tracing | A piece keeps its starting cell as its name, and its turn in the ribbon. Its cell, dough and stroke are reported truly. The cells that a thread joins start at that one, keep out of the metal, and are at most five apart. | Each piece lies in its place on the table, a touch finds the one that's drawn there, and the line of the thread reaches it. |
+| The tools | Moving a brush costs nothing until a piece or the die changes. A stencil waits for a finished batch, and a growing ribbon doesn't move the view under a brush. | The page tells rightly whether a piece has changed, and until then keeps the work and the saved design. Dye takes on the piece under the brush. |
+| The order | It keeps to its limits, and each place across a strand belongs to the right stripe. | The form follows Undo, and says when neighbors are alike. |
+| The good length | It's the longest run of the strokes that were judged good, and each of those has some of every stripe. A flavor's good, trimmed and in-press pieces are counted truly, and add up to what was packed. | A stroke's pieces are found on the strands and judged rightly, and the cuts are in the right places. |
+| The loading | It keeps to the limits on courses and layers, and packs each cell with its layer's flavor, in medium dough. | Its layers follow the order, its good length is long, and it's the same each time. It's refused or abandoned when it should be. |
+| The sheet | It never shows for another order, packing, die or rule. A new sheet's figures for a flavor add up to what it packs. | It does show for its own design, lists every flavor and the right layers, and its promise comes true. |
+| Grams | Given the weight and the counts of pieces, with each flavor once and in the usual order, each figure is less than a gram out and they add up. Weighing changes no flavor, row or column. | What you type is read rightly, the page shows the right unit, and the weight changes nothing else. |
+| Saving | The tour, time and picking a recipe never save a design. Apart from Undo and Redo, none is saved but the one on the table, just after you've changed it. | Your changes are saved and outlast a reload, and Undo and Redo put back what they should. |
+
+Dough moves along *routes*, which are chains of cells from the plunger to an opening, and by trading
+places with a neighbor. The proofs hold for any routes and any number of trades. Finding the routes
+is only tested, but they're checked on every stroke, so a bad one couldn't lose any dough. If an open
+die's routes failed that check, the page would stop with an error.
+
+The example above and the rules for small windows are only tested. Many tests use random mazes,
+orders and commands, and compare the answers with those of a slow, plain model. The picture is tested in
+Chromium on a software GPU, so the frame rate on a real one hasn't been measured.
+
+## For the next programmer
+
+The code is in site/src, and each file begins by saying what it's for.
+
+| To change | Start at |
+|-|-|
+| How dough moves | `batch.stet` makes a stroke from `flow.stet`, `routes.stet`, `press.stet` and `drift.stet`. |
+| What a command does | `world.stet` obeys it, with `hand.stet`, `motion.stet`, `tour.stet` and `jobs.stet`. |
+| Undo and saving | `history.stet` decides when a design is saved, and `saving.stet` writes it to the browser. |
+| The good length or the loading | `verdict.stet` judges a ribbon. `sheet.stet` presses one trial batch in a worker, and `search.stet` nudges a loading to suit it. |
+| Pieces and grams | `figures.stet` chooses the unit, and `scale.stet` weighs. |
+| The page | `app.stet` has the views, `session.stet` runs each frame, and `draw/` has the shaders. The top of site/style.css lists the layouts. |
+
+Tests share their helpers through `helpers.tests`, `world_helpers.tests` and `page_helpers.tests`.
+Spec functions and slow models, such as `World.suits` and `judged_by_hand`, look like copies of the
+code that they check. Keep them apart from it, or one slip would change both.
+
+The page uses Stet's look, icons, menus, tooltips, shortcuts, storage, worker, extra/data_table and
+extra/undo. It leaves out these parts:
+
+- It has no tabs, since the tools have no panels.
+- It has no toasts, since a blocked press and a refusal are lasting states, which stay on the page.
+- It has no dialog, since that's modal, and the press has to stay in reach beside the sheet.
+- It doesn't use extra/sortable, since a stripe's flavor and width can be picked in any row.

@@ -1,13 +1,47 @@
 import test_tabs { BrowserTab, css, wait }
 import ./helpers
 import ./page_helpers {
-  amounts, cells, click, drag, give_order, good_length, hue_at, listed, open, pack,
+  amounts, cells, click, drag, give_order, give_weight, good_length, hue_at, listed, open, pack,
   press_to_the_end, redraw, rows_in, sheet_text, work, work_out,
 }
 import ./recipes { Recipe }
 import ./sheet { Sheet }
 
 with test_tabs
+
+test "the example in README.md comes out as it says" {
+  set_time_limit(480s)
+  tab = open()
+  for button in ["Recipes", "Tricolore", "Stripes", "Start an order"] { tab.click(button) }
+  expect listed(tab) == "spinach 1, egg 1"
+  for _ in 0..3 { tab.click("Add a stripe") }
+  tab.type("Flavor of stripe 5", "Spinach")
+  expect listed(tab) == "spinach 1, egg 1, tomato 1, egg 1, spinach 1"
+  give_weight(tab, "1000")
+  work_out(tab)
+
+  expect sheet_text(tab).contains("a good length of 78 strokes: strokes 11 to 88.")
+  promised: List<Text> = [
+    "Egg | 284 g | 56 g | 46 g | 386 g",
+    "Tomato | 121 g | 20 g | 28 g | 169 g",
+    "Spinach | 278 g | 11 g | 156 g | 445 g",
+  ]
+  expect rows_in(tab, ".promise") == promised
+  courses = tab.texts(css(".courses h3"))
+  expect courses.size == 6 and courses[2] == "Course 3: columns 34 to 90"
+  expect rows_in(tab, ".courses")[10..15] == [
+    "Spinach | 1 to 17 | 133 g",
+    "Egg | 18 to 28 | 86 g",
+    "Tomato | 29 to 36 | 62 g",
+    "Egg | 37 to 46 | 78 g",
+    "Spinach | 47 to 64 | 140 g",
+  ]
+
+  tab.click("Push")
+  wait(41s)
+  expect tab.is_visible("Push again") and good_length(tab) == "The good length is strokes 11 to 88."
+  expect rows_in(tab, ".verdict") == promised.map(row => cells(row)[..4].join(" | "))
+}
 
 test "a finished ribbon is judged against each order that she gives it" {
   set_time_limit(480s)
