@@ -2,9 +2,9 @@ import json
 import test_tabs { BrowserTab, css, wait }
 import ./helpers
 import ./page_helpers {
-  amounts, click, drag, draw_line_of_ink, flag, give_order, give_weight, good_length, listed, open,
-  open_flag_sheet, pack, press_to_the_end, reload, rows_in, sheet_text, status, touch, weight_field,
-  work, work_out,
+  amounts, click, drag, draw_line_of_ink, flag, give_order, give_weight, good_length, lay_stencil,
+  listed, open, open_flag_sheet, pack, press_to_the_end, reload, rows_in, sheet_text, status, touch,
+  weight_field, work, work_out,
 }
 
 with test_tabs
@@ -34,8 +34,7 @@ test "whatever she made last outlasts a look at a recipe and a reload" {
         tab.click("Repack")
         press_to_the_end(tab)
         tab.click("Dye")
-        tab.click("Stencils")
-        tab.click("Bars")
+        lay_stencil(tab, "Bars")
       }
       "Undo" => {
         tab.click("Tomato")

@@ -17,7 +17,8 @@ pub view LoadingSheet(sheet: Sheet, weight: Weight?) {
       <button class="end" on.click={Window.print()}><Icon name={icons.printer}/>"Print"</button>
     </div>
     <p>
-      "For {stripes.join(", ")}, through {openings}. It takes {whole.for_sentence()} of medium dough."
+      "For {stripes.join(", ")}, through {openings}. "
+      "It takes {whole.for_sentence()} of medium dough."
     </p>
     <p>"Push to the end for a good length of {length}: {strokes_in(sheet.good_length)}."</p>
     <div class="promise"><Tallies tallies={tallies} unit={whole.unit} is_promise={true}/></div>
